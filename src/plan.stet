@@ -1,0 +1,44 @@
+// What the controller supplies, once it has been read.
+import ./clock { Amount, Minute }
+import ./counters { Counters, Limits }
+import ./hours { Hours }
+
+pub type GroundMinutes = Amount where it > 0
+
+pub data Inspection {
+  name: Text,
+  limits: Limits,
+  ground_minutes: GroundMinutes,
+  includes: List<Text>,        // The smaller inspections in it, including those inside them.
+  stations: Map<Text, Hours>,  // The stations that are qualified for it.
+}
+
+pub data Flight { name: Text, from: Text, to: Text, departs: Minute, arrives: Minute }
+  where departs < arrives
+
+// `inspection` is a position in the aircraft type's list of inspections.
+pub data Visit { station: Text, inspection: Size, starts: Minute, ends: Minute }
+
+pub data Aircraft {
+  tail: Text,
+  model: Text,
+  station: Text,  // Where it stands at the time `as_of`.
+  as_of: Minute,
+  counters: List<Counters>,  // At the time `as_of`, one for each inspection of its type.
+  flights: List<Flight>,     // In order of departure.
+  visits: List<Visit>,
+}
+
+pub data Stop { station: Text, from: Minute, to: Minute }
+
+pub fn Inspection.covers(self, name: Str) -> Bool { @name == name or @includes.has(name) }
+
+// Returns the time on the ground before the flight at position `at`. The stop after the last flight
+// has no end.
+pub fn Aircraft.stop(self, at: Int) -> Stop {
+  require 0 <= at <= @flights.size
+
+  to = if at < @flights.size { @flights[at].departs } else { clock.last_minute }
+  if at == 0 { return Stop { station: @station, from: @as_of, to } }
+  Stop { station: @flights[at - 1].to, from: @flights[at - 1].arrives, to }
+}

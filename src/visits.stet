@@ -1,0 +1,68 @@
+// Decides which visits get their work done, and which counters that resets.
+import ./clock { Minute }
+import ./plan { Aircraft, Inspection, Stop, Visit }
+
+// Why an inspection can't be done in some stretch of time.
+pub type Obstacle =
+  | away
+  | not_qualified
+  | too_short(ground_minutes: Int)
+  | closed(open_minutes: Int)
+
+pub type Attempt = finished(Minute) | blocked(Obstacle)
+
+// An inspection that was done, during the stop at position `stop`.
+pub data Work { inspection: Size, stop: Size, finished: Minute }
+
+pub type Outcome = done(Work) | wasted(Obstacle)
+
+// Tries to do an inspection during a stop, starting as soon as the station is open.
+pub fn attempt(inspection: Inspection, stop: Stop) -> Attempt {
+  hours = inspection.stations.get(stop.station) else return :blocked(:not_qualified)
+  needed = inspection.ground_minutes
+  if stop.to - stop.from < needed { return :blocked(:too_short(stop.to - stop.from)) }
+
+  match hours.earliest_finish(stop.from, stop.to, needed) {
+    some(finished) => :finished(finished)
+    none => :blocked(:closed(hours.open_minutes(stop.from, stop.to)))
+  }
+}
+
+// Returns the part of a stop that a visit was booked for, if there is one.
+fn booked_part(stop: Stop, visit: Visit) -> Stop? {
+  from = max(stop.from, visit.starts)
+  to = min(stop.to, visit.ends)
+  if stop.station == visit.station and from < to { Stop { ..stop, from, to } } else { none }
+}
+
+// A booking may span several stops. The work is then done once, in the first that it fits.
+pub fn outcome(inspections: [Inspection], aircraft: Aircraft, visit: Visit) -> Outcome {
+  var obstacle = Obstacle.away, longest = 0
+  for at in 0..aircraft.flights.size + 1 {
+    part = booked_part(aircraft.stop(at), visit) else continue
+    match attempt(inspections[visit.inspection], part) {
+      :finished(finished) => return :done(Work { inspection: visit.inspection, stop: at, finished })
+      :blocked(reason) if part.to - part.from > longest => {
+        obstacle = reason
+        longest = part.to - part.from
+      }
+      :blocked(_) => {}
+    }
+  }
+
+  :wasted(obstacle)
+}
+
+// Returns, for each of an aircraft's stops, the last time in it that the named inspection was done,
+// alone or as part of a larger one.
+pub fn resets(inspections: [Inspection], name: Str, works: [Work], stops: Size) -> List<Minute?> {
+  var latest = List<Minute?>()
+  latest.grow_to(stops, none)
+  for work in works {
+    if not inspections[work.inspection].covers(name) { continue }
+    if latest[work.stop] is some(other) and other >= work.finished { continue }
+    latest[work.stop] = work.finished
+  }
+
+  latest
+}

@@ -1,0 +1,46 @@
+import ./samples { hour, large, small }
+
+// The aircraft is at LINE from 07:00 to 20:00, at OUT until 30:00, and back at LINE from 31:00.
+fn outcome_of(visit: Visit) -> Outcome {
+  aircraft = samples.aircraft([(6, "LINE"), (20, "OUT"), (30, "LINE")])
+  outcome(samples.inspections(), aircraft, visit)
+}
+
+test "a visit of exactly the ground time is enough, and a minute less isn't" {
+  visit = samples.visit("LINE", small, 9, 11)
+  expect outcome_of(visit) == :done(Work { inspection: small, stop: 1, finished: hour(11) })
+  expect outcome_of(Visit { ..visit, ends: hour(11) - 1 }) == :wasted(:too_short(119))
+}
+
+test "a station has to be qualified for the inspection that was booked" {
+  expect outcome_of(samples.visit("OUT", small, 21, 30)) == :wasted(:not_qualified)
+  expect outcome_of(samples.visit("LINE", large, 8, 18)) == :wasted(:not_qualified)
+}
+
+test "only the time while the station is open counts" {
+  expect outcome_of(samples.visit("LINE", small, 17, 20)) == :wasted(:closed(60))
+  expect outcome_of(samples.visit("LINE", small, 7, 20))
+    == :done(Work { inspection: small, stop: 1, finished: hour(10) })
+}
+
+test "only the time while the aircraft is there counts" {
+  expect outcome_of(samples.visit("BASE", small, 8, 18)) == :wasted(:away)
+  expect outcome_of(samples.visit("BASE", small, 5, 18)) == :wasted(:too_short(60))
+  expect outcome_of(samples.visit("BASE", small, -5, 1)) == :wasted(:too_short(60))
+}
+
+test "work can't be split across a flight" {
+  expect outcome_of(samples.visit("LINE", small, 17, 33)) == :wasted(:closed(60))
+  expect outcome_of(samples.visit("LINE", small, 17, 34))
+    == :done(Work { inspection: small, stop: 3, finished: hour(34) })
+}
+
+test "a large inspection resets a small one, but not the other way around" {
+  works = [
+    Work { inspection: large, stop: 0, finished: 9 },
+    Work { inspection: small, stop: 0, finished: 5 },
+    Work { inspection: small, stop: 2, finished: 20 },
+  ]
+  expect resets(samples.inspections(), "small", works, 3) == [9, none, 20]
+  expect resets(samples.inspections(), "large", works, 3) == [9, none, none]
+}
