@@ -1,0 +1,50 @@
+import ./counters { Limits }
+import ./samples { hour, large, small }
+
+// Four flights, with a night at BASE after the second.
+fn fly_two_days(limits: Limits, large_limits: Limits, booked: [Visit]) -> Findings {
+  hops: List<(Int, Str)> = [(6, "OUT"), (9, "BASE"), (30, "OUT"), (33, "BASE")]
+  fly(samples.inspections(limits, large_limits), samples.aircraft(hops, booked))
+}
+
+fn broken(findings: Findings) -> (Int, List<Int>)? {
+  :breaks(flight, found) = findings.verdict else return none
+  (flight, found.map(overrun => Int(overrun.inspection)))
+}
+
+test "the earliest flight is blamed, whichever inspection it breaks" {
+  expect broken(fly_two_days(Limits { landings: 3 }, Limits { minutes: 150 }, [])) == (2, [large])
+  expect broken(fly_two_days(Limits { landings: 1 }, Limits { minutes: 150 }, [])) == (1, [small])
+}
+
+test "every inspection that the flight breaks is named" {
+  expect broken(fly_two_days(Limits { days: 1 }, Limits { minutes: 150 }, []))
+    == (2, [small, large])
+}
+
+test "a large visit clears both inspections, and a small one only itself" {
+  limits = Limits { landings: 3 }
+  expect fly_two_days(limits, limits, [samples.visit("BASE", large, 12, 18)]).verdict is :clear
+  expect broken(fly_two_days(limits, limits, [samples.visit("BASE", small, 12, 18)]))
+    == (3, [large])
+}
+
+test "a large visit that's cut short doesn't count as a small one" {
+  visit = samples.visit("BASE", large, 12, 17)
+  findings = fly_two_days(Limits { landings: 3 }, Limits {}, [visit])
+  expect broken(findings) == (3, [small])
+  expect findings.wasted == [WastedVisit { visit, obstacle: :too_short(300) }]
+}
+
+test "days count from when the work was finished, and not from the end of the booking" {
+  limits = Limits { days: 1 }
+  findings = fly(
+    samples.inspections(limits),
+    samples.aircraft([(26, "OUT")], [samples.visit("BASE", small, 0, 26)]),
+  )
+  expect findings.verdict is :breaks(0, [overrun]) and overrun.counters.last_done == hour(2)
+}
+
+test "an aircraft with no flights breaks nothing" {
+  expect fly(samples.inspections(Limits { landings: 1 }), samples.aircraft([])).verdict is :clear
+}
