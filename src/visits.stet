@@ -28,6 +28,20 @@ pub fn attempt(inspection: Inspection, stop: Stop) -> Attempt {
   }
 }
 
+// Returns why an inspection can't be done during a stop, even as part of a larger one, or none if
+// it can.
+pub fn obstacle(inspections: [Inspection], needed: Inspection, stop: Stop) -> Obstacle? {
+  :blocked(own_reason) = attempt(needed, stop) else return none
+  var reason = own_reason
+  for larger in inspections {
+    if not larger.includes.has(needed.name) { continue }
+    :blocked(other_reason) = attempt(larger, stop) else return none
+    if reason is :not_qualified { reason = other_reason }
+  }
+
+  reason
+}
+
 // Returns the part of a stop that a visit was booked for, if there is one.
 fn booked_part(stop: Stop, visit: Visit) -> Stop? {
   from = max(stop.from, visit.starts)
@@ -35,22 +49,23 @@ fn booked_part(stop: Stop, visit: Visit) -> Stop? {
   if stop.station == visit.station and from < to { Stop { ..stop, from, to } } else { none }
 }
 
-// A booking may span several stops. The work is then done once, in the first that it fits.
+// A booking may span several stops. The work is then done once, in the first that it fits. If it
+// fits none, the reason is taken from the longest.
 pub fn outcome(inspections: [Inspection], aircraft: Aircraft, visit: Visit) -> Outcome {
-  var obstacle = Obstacle.away, longest = 0
+  var wasted_by = Obstacle.away, longest = 0
   for at in 0..aircraft.flights.size + 1 {
     part = booked_part(aircraft.stop(at), visit) else continue
     match attempt(inspections[visit.inspection], part) {
       :finished(finished) => return :done(Work { inspection: visit.inspection, stop: at, finished })
       :blocked(reason) if part.to - part.from > longest => {
-        obstacle = reason
+        wasted_by = reason
         longest = part.to - part.from
       }
       :blocked(_) => {}
     }
   }
 
-  :wasted(obstacle)
+  :wasted(wasted_by)
 }
 
 // Returns, for each of an aircraft's stops, the last time in it that the named inspection was done,

@@ -44,3 +44,13 @@ test "a large inspection resets a small one, but not the other way around" {
   expect resets(samples.inspections(), "small", works, 3) == [9, none, 20]
   expect resets(samples.inspections(), "large", works, 3) == [9, none, none]
 }
+
+test "a stop has an obstacle only if no inspection that would do can be done there" {
+  inspections = samples.inspections()
+  stop = Stop { station: "HEAVY", from: hour(0), to: hour(6) }
+  expect obstacle(inspections, inspections[small], stop) is none
+  expect obstacle(inspections, inspections[small], Stop { ..stop, to: hour(5) }) == :too_short(300)
+  expect obstacle(inspections, inspections[small], Stop { ..stop, station: "LINE" }) == :closed(0)
+  expect obstacle(inspections, inspections[large], Stop { ..stop, station: "LINE" })
+    == :not_qualified
+}

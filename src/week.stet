@@ -1,4 +1,5 @@
 // Flies one aircraft's plan on paper, and finds the first thing that goes wrong.
+import ./chances { Chance }
 import ./clock { Minute }
 import ./counters { Counters, Leg }
 import ./plan { Aircraft, Flight, Inspection, Visit }
@@ -7,7 +8,12 @@ import ./visits { Obstacle, Work }
 pub data WastedVisit { visit: Visit, obstacle: Obstacle }
 
 // An inspection that a flight takes past a limit, with its counters when that flight lands.
-pub data Overrun { inspection: Size, counters: Counters }
+pub data Overrun {
+  inspection: Size,
+  counters: Counters,
+  obstacle: Obstacle?,  // Why the work can't be done just before the flight, if it can't.
+  last_chance: Chance?,
+}
 
 // `flight` is a position in the aircraft's flights.
 pub type Verdict = clear | breaks(flight: Size, overruns: List<Overrun>)
@@ -54,7 +60,12 @@ fn overruns(
     legs = legs_for(inspections, index, aircraft, works)
     on_landing = aircraft.counters[index].after_legs(legs[..flight + 1])
     if inspection.limits.allow(on_landing, legs[flight].arrives) { continue }
-    found.push(Overrun { inspection: index, counters: on_landing })
+    found.push(Overrun {
+      inspection: index,
+      counters: on_landing,
+      obstacle: visits.obstacle(inspections, inspection, aircraft.stop(flight)),
+      last_chance: chances.last_chance(inspections, inspection, aircraft, flight),
+    })
   }
 
   found
