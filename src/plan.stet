@@ -13,6 +13,9 @@ pub data Inspection {
   stations: Map<Text, Hours>,  // The stations that are qualified for it.
 }
 
+// The inspections of each aircraft type.
+pub type Programs = Map<Text, List<Inspection>>
+
 pub data Flight { name: Text, from: Text, to: Text, departs: Minute, arrives: Minute }
   where departs < arrives
 
