@@ -32,6 +32,8 @@ pub data Aircraft {
   visits: List<Visit>,
 }
 
+pub data Plan { programs: Programs, fleet: List<Aircraft> }
+
 pub data Stop { station: Text, from: Minute, to: Minute }
 
 pub fn Inspection.covers(self, name: Str) -> Bool { @name == name or @includes.has(name) }
@@ -44,4 +46,34 @@ pub fn Aircraft.stop(self, at: Int) -> Stop {
   to = if at < @flights.size { @flights[at].departs } else { clock.last_minute }
   if at == 0 { return Stop { station: @station, from: @as_of, to } }
   Stop { station: @flights[at - 1].to, from: @flights[at - 1].arrives, to }
+}
+
+pub fn inspections_of(programs: Programs, model: Str) -> [Inspection] {
+  programs.get(model) else panic("an aircraft's type was checked when it was read")
+}
+
+// Returns the position of the first flight that leaves from a place or at a time where the aircraft
+// isn't on the ground.
+pub fn Aircraft.first_gap(self) -> Size? {
+  for at, flight in @flights {
+    stop = @stop(at)
+    if flight.from != stop.station or flight.departs < stop.from { return at }
+  }
+
+  none
+}
+
+// Says why the aircraft can't fly its flights one after another, or returns none if it can.
+pub fn Aircraft.route_problem(self) -> Text? {
+  at = try @first_gap()
+  flight = @flights[at]
+  stop = @stop(at)
+  since = clock.format_time(stop.from)
+  reason = if at == 0 {
+    "its plan starts at {stop.station} on {since}"
+  } else {
+    "{@flights[at - 1].name} takes it to {stop.station}, arriving {since}"
+  }
+
+  "{@tail} can't fly {flight.name} from {flight.from} on {clock.format_time(flight.departs)}: {reason}"
 }
