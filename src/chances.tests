@@ -4,7 +4,7 @@ import ./samples { hour, large, small }
 // Returns the last chance to do the small inspection before the last hop.
 fn before_last(hops: [(Int, Str)], limits: Limits = Limits { landings: 3 }) -> Chance? {
   inspections = samples.inspections(limits)
-  last_chance(inspections, inspections[small], samples.aircraft(hops), hops.size - 1)
+  last_chance(inspections, inspections[small], samples.aircraft(hops), :fly(hops.size - 1))
 }
 
 fn chance(inspection: Size, stop: Size, starts: Int, finished: Int) -> Chance {

@@ -52,6 +52,21 @@ pub fn Limits.is_broken(self, measure: Measure, counters: Counters, at: Minute) 
   @left(measure, counters, at) is some(left) and left < 0
 }
 
+pub fn Limits.is_reached(self, measure: Measure, counters: Counters, at: Minute) -> Bool {
+  @left(measure, counters, at) is some(left) and left <= 0
+}
+
+pub fn Limits.is_due(self, counters: Counters, at: Minute) -> Bool {
+  Measure.all.any(measure => @is_reached(measure, counters, at))
+}
+
+// Returns when the inspection falls due on an aircraft that stands still from `from` to `to`.
+pub fn Limits.due_while_standing(self, counters: Counters, from: Minute, to: Minute) -> Minute? {
+  if @is_due(counters, from) { return from }
+  due = from + try @left(:days, counters, from)
+  if due <= to { due } else { none }
+}
+
 pub fn Limits.allow(self, counters: Counters, at: Minute) -> Bool {
   not Measure.all.any(measure => @is_broken(measure, counters, at))
 }

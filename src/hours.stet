@@ -53,6 +53,11 @@ pub fn Hours.open_minutes(self, from: Minute, to: Minute) -> Int {
   @shifts.sum(shift => shift.minutes_before(to) - shift.minutes_before(from))
 }
 
+pub fn Hours.is_open(self, at: Minute) -> Bool {
+  in_week = (at + epoch_in_week).floor_mod(minutes_per_week)
+  @shifts.any(shift => shift.opens <= in_week < shift.closes)
+}
+
 // Returns when work that starts at `from` is finished, or none if that's after `to`.
 pub fn Hours.earliest_finish(self, from: Minute, to: Minute, needed: Amount) -> Minute? {
   require needed > 0

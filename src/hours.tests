@@ -52,6 +52,8 @@ test "agrees with a walk through every minute" (
     if rows.any(row => row.is_open(minute)) { open.push(minute) }
   }
 
+  expect hours.is_open(from) == rows.any(row => row.is_open(from))
+
   needed = extra + 1
   expect hours.open_minutes(from, to) == open.size
   expect hours.earliest_finish(from, to, needed) == open.get(needed - 1).map(last => last + 1)

@@ -2,9 +2,12 @@
 import cli
 import io
 import system
+import ./clock { Minute }
 import ./load
 import ./load_inspections
+import ./plan { Plan }
 import ./report
+import ./sheet { Invalid }
 
 const exit_trouble = 1
 const exit_bad_input = 2
@@ -13,9 +16,12 @@ const exit_output_lost = 3
 // Flies each aircraft's plan on paper, and finds where an inspection falls due that can't be done.
 // FOLDER holds inspections.csv, stations.csv, aircraft.csv, counters.csv, flights.csv and
 // visits.csv. Exits with 0 if all is clear, 1 if there's trouble, and 2 if the plan is refused.
-data Options { folder: cli.File }
+data Options {
+  folder: cli.File,
+  until: Text?,  // watch parked aircraft up to this UTC time, and not just to the last landing
+}
 
-Options is cli.Cli { folder as "FOLDER" }
+Options is cli.Cli { folder as "FOLDER", until as "--until TIME" }
 
 fn read_files(folder: Path) -> load.Files {
   load.Files {
@@ -28,6 +34,23 @@ fn read_files(folder: Path) -> load.Files {
   }
 }
 
+fn watch_until(loaded: Plan, option: Str?) -> Minute {
+  end = loaded.end()
+  text = option else return end
+  until = clock.parse_time(text)
+    else fail Invalid { message: "--until should be a UTC time such as 2027-01-17T23:59" }
+  if until < end {
+    fail Invalid { message: "--until is before the plan's end, {clock.format_time(end)}" }
+  }
+
+  until
+}
+
+fn check(files: load.Files, options: Options) -> report.Report {
+  loaded = load.read_plan(files)
+  report.check(loaded, watch_until(loaded, options.until))
+}
+
 fn stop_with(exit_code: u8, message: Str) -> u8 {
   io.report(exit_code, "duecheck: {system.unquoted_line(message)}")
 }
@@ -35,8 +58,7 @@ fn stop_with(exit_code: u8, message: Str) -> u8 {
 fn main() -> u8 {
   options = cli.read<Options>("duecheck") catch e { return cli.report(e) }
   files = read_files(options.folder.path()) catch e { return stop_with(exit_bad_input, "{e}") }
-  plan = load.read_plan(files) catch e { return stop_with(exit_bad_input, e.message) }
-  found = report.check(plan)
+  found = check(files, options) catch e { return stop_with(exit_bad_input, e.message) }
   io.write_stdout(found.text) catch e {
     return stop_with(exit_output_lost, "the report is incomplete: {e}")
   }

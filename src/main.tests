@@ -37,7 +37,7 @@ test "the example has a visit that's cut short when the station closes" with sce
 
     G-NSAB is clear
 
-    Trouble for 1 of 3 aircraft
+    Trouble for 1 of 3 aircraft, up to Fri 2027-01-15 18:00
 
     """
   with_example(() => {
@@ -64,6 +64,49 @@ test "each limit that a flight breaks is shown, and the soonest trouble is first
 
       G-NSAC BREAKS
       """)
+  })
+}
+
+test "an aircraft that's left where the work can't be done is grounded" with scenarios {
+  with_example(() => {
+    take_last_chance()
+    change("flights.csv", "NS202,G-NSAB,INV,LGW,2027-01-15 07:00,2027-01-15 08:40\n", "")
+    expect run_command("plan --until 2027-01-18T02:59").exit_code == 0
+
+    result = run_command("plan --until 2027-01-18T03:00")
+    expect result.exit_code == 1
+    expect result.stdout.starts_with("""
+      G-NSAB IS GROUNDED at INV, where its plan ends
+        Weekly: its limit of 8 days runs out on Mon 2027-01-18 03:00
+          It's due on Mon 2027-01-18 03:00, and INV isn't qualified for it
+          Last chance: Weekly at LGW before NS201, Tue 2027-01-12 06:00 to Tue 2027-01-12 09:00
+
+      """)
+  })
+}
+
+test "work that falls due at an open station is mentioned, but isn't trouble" with scenarios {
+  with_example(() => {
+    take_last_chance()
+    result = run_command("plan --until 2027-01-18T03:00")
+    expect result.exit_code == 0
+    expect result.stdout.contains("""
+      G-NSAB is clear
+        Weekly: its limit of 8 days runs out on Mon 2027-01-18 03:00
+          It's due on Mon 2027-01-18 03:00, and LGW can do it then, but it needs a visit
+
+      """)
+  })
+}
+
+test "--until can't cut the plan short" with scenarios {
+  with_example(() => {
+    expect run_command("plan --until 2027-01-15T17:59") == CommandResult {
+      exit_code: 2,
+      stderr: "duecheck: --until is before the plan's end, Fri 2027-01-15 18:00\n",
+    }
+
+    expect run_command("plan --until Friday").exit_code == 2
   })
 }
 

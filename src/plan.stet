@@ -36,6 +36,12 @@ pub data Plan { programs: Programs, fleet: List<Aircraft> }
 
 pub data Stop { station: Text, from: Minute, to: Minute }
 
+// Returns the time of the fleet's last landing, or the latest `as_of` if that's later.
+pub fn Plan.end(self) -> Minute {
+  @fleet.map(aircraft => aircraft.stop(aircraft.flights.size).from).max()
+    else panic("a plan has an aircraft")
+}
+
 pub fn Inspection.covers(self, name: Str) -> Bool { @name == name or @includes.has(name) }
 
 // Returns the time on the ground before the flight at position `at`. The stop after the last flight

@@ -4,7 +4,7 @@ import ./clock { Minute, format_length, format_time }
 import ./counters { Counters, Limits, Measure }
 import ./plan { Aircraft, Inspection, Plan }
 import ./visits { Obstacle }
-import ./week { Findings, Overrun, WastedVisit }
+import ./week { Due, Findings, Overrun, WastedVisit }
 
 pub data Report { text: Text, has_trouble: Bool }
 
@@ -40,7 +40,13 @@ fn describe_chance(inspections: [Inspection], aircraft: Aircraft, last_chance: C
   chance = last_chance else return "Last chance: none in this plan"
   place = "{inspections[chance.inspection].name} at {aircraft.stop(chance.stop).station}"
   times = "{format_time(chance.starts)} to {format_time(chance.finished)}"
-  "Last chance: {place} before {aircraft.flights[chance.stop].name}, {times}"
+  before = if aircraft.flights.get(chance.stop) is some(flight) {
+    " before {flight.name}"
+  } else {
+    ""
+  }
+
+  "Last chance: {place}{before}, {times}"
 }
 
 fn describe_overrun(
@@ -70,6 +76,34 @@ fn describe_overrun(
   lines
 }
 
+fn describe_due(
+  inspections: [Inspection],
+  aircraft: Aircraft,
+  station: Str,
+  due: Due,
+) -> List<Text> {
+  inspection = inspections[due.inspection]
+  var lines = List<Text>()
+  for measure in Measure.all {
+    if inspection.limits.is_reached(measure, due.counters, due.at) {
+      lines.push("  {inspection.name}: {describe_limit(measure, inspection.limits, due.counters)}")
+    }
+  }
+
+  ability = match due.readiness {
+    :open => "can do it then, but it needs a visit"
+    :closed => "is closed for that work then"
+    :not_qualified => "isn't qualified for it"
+  }
+
+  lines.push("    It's due on {format_time(due.at)}, and {station} {ability}")
+  if due.readiness is not :open {
+    lines.push("    {describe_chance(inspections, aircraft, due.last_chance)}")
+  }
+
+  lines
+}
+
 fn describe_wasted(inspections: [Inspection], wasted: WastedVisit) -> Text {
   visit = wasted.visit
   booking = "{inspections[visit.inspection].name} visit on {format_time(visit.starts)}"
@@ -79,7 +113,18 @@ fn describe_wasted(inspections: [Inspection], wasted: WastedVisit) -> Text {
 fn section(inspections: [Inspection], aircraft: Aircraft, findings: Findings) -> Section {
   wasted = findings.wasted.map(each => describe_wasted(inspections, each))
   match findings.verdict {
-    :clear => Section { trouble_at: none, lines: ["{aircraft.tail} is clear"] + wasted }
+    :completes(dues) => {
+      station = aircraft.stop(aircraft.flights.size).station
+      trouble_at = dues.first_where(due => due.readiness is not :open)?.at
+      title = if trouble_at is none {
+        "{aircraft.tail} is clear"
+      } else {
+        "{aircraft.tail} IS GROUNDED at {station}, where its plan ends"
+      }
+
+      details = dues.flat_map(due => describe_due(inspections, aircraft, station, due))
+      Section { trouble_at, lines: [title] + details + wasted }
+    }
     :breaks(at, overruns) => {
       flight = aircraft.flights[at]
       times = "{format_time(flight.departs)} to {format_time(flight.arrives)}"
@@ -91,10 +136,10 @@ fn section(inspections: [Inspection], aircraft: Aircraft, findings: Findings) ->
 }
 
 // Checks every aircraft. The soonest trouble comes first, and the rest keep their order.
-pub fn check(checked: Plan) -> Report {
+pub fn check(checked: Plan, until: Minute) -> Report {
   var sections = checked.fleet.map(aircraft => {
     inspections = plan.inspections_of(checked.programs, aircraft.model)
-    section(inspections, aircraft, week.fly(inspections, aircraft))
+    section(inspections, aircraft, week.fly(inspections, aircraft, until))
   })
 
   sections.sort_by(each => each.trouble_at else Int.max_value())
@@ -102,6 +147,6 @@ pub fn check(checked: Plan) -> Report {
   var text = ""
   for each in sections { text.add("{each.lines.join("\n")}\n\n") }
   troubled = sections.count(each => each.trouble_at is not none)
-  text.add("Trouble for {troubled} of {sections.size} aircraft\n")
+  text.add("Trouble for {troubled} of {sections.size} aircraft, up to {format_time(until)}\n")
   Report { text, has_trouble: troubled > 0 }
 }

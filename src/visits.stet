@@ -9,6 +9,8 @@ pub type Obstacle =
   | too_short(ground_minutes: Int)
   | closed(open_minutes: Int)
 
+pub type Readiness = open | closed | not_qualified
+
 pub type Attempt = finished(Minute) | blocked(Obstacle)
 
 // An inspection that was done, during the stop at position `stop`.
@@ -40,6 +42,25 @@ pub fn obstacle(inspections: [Inspection], needed: Inspection, stop: Stop) -> Ob
   }
 
   reason
+}
+
+// Returns whether a station could work on an inspection at some minute, even as part of a larger
+// one.
+pub fn readiness(
+  inspections: [Inspection],
+  needed: Inspection,
+  station: Str,
+  at: Minute,
+) -> Readiness {
+  var found = Readiness.not_qualified
+  for inspection in inspections {
+    if not inspection.covers(needed.name) { continue }
+    hours = inspection.stations.get(station) else continue
+    if hours.is_open(at) { return :open }
+    found = :closed
+  }
+
+  found
 }
 
 // Returns the part of a stop that a visit was booked for, if there is one.

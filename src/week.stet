@@ -3,7 +3,7 @@ import ./chances { Chance }
 import ./clock { Minute }
 import ./counters { Counters, Leg }
 import ./plan { Aircraft, Flight, Inspection, Visit }
-import ./visits { Obstacle, Work }
+import ./visits { Obstacle, Readiness, Work }
 
 pub data WastedVisit { visit: Visit, obstacle: Obstacle }
 
@@ -15,8 +15,19 @@ pub data Overrun {
   last_chance: Chance?,
 }
 
-// `flight` is a position in the aircraft's flights.
-pub type Verdict = clear | breaks(flight: Size, overruns: List<Overrun>)
+// An inspection that falls due at the time `at`, where the last flight has left the aircraft.
+pub data Due {
+  inspection: Size,
+  counters: Counters,
+  at: Minute,
+  readiness: Readiness,
+  last_chance: Chance?,
+}
+
+pub type Verdict =
+  // `flight` is a position in the aircraft's flights.
+  | breaks(flight: Size, overruns: List<Overrun>)
+  | completes(List<Due>)
 
 pub data Findings { verdict: Verdict, wasted: List<WastedVisit> }
 
@@ -64,15 +75,42 @@ fn overruns(
       inspection: index,
       counters: on_landing,
       obstacle: visits.obstacle(inspections, inspection, aircraft.stop(flight)),
-      last_chance: chances.last_chance(inspections, inspection, aircraft, flight),
+      last_chance: chances.last_chance(inspections, inspection, aircraft, :fly(flight)),
     })
   }
 
   found
 }
 
-// `inspections` are those of the aircraft's type.
-pub fn fly(inspections: [Inspection], aircraft: Aircraft) -> Findings {
+fn due_at_end(
+  inspections: [Inspection],
+  aircraft: Aircraft,
+  works: [Work],
+  until: Minute,
+) -> List<Due> {
+  last = aircraft.flights.size
+  stop = aircraft.stop(last)
+  var found = List<Due>()
+  for index, inspection in inspections {
+    resets = visits.resets(inspections, inspection.name, works, last + 1)
+    standing = aircraft.counters[index].after_legs(legs_of(aircraft.flights, resets))
+      .after_stop(resets[last])
+    at = inspection.limits.due_while_standing(standing, stop.from, until) else continue
+    found.push(Due {
+      inspection: index,
+      counters: standing,
+      at,
+      readiness: visits.readiness(inspections, inspection, stop.station, at),
+      last_chance: chances.last_chance(inspections, inspection, aircraft, :stand(at)),
+    })
+  }
+
+  found.sorted_by(due => due.at)
+}
+
+// `inspections` are those of the aircraft's type. After its last flight, the aircraft is taken to
+// stand where it is up to the time `until`.
+pub fn fly(inspections: [Inspection], aircraft: Aircraft, until: Minute) -> Findings {
   var works = List<Work>(), wasted = List<WastedVisit>()
   for visit in aircraft.visits {
     match visits.outcome(inspections, aircraft, visit) {
@@ -83,7 +121,7 @@ pub fn fly(inspections: [Inspection], aircraft: Aircraft) -> Findings {
 
   verdict: Verdict = match first_bad_flight(inspections, aircraft, works) {
     some(flight) => :breaks(flight, overruns(inspections, aircraft, works, flight))
-    none => :clear
+    none => :completes(due_at_end(inspections, aircraft, works, until))
   }
 
   Findings { verdict, wasted }

@@ -4,7 +4,7 @@ import ./samples { hour, large, small }
 // Four flights, with a night at BASE after the second.
 fn fly_two_days(limits: Limits, large_limits: Limits, booked: [Visit]) -> Findings {
   hops: List<(Int, Str)> = [(6, "OUT"), (9, "BASE"), (30, "OUT"), (33, "BASE")]
-  fly(samples.inspections(limits, large_limits), samples.aircraft(hops, booked))
+  fly(samples.inspections(limits, large_limits), samples.aircraft(hops, booked), hour(34))
 }
 
 fn broken(findings: Findings) -> (Int, List<Int>)? {
@@ -24,7 +24,8 @@ test "every inspection that the flight breaks is named" {
 
 test "a large visit clears both inspections, and a small one only itself" {
   limits = Limits { landings: 3 }
-  expect fly_two_days(limits, limits, [samples.visit("BASE", large, 12, 18)]).verdict is :clear
+  expect fly_two_days(limits, limits, [samples.visit("BASE", large, 12, 18)]).verdict
+    == :completes([])
   expect broken(fly_two_days(limits, limits, [samples.visit("BASE", small, 12, 18)]))
     == (3, [large])
 }
@@ -41,10 +42,45 @@ test "days count from when the work was finished, and not from the end of the bo
   findings = fly(
     samples.inspections(limits),
     samples.aircraft([(26, "OUT")], [samples.visit("BASE", small, 0, 26)]),
+    hour(27),
   )
   expect findings.verdict is :breaks(0, [overrun]) and overrun.counters.last_done == hour(2)
 }
 
 test "an aircraft with no flights breaks nothing" {
-  expect fly(samples.inspections(Limits { landings: 1 }), samples.aircraft([])).verdict is :clear
+  expect fly(samples.inspections(Limits { landings: 1 }), samples.aircraft([]), hour(0)).verdict
+    == :completes([])
+}
+
+// The only flight lands at `station` at 07:00.
+fn due_after_one_flight(
+  station: Str,
+  limits: Limits,
+  until: Int,
+  booked: [Visit] = [],
+) -> List<Due> {
+  findings = fly(samples.inspections(limits), samples.aircraft([(6, station)], booked), hour(until))
+  :completes(dues) = findings.verdict else panic("no flight breaks a limit")
+  dues
+}
+
+test "a limit that's reached on the last landing falls due there" {
+  dues = due_after_one_flight("OUT", each(Limits { landings: 1 }, Limits { minutes: 60 }), 7)
+  expect dues is [due] and due.at == hour(7) and due.readiness == :not_qualified
+  expect due_after_one_flight("OUT", Limits { landings: 2, minutes: 61 }, 99).is_empty()
+}
+
+test "days run out on a parked aircraft, at an hour when the station may be closed" {
+  expect due_after_one_flight("LINE", Limits { days: 1 }, 23).is_empty()
+  expect due_after_one_flight("LINE", Limits { days: 1 }, 24) is [due]
+    and due.readiness == :closed
+    and due.last_chance
+      == Chance { inspection: small, stop: 1, starts: hour(16), finished: hour(18) }
+  expect due_after_one_flight("HEAVY", Limits { days: 1 }, 24) is [other]
+    and other.readiness == :open
+}
+
+test "a visit after the last flight takes care of what's due" {
+  visit = samples.visit("LINE", small, 32, 34)
+  expect due_after_one_flight("LINE", Limits { landings: 1, days: 1 }, 30, [visit]).is_empty()
 }
