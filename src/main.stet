@@ -8,6 +8,7 @@ import ./load_inspections
 import ./plan { Plan }
 import ./report
 import ./sheet { Invalid }
+import ./swaps
 
 const exit_trouble = 1
 const exit_bad_input = 2
@@ -18,10 +19,13 @@ const exit_output_lost = 3
 // visits.csv. Exits with 0 if all is clear, 1 if there's trouble, and 2 if the plan is refused.
 data Options {
   folder: cli.File,
-  until: Text?,  // watch parked aircraft up to this UTC time, and not just to the last landing
+  swaps: List<Text>,  // first have two aircraft exchange their flights from this UTC time on
+  until: Text?,       // watch parked aircraft up to this UTC time, and not just to the last landing
 }
 
-Options is cli.Cli { folder as "FOLDER", until as "--until TIME" }
+Options is cli.Cli {
+  folder as "FOLDER", swaps as "--swap TAIL,TAIL,TIME", until as "--until TIME"
+}
 
 fn read_files(folder: Path) -> load.Files {
   load.Files {
@@ -47,7 +51,8 @@ fn watch_until(loaded: Plan, option: Str?) -> Minute {
 }
 
 fn check(files: load.Files, options: Options) -> report.Report {
-  loaded = load.read_plan(files)
+  var loaded = load.read_plan(files)
+  for request in options.swaps { swaps.apply(edit loaded, request) }
   report.check(loaded, watch_until(loaded, options.until))
 }
 

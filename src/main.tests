@@ -99,6 +99,23 @@ test "work that falls due at an open station is mentioned, but isn't trouble" wi
   })
 }
 
+test "a swap on Tuesday leaves an aircraft far from the hangar on Friday" with scenarios {
+  with_example(() => {
+    take_last_chance()
+    result = run_command("plan --swap G-NSAA,G-NSAB,2027-01-12T06:00")
+    expect result.exit_code == 1
+    expect result.stdout.starts_with("""
+      G-NSAA BREAKS A LIMIT on NS202 INV-LGW, Fri 2027-01-15 07:00 to Fri 2027-01-15 08:40
+        A-check: 751:20 flying hours, against a limit of 750:00
+          It can't be done just before this flight: INV isn't qualified for it
+          Last chance: A-check at LGW before NS201, Mon 2027-01-11 22:00 to Tue 2027-01-12 06:00
+        The A-check visit on Wed 2027-01-13 20:00 resets nothing: the aircraft isn't at LGW then
+
+      G-NSAB is clear
+      """)
+  })
+}
+
 test "--until can't cut the plan short" with scenarios {
   with_example(() => {
     expect run_command("plan --until 2027-01-15T17:59") == CommandResult {
