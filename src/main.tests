@@ -143,6 +143,37 @@ test "a plan that's refused prints no report" with scenarios {
   })
 }
 
+test "a damaged file ends in a report or a refusal, and never a crash" (
+  file: u8,
+  position: u16,
+  new_byte: u8?,
+) with scenarios {
+  (name, bytes) = example[Int(file) % example.size]
+  var damaged = copy bytes
+  at = Int(position) % damaged.size
+  if new_byte is some(byte) { damaged[at] = byte } else { damaged.truncate(at) }
+  with_example(() => {
+    write_file("plan/{name}", damaged)
+    result = run_command("plan")
+    if result.exit_code == 2 {
+      expect result.stdout.is_empty() and result.stderr.starts_with("duecheck: ")
+    } else {
+      expect result.exit_code == if result.stdout.contains("Trouble for 0 of") { 0 } else { 1 }
+    }
+  })
+}
+
+test "the first and last times that can be written are handled" with scenarios {
+  with_example(() => {
+    take_last_chance()
+    change("inspections.csv", "750,600,120", "71582788:15,4294967295,4294967295")
+    change("counters.csv", "2027-01-09 02:00", "0000-01-01 00:00")
+    change("visits.csv", "2027-01-14 05:00", "9999-12-31 23:59")
+    result = run_command("plan --until 9999-12-31T23:59")
+    expect result.exit_code == 1 and result.stdout.contains("runs out on Sun 0000-01-09 00:00")
+  })
+}
+
 test "a report that's lost isn't taken for a clear one" with scenarios {
   with_example(() => {
     take_last_chance()

@@ -16,8 +16,7 @@ fn describe_limit(measure: Measure, limits: Limits, counted: Counters) -> Text {
   match (measure, limits) {
     (:hours, Limits { minutes: some(limit), .. }) =>
       "{format_length(counted.minutes)} flying hours, against a limit of {format_length(limit)}"
-    (:landings, Limits { landings: some(limit), .. }) =>
-      "{counted.landings.with_noun("landing", "landings")}, against a limit of {limit}"
+    (:landings, Limits { landings: some(limit), .. }) => "{counted.landings.with_noun("landing", "landings")}, against a limit of {limit.with_commas()}"
     (:days, Limits { days: some(limit), .. }) => {
       ends = format_time(counted.last_done + limit * clock.minutes_per_day)
       "its limit of {limit.with_noun("day", "days")} runs out on {ends}"

@@ -1,0 +1,50 @@
+#!/usr/bin/env python3
+"""Runs the built program on a week for a fleet that's larger than any real airline's."""
+import datetime
+import os
+import subprocess
+
+AIRCRAFT = 2000
+FLIGHTS = 56  # Eight a day, of 90 minutes each, between HUB and an outstation.
+INSPECTIONS = 20
+
+
+def time(minutes):
+    return f"{datetime.datetime(2027, 1, 11) + datetime.timedelta(minutes=minutes):%Y-%m-%d %H:%M}"
+
+
+def write(name, header, rows):
+    with open(f"{name}.csv", "w") as file:
+        file.write("\n".join([header, *rows]) + "\n")
+
+
+def flight(tail, number):
+    route = f"S{tail % 200},HUB" if number % 2 else f"HUB,S{tail % 200}"
+    departs = number // 8 * 1440 + 360 + number % 8 * 120
+    return f"F{number},T{tail},{route},{time(departs)},{time(departs + 90)}"
+
+
+# Each inspection includes the one before it. Only I0 is booked, on every night.
+tails = range(AIRCRAFT)
+kinds = range(INSPECTIONS)
+write("inspections", "type,inspection,hours,landings,days,ground_time,includes",
+      (f"M,I{k},900,1000,30,{k + 1}:00,{f'I{k - 1}' if k else ''}" for k in kinds))
+write("stations", "station,type,inspection,days,opens,closes",
+      (f"HUB,M,I{k},daily,20:00,06:00" for k in kinds))
+write("aircraft", "tail,type,station,as_of", (f"T{t},M,HUB,{time(0)}" for t in tails))
+write("flights", "flight,tail,from,to,departs,arrives",
+      (flight(t, n) for n in range(FLIGHTS) for t in tails))
+write("visits", "tail,station,inspection,starts,ends",
+      (f"T{t},HUB,I0,{time(d * 1440)},{time(d * 1440 + 300)}" for t in tails for d in range(7)))
+
+# An odd tail has one landing too few left for its week, and an even one has one to spare.
+write("counters", "tail,inspection,hours,landings,last_done",
+      (f"T{t},I{k},0,{1000 - FLIGHTS + (1 if t % 2 else -1)},{time(0)}"
+       for t in tails for k in kinds))
+
+run = subprocess.run([os.environ["PROGRAM"], "."], capture_output=True, text=True, timeout=60)
+assert run.returncode == 1, run.stderr
+assert run.stdout.count("BREAKS A LIMIT on F55 ") == AIRCRAFT // 2
+overruns = run.stdout.count("1,001 landings, against a limit of 1,000")
+assert overruns == AIRCRAFT // 2 * (INSPECTIONS - 1)
+assert run.stdout.count(" is clear\n") == AIRCRAFT // 2
