@@ -11,6 +11,7 @@ pub data Shift { opens: WeekMinute, closes: WeekMinute } where opens < closes
 
 // The shifts are in order and don't overlap, so no minute is counted twice.
 pub type Hours { shifts: List<Shift> }
+  claim are_apart(@shifts)
 
 // Returns the shift that opens on `day`. If it doesn't close later that day, it closes on the next.
 // One that runs past Sunday's end comes in two parts.
@@ -32,6 +33,8 @@ pub fn shifts_on(day: Weekday, opens: Amount, closes: Amount) -> List<Shift> {
 pub fn Hours.new(shifts: [Shift]) -> Hours {
   var apart = List<Shift>(), covered = 0
   for shift in shifts.sorted_by(shift => shift.opens) {
+    invariant are_apart(apart), every earlier in apart { earlier.closes <= covered }
+
     if shift.closes <= covered { continue }
     apart.push(Shift { opens: max(shift.opens, covered), closes: shift.closes })
     covered = shift.closes
@@ -42,6 +45,8 @@ pub fn Hours.new(shifts: [Shift]) -> Hours {
 
 // Counts the shift's minutes from the Monday before 1970 up to `at`. It's negative before then.
 fn Shift.minutes_before(self, at: Minute) -> Int {
+  claim result == shift_total(self, at)
+
   weeks = (at + epoch_in_week).floor_div(minutes_per_week)
   in_week = (at + epoch_in_week).floor_mod(minutes_per_week)
   weeks * (@closes - @opens) + in_week.clamp(@opens, @closes) - @opens
@@ -49,11 +54,16 @@ fn Shift.minutes_before(self, at: Minute) -> Int {
 
 // Counts the open minutes from `from` up to `to`.
 pub fn Hours.open_minutes(self, from: Minute, to: Minute) -> Int {
+  claim result == open_count(self, from, to)
+
   if to <= from { return 0 }
+  proof totals_count_open_minutes(self, from, to)
   @shifts.sum(shift => shift.minutes_before(to) - shift.minutes_before(from))
 }
 
 pub fn Hours.is_open(self, at: Minute) -> Bool {
+  claim result == is_open_at(self, at)
+
   in_week = (at + epoch_in_week).floor_mod(minutes_per_week)
   @shifts.any(shift => shift.opens <= in_week < shift.closes)
 }
@@ -61,6 +71,13 @@ pub fn Hours.is_open(self, at: Minute) -> Bool {
 // Returns when work that starts at `from` is finished, or none if that's after `to`.
 pub fn Hours.earliest_finish(self, from: Minute, to: Minute, needed: Amount) -> Minute? {
   require needed > 0
+
+  claim (result is none) == (open_count(self, from, to) < needed)
+  claim if result is some(finish) {
+    from < finish <= to
+      and open_count(self, from, finish) >= needed
+      and open_count(self, from, finish - 1) < needed
+  }
 
   if @open_minutes(from, to) < needed { return none }
   from + (to - from).partition_point(length => @open_minutes(from, from + length) < needed)
@@ -71,6 +88,76 @@ pub fn Hours.earliest_finish(self, from: Minute, to: Minute, needed: Amount) -> 
 pub fn Hours.latest_start(self, from: Minute, to: Minute, needed: Amount) -> Minute? {
   require needed > 0
 
+  claim (result is none) == (open_count(self, from, to) < needed)
+  claim if result is some(start) {
+    from <= start < to
+      and open_count(self, start, to) >= needed
+      and open_count(self, start + 1, to) < needed
+  }
+
   if @open_minutes(from, to) < needed { return none }
   to - (to - from).partition_point(length => @open_minutes(to - length, to) < needed)
+}
+
+spec fn are_apart(shifts: [Shift]) -> Bool {
+  every later in 0..shifts.size {
+    every earlier in 0..later { shifts[earlier].closes <= shifts[later].opens }
+  }
+}
+
+spec fn is_in_shift(shift: Shift, at: Int) -> Bool {
+  shift.opens <= (at + epoch_in_week).floor_mod(minutes_per_week) < shift.closes
+}
+
+pub spec fn is_open_at(hours: Hours, at: Int) -> Bool {
+  any shift in hours.shifts { is_in_shift(shift, at) }
+}
+
+// Counts the open minutes one at a time.
+pub spec fn open_count(hours: Hours, from: Int, to: Int) -> Int {
+  claim 0 <= result <= max(to - from, 0)
+  decreases to - from
+
+  if to <= from { return 0 }
+  open_count(hours, from, to - 1) + if is_open_at(hours, to - 1) { 1 } else { 0 }
+}
+
+spec fn shift_total(shift: Shift, at: Int) -> Int {
+  weeks = (at + epoch_in_week).floor_div(minutes_per_week)
+  in_week = (at + epoch_in_week).floor_mod(minutes_per_week)
+  weeks * (shift.closes - shift.opens) + min(max(in_week, shift.opens), shift.closes) - shift.opens
+}
+
+spec fn total_between(shifts: [Shift], from: Int, to: Int) -> Int {
+  shifts.sum(shift => shift_total(shift, to) - shift_total(shift, from))
+}
+
+proof fn shift_total_steps(shift: Shift, at: Int) {
+  claim shift_total(shift, at + 1)
+    == shift_total(shift, at) + if is_in_shift(shift, at) { 1 } else { 0 }
+}
+
+// One more minute adds to at most one shift's total, since the shifts are apart.
+proof fn total_steps(shifts: [Shift], from: Int, at: Int) {
+  require are_apart(shifts)
+
+  claim total_between(shifts, from, at + 1)
+    == total_between(shifts, from, at)
+      + if any shift in shifts { is_in_shift(shift, at) } { 1 } else { 0 }
+
+  if shifts.last() is some(last) {
+    total_steps(shifts[..shifts.size - 1], from, at)
+    shift_total_steps(last, at)
+  }
+}
+
+proof fn totals_count_open_minutes(hours: Hours, from: Int, to: Int) {
+  require from <= to
+  claim total_between(hours.shifts, from, to) == open_count(hours, from, to)
+  decreases to - from
+
+  if from < to {
+    totals_count_open_minutes(hours, from, to - 1)
+    total_steps(hours.shifts, from, to - 1)
+  }
 }
