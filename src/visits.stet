@@ -1,5 +1,6 @@
 // Decides which visits get their work done, and which counters that resets.
 import ./clock { Minute }
+import ./hours { open_count }
 import ./plan { Aircraft, Inspection, Stop, Visit }
 
 // Why an inspection can't be done in some stretch of time.
@@ -20,6 +21,13 @@ pub type Outcome = done(Work) | wasted(Obstacle)
 
 // Tries to do an inspection during a stop, starting as soon as the station is open.
 pub fn attempt(inspection: Inspection, stop: Stop) -> Attempt {
+  claim (result is :finished(_)) == fits(inspection, stop.station, stop.from, stop.to)
+  claim if result is :finished(finished) {
+    finished <= stop.to
+      and fits(inspection, stop.station, stop.from, finished)
+      and not fits(inspection, stop.station, stop.from, finished - 1)
+  }
+
   hours = inspection.stations.get(stop.station) else return :blocked(:not_qualified)
   needed = inspection.ground_minutes
   if stop.to - stop.from < needed { return :blocked(:too_short(stop.to - stop.from)) }
@@ -73,8 +81,27 @@ fn booked_part(stop: Stop, visit: Visit) -> Stop? {
 // A booking may span several stops. The work is then done once, in the first that it fits. If it
 // fits none, the reason is taken from the longest.
 pub fn outcome(inspections: [Inspection], aircraft: Aircraft, visit: Visit) -> Outcome {
+  require visit.inspection < inspections.size
+
+  spec booked = inspections[visit.inspection]
+  claim if result is :done(work) {
+    work.inspection == visit.inspection and is_suitable(booked, aircraft, visit, work.stop)
+  }
+
+  claim if result is :wasted(_) {
+    every at in 0..aircraft.flights.size + 1 { not is_suitable(booked, aircraft, visit, at) }
+  }
+
+  // The harm to rule out: work is never credited in the air, or in less than its ground time.
+  claim if result is :done(work) {
+    work.finished - max(aircraft.stop(work.stop).from, visit.starts) >= booked.ground_minutes
+      and work.finished <= min(aircraft.stop(work.stop).to, visit.ends)
+  }
+
   var wasted_by = Obstacle.away, longest = 0
   for at in 0..aircraft.flights.size + 1 {
+    invariant every earlier in 0..at { not is_suitable(booked, aircraft, visit, earlier) }
+
     part = booked_part(aircraft.stop(at), visit) else continue
     match attempt(inspections[visit.inspection], part) {
       :finished(finished) => return :done(Work { inspection: visit.inspection, stop: at, finished })
@@ -92,13 +119,65 @@ pub fn outcome(inspections: [Inspection], aircraft: Aircraft, visit: Visit) -> O
 // Returns, for each of an aircraft's stops, the last time in it that the named inspection was done,
 // alone or as part of a larger one.
 pub fn resets(inspections: [Inspection], name: Str, works: [Work], stops: Size) -> List<Minute?> {
+  claim result.size == stops
+  claim every stop in 0..stops {
+    is_latest_reset(result[stop], inspections, name, works, stop)
+  }
+
   var latest = List<Minute?>()
   latest.grow_to(stops, none)
-  for work in works {
+  for at, work in works {
+    invariant latest.size == stops
+    invariant every stop in 0..stops {
+      is_latest_reset(latest[stop], inspections, name, works[..at], stop)
+    }
+
     if not inspections[work.inspection].covers(name) { continue }
     if latest[work.stop] is some(other) and other >= work.finished { continue }
     latest[work.stop] = work.finished
   }
 
   latest
+}
+
+// The station is qualified, and is open for long enough between the two times.
+pub spec fn fits(inspection: Inspection, station: Str, from: Int, to: Int) -> Bool {
+  inspection.stations.get(station) is some(hours)
+    and open_count(hours, from, to) >= inspection.ground_minutes
+}
+
+// The stop at position `at` is at the visit's station, and the work fits in the booked part of it.
+pub spec fn is_suitable(inspection: Inspection, aircraft: Aircraft, visit: Visit, at: Int) -> Bool {
+  flights = aircraft.flights
+  if at < 0 or at > flights.size { return false }
+  station = if at == 0 { aircraft.station } else { flights[at - 1].to }
+  landed = if at == 0 { aircraft.as_of } else { flights[at - 1].arrives }
+  leaves = if at == flights.size { visit.ends } else { flights[at].departs }
+  station == visit.station
+    and fits(inspection, station, max(landed, visit.starts), min(leaves, visit.ends))
+}
+
+spec fn is_reset_by(work: Work, inspections: [Inspection], name: Str, stop: Int) -> Bool {
+  work.stop == stop
+    and inspections.get(work.inspection) is some(done)
+    and (done.name == name or done.includes.has(name))
+}
+
+pub spec fn is_latest_reset(
+  reset: Minute?,
+  inspections: [Inspection],
+  name: Str,
+  works: [Work],
+  stop: Int,
+) -> Bool {
+  (every work in works {
+    if is_reset_by(work, inspections, name, stop) {
+      reset is some(latest) and work.finished <= latest
+    }
+  })
+    and if reset is some(latest) {
+      any work in works {
+        is_reset_by(work, inspections, name, stop) and work.finished == latest
+      }
+    }
 }
