@@ -61,6 +61,14 @@ pub fn inspections_of(programs: Programs, model: Str) -> [Inspection] {
 // Returns the position of the first flight that leaves from a place or at a time where the aircraft
 // isn't on the ground.
 pub fn Aircraft.first_gap(self) -> Size? {
+  claim (result is none) == every at, flight in @flights {
+    if at == 0 {
+      flight.from == @station and flight.departs >= @as_of
+    } else {
+      flight.from == @flights[at - 1].to and flight.departs >= @flights[at - 1].arrives
+    }
+  }
+
   for at, flight in @flights {
     stop = @stop(at)
     if flight.from != stop.station or flight.departs < stop.from { return at }

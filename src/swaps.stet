@@ -5,6 +5,20 @@ import ./sheet { Invalid }
 
 // Exchanges the flights that depart at or after `from`. Counters and visits stay with the aircraft.
 fn exchange_flights(edit first: Aircraft, edit second: Aircraft, from: Minute) {
+  claim identical(first, Aircraft { ..old first, flights: first.flights })
+  claim identical(second, Aircraft { ..old second, flights: second.flights })
+
+  // No flight is lost, and none is given to both.
+  claim first.flights.size + second.flights.size
+    == (old first).flights.size + (old second).flights.size
+  claim every flight in (old first).flights {
+    if flight.departs < from { first.flights.has(flight) } else { second.flights.has(flight) }
+  }
+
+  claim every flight in (old second).flights {
+    if flight.departs < from { second.flights.has(flight) } else { first.flights.has(flight) }
+  }
+
   for_second = first.flights.filter(flight => flight.departs >= from)
   for_first = second.flights.filter(flight => flight.departs >= from)
   first.flights = first.flights.filter(flight => flight.departs < from) + for_first

@@ -1,7 +1,7 @@
 // Flies one aircraft's plan on paper, and finds the first thing that goes wrong.
 import ./chances { Chance }
 import ./clock { Minute }
-import ./counters { Counters, Leg }
+import ./counters { Counters, Leg, lands_within }
 import ./plan { Aircraft, Flight, Inspection, Visit }
 import ./visits { Obstacle, Readiness, Work }
 
@@ -31,6 +31,28 @@ pub type Verdict =
 
 pub data Findings { verdict: Verdict, wasted: List<WastedVisit> }
 
+data Judged { works: List<Work>, wasted: List<WastedVisit> }
+
+fn judge_visits(inspections: [Inspection], aircraft: Aircraft) -> Judged {
+  claim every work in result.works {
+    any visit in aircraft.visits { visits.outcome(inspections, aircraft, visit) == :done(work) }
+  }
+
+  claim every visit in aircraft.visits {
+    if visits.outcome(inspections, aircraft, visit) is :done(work) { result.works.has(work) }
+  }
+
+  var works = List<Work>(), wasted = List<WastedVisit>()
+  for visit in aircraft.visits {
+    match visits.outcome(inspections, aircraft, visit) {
+      :done(work) => works.push(work)
+      :wasted(obstacle) => wasted.push(WastedVisit { visit, obstacle })
+    }
+  }
+
+  Judged { works, wasted }
+}
+
 fn legs_of(flights: [Flight], resets: [Minute?]) -> List<Leg> {
   List.filled_by(flights.size, at => {
     Leg { reset: resets[at], departs: flights[at].departs, arrives: flights[at].arrives }
@@ -44,16 +66,35 @@ fn legs_for(
   aircraft: Aircraft,
   works: [Work],
 ) -> List<Leg> {
+  claim is_track(result, inspections, inspections[index].name, aircraft, works)
+
   stops = aircraft.flights.size + 1
   legs_of(aircraft.flights, visits.resets(inspections, inspections[index].name, works, stops))
 }
 
+// Returns an aircraft's flights as each inspection sees them.
+fn tracks_of(inspections: [Inspection], aircraft: Aircraft, works: [Work]) -> List<List<Leg>> {
+  claim result.size == inspections.size
+  claim every index, inspection in inspections {
+    is_track(result[index], inspections, inspection.name, aircraft, works)
+  }
+
+  List.filled_by(inspections.size, index => legs_for(inspections, index, aircraft, works))
+}
+
 // Returns the position of the first flight that breaks a limit of any inspection.
-fn first_bad_flight(inspections: [Inspection], aircraft: Aircraft, works: [Work]) -> Size? {
+fn first_bad_flight(inspections: [Inspection], starts: [Counters], tracks: [List<Leg>]) -> Size? {
+  require starts.size == inspections.size, tracks.size == inspections.size
+
+  claim if result is some(flight) { breaks_some_limit(inspections, starts, tracks, flight) }
+  claim are_safe_before(inspections, starts, tracks, result else Int.max_value())
+
   var first: Size? = none
-  for index, inspection in inspections {
-    legs = legs_for(inspections, index, aircraft, works)
-    found = counters.first_break(inspection.limits, aircraft.counters[index], legs) else continue
+  for index, legs in tracks {
+    invariant if first is some(flight) { breaks_some_limit(inspections, starts, tracks, flight) }
+    invariant are_safe_before(inspections, starts, tracks[..index], first else Int.max_value())
+
+    found = counters.first_break(inspections[index].limits, starts[index], legs) else continue
     first = min(first else found, found)
   }
 
@@ -63,12 +104,12 @@ fn first_bad_flight(inspections: [Inspection], aircraft: Aircraft, works: [Work]
 fn overruns(
   inspections: [Inspection],
   aircraft: Aircraft,
-  works: [Work],
+  tracks: [List<Leg>],
   flight: Size,
 ) -> List<Overrun> {
   var found = List<Overrun>()
   for index, inspection in inspections {
-    legs = legs_for(inspections, index, aircraft, works)
+    legs = tracks[index]
     on_landing = aircraft.counters[index].after_legs(legs[..flight + 1])
     if inspection.limits.allow(on_landing, legs[flight].arrives) { continue }
     found.push(Overrun {
@@ -111,18 +152,72 @@ fn due_at_end(
 // `inspections` are those of the aircraft's type. After its last flight, the aircraft is taken to
 // stand where it is up to the time `until`.
 pub fn fly(inspections: [Inspection], aircraft: Aircraft, until: Minute) -> Findings {
-  var works = List<Work>(), wasted = List<WastedVisit>()
-  for visit in aircraft.visits {
-    match visits.outcome(inspections, aircraft, visit) {
-      :done(work) => works.push(work)
-      :wasted(obstacle) => wasted.push(WastedVisit { visit, obstacle })
+  claim if judge_visits(inspections, aircraft) returns judged {
+    if tracks_of(inspections, aircraft, judged.works) returns legs {
+      match result.verdict {
+        :breaks(flight, _) => breaks_some_limit(inspections, aircraft.counters, legs, flight)
+          and are_safe_before(inspections, aircraft.counters, legs, flight)
+        :completes(_) =>
+          are_safe_before(inspections, aircraft.counters, legs, aircraft.flights.size)
+      }
     }
   }
 
-  verdict: Verdict = match first_bad_flight(inspections, aircraft, works) {
-    some(flight) => :breaks(flight, overruns(inspections, aircraft, works, flight))
+  Judged { works, wasted } = judge_visits(inspections, aircraft)
+  tracks = tracks_of(inspections, aircraft, works)
+  verdict: Verdict = match first_bad_flight(inspections, aircraft.counters, tracks) {
+    some(flight) => :breaks(flight, overruns(inspections, aircraft, tracks, flight))
     none => :completes(due_at_end(inspections, aircraft, works, until))
   }
 
   Findings { verdict, wasted }
+}
+
+// The legs are the aircraft's own flights, with a reset just where some work covers the inspection.
+spec fn is_track(
+  legs: [Leg],
+  inspections: [Inspection],
+  name: Str,
+  aircraft: Aircraft,
+  works: [Work],
+) -> Bool {
+  legs.size == aircraft.flights.size and every at, flight in aircraft.flights {
+    legs[at].departs == flight.departs
+      and legs[at].arrives == flight.arrives
+      and visits.is_latest_reset(legs[at].reset, inspections, name, works, at)
+  }
+}
+
+spec fn is_safe(
+  inspections: [Inspection],
+  starts: [Counters],
+  index: Int,
+  legs: [Leg],
+  flight: Int,
+) -> Bool {
+  inspections.get(index) is some(inspection)
+    and starts.get(index) is some(start)
+    and lands_within(inspection.limits, start, legs, flight)
+}
+
+spec fn breaks_some_limit(
+  inspections: [Inspection],
+  starts: [Counters],
+  tracks: [List<Leg>],
+  flight: Int,
+) -> Bool {
+  any index, legs in tracks {
+    flight < legs.size and not is_safe(inspections, starts, index, legs, flight)
+  }
+}
+
+spec fn are_safe_before(
+  inspections: [Inspection],
+  starts: [Counters],
+  tracks: [List<Leg>],
+  flight: Int,
+) -> Bool {
+  every index, legs in tracks {
+    every at in 0..min(flight, legs.size) { is_safe(inspections, starts, index, legs, at) }
+  }
 }
