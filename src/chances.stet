@@ -1,7 +1,9 @@
 // Looks back from some trouble for the last chance to do the work.
 import ./clock { Minute }
-import ./counters { Counters }
+import ./counters { Counters, is_within }
+import ./hours
 import ./plan { Aircraft, Flight, Inspection, Stop }
+import ./visits { fits }
 
 // A visit that could be booked during the stop at position `stop`. Its inspection is the one that's
 // needed, or a larger one that includes it.
@@ -13,9 +15,22 @@ pub type Goal = fly(Size) | stand(Minute)
 
 // Returns when work starts and is finished, if it's left as late in a stop as it can be.
 fn latest_slot(inspection: Inspection, stop: Stop) -> (Minute, Minute)? {
-  hours = try inspection.stations.get(stop.station)
-  starts = try hours.latest_start(stop.from, stop.to, inspection.ground_minutes)
-  finished = hours.earliest_finish(starts, stop.to, inspection.ground_minutes)
+  claim if result is some((starts, finished)) { is_slot(inspection, stop, starts, finished) }
+  claim every other_start: Int, other_finish: Int {
+    if is_slot(inspection, stop, other_start, other_finish) {
+      result is some((starts, finished)) and other_start <= starts and other_finish <= finished
+    }
+  }
+
+  open = try inspection.stations.get(stop.station)
+  prove every a: Int, b: Int, c: Int, d: Int {
+    if a <= c and d <= b { hours.open_count(open, c, d) <= hours.open_count(open, a, b) }
+  } by {
+    hours.open_count_grows(open, a, b, c, d)
+  }
+
+  starts = try open.latest_start(stop.from, stop.to, inspection.ground_minutes)
+  finished = open.earliest_finish(starts, stop.to, inspection.ground_minutes)
     else panic("the work fits from its latest start")
   (starts, finished)
 }
@@ -28,6 +43,8 @@ fn counters_after(finished: Minute, flights: [Flight]) -> Counters {
 
 // Work can be too early to help, if the limit would be used up again.
 fn meets_goal(needed: Inspection, aircraft: Aircraft, chance: Chance, goal: Goal) -> Bool {
+  claim result == is_enough(needed, aircraft, chance.stop, chance.finished, goal)
+
   match goal {
     :fly(flight) => {
       on_landing = counters_after(chance.finished, aircraft.flights[chance.stop..flight + 1])
@@ -54,16 +71,39 @@ pub fn last_chance(
   aircraft: Aircraft,
   goal: Goal,
 ) -> Chance? {
+  claim if result is some(chance) { is_chance(inspections, needed, aircraft, goal, chance) }
+  claim every other: Chance {
+    if is_chance(inspections, needed, aircraft, goal, other) {
+      result is some(chance) and is_no_later(other, chance)
+    }
+  }
+
   (last_stop, deadline) = goal.deadline(aircraft)
   for stop in reverse 0..last_stop + 1 {
+    invariant every other: Chance {
+      if is_chance(inspections, needed, aircraft, goal, other) { other.stop < stop }
+    }
+
     whole = aircraft.stop(stop)
     in_time = Stop { ..whole, to: min(whole.to, deadline) }
     var best: Chance? = none
     for index, inspection in inspections {
+      invariant if best is some(chance) {
+        chance.stop == stop and is_chance(inspections, needed, aircraft, goal, chance)
+      }
+
+      invariant every other: Chance {
+        if other.stop == stop
+            and other.inspection < index
+            and is_chance(inspections, needed, aircraft, goal, other) {
+          best is some(chance) and other.starts <= chance.starts
+        }
+      }
+
       if not inspection.covers(needed.name) { continue }
       (starts, finished) = latest_slot(inspection, in_time) else continue
       chance = Chance { inspection: index, stop, starts, finished }
-      if best is some(other) and other.starts >= starts { continue }
+      if best is some(rival) and rival.starts >= starts { continue }
       if meets_goal(needed, aircraft, chance, goal) { best = chance }
     }
 
@@ -71,4 +111,68 @@ pub fn last_chance(
   }
 
   none
+}
+
+// Work that starts at `starts` has had just its ground time at `finished`, all within the stop.
+spec fn is_slot(inspection: Inspection, stop: Stop, starts: Int, finished: Int) -> Bool {
+  stop.from <= starts
+    and finished <= stop.to
+    and fits(inspection, stop.station, starts, finished)
+    and not fits(inspection, stop.station, starts, finished - 1)
+}
+
+spec fn minutes_in(flights: [Flight]) -> Int {
+  flights.sum(flight => flight.arrives - flight.departs)
+}
+
+// A reset at the time `finished`, in the stop at position `stop`, meets the goal.
+spec fn is_enough(
+  needed: Inspection,
+  aircraft: Aircraft,
+  stop: Int,
+  finished: Int,
+  goal: Goal,
+) -> Bool {
+  flights = aircraft.flights
+  match goal {
+    :fly(flight) => 0 <= stop <= flight + 1 <= flights.size
+      and is_within(
+        needed.limits,
+        minutes_in(flights[stop..flight + 1]),
+        flight + 1 - stop,
+        flights[flight].arrives - finished,
+      )
+    :stand(at) => 0 <= stop <= flights.size
+      and is_within(
+        needed.limits,
+        minutes_in(flights[stop..]) + 1,
+        flights.size - stop + 1,
+        at + 1 - finished,
+      )
+  }
+}
+
+spec fn is_chance(
+  inspections: [Inspection],
+  needed: Inspection,
+  aircraft: Aircraft,
+  goal: Goal,
+  chance: Chance,
+) -> Bool {
+  inspection = inspections.get(chance.inspection) else return false
+  is_in_time = match goal {
+    :fly(flight) => aircraft.flights.get(flight) is some(last)
+      and chance.stop <= flight
+      and chance.finished <= last.departs
+    :stand(at) => chance.stop <= aircraft.flights.size and chance.finished <= at
+  }
+
+  is_in_time
+    and (inspection.name == needed.name or inspection.includes.has(needed.name))
+    and is_slot(inspection, aircraft.stop(chance.stop), chance.starts, chance.finished)
+    and is_enough(needed, aircraft, chance.stop, chance.finished, goal)
+}
+
+spec fn is_no_later(other: Chance, chance: Chance) -> Bool {
+  other.stop < chance.stop or (other.stop == chance.stop and other.starts <= chance.starts)
 }

@@ -161,3 +161,16 @@ proof fn totals_count_open_minutes(hours: Hours, from: Int, to: Int) {
     total_steps(hours.shifts, from, to - 1)
   }
 }
+
+// A stretch of time has at least the open minutes of any stretch inside it.
+pub proof fn open_count_grows(hours: Hours, from: Int, to: Int, inner_from: Int, inner_to: Int) {
+  claim if from <= inner_from and inner_to <= to {
+    open_count(hours, inner_from, inner_to) <= open_count(hours, from, to)
+  }
+
+  decreases to - from
+
+  if from < to {
+    open_count_grows(hours, from, to - 1, inner_from, min(inner_to, to - 1))
+  }
+}
