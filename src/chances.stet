@@ -23,6 +23,8 @@ fn latest_slot(inspection: Inspection, stop: Stop) -> (Minute, Minute)? {
   }
 
   open = try inspection.stations.get(stop.station)
+
+  // A longer stretch has no fewer open minutes, so the latest start also has the latest finish.
   prove every a: Int, b: Int, c: Int, d: Int {
     if a <= c and d <= b { hours.open_count(open, c, d) <= hours.open_count(open, a, b) }
   } by {

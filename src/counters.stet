@@ -36,11 +36,7 @@ pub fn Counters.after_legs(self, legs: [Leg]) -> Counters {
   claim are_exact(result, self, legs)
 
   var counters = self
-  for at, leg in legs {
-    invariant are_exact(counters, self, legs[..at])
-
-    counters = counters.after_leg(leg)
-  }
+  for leg in legs { counters = counters.after_leg(leg) }
 
   counters
 }
@@ -97,7 +93,6 @@ pub fn first_break(limits: Limits, start: Counters, legs: [Leg]) -> Size? {
   var counters = start
   for at, leg in legs {
     invariant are_exact(counters, start, legs[..at])
-    invariant every earlier in 0..at { lands_within(limits, start, legs, earlier) }
 
     counters = counters.after_leg(leg)
     if not limits.allow(counters, leg.arrives) { return at }

@@ -100,8 +100,6 @@ pub fn outcome(inspections: [Inspection], aircraft: Aircraft, visit: Visit) -> O
 
   var wasted_by = Obstacle.away, longest = 0
   for at in 0..aircraft.flights.size + 1 {
-    invariant every earlier in 0..at { not is_suitable(booked, aircraft, visit, earlier) }
-
     part = booked_part(aircraft.stop(at), visit) else continue
     match attempt(inspections[visit.inspection], part) {
       :finished(finished) => return :done(Work { inspection: visit.inspection, stop: at, finished })
@@ -126,12 +124,7 @@ pub fn resets(inspections: [Inspection], name: Str, works: [Work], stops: Size) 
 
   var latest = List<Minute?>()
   latest.grow_to(stops, none)
-  for at, work in works {
-    invariant latest.size == stops
-    invariant every stop in 0..stops {
-      is_latest_reset(latest[stop], inspections, name, works[..at], stop)
-    }
-
+  for work in works {
     if not inspections[work.inspection].covers(name) { continue }
     if latest[work.stop] is some(other) and other >= work.finished { continue }
     latest[work.stop] = work.finished

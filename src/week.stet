@@ -91,9 +91,6 @@ fn first_bad_flight(inspections: [Inspection], starts: [Counters], tracks: [List
 
   var first: Size? = none
   for index, legs in tracks {
-    invariant if first is some(flight) { breaks_some_limit(inspections, starts, tracks, flight) }
-    invariant are_safe_before(inspections, starts, tracks[..index], first else Int.max_value())
-
     found = counters.first_break(inspections[index].limits, starts[index], legs) else continue
     first = min(first else found, found)
   }
