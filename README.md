@@ -51,5 +51,6 @@ These hold for every plan, once it has been read.
 - Reading the files, which includes joining up a station's shifts, following `includes` through several levels, and refusing a plan that can't be flown.
 - The report: its words, times and exit code, which inspections it lists under a flight, and the reasons that it gives.
 - Finding what falls due after the last flight, and whether that grounds the aircraft.
+- Working out each stop's station and times from the flights, which the proof of the last chance takes as given.
 
 The findings are compared with a separate hour-by-hour model on 5,000 random plans. A week for 2,000 aircraft, with 112,000 flights, takes about half a second.
