@@ -16,6 +16,11 @@ fn change(name: Str, from: Str, to: Str) {
   write_file("plan/{name}", text.replace(from, to))
 }
 
+fn add_row(name: Str, row: Str) {
+  text = read_file("plan/{name}") else panic("the example has that file")
+  write_file("plan/{name}", "{text}{row}\n")
+}
+
 // Moves G-NSAC's visit to the last chance that the example's report gives.
 fn take_last_chance() {
   change(
@@ -67,6 +72,31 @@ test "each limit that a flight breaks is shown, and the soonest trouble is first
   })
 }
 
+test "each aircraft is judged by the inspections of its own type" with scenarios {
+  with_example(() => {
+    take_last_chance()
+    for row in ["Weekly,,,8,3:00,", "Gear,,98,,2:00,", "A-check,750,600,120,8:00,"] {
+      add_row("inspections.csv", "ATR,{row}")
+    }
+
+    change("aircraft.csv", "G-NSAB,E190", "G-NSAB,ATR")
+    stdout = """
+      G-NSAB BREAKS A LIMIT on NS212 SYY-INV, Wed 2027-01-13 16:00 to Wed 2027-01-13 16:45
+        Gear: 99 landings, against a limit of 98
+          It can't be done just before this flight: SYY isn't qualified for it
+          Last chance: none in this plan
+
+      G-NSAA is clear
+
+      G-NSAC is clear
+
+      Trouble for 1 of 3 aircraft, up to Fri 2027-01-15 18:00
+
+      """
+    expect run_command("plan") == CommandResult { exit_code: 1, stdout }
+  })
+}
+
 test "an aircraft that's left where the work can't be done is grounded" with scenarios {
   with_example(() => {
     take_last_chance()
@@ -80,6 +110,23 @@ test "an aircraft that's left where the work can't be done is grounded" with sce
         Weekly: its limit of 8 days runs out on Mon 2027-01-18 03:00
           It's due on Mon 2027-01-18 03:00, and INV isn't qualified for it
           Last chance: Weekly at LGW before NS201, Tue 2027-01-12 06:00 to Tue 2027-01-12 09:00
+
+      """)
+  })
+}
+
+test "an aircraft is grounded if its station is closed when the work falls due" with scenarios {
+  with_example(() => {
+    take_last_chance()
+    change("stations.csv", "LGW,E190,Weekly,daily,00:00,24:00", "LGW,E190,Weekly,daily,06:00,22:00")
+    change("stations.csv", "daily,19:00,06:00", "Mon-Fri,19:00,06:00")
+    result = run_command("plan --until 2027-01-18T03:00")
+    expect result.exit_code == 1
+    expect result.stdout.starts_with("""
+      G-NSAB IS GROUNDED at LGW, where its plan ends
+        Weekly: its limit of 8 days runs out on Mon 2027-01-18 03:00
+          It's due on Mon 2027-01-18 03:00, and LGW is closed for that work then
+          Last chance: Weekly at LGW, Sun 2027-01-17 19:00 to Sun 2027-01-17 22:00
 
       """)
   })
@@ -113,6 +160,18 @@ test "a swap on Tuesday leaves an aircraft far from the hangar on Friday" with s
 
       G-NSAB is clear
       """)
+  })
+}
+
+test "every swap is made, in the order given" with scenarios {
+  with_example(() => {
+    there = "--swap G-NSAA,G-NSAB,2027-01-12T06:00"
+    expect run_command("plan {there} {there}") == run_command("plan")
+
+    // G-NSAC is back at LGW in time for NS201, which is G-NSAA's only after the first swap.
+    onward = "--swap G-NSAA,G-NSAC,2027-01-12T08:30"
+    expect run_command("plan {there} {onward}").stdout.contains("G-NSAC BREAKS A LIMIT on NS211")
+    expect run_command("plan {onward} {there}").exit_code == 2
   })
 }
 

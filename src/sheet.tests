@@ -24,6 +24,12 @@ test "a missing column is refused, even with no rows" {
   expect refusal("") == `f.csv: there's no column "tail"`
 }
 
+test "a repeated column or a short row is refused, since a cell could be misread" {
+  expect refusal("tail,hours, Hours\nA,1,2\n") == "f.csv:1: two columns have the same name"
+  expect refusal("tail,hours\nA\n")
+    == "f.csv:2: a row has a different number of cells than the header"
+}
+
 test "a mistake is reported with its line" {
   expect refusal("tail,hours\nA,1\n\nB,1.5\n").starts_with(`f.csv:4: hours is "1.5", but should be`)
   expect refusal("tail,hours\n,1\n") == "f.csv:2: tail is blank, but should be a name"

@@ -45,6 +45,14 @@ test "refuses to swap aircraft that aren't in the same place" {
     == "--swap A,B,1970-01-05T09:00: A can't fly F22 from BASE on Mon 1970-01-05 22:00: F6 takes it to OUT, arriving Mon 1970-01-05 07:00"
 }
 
+test "refuses a swap that only one of the two can fly, whichever is named first" {
+  // B stands at BASE with no flights, so it can't take over the one that A has from OUT.
+  var changed = two_aircraft()
+  changed.fleet[1].flights = []
+  expect apply(edit changed, "{each("A,B", "B,A")},1970-01-05T08:00") fails Invalid { message }
+    and message.contains(": B can't fly F9 from OUT")
+}
+
 test "refuses a request that makes no sense" {
   expect refused(each("", "A,B", "A,B,C,D")).ends_with("write it as TAIL,TAIL,TIME")
   expect refused("A,B,noon").contains("the time should be")

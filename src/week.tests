@@ -84,3 +84,10 @@ test "a visit after the last flight takes care of what's due" {
   visit = samples.visit("LINE", small, 32, 34)
   expect due_after_one_flight("LINE", Limits { landings: 1, days: 1 }, 30, [visit]).is_empty()
 }
+
+test "what falls due soonest comes first, wherever it's listed" {
+  inspections = samples.inspections(Limits { days: 2 }, Limits { days: 1 })
+  expect fly(inspections, samples.aircraft([(6, "OUT")]), hour(48)).verdict is :completes(dues)
+    and dues.map(due => (Int(due.inspection), Int(due.at)))
+      == [(large, hour(24)), (small, hour(48))]
+}
