@@ -1,257 +1,205 @@
-// Compares the checker with a slow model, which lives through a random plan one hour at a time and
-// finds a last chance by trying every visit. The model calls none of the checker's code.
-import random
+// Compares the checker with a slow model, which looks at a station one minute at a time and finds a
+// last chance by trying every visit. The model calls none of the checker's code.
 import ./chances
 import ./load
 import ./plan
 import ./week
+import ./worlds { Booking, Count, Kind, Opening, Plane, World, day, random_world }
 
-const stations = 3
-const kinds = 3
+// Some time on the ground.
+data Stay { station: Text, from: Int, to: Int }
 
-// Each kind of inspection may include the one before it. A limit of 0 means that there's none.
-data Kind { hours: Int, landings: Int, days: Int, ground: Int, includes_previous: Bool }
-data Opening { station: Int, kind: Int, opens: Int, length: Int }
-data Count { hours: Int, landings: Int, done: Int }
-data Hop { from: Int, to: Int, departs: Int, arrives: Int }
-data Booking { station: Int, kind: Int, starts: Int, ends: Int }
+// 2027 began on a Friday.
+fn weekday(minute: Int) -> Int { (minute / day + 4) % 7 }
 
-data World {
-  kinds: List<Kind>,
-  openings: List<Opening>,
-  counts: List<Count>,
-  hops: List<Hop>,
-  bookings: List<Booking>,
-  until: Int,
+fn has_minute(row: Opening, minute: Int) -> Bool {
+  opened = minute - (minute - row.opens) % day
+  minute - opened < row.length and (weekday(opened) + 7 - row.first_day) % 7 < row.days
 }
 
-fn random_world(seed: u64) -> World {
-  var rng = random.new(seed)
-  var world = World { kinds: [], openings: [], counts: [], hops: [], bookings: [], until: 0 }
-  for kind in 0..kinds {
-    hours = rng.below(2) * (3 + rng.below(20))
-    landings = rng.below(2) * (2 + rng.below(10))
-    days = if hours + landings == 0 or rng.below(2) == 0 { 1 + rng.below(6) } else { 0 }
-    includes_previous = kind > 0 and rng.below(3) > 0
-    world.kinds.push(Kind { hours, landings, days, ground: 1 + rng.below(5), includes_previous })
-    world.counts.push(Count { hours: rng.below(4), landings: rng.below(3), done: -rng.below(20) })
+fn is_qualified(kind: Kind, station: Str) -> Bool {
+  kind.openings.any(row => row.station == station)
+}
+
+fn open_minutes(kind: Kind, stay: Stay) -> List<Int> {
+  rows = kind.openings.filter(row => row.station == stay.station)
+  var open = List<Int>()
+  if rows.is_empty() { return open }
+  for minute in stay.from..stay.to {
+    if rows.any(row => has_minute(row, minute)) { open.push(minute) }
   }
 
-  for _ in 0..7 {
-    world.openings.push(Opening {
-      station: rng.below(stations),
-      kind: rng.below(kinds),
-      opens: rng.below(24),
-      length: 1 + rng.below(23),
+  open
+}
+
+// With a margin of 0 this asks whether a limit is reached, and with 1 whether it's broken.
+fn is_over(kind: Kind, count: Count, now: Int, margin: Int) -> Bool {
+  (kind.minutes > 0 and count.minutes >= kind.minutes + margin)
+    or (kind.landings > 0 and count.landings >= kind.landings + margin)
+    or (kind.days > 0 and now >= count.done + kind.days * day + margin)
+}
+
+// An aircraft, with the inspections of its type.
+data Model { kinds: List<Kind>, plane: Plane }
+
+const end_of_january = 31 * day
+
+fn Model.stays(self) -> List<Stay> {
+  var stays: List<Stay> = [Stay { station: @plane.station, from: @plane.as_of, to: end_of_january }]
+  for at, hop in @plane.hops {
+    stays[at].to = hop.departs
+    stays.push(Stay { station: hop.to, from: hop.arrives, to: end_of_january })
+  }
+
+  stays
+}
+
+fn Model.covers(self, larger: Int, kind: Int) -> Bool {
+  larger == kind or @kinds[larger].includes.any(smaller => @covers(smaller, kind))
+}
+
+// Returns the inspections that would do for this one.
+fn Model.covering(self, kind: Int) -> List<Kind> {
+  var found = List<Kind>()
+  for at, larger in @kinds {
+    if @covers(at, kind) { found.push(larger) }
+  }
+
+  found
+}
+
+// Returns the stretches of a booking for which the aircraft is there.
+fn Model.attended(self, booking: Booking) -> List<Stay> {
+  @stays()
+    .map(stay => Stay {
+      ..stay,
+      from: max(stay.from, booking.starts),
+      to: min(stay.to, booking.ends),
     })
-  }
-
-  var place = 0, now = 0
-  for _ in 0..rng.below(7) {
-    departs = now + rng.below(14)
-    hop = Hop { from: place, to: rng.below(stations), departs, arrives: departs + 1 + rng.below(3) }
-    world.hops.push(hop)
-    place = hop.to
-    now = hop.arrives
-  }
-
-  world.until = now + rng.below(40)
-  for _ in 0..rng.below(9) {
-    starts = rng.below(now + 20) - 4
-    world.bookings.push(Booking {
-      station: rng.below(stations),
-      kind: rng.below(kinds),
-      starts,
-      ends: starts + 1 + rng.below(24),
-    })
-  }
-
-  world
-}
-
-// Hour 0 is the start of 1970-01-11.
-const first_hour = 240
-
-fn time_text(hour: Int) -> Text {
-  "1970-01-{((first_hour + hour) / 24 + 1).zero_pad(2)} {(first_hour + hour) % 24}:00"
-}
-
-fn limit_text(limit: Int) -> Text {
-  if limit == 0 { "" } else { "{limit}" }
-}
-
-fn World.files(self) -> load.Files {
-  var files = load.Files {
-    inspections: "type,inspection,hours,landings,days,ground_time,includes\n",
-    stations: "station,type,inspection,days,opens,closes\n",
-    aircraft: "tail,type,station,as_of\nT,M,0,{time_text(0)}\n",
-    counters: "tail,inspection,hours,landings,last_done\n",
-    flights: "flight,tail,from,to,departs,arrives\n",
-    visits: "tail,station,inspection,starts,ends\n",
-  }
-
-  for at, kind in @kinds {
-    limits = [kind.hours, kind.landings, kind.days].map(limit_text).join(",")
-    includes = if kind.includes_previous { "{at - 1}" } else { "" }
-    count = @counts[at]
-    files.inspections.add("M,{at},{limits},{kind.ground},{includes}\n")
-    files.counters.add("T,{at},{count.hours},{count.landings},{time_text(count.done)}\n")
-  }
-
-  for row in @openings {
-    files.stations.add(
-      "{row.station},M,{row.kind},daily,{row.opens}:00,{(row.opens + row.length) % 24}:00\n"
-    )
-  }
-
-  for _, hop in reverse @hops {
-    files.flights.add("F,T,{hop.from},{hop.to},{time_text(hop.departs)},{time_text(hop.arrives)}\n")
-  }
-
-  for row in @bookings {
-    files.visits.add("T,{row.station},{row.kind},{time_text(row.starts)},{time_text(row.ends)}\n")
-  }
-
-  files
-}
-
-// Returns the station where the aircraft spends this hour, if it's known to be on the ground.
-fn World.place(self, hour: Int) -> Int? {
-  if hour < 0 or @hops.any(hop => hop.departs <= hour < hop.arrives) { return none }
-  @hops.last_where(hop => hop.arrives <= hour)?.to else 0
-}
-
-fn World.can_work(self, station: Int, kind: Int, hour: Int) -> Bool {
-  @openings.any(
-    row => row.station == station
-      and row.kind == kind
-      and (hour - row.opens).floor_mod(24) < row.length
-  )
-}
-
-fn World.covers(self, larger: Int, kind: Int) -> Bool {
-  larger == kind or (@kinds[larger].includes_previous and @covers(larger - 1, kind))
+    .filter(stay => stay.station == booking.station and stay.from < stay.to)
 }
 
 // Returns when a booking's work is finished. It starts over if the aircraft leaves.
-fn World.finish(self, booking: Booking) -> Int? {
-  var worked = 0
-  for hour in booking.starts..booking.ends {
-    if @place(hour) != booking.station {
-      worked = 0
-      continue
-    }
-
-    if @can_work(booking.station, booking.kind, hour) { worked += 1 }
-    if worked == @kinds[booking.kind].ground { return hour + 1 }
+fn Model.finish(self, booking: Booking) -> Int? {
+  kind = @kinds[booking.kind]
+  for stay in @attended(booking) {
+    if open_minutes(kind, stay).get(kind.ground - 1) is some(last) { return last + 1 }
   }
 
   none
 }
 
-// Returns a kind's counters at the time `now`, with these bookings.
-fn World.count(self, kind: Int, bookings: [Booking], now: Int) -> Count {
-  resets =
-    bookings.filter(booking => @covers(booking.kind, kind)).filter_map(booking => @finish(booking))
-  var count = @counts[kind]
-  for hour in 0..now {
-    if @place(hour) is none { count.hours += 1 }
-    if @hops.any(hop => hop.arrives == hour + 1) { count.landings += 1 }
-    if resets.has(hour + 1) { count = Count { hours: 0, landings: 0, done: hour + 1 } }
+// Returns the times at which the booked work resets a kind's counters.
+fn Model.resets(self, kind: Int) -> List<Int> {
+  @plane.bookings
+    .filter(booking => @covers(booking.kind, kind))
+    .filter_map(booking => @finish(booking))
+}
+
+// Returns a kind's counters at the time `now`, if it's reset at these times.
+fn Model.count(self, kind: Int, resets: [Int], now: Int) -> Count {
+  var count = @plane.counts[kind]
+  for done in resets {
+    if count.done < done <= now { count = Count { minutes: 0, landings: 0, done } }
+  }
+
+  for hop in @plane.hops {
+    if count.done < hop.arrives <= now {
+      count.minutes += hop.arrives - hop.departs
+      count.landings += 1
+    }
   }
 
   count
 }
 
-// With a margin of 0 this asks whether a limit is reached, and with 1 whether it's broken.
-fn Kind.is_over(self, count: Count, now: Int, margin: Int) -> Bool {
-  (@hours > 0 and count.hours >= @hours + margin)
-    or (@landings > 0 and count.landings >= @landings + margin)
-    or (@days > 0 and now >= count.done + @days * 24 + margin)
-}
-
-fn World.last_chance(self, kind: Int, now: Int, margin: Int) -> Text {
-  for starts in reverse 0..now {
-    station = @place(starts) else continue
-    var ends = starts
-    while ends < now and @place(ends) is not none { ends += 1 }
-    for larger in 0..kinds {
-      if not @covers(larger, kind) { continue }
-      booking = Booking { station, kind: larger, starts, ends }
-      finished = @finish(booking) else continue
-      if not @kinds[kind].is_over(@count(kind, @bookings + [booking], now), now, margin) {
-        return "chance {larger} {starts} {finished}"
+// Tries every start from the latest back, and sees what the counters would read with that visit
+// too.
+fn Model.last_chance(self, kind: Int, now: Int, margin: Int) -> Text {
+  var resets = @resets(kind)
+  resets.push(0)
+  for _, stay in reverse @stays() {
+    var found = List<(Int, Text)>()
+    for larger in @covering(kind) {
+      open = open_minutes(larger, Stay { ..stay, to: min(stay.to, now) })
+      for at, starts in reverse open {
+        finished = (open.get(at + larger.ground - 1) else continue) + 1
+        resets[resets.size - 1] = finished
+        if is_over(@kinds[kind], @count(kind, resets, now), now, margin) { continue }
+        found.push((starts, "chance {larger.name} {starts} {finished}"))
+        break
       }
     }
+
+    if found.min_by(((starts, _)) => -starts) is some((_, words)) { return words }
   }
 
   "no chance"
 }
 
-fn World.answer(self) -> List<Text> {
-  var lines: List<Text> = ["wasted {@bookings.count(booking => @finish(booking) is none)}"]
-  for at, hop in @hops {
-    for kind in 0..kinds {
-      count = @count(kind, @bookings, hop.arrives)
-      if not @kinds[kind].is_over(count, hop.arrives, 1) { continue }
-      counted = "{count.hours} {count.landings} {count.done}"
-      lines.push("flight {at} breaks {kind} with {counted}, {@last_chance(kind, hop.arrives, 1)}")
+fn Model.answer(self, until: Int) -> List<Text> {
+  var lines: List<Text> = ["wasted {@plane.bookings.count(booking => @finish(booking) is none)}"]
+  resets = List.filled_by(@kinds.size, kind => @resets(kind))
+  for at, hop in @plane.hops {
+    for index, kind in @kinds {
+      count = @count(index, resets[index], hop.arrives)
+      if not is_over(kind, count, hop.arrives, 1) { continue }
+      counted = "{count.minutes} {count.landings} {count.done}"
+      lines.push("flight {at} breaks {index} with {counted}, {@last_chance(index, hop.arrives, 1)}")
     }
 
     if lines.size > 1 { return lines }
   }
 
-  parked = @hops.last()?.arrives else 0
-  station = @place(parked) else panic("it has landed")
-  for kind in 0..kinds {
-    count = @count(kind, @bookings, @until + 50)  // Every booking has ended by then.
-    for now in parked..=@until {
-      if not @kinds[kind].is_over(count, now, 0) { continue }
-      rows = @openings.filter(row => row.station == station and @covers(row.kind, kind))
-      is_open = rows.any(row => @can_work(station, row.kind, now))
-      readiness = if is_open {
-        "open"
-      } else if rows.is_empty() {
+  station = @stays()[@plane.hops.size].station
+  counts = List.filled_by(@kinds.size, kind => @count(kind, resets[kind], end_of_january))
+  var is_due = List.filled(@kinds.size, false)
+  for now in @plane.parked()..=until {
+    for index, kind in @kinds {
+      if is_due[index] or not is_over(kind, counts[index], now, 0) { continue }
+      is_due[index] = true
+      able = @covering(index).filter(larger => is_qualified(larger, station))
+      minute = Stay { station, from: now, to: now + 1 }
+      readiness = if able.is_empty() {
         "not_qualified"
-      } else {
+      } else if able.all(larger => open_minutes(larger, minute).is_empty()) {
         "closed"
+      } else {
+        "open"
       }
 
-      lines.push("{kind} is due at {now}, {readiness}, {@last_chance(kind, now, 0)}")
-      break
+      lines.push("{index} is due at {now}, {readiness}, {@last_chance(index, now, 0)}")
     }
   }
 
   lines
 }
 
-fn whole_hours(minutes: Int) -> Int {
-  expect minutes % 60 == 0
-  minutes / 60
+fn answer(world: World) -> List<Text> {
+  Model { kinds: world.kinds, plane: world.plane }.answer(world.until)
 }
 
-fn hour_of(minute: Int) -> Int { whole_hours(minute) - first_hour }
+// The checker counts minutes from 1970.
+const new_year = 20_819 * day
 
-fn chance_text(last_chance: chances.Chance?) -> Text {
+fn chance_text(world: World, last_chance: chances.Chance?) -> Text {
   chance = last_chance else return "no chance"
-  "chance {chance.inspection} {hour_of(chance.starts)} {hour_of(chance.finished)}"
+  name = world.kinds[chance.inspection].name
+  "chance {name} {chance.starts - new_year} {chance.finished - new_year}"
 }
 
 fn checkers_answer(world: World) -> List<Text> {
   loaded = load.read_plan(world.files())
-  findings = week.fly(
-    plan.inspections_of(loaded.programs, "M"),
-    loaded.fleet[0],
-    (first_hour + world.until) * 60,
-  )
+  findings =
+    week.fly(plan.inspections_of(loaded.programs, "M"), loaded.fleet[0], new_year + world.until)
   lines = match findings.verdict {
     :breaks(flight, overruns) => overruns.map(overrun => {
       count = overrun.counters
-      counted = "{whole_hours(count.minutes)} {count.landings} {hour_of(count.last_done)}"
-      "flight {flight} breaks {overrun.inspection} with {counted}, {chance_text(overrun.last_chance)}"
+      counted = "{count.minutes} {count.landings} {count.last_done - new_year}"
+      "flight {flight} breaks {overrun.inspection} with {counted}, {chance_text(world, overrun.last_chance)}"
     })
     :completes(dues) => dues.map(due => {
-      "{due.inspection} is due at {hour_of(due.at)}, {due.readiness.name}, {chance_text(due.last_chance)}"
+      "{due.inspection} is due at {due.at - new_year}, {due.readiness.name}, {chance_text(world, due.last_chance)}"
     })
   }
 
@@ -260,7 +208,7 @@ fn checkers_answer(world: World) -> List<Text> {
 
 test "agrees with the model" (seed: u64) {
   world = random_world(seed)
-  expect checkers_answer(world).sorted() == world.answer().sorted()
+  expect checkers_answer(world) == answer(world)
 }
 
 test "agrees with the model on fixed plans, which have every kind of answer" {
@@ -268,12 +216,12 @@ test "agrees with the model on fixed plans, which have every kind of answer" {
   var answers = List<Text>()
   for seed in 0..5000 {
     world = random_world(u64(seed))
-    expected = world.answer()
-    expect (seed, checkers_answer(world).sorted()) == (seed, expected.sorted())
+    expected = answer(world)
+    expect (seed, checkers_answer(world)) == (seed, expected)
     answers.push(if expected.size == 1 { "clear" } else { expected.join("\n") })
   }
 
-  for words in ["clear", "breaks", "open", "closed", "not_qualified", "no chance", "chance 2"] {
-    expect answers.count(answer => answer.contains(words)) >= 100
+  for words in ["clear", "breaks", "open", "closed", "not_qualified", "no chance", "chance C"] {
+    expect answers.count(each => each.contains(words)) >= 100
   }
 }

@@ -1,0 +1,185 @@
+// Makes up plans for the model, and writes them as CSV files. Times are minutes since 2027 began.
+import random { Rng }
+import ./load
+
+pub const day = 24 * 60
+pub const weekdays: List<Text> = ["Mon", "Tue", "Wed", "Thu", "Fri", "Sat", "Sun"]
+
+const stations: List<Text> = ["LGW", "EDI", "INV"]
+const kind_names: List<Text> = ["A", "B", "C"]
+
+// A shift that opens on `days` days in a row, from the weekday `first_day`. Monday is 0.
+pub data Opening { station: Text, first_day: Int, days: Int, opens: Int, length: Int }
+
+// A kind of inspection. A limit of 0 means that there's none.
+pub data Kind {
+  name: Text,
+  minutes: Int,
+  landings: Int,
+  days: Int,
+  ground: Int,
+  includes: List<Int>,  // Only those that it includes directly.
+  openings: List<Opening>,
+}
+
+pub data Count { minutes: Int, landings: Int, done: Int }
+pub data Hop { name: Text, from: Text, to: Text, departs: Int, arrives: Int }
+pub data Booking { station: Text, kind: Int, starts: Int, ends: Int }
+
+pub data Plane {
+  tail: Text,
+  station: Text,
+  as_of: Int,
+  counts: List<Count>,
+  hops: List<Hop>,
+  bookings: List<Booking>,
+}
+
+pub data World { kinds: List<Kind>, plane: Plane, until: Int }
+
+// Lengths of time are whole hours unless `is_ragged`, so that ties are common.
+type Dice { rng: Rng, is_ragged: Bool }
+
+fn Dice.below(edit self, count: Int) -> Int { @rng.below(count) }
+
+fn Dice.station(edit self) -> Text { stations[@below(stations.size)] }
+
+// Returns at least `low` hours, and less than `high`. A ragged length often misses a tie by a
+// minute.
+fn Dice.hours(edit self, low: Int, high: Int) -> Int {
+  whole = (low + @below(high - low)) * 60
+  if @is_ragged { whole + [0, 0, 1, 59, @below(60)][@below(5)] } else { whole }
+}
+
+fn Dice.opening(edit self) -> Opening {
+  length = min(@hours(1, 26), day)
+  opens = if length == day { 0 } else { @hours(0, 24) }
+  Opening { station: @station(), first_day: @below(7), days: min(1 + @below(12), 7), opens, length }
+}
+
+// A kind may include any of a lower rank, whether it's listed before or after.
+fn Dice.kinds(edit self) -> List<Kind> {
+  var ranks = List.filled_by(kind_names.size, at => Int(at))
+  @rng.shuffle(edit ranks)
+
+  var kinds = List<Kind>()
+  for at, name in kind_names {
+    minutes = @below(2) * @hours(3, 23)
+    landings = @below(2) * (2 + @below(10))
+    days = if minutes + landings == 0 or @below(2) == 0 { 1 + @below(6) } else { 0 }
+    var includes = List<Int>(), openings = List<Opening>()
+    for other, rank in ranks {
+      if rank < ranks[at] and @below(2) == 0 { includes.push(other) }
+    }
+
+    for _ in 0..@below(6) { openings.push(@opening()) }
+    kinds.push(Kind { name, minutes, landings, days, ground: @hours(1, 6), includes, openings })
+  }
+
+  kinds
+}
+
+// Returns when the last flight lands.
+pub fn Plane.parked(self) -> Int { @hops.last()?.arrives else @as_of }
+
+fn Dice.plane(edit self, tail: Str, start: Int) -> Plane {
+  as_of = start + @hours(0, 3)
+  var plane = Plane { tail, station: @station(), as_of, counts: [], hops: [], bookings: [] }
+  for _ in kind_names {
+    plane.counts.push(Count {
+      minutes: @hours(0, 4),
+      landings: @below(3),
+      done: as_of - @hours(0, 26),
+    })
+  }
+
+  for number in 0..@below(7) {
+    from = plane.hops.last()?.to else plane.station
+    departs = plane.parked() + @hours(0, 14)
+    arrives = departs + @hours(1, 4)
+    plane.hops.push(Hop { name: "{tail}{number}", from, to: @station(), departs, arrives })
+  }
+
+  for _ in 0..@below(9) {
+    starts = as_of + @hours(-4, (plane.parked() - as_of) / 60 + 16)
+    ends = starts + @hours(1, 25)
+    plane.bookings.push(Booking {
+      station: @station(),
+      kind: @below(kind_names.size),
+      starts,
+      ends,
+    })
+  }
+
+  plane
+}
+
+// The plan starts on any day of the week, and all of its times are in January.
+pub fn random_world(seed: u64) -> World {
+  var dice = Dice { rng: random.new(seed), is_ragged: seed % 2 == 1 }
+  kinds = dice.kinds()
+  plane = dice.plane("P", (2 + dice.below(7)) * day)
+  until = plane.parked() + dice.hours(0, 40)
+  World { kinds, plane, until }
+}
+
+pub fn length_text(minutes: Int) -> Text { "{minutes / 60}:{(minutes % 60).zero_pad(2)}" }
+
+fn time_text(minute: Int) -> Text {
+  "2027-01-{(minute / day + 1).zero_pad(2)}T{length_text(minute % day).pad_start(5, '0')}"
+}
+
+fn limit_text(limit: Int) -> Text {
+  if limit == 0 { "" } else { "{limit}" }
+}
+
+fn Opening.cells(self) -> Text {
+  days = "{weekdays[@first_day]}-{weekdays[(@first_day + @days - 1) % 7]}"
+  if @length == day { return "{days},00:00,24:00" }
+  "{days},{length_text(@opens)},{length_text((@opens + @length) % day)}"
+}
+
+fn add_type(edit files: load.Files, model: Str, kinds: [Kind]) {
+  for kind in kinds {
+    hours = if kind.minutes == 0 { "" } else { length_text(kind.minutes) }
+    limits = "{hours},{limit_text(kind.landings)},{limit_text(kind.days)}"
+    includes = kind.includes.map(other => kinds[other].name).join(";")
+    files.inspections.add("{model},{kind.name},{limits},{length_text(kind.ground)},{includes}\n")
+    for row in kind.openings {
+      files.stations.add("{row.station},{model},{kind.name},{row.cells()}\n")
+    }
+  }
+}
+
+fn add_plane(edit files: load.Files, model: Str, plane: Plane) {
+  files.aircraft.add("{plane.tail},{model},{plane.station},{time_text(plane.as_of)}\n")
+  for kind, count in reverse plane.counts {
+    counted = "{length_text(count.minutes)},{count.landings},{time_text(count.done)}"
+    files.counters.add("{plane.tail},{kind_names[kind]},{counted}\n")
+  }
+
+  for _, hop in reverse plane.hops {
+    times = "{time_text(hop.departs)},{time_text(hop.arrives)}"
+    files.flights.add("{hop.name},{plane.tail},{hop.from},{hop.to},{times}\n")
+  }
+
+  for row in plane.bookings {
+    times = "{time_text(row.starts)},{time_text(row.ends)}"
+    files.visits.add("{plane.tail},{row.station},{kind_names[row.kind]},{times}\n")
+  }
+}
+
+pub fn World.files(self) -> load.Files {
+  var files = load.Files {
+    inspections: "type,inspection,hours,landings,days,ground_time,includes\n",
+    stations: "station,type,inspection,days,opens,closes\n",
+    aircraft: "tail,type,station,as_of\n",
+    counters: "tail,inspection,hours,landings,last_done\n",
+    flights: "flight,tail,from,to,departs,arrives\n",
+    visits: "tail,station,inspection,starts,ends\n",
+  }
+
+  add_type(edit files, "M", @kinds)
+  add_plane(edit files, "M", @plane)
+  files
+}
