@@ -1,5 +1,7 @@
 // These tests run the real main on a simulated machine, whose folder `plan` holds the example.
 import server/scenarios { CommandResult, read_file, run_command, start_command, write_file }
+import ./model
+import ./worlds
 
 const example = embed "../example/"
 
@@ -240,4 +242,53 @@ test "a report that's lost isn't taken for a clear one" with scenarios {
     process.close_output()
     expect process.wait_for_exit(1m) == 3
   })
+}
+
+// Runs the command on a random plan, and returns its report once that has matched the model's.
+fn run_against_model(seed: u64) -> Text {
+  world = worlds.random_world(seed)
+  files = world.files()
+  write_file("plan/inspections.csv", files.inspections)
+  write_file("plan/stations.csv", files.stations)
+  write_file("plan/aircraft.csv", files.aircraft)
+  write_file("plan/counters.csv", files.counters)
+  write_file("plan/flights.csv", files.flights)
+  write_file("plan/visits.csv", files.visits)
+
+  result = run_command("plan{world.options()}")
+  expected = model.answer(world)
+  expect (seed, result.exit_code, result.stdout) == (seed, expected.exit_code, expected.stdout)
+  result.stdout
+}
+
+test "agrees with the model" (seed: u64) with scenarios {
+  scenarios.run(main, autostart: false, () => { _ = run_against_model(seed) })
+}
+
+test "agrees with the model on fixed plans, which have every kind of answer" with scenarios {
+  set_time_limit(120s)
+  var reports = List<Text>()
+  scenarios.run(main, autostart: false, () => {
+    for seed in 0..5000 { reports.push(run_against_model(u64(seed))) }
+  })
+
+  kinds_of_answer: List<Text> = [
+    "Trouble for 0 of 3",
+    "Trouble for 3 of 3",
+    "BREAKS A LIMIT",
+    "IS GROUNDED",
+    "flying hours",
+    "landings",
+    "runs out",
+    "needs a visit",
+    "closed for that work then",
+    "isn't qualified",
+    "is too short",
+    "throughout",
+    "open for only",
+    "isn't at",
+    "none in this plan",
+    "chance: C",
+  ]
+  expect kinds_of_answer.filter(words => reports.count(each => each.contains(words)) < 100) == []
 }

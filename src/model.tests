@@ -1,16 +1,18 @@
-// Compares the checker with a slow model, which looks at a station one minute at a time and finds a
-// last chance by trying every visit. The model calls none of the checker's code.
-import ./chances
-import ./load
-import ./plan
-import ./week
-import ./worlds { Booking, Count, Kind, Opening, Plane, World, day, random_world }
+// A slow model that writes the whole report for a plan. It looks at a station one minute at a time,
+// and finds a last chance by trying every visit. It calls none of the checker's code.
+import ./worlds {
+  Booking, Count, Kind, Opening, Plane, World, day, length_text, time_text, weekdays,
+}
 
 // Some time on the ground.
 data Stay { station: Text, from: Int, to: Int }
 
 // 2027 began on a Friday.
 fn weekday(minute: Int) -> Int { (minute / day + 4) % 7 }
+
+fn shown(minute: Int) -> Text {
+  "{weekdays[weekday(minute)]} {time_text(minute).replace("T", " ")}"
+}
 
 fn has_minute(row: Opening, minute: Int) -> Bool {
   opened = minute - (minute - row.opens) % day
@@ -37,6 +39,26 @@ fn is_over(kind: Kind, count: Count, now: Int, margin: Int) -> Bool {
   (kind.minutes > 0 and count.minutes >= kind.minutes + margin)
     or (kind.landings > 0 and count.landings >= kind.landings + margin)
     or (kind.days > 0 and now >= count.done + kind.days * day + margin)
+}
+
+// Returns a line for each of the limits that `is_over` finds.
+fn limits_over(kind: Kind, count: Count, now: Int, margin: Int) -> Text {
+  var lines = List<Text>()
+  if is_over(Kind { ..kind, landings: 0, days: 0 }, count, now, margin) {
+    limit = length_text(kind.minutes)
+    lines.push("{length_text(count.minutes)} flying hours, against a limit of {limit}")
+  }
+
+  if is_over(Kind { ..kind, minutes: 0, days: 0 }, count, now, margin) {
+    lines.push("{count.landings} landings, against a limit of {kind.landings}")
+  }
+
+  if is_over(Kind { ..kind, minutes: 0, landings: 0 }, count, now, margin) {
+    limit = if kind.days == 1 { "1 day" } else { "{kind.days} days" }
+    lines.push("its limit of {limit} runs out on {shown(count.done + kind.days * day)}")
+  }
+
+  lines.map(line => "  {kind.name}: {line}\n").join("")
 }
 
 // An aircraft, with the inspections of its type.
@@ -118,7 +140,9 @@ fn Model.count(self, kind: Int, resets: [Int], now: Int) -> Count {
 fn Model.last_chance(self, kind: Int, now: Int, margin: Int) -> Text {
   var resets = @resets(kind)
   resets.push(0)
-  for _, stay in reverse @stays() {
+  for position, stay in reverse @stays() {
+    before = if @plane.hops.get(position) is some(hop) { " before {hop.name}" } else { "" }
+    place = "{stay.station}{before}"
     var found = List<(Int, Text)>()
     for larger in @covering(kind) {
       open = open_minutes(larger, Stay { ..stay, to: min(stay.to, now) })
@@ -126,7 +150,7 @@ fn Model.last_chance(self, kind: Int, now: Int, margin: Int) -> Text {
         finished = (open.get(at + larger.ground - 1) else continue) + 1
         resets[resets.size - 1] = finished
         if is_over(@kinds[kind], @count(kind, resets, now), now, margin) { continue }
-        found.push((starts, "chance {larger.name} {starts} {finished}"))
+        found.push((starts, "{larger.name} at {place}, {shown(starts)} to {shown(finished)}"))
         break
       }
     }
@@ -134,94 +158,115 @@ fn Model.last_chance(self, kind: Int, now: Int, margin: Int) -> Text {
     if found.min_by(((starts, _)) => -starts) is some((_, words)) { return words }
   }
 
-  "no chance"
+  "none in this plan"
 }
 
-fn Model.answer(self, until: Int) -> List<Text> {
-  var lines: List<Text> = ["wasted {@plane.bookings.count(booking => @finish(booking) is none)}"]
-  resets = List.filled_by(@kinds.size, kind => @resets(kind))
-  for at, hop in @plane.hops {
-    for index, kind in @kinds {
-      count = @count(index, resets[index], hop.arrives)
-      if not is_over(kind, count, hop.arrives, 1) { continue }
-      counted = "{count.minutes} {count.landings} {count.done}"
-      lines.push("flight {at} breaks {index} with {counted}, {@last_chance(index, hop.arrives, 1)}")
-    }
-
-    if lines.size > 1 { return lines }
+// Says why none of these inspections can be done in a stay, or returns none if one can. The reason
+// is that of the first one that the station is qualified for.
+fn obstacle(kinds: [Kind], stay: Stay) -> Text? {
+  if kinds.any(kind => open_minutes(kind, stay).size >= kind.ground) { return none }
+  kind = kinds.first_where(each => is_qualified(each, stay.station))
+    else return "{stay.station} isn't qualified for it"
+  open = open_minutes(kind, stay).size
+  if stay.to - stay.from < kind.ground {
+    "{length_text(stay.to - stay.from)} on the ground at {stay.station} is too short"
+  } else if open == 0 {
+    "{stay.station} is closed for that work throughout"
+  } else {
+    "{stay.station} is open for only {length_text(open)} of that time"
   }
+}
 
-  station = @stays()[@plane.hops.size].station
-  counts = List.filled_by(@kinds.size, kind => @count(kind, resets[kind], end_of_january))
-  var is_due = List.filled(@kinds.size, false)
-  for now in @plane.parked()..=until {
-    for index, kind in @kinds {
-      if is_due[index] or not is_over(kind, counts[index], now, 0) { continue }
-      is_due[index] = true
-      able = @covering(index).filter(larger => is_qualified(larger, station))
-      minute = Stay { station, from: now, to: now + 1 }
-      readiness = if able.is_empty() {
-        "not_qualified"
-      } else if able.all(larger => open_minutes(larger, minute).is_empty()) {
-        "closed"
-      } else {
-        "open"
-      }
-
-      lines.push("{index} is due at {now}, {readiness}, {@last_chance(index, now, 0)}")
+fn Model.wasted(self) -> Text {
+  var lines = ""
+  for booking in @plane.bookings.sorted_by(each => each.starts) {
+    if @finish(booking) is not none { continue }
+    kind = @kinds[booking.kind]
+    reason = match @attended(booking).min_by(stay => stay.from - stay.to) {
+      some(longest) => obstacle([kind], longest) else panic("the work wasn't finished")
+      none => "the aircraft isn't at {booking.station} then"
     }
+
+    lines.add("  The {kind.name} visit on {shown(booking.starts)} resets nothing: {reason}\n")
   }
 
   lines
 }
 
-fn answer(world: World) -> List<Text> {
-  Model { kinds: world.kinds, plane: world.plane }.answer(world.until)
-}
+data Paragraph { trouble_at: Int?, text: Text }
 
-// The checker counts minutes from 1970.
-const new_year = 20_819 * day
+fn Model.first_bad_hop(self) -> Paragraph? {
+  resets = List.filled_by(@kinds.size, kind => @resets(kind))
+  for at, hop in @plane.hops {
+    var details = ""
+    for index, kind in @kinds {
+      count = @count(index, resets[index], hop.arrives)
+      if not is_over(kind, count, hop.arrives, 1) { continue }
+      details.add(limits_over(kind, count, hop.arrives, 1))
+      if obstacle([kind] + @covering(index), @stays()[at]) is some(reason) {
+        details.add("    It can't be done just before this flight: {reason}\n")
+      }
 
-fn chance_text(world: World, last_chance: chances.Chance?) -> Text {
-  chance = last_chance else return "no chance"
-  name = world.kinds[chance.inspection].name
-  "chance {name} {chance.starts - new_year} {chance.finished - new_year}"
-}
+      details.add("    Last chance: {@last_chance(index, hop.arrives, 1)}\n")
+    }
 
-fn checkers_answer(world: World) -> List<Text> {
-  loaded = load.read_plan(world.files())
-  findings =
-    week.fly(plan.inspections_of(loaded.programs, "M"), loaded.fleet[0], new_year + world.until)
-  lines = match findings.verdict {
-    :breaks(flight, overruns) => overruns.map(overrun => {
-      count = overrun.counters
-      counted = "{count.minutes} {count.landings} {count.last_done - new_year}"
-      "flight {flight} breaks {overrun.inspection} with {counted}, {chance_text(world, overrun.last_chance)}"
-    })
-    :completes(dues) => dues.map(due => {
-      "{due.inspection} is due at {due.at - new_year}, {due.readiness.name}, {chance_text(world, due.last_chance)}"
-    })
+    if details.is_empty() { continue }
+    flight = "{hop.name} {hop.from}-{hop.to}, {shown(hop.departs)} to {shown(hop.arrives)}"
+    text = "{@plane.tail} BREAKS A LIMIT on {flight}\n{details}"
+    return Paragraph { trouble_at: hop.departs, text }
   }
 
-  ["wasted {findings.wasted.size}"] + lines
+  none
 }
 
-test "agrees with the model" (seed: u64) {
-  world = random_world(seed)
-  expect checkers_answer(world) == answer(world)
+fn Model.watch_parked(self, until: Int) -> Paragraph {
+  station = @stays()[@plane.hops.size].station
+  counts = List.filled_by(@kinds.size, kind => @count(kind, @resets(kind), end_of_january))
+  var is_due = List.filled(@kinds.size, false), details = "", trouble_at: Int? = none
+  for now in @plane.parked()..=until {
+    for index, kind in @kinds {
+      if is_due[index] or not is_over(kind, counts[index], now, 0) { continue }
+      is_due[index] = true
+      details.add(limits_over(kind, counts[index], now, 0))
+      details.add("    It's due on {shown(now)}, and {station} ")
+      able = @covering(index).filter(larger => is_qualified(larger, station))
+      if able.any(
+        larger => open_minutes(larger, Stay { station, from: now, to: now + 1 }).size > 0
+      ) {
+        details.add("can do it then, but it needs a visit\n")
+        continue
+      }
+
+      details.add(
+        if able.is_empty() { "isn't qualified for it" } else { "is closed for that work then" }
+      )
+      details.add("\n    Last chance: {@last_chance(index, now, 0)}\n")
+      trouble_at = trouble_at else now
+    }
+  }
+
+  verdict = if trouble_at is none {
+    "is clear"
+  } else {
+    "IS GROUNDED at {station}, where its plan ends"
+  }
+
+  Paragraph { trouble_at, text: "{@plane.tail} {verdict}\n{details}" }
 }
 
-test "agrees with the model on fixed plans, which have every kind of answer" {
-  set_time_limit(120s)
-  var answers = List<Text>()
-  for seed in 0..5000 {
-    world = random_world(u64(seed))
-    expected = answer(world)
-    expect (seed, checkers_answer(world)) == (seed, expected)
-    answers.push(if expected.size == 1 { "clear" } else { expected.join("\n") })
+pub data Answer { exit_code: Int, stdout: Text }
+
+pub fn answer(world: World) -> Answer {
+  until = world.until else world.last_landing()
+  var troubled = List<Paragraph>(), clear = ""
+  for plane in world.fleet {
+    model = Model { kinds: world.types[plane.model], plane }
+    var paragraph = model.first_bad_hop() else model.watch_parked(until)
+    paragraph.text.add("{model.wasted()}\n")
+    if paragraph.trouble_at is none { clear.add(paragraph.text) } else { troubled.push(paragraph) }
   }
 
-  for words in ["clear", "breaks", "open", "closed", "not_qualified", "no chance", "chance C"] {
-    expect answers.count(each => each.contains(words)) >= 100
-  }
+  trouble = troubled.sorted_by(each => each.trouble_at else 0).map(each => each.text).join("")
+  total = "Trouble for {troubled.size} of {world.fleet.size} aircraft, up to {shown(until)}"
+  Answer { exit_code: min(troubled.size, 1), stdout: "{trouble}{clear}{total}\n" }
 }

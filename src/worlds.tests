@@ -6,6 +6,8 @@ pub const day = 24 * 60
 pub const weekdays: List<Text> = ["Mon", "Tue", "Wed", "Thu", "Fri", "Sat", "Sun"]
 
 const stations: List<Text> = ["LGW", "EDI", "INV"]
+const type_names: List<Text> = ["E190", "ATR"]
+const tails: List<Text> = ["R", "P", "Q"]
 const kind_names: List<Text> = ["A", "B", "C"]
 
 // A shift that opens on `days` days in a row, from the weekday `first_day`. Monday is 0.
@@ -28,6 +30,7 @@ pub data Booking { station: Text, kind: Int, starts: Int, ends: Int }
 
 pub data Plane {
   tail: Text,
+  model: Int,
   station: Text,
   as_of: Int,
   counts: List<Count>,
@@ -35,7 +38,8 @@ pub data Plane {
   bookings: List<Booking>,
 }
 
-pub data World { kinds: List<Kind>, plane: Plane, until: Int }
+// The types use the same names for different inspections, so a mix-up gives a wrong answer.
+pub data World { types: List<List<Kind>>, fleet: List<Plane>, until: Int? }
 
 // Lengths of time are whole hours unless `is_ragged`, so that ties are common.
 type Dice { rng: Rng, is_ragged: Bool }
@@ -82,9 +86,14 @@ fn Dice.kinds(edit self) -> List<Kind> {
 // Returns when the last flight lands.
 pub fn Plane.parked(self) -> Int { @hops.last()?.arrives else @as_of }
 
+pub fn World.last_landing(self) -> Int {
+  @fleet.map(plane => plane.parked()).max() else panic("there's an aircraft")
+}
+
 fn Dice.plane(edit self, tail: Str, start: Int) -> Plane {
   as_of = start + @hours(0, 3)
-  var plane = Plane { tail, station: @station(), as_of, counts: [], hops: [], bookings: [] }
+  model = @below(type_names.size)
+  var plane = Plane { tail, model, station: @station(), as_of, counts: [], hops: [], bookings: [] }
   for _ in kind_names {
     plane.counts.push(Count {
       minutes: @hours(0, 4),
@@ -117,15 +126,16 @@ fn Dice.plane(edit self, tail: Str, start: Int) -> Plane {
 // The plan starts on any day of the week, and all of its times are in January.
 pub fn random_world(seed: u64) -> World {
   var dice = Dice { rng: random.new(seed), is_ragged: seed % 2 == 1 }
-  kinds = dice.kinds()
-  plane = dice.plane("P", (2 + dice.below(7)) * day)
-  until = plane.parked() + dice.hours(0, 40)
-  World { kinds, plane, until }
+  var world = World { types: [dice.kinds(), dice.kinds()], fleet: [], until: none }
+  start = (2 + dice.below(7)) * day
+  for tail in tails[..1 + dice.below(tails.size)] { world.fleet.push(dice.plane(tail, start)) }
+  if dice.below(2) == 0 { world.until = world.last_landing() + dice.hours(0, 40) }
+  world
 }
 
 pub fn length_text(minutes: Int) -> Text { "{minutes / 60}:{(minutes % 60).zero_pad(2)}" }
 
-fn time_text(minute: Int) -> Text {
+pub fn time_text(minute: Int) -> Text {
   "2027-01-{(minute / day + 1).zero_pad(2)}T{length_text(minute % day).pad_start(5, '0')}"
 }
 
@@ -151,7 +161,8 @@ fn add_type(edit files: load.Files, model: Str, kinds: [Kind]) {
   }
 }
 
-fn add_plane(edit files: load.Files, model: Str, plane: Plane) {
+fn add_plane(edit files: load.Files, plane: Plane) {
+  model = type_names[plane.model]
   files.aircraft.add("{plane.tail},{model},{plane.station},{time_text(plane.as_of)}\n")
   for kind, count in reverse plane.counts {
     counted = "{length_text(count.minutes)},{count.landings},{time_text(count.done)}"
@@ -179,7 +190,12 @@ pub fn World.files(self) -> load.Files {
     visits: "tail,station,inspection,starts,ends\n",
   }
 
-  add_type(edit files, "M", @kinds)
-  add_plane(edit files, "M", @plane)
+  for model, kinds in @types { add_type(edit files, type_names[model], kinds) }
+  for plane in @fleet { add_plane(edit files, plane) }
   files
+}
+
+// Returns the options for the command line.
+pub fn World.options(self) -> Text {
+  if @until is some(until) { " --until {time_text(until)}" } else { "" }
 }
