@@ -244,7 +244,7 @@ test "a report that's lost isn't taken for a clear one" with scenarios {
   })
 }
 
-// Runs the command on a random plan, and returns its report once that has matched the model's.
+// Runs the command on a random plan, compares it with the model, and returns a record of the run.
 fn run_against_model(seed: u64) -> Text {
   world = worlds.random_world(seed)
   files = world.files()
@@ -258,7 +258,13 @@ fn run_against_model(seed: u64) -> Text {
   result = run_command("plan{world.options()}")
   expected = model.answer(world)
   expect (seed, result.exit_code, result.stdout) == (seed, expected.exit_code, expected.stdout)
-  result.stdout
+  expect if expected.exit_code == 2 {
+    result.stderr.contains(" can't fly ")
+  } else {
+    result.stderr.is_empty()
+  }
+
+  "{result.stdout}{result.stderr}{world.swaps.size} swaps, exit {result.exit_code}"
 }
 
 test "agrees with the model" (seed: u64) with scenarios {
@@ -267,9 +273,9 @@ test "agrees with the model" (seed: u64) with scenarios {
 
 test "agrees with the model on fixed plans, which have every kind of answer" with scenarios {
   set_time_limit(120s)
-  var reports = List<Text>()
+  var runs = List<Text>()
   scenarios.run(main, autostart: false, () => {
-    for seed in 0..5000 { reports.push(run_against_model(u64(seed))) }
+    for seed in 0..6000 { runs.push(run_against_model(u64(seed))) }
   })
 
   kinds_of_answer: List<Text> = [
@@ -289,6 +295,11 @@ test "agrees with the model on fixed plans, which have every kind of answer" wit
     "isn't at",
     "none in this plan",
     "chance: C",
+    "duecheck: --swap",
+    "duecheck: flights.csv",
+    "0 swaps, exit 1",
+    "1 swaps, exit 1",
+    "3 swaps, exit 1",
   ]
-  expect kinds_of_answer.filter(words => reports.count(each => each.contains(words)) < 100) == []
+  expect kinds_of_answer.filter(words => runs.count(each => each.contains(words)) < 100) == []
 }

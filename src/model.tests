@@ -257,9 +257,10 @@ fn Model.watch_parked(self, until: Int) -> Paragraph {
 pub data Answer { exit_code: Int, stdout: Text }
 
 pub fn answer(world: World) -> Answer {
+  fleet = world.swapped_fleet() else return Answer { exit_code: 2, stdout: "" }
   until = world.until else world.last_landing()
   var troubled = List<Paragraph>(), clear = ""
-  for plane in world.fleet {
+  for plane in fleet {
     model = Model { kinds: world.types[plane.model], plane }
     var paragraph = model.first_bad_hop() else model.watch_parked(until)
     paragraph.text.add("{model.wasted()}\n")
@@ -267,6 +268,6 @@ pub fn answer(world: World) -> Answer {
   }
 
   trouble = troubled.sorted_by(each => each.trouble_at else 0).map(each => each.text).join("")
-  total = "Trouble for {troubled.size} of {world.fleet.size} aircraft, up to {shown(until)}"
+  total = "Trouble for {troubled.size} of {fleet.size} aircraft, up to {shown(until)}"
   Answer { exit_code: min(troubled.size, 1), stdout: "{trouble}{clear}{total}\n" }
 }

@@ -38,8 +38,11 @@ pub data Plane {
   bookings: List<Booking>,
 }
 
+// `first` and `second` are positions in the fleet.
+pub data Swap { first: Int, second: Int, from: Int }
+
 // The types use the same names for different inspections, so a mix-up gives a wrong answer.
-pub data World { types: List<List<Kind>>, fleet: List<Plane>, until: Int? }
+pub data World { types: List<List<Kind>>, fleet: List<Plane>, swaps: List<Swap>, until: Int? }
 
 // Lengths of time are whole hours unless `is_ragged`, so that ties are common.
 type Dice { rng: Rng, is_ragged: Bool }
@@ -123,13 +126,72 @@ fn Dice.plane(edit self, tail: Str, start: Int) -> Plane {
   plane
 }
 
+// Has one flight leave from another station, or a minute before the aircraft is there.
+fn Dice.break_route(edit self, edit plane: Plane) {
+  if plane.hops.is_empty() { return }
+  at = @below(plane.hops.size)
+  if @below(2) == 0 {
+    plane.hops[at].from = "JER"
+  } else {
+    plane.hops[at].departs = (plane.hops.get(at - 1)?.arrives else plane.as_of) - 1
+  }
+}
+
+// The time is often that of a departure, or the minute after it.
+fn Dice.swap(edit self, fleet: [Plane]) -> Swap {
+  first = @below(fleet.size)
+  second = (first + 1 + @below(fleet.size - 1)) % fleet.size
+  plane = fleet[first]
+  near = plane.hops.get(@below(plane.hops.size + 1))?.departs else plane.parked()
+  Swap { first, second, from: near + [0, 1, @hours(-9, 9)][@below(3)] }
+}
+
+fn Plane.can_fly(self) -> Bool {
+  var station = @station, landed = @as_of
+  for hop in @hops {
+    if hop.from != station or hop.departs < landed { return false }
+    station = hop.to
+    landed = hop.arrives
+  }
+
+  true
+}
+
+// Returns the fleet after its swaps, or none if at any point it couldn't fly its flights.
+pub fn World.swapped_fleet(self) -> List<Plane>? {
+  var fleet = @fleet
+  for made in @swaps {
+    if not fleet.all(plane => plane.can_fly()) { return none }
+    before = copy fleet
+    for (taker, giver) in [(made.first, made.second), (made.second, made.first)] {
+      fleet[taker].hops.retain(hop => hop.departs < made.from)
+      for hop in before[giver].hops {
+        if hop.departs >= made.from { fleet[taker].hops.push(hop) }
+      }
+    }
+  }
+
+  if fleet.all(plane => plane.can_fly()) { fleet } else { none }
+}
+
 // The plan starts on any day of the week, and all of its times are in January.
 pub fn random_world(seed: u64) -> World {
   var dice = Dice { rng: random.new(seed), is_ragged: seed % 2 == 1 }
-  var world = World { types: [dice.kinds(), dice.kinds()], fleet: [], until: none }
+  var world = World { types: [dice.kinds(), dice.kinds()], fleet: [], swaps: [], until: none }
   start = (2 + dice.below(7)) * day
   for tail in tails[..1 + dice.below(tails.size)] { world.fleet.push(dice.plane(tail, start)) }
   if dice.below(2) == 0 { world.until = world.last_landing() + dice.hours(0, 40) }
+
+  // Most swaps can't be flown, so only a few of those are kept.
+  for _ in 0..dice.below(5) * (world.fleet.size - 1) {
+    world.swaps.push(dice.swap(world.fleet))
+    if world.swapped_fleet() is none and dice.below(20) > 0 { _ = world.swaps.pop() }
+  }
+
+  if dice.below(20) == 0 {
+    dice.break_route(edit world.fleet[dice.below(world.fleet.size)])
+  }
+
   world
 }
 
@@ -197,5 +259,12 @@ pub fn World.files(self) -> load.Files {
 
 // Returns the options for the command line.
 pub fn World.options(self) -> Text {
-  if @until is some(until) { " --until {time_text(until)}" } else { "" }
+  var options = ""
+  for made in @swaps {
+    pair = "{@fleet[made.first].tail},{@fleet[made.second].tail}"
+    options.add(" --swap {pair},{time_text(made.from)}")
+  }
+
+  if @until is some(until) { options.add(" --until {time_text(until)}") }
+  options
 }
