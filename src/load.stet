@@ -22,6 +22,8 @@ pub data Files {
 type Fleet = Map<Text, Aircraft>
 
 pub fn read_plan(files: Files) -> Plan {
+  claim if succeeds { plan.all_can_be_flown(result.fleet) }
+
   programs = load_inspections.read_programs(files.inspections, files.stations)
   var fleet = read_aircraft(files.aircraft, programs)
   read_counters(files.counters, programs, edit fleet)

@@ -38,6 +38,9 @@ pub data Stop { station: Text, from: Minute, to: Minute }
 
 // Returns the time of the fleet's last landing, or the latest `as_of` if that's later.
 pub fn Plan.end(self) -> Minute {
+  claim every aircraft in @fleet { parked_at(aircraft) <= result }
+  claim any aircraft in @fleet { parked_at(aircraft) == result }
+
   @fleet.map(aircraft => aircraft.stop(aircraft.flights.size).from).max()
     else panic("a plan has an aircraft")
 }
@@ -48,6 +51,13 @@ pub fn Inspection.covers(self, name: Str) -> Bool { @name == name or @includes.h
 // has no end.
 pub fn Aircraft.stop(self, at: Int) -> Stop {
   require 0 <= at <= @flights.size
+
+  claim if at == 0 { result.station == @station and result.from == @as_of }
+  claim if @flights.get(at - 1) is some(last) {
+    result.station == last.to and result.from == last.arrives
+  }
+
+  claim result.to == (@flights.get(at)?.departs else clock.last_minute)
 
   to = if at < @flights.size { @flights[at].departs } else { clock.last_minute }
   if at == 0 { return Stop { station: @station, from: @as_of, to } }
@@ -61,13 +71,7 @@ pub fn inspections_of(programs: Programs, model: Str) -> [Inspection] {
 // Returns the position of the first flight that leaves from a place or at a time where the aircraft
 // isn't on the ground.
 pub fn Aircraft.first_gap(self) -> Size? {
-  claim (result is none) == every at, flight in @flights {
-    if at == 0 {
-      flight.from == @station and flight.departs >= @as_of
-    } else {
-      flight.from == @flights[at - 1].to and flight.departs >= @flights[at - 1].arrives
-    }
-  }
+  claim (result is none) == can_be_flown(self)
 
   for at, flight in @flights {
     stop = @stop(at)
@@ -79,6 +83,8 @@ pub fn Aircraft.first_gap(self) -> Size? {
 
 // Says why the aircraft can't fly its flights one after another, or returns none if it can.
 pub fn Aircraft.route_problem(self) -> Text? {
+  claim (result is none) == can_be_flown(self)
+
   at = try @first_gap()
   flight = @flights[at]
   stop = @stop(at)
@@ -90,4 +96,37 @@ pub fn Aircraft.route_problem(self) -> Text? {
   }
 
   "{@tail} can't fly {flight.name} from {flight.from} on {clock.format_time(flight.departs)}: {reason}"
+}
+
+// Each flight leaves from where the aircraft is, and not before it's there.
+pub spec fn can_be_flown(aircraft: Aircraft) -> Bool {
+  flights = aircraft.flights
+  every at, flight in flights {
+    if at == 0 {
+      flight.from == aircraft.station and flight.departs >= aircraft.as_of
+    } else {
+      flight.from == flights[at - 1].to and flight.departs >= flights[at - 1].arrives
+    }
+  }
+}
+
+pub spec fn all_can_be_flown(fleet: [Aircraft]) -> Bool {
+  every aircraft in fleet { can_be_flown(aircraft) }
+}
+
+// When the aircraft's last flight lands.
+pub spec fn parked_at(aircraft: Aircraft) -> Int {
+  aircraft.flights.last()?.arrives else aircraft.as_of
+}
+
+// The harm to rule out: an aircraft is never on two flights at once, or on one before `as_of`.
+pub proof fn flights_never_overlap(aircraft: Aircraft, later: Int) {
+  require can_be_flown(aircraft), 0 <= later < aircraft.flights.size
+
+  claim aircraft.as_of <= aircraft.flights[later].departs
+  claim every earlier in 0..later {
+    aircraft.flights[earlier].arrives <= aircraft.flights[later].departs
+  }
+
+  if later > 0 { flights_never_overlap(aircraft, later - 1) }
 }

@@ -136,6 +136,9 @@ fn section(inspections: [Inspection], aircraft: Aircraft, findings: Findings) ->
 
 // Checks every aircraft. The soonest trouble comes first, and the rest keep their order.
 pub fn check(checked: Plan, until: Minute) -> Report {
+  proved require plan.all_can_be_flown(checked.fleet)
+  proved require every aircraft in checked.fleet { plan.parked_at(aircraft) <= until }
+
   var sections = checked.fleet.map(aircraft => {
     inspections = plan.inspections_of(checked.programs, aircraft.model)
     section(inspections, aircraft, week.fly(inspections, aircraft, until))

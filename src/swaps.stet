@@ -1,6 +1,6 @@
 // Tries out a swap of two aircraft, without any change to the plan's files.
 import ./clock { Minute }
-import ./plan { Aircraft, Plan }
+import ./plan { Aircraft, Plan, all_can_be_flown }
 import ./sheet { Invalid }
 
 // Exchanges the flights that depart at or after `from`. Counters and visits stay with the aircraft.
@@ -36,6 +36,8 @@ fn find_aircraft(fleet: [Aircraft], tail: Str, request: Str) -> Size {
 
 // Makes a swap that's written as TAIL,TAIL,TIME. If it fails, the plan is of no further use.
 pub fn apply(edit changed: Plan, request: Str) {
+  claim if succeeds and all_can_be_flown((old changed).fleet) { all_can_be_flown(changed.fleet) }
+
   [first_tail, second_tail, time] = request.split(',').map(part => part.trim())
     else fail refusal(request, "write it as TAIL,TAIL,TIME")
   from = clock.parse_time(time)
