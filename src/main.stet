@@ -51,6 +51,15 @@ fn watch_until(loaded: Plan, option: Str?) -> Minute {
 }
 
 fn check(files: load.Files, options: Options) -> report.Report {
+  // Every swap is made, in order, and each step is given the plan that the last one left.
+  claim before swaps.apply(given, request) {
+    options.swaps.get(swaps.apply.calls.size) == request and is_latest_plan(given)
+  }
+
+  claim before report.check(given, _) {
+    swaps.apply.calls.size == options.swaps.size and is_latest_plan(given)
+  }
+
   var loaded = load.read_plan(files)
   for request in options.swaps { swaps.apply(edit loaded, request) }
   report.check(loaded, watch_until(loaded, options.until))
@@ -69,4 +78,13 @@ fn main() -> u8 {
   }
 
   if found.has_trouble { exit_trouble } else { 0 }
+}
+
+// This is the plan as it was read, or else as the latest swap left it.
+spec fn is_latest_plan(given: Plan) -> Bool {
+  if swaps.apply.calls.size == 0 {
+    last load.read_plan returned loaded and identical(loaded, given)
+  } else {
+    last swaps.apply(swapped, _) returned _ and identical(swapped, given)
+  }
 }

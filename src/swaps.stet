@@ -3,10 +3,13 @@ import ./clock { Minute }
 import ./plan { Aircraft, Plan, all_can_be_flown }
 import ./sheet { Invalid }
 
+// `first` and `second` are positions in the fleet.
+data Swap { first: Size, second: Size, from: Minute }
+
 // Exchanges the flights that depart at or after `from`. Counters and visits stay with the aircraft.
 fn exchange_flights(edit first: Aircraft, edit second: Aircraft, from: Minute) {
-  claim identical(first, Aircraft { ..old first, flights: first.flights })
-  claim identical(second, Aircraft { ..old second, flights: second.flights })
+  claim has_taken_over(first, old first, old second, from)
+  claim has_taken_over(second, old second, old first, from)
 
   // No flight is lost, and none is given to both.
   claim first.flights.size + second.flights.size
@@ -30,22 +33,37 @@ fn refusal(request: Str, reason: Str) -> Invalid {
 }
 
 fn find_aircraft(fleet: [Aircraft], tail: Str, request: Str) -> Size {
+  claim if succeeds { result < fleet.size and fleet[result].tail == tail }
+
   fleet.find_where(aircraft => aircraft.tail == tail)
     else fail refusal(request, "there's no aircraft {tail}")
 }
 
-// Makes a swap that's written as TAIL,TAIL,TIME. If it fails, the plan is of no further use.
-pub fn apply(edit changed: Plan, request: Str) {
-  claim if succeeds and all_can_be_flown((old changed).fleet) { all_can_be_flown(changed.fleet) }
-
+// Reads a swap that's written as TAIL,TAIL,TIME.
+fn read_request(fleet: [Aircraft], request: Str) -> Swap {
   [first_tail, second_tail, time] = request.split(',').map(part => part.trim())
     else fail refusal(request, "write it as TAIL,TAIL,TIME")
   from = clock.parse_time(time)
     else fail refusal(request, "the time should be in UTC, such as 2027-01-12T06:00")
-  first = find_aircraft(changed.fleet, first_tail, request)
-  second = find_aircraft(changed.fleet, second_tail, request)
+  first = find_aircraft(fleet, first_tail, request)
+  second = find_aircraft(fleet, second_tail, request)
   if first == second { fail refusal(request, "it takes two different aircraft") }
 
+  Swap { first, second, from }
+}
+
+// Makes the swap. If it fails, the plan is of no further use.
+pub fn apply(edit changed: Plan, request: Str) {
+  claim if succeeds and all_can_be_flown((old changed).fleet) { all_can_be_flown(changed.fleet) }
+  claim identical(changed.programs, (old changed).programs)
+
+  // A request that can be read is carried out, and refused only if the result can't be flown.
+  claim if read_request((old changed).fleet, request) returns asked {
+    is_swapped((old changed).fleet, changed.fleet, asked)
+      and if all_can_be_flown(changed.fleet) { succeeds }
+  }
+
+  Swap { first, second, from } = read_request(changed.fleet, request)
   changed.fleet.edit_two(
     first,
     second,
@@ -54,4 +72,24 @@ pub fn apply(edit changed: Plan, request: Str) {
   for index in [first, second] {
     if changed.fleet[index].route_problem() is some(problem) { fail refusal(request, problem) }
   }
+}
+
+// The aircraft has just its own earlier flights and then the other's later ones, and is otherwise
+// as it was.
+spec fn has_taken_over(after: Aircraft, before: Aircraft, other: Aircraft, from: Int) -> Bool {
+  identical(after, Aircraft { ..before, flights: after.flights })
+    and after.flights
+      == before.flights.filter(flight => flight.departs < from)
+        + other.flights.filter(flight => flight.departs >= from)
+}
+
+spec fn is_swapped(before: [Aircraft], after: [Aircraft], asked: Swap) -> Bool {
+  after.size == before.size
+    and before.get(asked.first) is some(first)
+    and before.get(asked.second) is some(second)
+    and has_taken_over(after[asked.first], first, second, asked.from)
+    and has_taken_over(after[asked.second], second, first, asked.from)
+    and every at, aircraft in before {
+      at == asked.first or at == asked.second or identical(after[at], aircraft)
+    }
 }
