@@ -1,6 +1,6 @@
 // Decides which visits get their work done, and which counters that resets.
 import ./clock { Minute }
-import ./hours { open_count }
+import ./hours { is_open_at, open_count }
 import ./plan { Aircraft, Inspection, Stop, Visit }
 
 // Why an inspection can't be done in some stretch of time.
@@ -41,6 +41,11 @@ pub fn attempt(inspection: Inspection, stop: Stop) -> Attempt {
 // Returns why an inspection can't be done during a stop, even as part of a larger one, or none if
 // it can.
 pub fn obstacle(inspections: [Inspection], needed: Inspection, stop: Stop) -> Obstacle? {
+  claim (result is none)
+    == (fits(needed, stop.station, stop.from, stop.to) or any larger in inspections {
+      larger.includes.has(needed.name) and fits(larger, stop.station, stop.from, stop.to)
+    })
+
   :blocked(own_reason) = attempt(needed, stop) else return none
   var reason = own_reason
   for larger in inspections {
@@ -60,6 +65,11 @@ pub fn readiness(
   station: Str,
   at: Minute,
 ) -> Readiness {
+  claim (result is :open) == can_work_on(inspections, needed.name, station, at)
+  claim (result is :not_qualified) == every inspection in inspections {
+    if inspection.stations.has(station) { not inspection.covers(needed.name) }
+  }
+
   var found = Readiness.not_qualified
   for inspection in inspections {
     if not inspection.covers(needed.name) { continue }
@@ -86,6 +96,14 @@ pub fn outcome(inspections: [Inspection], aircraft: Aircraft, visit: Visit) -> O
   spec booked = inspections[visit.inspection]
   claim if result is :done(work) {
     work.inspection == visit.inspection and is_suitable(booked, aircraft, visit, work.stop)
+  }
+
+  // Days count from the finish, so a later one than this would hide trouble.
+  claim if result is :done(work) {
+    starts = max(aircraft.stop(work.stop).from, visit.starts)
+    fits(booked, visit.station, starts, work.finished)
+      and not fits(booked, visit.station, starts, work.finished - 1)
+      and every at in 0..work.stop { not is_suitable(booked, aircraft, visit, at) }
   }
 
   claim if result is :wasted(_) {
@@ -148,6 +166,15 @@ pub spec fn is_suitable(inspection: Inspection, aircraft: Aircraft, visit: Visit
   leaves = if at == flights.size { visit.ends } else { flights[at].departs }
   station == visit.station
     and fits(inspection, station, max(landed, visit.starts), min(leaves, visit.ends))
+}
+
+// The station is open at that minute for the named inspection, or for one that includes it.
+pub spec fn can_work_on(inspections: [Inspection], name: Str, station: Str, at: Int) -> Bool {
+  any inspection in inspections {
+    (inspection.name == name or inspection.includes.has(name))
+      and inspection.stations.get(station) is some(hours)
+      and is_open_at(hours, at)
+  }
 }
 
 spec fn is_reset_by(work: Work, inspections: [Inspection], name: Str, stop: Int) -> Bool {
