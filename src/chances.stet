@@ -73,12 +73,7 @@ pub fn last_chance(
   aircraft: Aircraft,
   goal: Goal,
 ) -> Chance? {
-  claim if result is some(chance) { is_chance(inspections, needed, aircraft, goal, chance) }
-  claim every other: Chance {
-    if is_chance(inspections, needed, aircraft, goal, other) {
-      result is some(chance) and is_no_later(other, chance)
-    }
-  }
+  claim is_last_chance(result, inspections, needed, aircraft, goal)
 
   (last_stop, deadline) = goal.deadline(aircraft)
   for stop in reverse 0..last_stop + 1 {
@@ -177,4 +172,20 @@ spec fn is_chance(
 
 spec fn is_no_later(other: Chance, chance: Chance) -> Bool {
   other.stop < chance.stop or (other.stop == chance.stop and other.starts <= chance.starts)
+}
+
+// What's offered is a chance, and none is later. If nothing is offered, there's no chance.
+pub spec fn is_last_chance(
+  offered: Chance?,
+  inspections: [Inspection],
+  needed: Inspection,
+  aircraft: Aircraft,
+  goal: Goal,
+) -> Bool {
+  (if offered is some(chance) { is_chance(inspections, needed, aircraft, goal, chance) })
+    and every other: Chance {
+      if is_chance(inspections, needed, aircraft, goal, other) {
+        offered is some(chance) and is_no_later(other, chance)
+      }
+    }
 }

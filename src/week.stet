@@ -1,7 +1,7 @@
 // Flies one aircraft's plan on paper, and finds the first thing that goes wrong.
-import ./chances { Chance }
+import ./chances { Chance, is_last_chance }
 import ./clock { Minute }
-import ./counters { Counters, Leg, lands_within }
+import ./counters { Counters, Leg, are_exact, lands_within }
 import ./plan { Aircraft, Flight, Inspection, Visit }
 import ./visits { Obstacle, Readiness, Work }
 
@@ -104,6 +104,10 @@ fn overruns(
   tracks: [List<Leg>],
   flight: Size,
 ) -> List<Overrun> {
+  require tracks.size == inspections.size
+
+  claim are_overruns(result, inspections, aircraft, tracks, flight)
+
   var found = List<Overrun>()
   for index, inspection in inspections {
     legs = tracks[index]
@@ -152,7 +156,8 @@ pub fn fly(inspections: [Inspection], aircraft: Aircraft, until: Minute) -> Find
   claim if judge_visits(inspections, aircraft) returns judged {
     if tracks_of(inspections, aircraft, judged.works) returns legs {
       match result.verdict {
-        :breaks(flight, _) => breaks_some_limit(inspections, aircraft.counters, legs, flight)
+        :breaks(flight, found) => breaks_some_limit(inspections, aircraft.counters, legs, flight)
+          and are_overruns(found, inspections, aircraft, legs, flight)
           and are_safe_before(inspections, aircraft.counters, legs, flight)
         :completes(_) =>
           are_safe_before(inspections, aircraft.counters, legs, aircraft.flights.size)
@@ -217,4 +222,35 @@ spec fn are_safe_before(
   every index, legs in tracks {
     every at in 0..min(flight, legs.size) { is_safe(inspections, starts, index, legs, at) }
   }
+}
+
+// The flight breaks a limit of this inspection, and the counters and the last chance are its own.
+spec fn is_overrun(
+  overrun: Overrun,
+  inspections: [Inspection],
+  aircraft: Aircraft,
+  tracks: [List<Leg>],
+  flight: Size,
+) -> Bool {
+  inspections.get(overrun.inspection) is some(inspection)
+    and aircraft.counters.get(overrun.inspection) is some(start)
+    and tracks.get(overrun.inspection) is some(legs)
+    and flight < legs.size
+    and not lands_within(inspection.limits, start, legs, flight)
+    and are_exact(overrun.counters, start, legs[..flight + 1])
+    and is_last_chance(overrun.last_chance, inspections, inspection, aircraft, :fly(flight))
+}
+
+spec fn are_overruns(
+  found: [Overrun],
+  inspections: [Inspection],
+  aircraft: Aircraft,
+  tracks: [List<Leg>],
+  flight: Size,
+) -> Bool {
+  (every overrun in found { is_overrun(overrun, inspections, aircraft, tracks, flight) })
+    and every index, legs in tracks {
+      is_safe(inspections, aircraft.counters, index, legs, flight)
+        or any overrun in found { overrun.inspection == index }
+    }
 }
