@@ -60,8 +60,7 @@ pub fn Limits.is_reached(self, measure: Measure, counters: Counters, at: Minute)
 }
 
 pub fn Limits.is_due(self, counters: Counters, at: Minute) -> Bool {
-  claim result
-    == not is_within(self, counters.minutes + 1, counters.landings + 1, at + 1 - counters.last_done)
+  claim result == is_used_up(self, counters, at)
 
   Measure.all.any(measure => @is_reached(measure, counters, at))
 }
@@ -133,6 +132,11 @@ pub spec fn is_within(limits: Limits, minutes: Int, landings: Int, elapsed: Int)
   (if limits.minutes is some(limit) { minutes <= limit })
     and (if limits.landings is some(limit) { landings <= limit })
     and (if limits.days is some(limit) { elapsed <= limit * 24 * 60 })
+}
+
+// One more minute or landing would break a limit.
+pub spec fn is_used_up(limits: Limits, counters: Counters, at: Int) -> Bool {
+  not is_within(limits, counters.minutes + 1, counters.landings + 1, at + 1 - counters.last_done)
 }
 
 pub spec fn lands_within(limits: Limits, start: Counters, legs: [Leg], at: Int) -> Bool {

@@ -1,7 +1,7 @@
 // Flies one aircraft's plan on paper, and finds the first thing that goes wrong.
 import ./chances { Chance, is_last_chance }
 import ./clock { Minute }
-import ./counters { Counters, Leg, are_exact, lands_within }
+import ./counters { Counters, Leg, are_exact, is_used_up, lands_within }
 import ./plan { Aircraft, Flight, Inspection, Visit }
 import ./visits { Obstacle, Readiness, Work }
 
@@ -40,6 +40,12 @@ fn judge_visits(inspections: [Inspection], aircraft: Aircraft) -> Judged {
 
   claim every visit in aircraft.visits {
     if visits.outcome(inspections, aircraft, visit) is :done(work) { result.works.has(work) }
+  }
+
+  claim every visit in aircraft.visits {
+    if visits.outcome(inspections, aircraft, visit) is :wasted(obstacle) {
+      result.wasted.has(WastedVisit { visit, obstacle })
+    }
   }
 
   var works = List<Work>(), wasted = List<WastedVisit>()
@@ -124,23 +130,56 @@ fn overruns(
   found
 }
 
-fn due_at_end(
+// Returns an inspection's counters after the last flight, and after any work that follows it.
+fn final_counters(
+  inspections: [Inspection],
+  index: Size,
+  aircraft: Aircraft,
+  works: [Work],
+  legs: [Leg],
+) -> Counters {
+  claim are_final(result, inspections, index, aircraft, works, legs)
+
+  last = aircraft.flights.size
+  resets = visits.resets(inspections, inspections[index].name, works, last + 1)
+  aircraft.counters[index].after_legs(legs).after_stop(resets[last])
+}
+
+fn all_final_counters(
   inspections: [Inspection],
   aircraft: Aircraft,
   works: [Work],
+  tracks: [List<Leg>],
+) -> List<Counters> {
+  claim result.size == tracks.size
+  claim every index, legs in tracks {
+    are_final(result[index], inspections, index, aircraft, works, legs)
+  }
+
+  List.filled_by(
+    tracks.size,
+    index => final_counters(inspections, index, aircraft, works, tracks[index]),
+  )
+}
+
+// `standing` has each inspection's final counters.
+fn due_at_end(
+  inspections: [Inspection],
+  aircraft: Aircraft,
+  standing: [Counters],
   until: Minute,
 ) -> List<Due> {
-  last = aircraft.flights.size
-  stop = aircraft.stop(last)
+  require standing.size == inspections.size
+
+  claim are_dues(result, inspections, aircraft, standing, until)
+
+  stop = aircraft.stop(aircraft.flights.size)
   var found = List<Due>()
   for index, inspection in inspections {
-    resets = visits.resets(inspections, inspection.name, works, last + 1)
-    standing = aircraft.counters[index].after_legs(legs_of(aircraft.flights, resets))
-      .after_stop(resets[last])
-    at = inspection.limits.due_while_standing(standing, stop.from, until) else continue
+    at = inspection.limits.due_while_standing(standing[index], stop.from, until) else continue
     found.push(Due {
       inspection: index,
-      counters: standing,
+      counters: standing[index],
       at,
       readiness: visits.readiness(inspections, inspection, stop.station, at),
       last_chance: chances.last_chance(inspections, inspection, aircraft, :stand(at)),
@@ -153,14 +192,19 @@ fn due_at_end(
 // `inspections` are those of the aircraft's type. After its last flight, the aircraft is taken to
 // stand where it is up to the time `until`.
 pub fn fly(inspections: [Inspection], aircraft: Aircraft, until: Minute) -> Findings {
+  claim if judge_visits(inspections, aircraft) returns judged { result.wasted == judged.wasted }
   claim if judge_visits(inspections, aircraft) returns judged {
     if tracks_of(inspections, aircraft, judged.works) returns legs {
       match result.verdict {
         :breaks(flight, found) => breaks_some_limit(inspections, aircraft.counters, legs, flight)
           and are_overruns(found, inspections, aircraft, legs, flight)
           and are_safe_before(inspections, aircraft.counters, legs, flight)
-        :completes(_) =>
-          are_safe_before(inspections, aircraft.counters, legs, aircraft.flights.size)
+        :completes(dues) => are_safe_before(
+          inspections, aircraft.counters, legs, aircraft.flights.size,
+        )
+          and if all_final_counters(inspections, aircraft, judged.works, legs) returns standing {
+            are_dues(dues, inspections, aircraft, standing, until)
+          }
       }
     }
   }
@@ -169,7 +213,10 @@ pub fn fly(inspections: [Inspection], aircraft: Aircraft, until: Minute) -> Find
   tracks = tracks_of(inspections, aircraft, works)
   verdict: Verdict = match first_bad_flight(inspections, aircraft.counters, tracks) {
     some(flight) => :breaks(flight, overruns(inspections, aircraft, tracks, flight))
-    none => :completes(due_at_end(inspections, aircraft, works, until))
+    none => {
+      standing = all_final_counters(inspections, aircraft, works, tracks)
+      :completes(due_at_end(inspections, aircraft, standing, until))
+    }
   }
 
   Findings { verdict, wasted }
@@ -252,5 +299,66 @@ spec fn are_overruns(
     and every index, legs in tracks {
       is_safe(inspections, aircraft.counters, index, legs, flight)
         or any overrun in found { overrun.inspection == index }
+    }
+}
+
+// The counters follow from the legs, unless some work resets them in the stop after the last
+// flight.
+spec fn are_final(
+  counted: Counters,
+  inspections: [Inspection],
+  index: Int,
+  aircraft: Aircraft,
+  works: [Work],
+  legs: [Leg],
+) -> Bool {
+  inspection = inspections.get(index) else return false
+  last = aircraft.flights.size
+  if visits.is_latest_reset(none, inspections, inspection.name, works, last) {
+    aircraft.counters.get(index) is some(start) and are_exact(counted, start, legs)
+  } else {
+    counted.minutes == 0
+      and counted.landings == 0
+      and visits.is_latest_reset(counted.last_done, inspections, inspection.name, works, last)
+  }
+}
+
+// The time is the first on the ground at which a limit is reached, and the station is judged then.
+spec fn is_due_when_parked(
+  due: Due,
+  inspections: [Inspection],
+  aircraft: Aircraft,
+  standing: [Counters],
+  until: Minute,
+) -> Bool {
+  inspection = inspections.get(due.inspection) else return false
+  landed = plan.parked_at(aircraft)
+  station = aircraft.flights.last()?.to else aircraft.station
+  standing.get(due.inspection) == due.counters
+    and landed <= due.at <= until
+    and is_used_up(inspection.limits, due.counters, due.at)
+    and (due.at == landed or not is_used_up(inspection.limits, due.counters, due.at - 1))
+    and (due.readiness is :open)
+      == visits.can_work_on(inspections, inspection.name, station, due.at)
+    and is_last_chance(due.last_chance, inspections, inspection, aircraft, :stand(due.at))
+}
+
+// These are just the inspections that fall due by `until`, with the soonest first.
+spec fn are_dues(
+  dues: [Due],
+  inspections: [Inspection],
+  aircraft: Aircraft,
+  standing: [Counters],
+  until: Minute,
+) -> Bool {
+  (every due in dues {
+    is_due_when_parked(due, inspections, aircraft, standing, until)
+  })
+    and (every index, inspection in inspections {
+      (standing.get(index) is some(counted) and not is_used_up(inspection.limits, counted, until))
+        or any due in dues { due.inspection == index }
+    })
+    and every later in 0..dues.size {
+      every earlier in 0..later { dues[earlier].at <= dues[later].at }
     }
 }
