@@ -4,12 +4,12 @@ import ./clock { Minute, format_length, format_time }
 import ./counters { Counters, Limits, Measure }
 import ./plan { Aircraft, Inspection, Plan }
 import ./visits { Obstacle }
-import ./week { Due, Findings, Overrun, WastedVisit }
+import ./week { Due, Findings, Overrun, Verdict, WastedVisit }
 
 pub data Report { text: Text, has_trouble: Bool }
 
 // `trouble_at` is none for an aircraft that has no trouble.
-data Section { trouble_at: Minute?, lines: List<Text> }
+data Section { trouble_at: Minute?, title: Text, details: List<Text> }
 
 // Says how a counter stands against its limit, which has been reached.
 fn describe_limit(measure: Measure, limits: Limits, counted: Counters) -> Text {
@@ -109,29 +109,86 @@ fn describe_wasted(inspections: [Inspection], wasted: WastedVisit) -> Text {
   "  The {booking} resets nothing: {describe_obstacle(wasted.obstacle, visit.station)}"
 }
 
-fn section(inspections: [Inspection], aircraft: Aircraft, findings: Findings) -> Section {
-  wasted = findings.wasted.map(each => describe_wasted(inspections, each))
-  match findings.verdict {
-    :completes(dues) => {
-      station = aircraft.stop(aircraft.flights.size).station
-      trouble_at = dues.first_where(due => due.readiness is not :open)?.at
-      title = if trouble_at is none {
-        "{aircraft.tail} is clear"
-      } else {
-        "{aircraft.tail} IS GROUNDED at {station}, where its plan ends"
-      }
+// Returns when an aircraft's trouble starts, or none if it has none.
+fn trouble_time(aircraft: Aircraft, verdict: Verdict) -> Minute? {
+  claim (result is not none) == is_trouble(verdict)
 
-      details = dues.flat_map(due => describe_due(inspections, aircraft, station, due))
-      Section { trouble_at, lines: [title] + details + wasted }
-    }
-    :breaks(at, overruns) => {
-      flight = aircraft.flights[at]
-      times = "{format_time(flight.departs)} to {format_time(flight.arrives)}"
-      title = "{aircraft.tail} BREAKS A LIMIT on {flight.name} {flight.from}-{flight.to}, {times}"
-      details = overruns.flat_map(overrun => describe_overrun(inspections, aircraft, at, overrun))
-      Section { trouble_at: flight.departs, lines: [title] + details + wasted }
-    }
+  match verdict {
+    :breaks(at, _) => aircraft.flights[at].departs
+    :completes(dues) => dues.first_where(due => due.readiness is not :open)?.at
   }
+}
+
+fn title_of(aircraft: Aircraft, verdict: Verdict) -> Text {
+  claim match verdict {
+    :breaks(at, _) =>
+      result.starts_with("{aircraft.tail} BREAKS A LIMIT on {aircraft.flights[at].name} ")
+    :completes(_) if is_trouble(verdict) => result.starts_with("{aircraft.tail} IS GROUNDED at ")
+    :completes(_) => result == "{aircraft.tail} is clear"
+  }
+
+  if verdict is :breaks(at, _) {
+    flight = aircraft.flights[at]
+    times = "{format_time(flight.departs)} to {format_time(flight.arrives)}"
+    return "{aircraft.tail} BREAKS A LIMIT on {flight.name} {flight.from}-{flight.to}, {times}"
+  }
+
+  if trouble_time(aircraft, verdict) is none { return "{aircraft.tail} is clear" }
+  station = aircraft.stop(aircraft.flights.size).station
+  "{aircraft.tail} IS GROUNDED at {station}, where its plan ends"
+}
+
+fn details_of(inspections: [Inspection], aircraft: Aircraft, findings: Findings) -> List<Text> {
+  station = aircraft.stop(aircraft.flights.size).station
+  details = match findings.verdict {
+    :completes(dues) => dues.flat_map(due => describe_due(inspections, aircraft, station, due))
+    :breaks(at, overruns) =>
+      overruns.flat_map(overrun => describe_overrun(inspections, aircraft, at, overrun))
+  }
+
+  details + findings.wasted.map(each => describe_wasted(inspections, each))
+}
+
+fn section(checked: Plan, aircraft: Aircraft, until: Minute) -> Section {
+  claim is_section(result, checked, aircraft, until)
+
+  inspections = plan.inspections_of(checked.programs, aircraft.model)
+  findings = week.fly(inspections, aircraft, until)
+  Section {
+    trouble_at: trouble_time(aircraft, findings.verdict),
+    title: title_of(aircraft, findings.verdict),
+    details: details_of(inspections, aircraft, findings),
+  }
+}
+
+fn add_paragraph(edit text: Text, title: Str, rest: Str) {
+  claim text.contains(title)
+  claim every part: Text {
+    if (old text).contains(part) { text.contains(part) }
+  }
+
+  spec before = text
+  text.add(title)
+  text.add(rest)
+  prove appears_at(text, title, before.size)
+  prove every part: Text, at: Int {
+    if appears_at(before, part, at) { appears_at(text, part, at) }
+  }
+}
+
+fn page(sections: [Section], total: Str) -> Text {
+  claim every each in sections { result.contains(each.title) }
+
+  var text = ""
+  for at, each in sections {
+    invariant every earlier in sections[..at] { text.contains(earlier.title) }
+
+    details = each.details.map(line => "{line}\n").join("")
+    add_paragraph(edit text, each.title, "\n{details}\n")
+  }
+
+  add_paragraph(edit text, total, "\n")
+  text
 }
 
 // Checks every aircraft. The soonest trouble comes first, and the rest keep their order.
@@ -139,16 +196,45 @@ pub fn check(checked: Plan, until: Minute) -> Report {
   proved require plan.all_can_be_flown(checked.fleet)
   proved require every aircraft in checked.fleet { plan.parked_at(aircraft) <= until }
 
-  var sections = checked.fleet.map(aircraft => {
-    inspections = plan.inspections_of(checked.programs, aircraft.model)
-    section(inspections, aircraft, week.fly(inspections, aircraft, until))
-  })
+  claim result.has_trouble
+    == any aircraft in checked.fleet { not is_clear(checked, aircraft, until) }
+  claim every aircraft in checked.fleet { is_shown(result.text, checked, aircraft, until) }
 
+  var sections = checked.fleet.map(aircraft => section(checked, aircraft, until))
   sections.sort_by(each => each.trouble_at else Int.max_value())
 
-  var text = ""
-  for each in sections { text.add("{each.lines.join("\n")}\n\n") }
   troubled = sections.count(each => each.trouble_at is not none)
-  text.add("Trouble for {troubled} of {sections.size} aircraft, up to {format_time(until)}\n")
-  Report { text, has_trouble: troubled > 0 }
+  total = "Trouble for {troubled} of {sections.size} aircraft, up to {format_time(until)}"
+  Report { text: page(sections, total), has_trouble: troubled > 0 }
+}
+
+// A flight breaks a limit, or work falls due where or when it can't be done.
+spec fn is_trouble(verdict: Verdict) -> Bool {
+  :completes(dues) = verdict else return true
+  any due in dues { due.readiness is :closed | :not_qualified }
+}
+
+// The aircraft has been flown against the inspections of its own type, and has no trouble.
+spec fn is_clear(checked: Plan, aircraft: Aircraft, until: Minute) -> Bool {
+  checked.programs.get(aircraft.model) is some(inspections)
+    and week.fly(inspections, aircraft, until) returns _
+    and if week.fly(inspections, aircraft, until) returns findings {
+      not is_trouble(findings.verdict)
+    }
+}
+
+// The text has the title for the aircraft's verdict.
+spec fn is_shown(text: [u8], checked: Plan, aircraft: Aircraft, until: Minute) -> Bool {
+  checked.programs.get(aircraft.model) is some(inspections)
+    and if week.fly(inspections, aircraft, until) returns findings {
+      if title_of(aircraft, findings.verdict) returns title { text.contains(title) }
+    }
+}
+
+spec fn is_section(made: Section, checked: Plan, aircraft: Aircraft, until: Minute) -> Bool {
+  (made.trouble_at is none) == is_clear(checked, aircraft, until)
+    and checked.programs.get(aircraft.model) is some(inspections)
+    and if week.fly(inspections, aircraft, until) returns findings {
+      if title_of(aircraft, findings.verdict) returns title { made.title == title }
+    }
 }
