@@ -39,6 +39,10 @@ fn read_files(folder: Path) -> load.Files {
 }
 
 fn watch_until(loaded: Plan, option: Str?) -> Minute {
+  claim if succeeds {
+    if option is some(text) { clock.parse_time(text) == result } else { result == loaded.end() }
+  }
+
   end = loaded.end()
   text = option else return end
   until = clock.parse_time(text)
@@ -56,8 +60,10 @@ fn check(files: load.Files, options: Options) -> report.Report {
     options.swaps.get(swaps.apply.calls.size) == request and is_latest_plan(given)
   }
 
-  claim before report.check(given, _) {
-    swaps.apply.calls.size == options.swaps.size and is_latest_plan(given)
+  claim before report.check(given, until) {
+    swaps.apply.calls.size == options.swaps.size
+      and is_latest_plan(given)
+      and watch_until(_, options.until) returned until
   }
 
   var loaded = load.read_plan(files)
@@ -70,6 +76,17 @@ fn stop_with(exit_code: u8, message: Str) -> u8 {
 }
 
 fn main() -> u8 {
+  // The exit code is 0 or 1 only if the whole report was printed, and then says what it found.
+  claim if result <= 1 {
+    last report.check returned found
+      and io.printed() == found.text
+      and (result == 1) == found.has_trouble
+  }
+
+  claim if load.read_plan failed or swaps.apply failed {
+    result == 2 and io.write_stdout never called
+  }
+
   options = cli.read<Options>("duecheck") catch e { return cli.report(e) }
   files = read_files(options.folder.path()) catch e { return stop_with(exit_bad_input, "{e}") }
   found = check(files, options) catch e { return stop_with(exit_bad_input, e.message) }
