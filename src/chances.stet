@@ -1,9 +1,9 @@
 // Looks back from some trouble for the last chance to do the work.
 import ./clock { Minute }
-import ./counters { Counters, is_within }
+import ./counters { Counters, Leg, is_within, lands_within }
 import ./hours
-import ./plan { Aircraft, Flight, Inspection, Stop }
-import ./visits { fits }
+import ./plan { Aircraft, Flight, Inspection, Stop, Visit, can_be_flown }
+import ./visits { Work, fits }
 
 // A visit that could be booked during the stop at position `stop`. Its inspection is the one that's
 // needed, or a larger one that includes it.
@@ -188,4 +188,76 @@ pub spec fn is_last_chance(
         offered is some(chance) and is_no_later(other, chance)
       }
     }
+}
+
+// The harm to rule out is a chance that's booked and then doesn't help. First, a visit for just the
+// times that were offered gets its work done, in that stop and at that time.
+pub proof fn a_booked_chance_counts(
+  inspections: [Inspection],
+  needed: Inspection,
+  aircraft: Aircraft,
+  goal: Goal,
+  chance: Chance,
+  visit: Visit,
+) {
+  require can_be_flown(aircraft), is_chance(inspections, needed, aircraft, goal, chance)
+  require visit.station == aircraft.stop(chance.stop).station, visit.inspection == chance.inspection
+  require visit.starts == chance.starts, visit.ends == chance.finished
+
+  claim if visits.outcome(inspections, aircraft, visit) returns outcome {
+    outcome
+      == :done(Work { inspection: chance.inspection, stop: chance.stop, finished: chance.finished })
+  }
+
+  if chance.stop > 0 { plan.flights_never_overlap(aircraft, chance.stop - 1) }
+  prove visits.is_suitable(inspections[chance.inspection], aircraft, visit, chance.stop)
+  prove every at in 0..chance.stop { aircraft.flights[at].departs <= chance.starts }
+  prove every at in 0..chance.stop {
+    not visits.is_suitable(inspections[chance.inspection], aircraft, visit, at)
+  }
+
+  if inspections[chance.inspection].stations.get(visit.station) is some(open) {
+    prove every finish: Minute {
+      if finish < chance.finished {
+        hours.open_count(open, chance.starts, finish)
+          <= hours.open_count(open, chance.starts, chance.finished - 1)
+      }
+    } by {
+      hours.open_count_grows(open, chance.starts, chance.finished - 1, chance.starts, finish)
+    }
+  }
+}
+
+// Second, that reset gets each flight from there up to the bad one within the inspection's limits,
+// whatever other work is done after it.
+pub proof fn a_chance_gets_every_flight_through(
+  needed: Inspection,
+  aircraft: Aircraft,
+  chance: Chance,
+  flight: Size,
+  start: Counters,
+  legs: [Leg],
+  at: Int,
+) {
+  require can_be_flown(aircraft), chance.stop <= at <= flight
+  require is_enough(needed, aircraft, chance.stop, chance.finished, :fly(flight))
+  require legs.size == aircraft.flights.size
+  require every index, leg in legs {
+    leg.departs == aircraft.flights[index].departs
+      and leg.arrives == aircraft.flights[index].arrives
+  }
+
+  require legs[chance.stop].reset is not none
+  require every index in chance.stop..legs.size {
+    (legs[index].reset else chance.finished) >= chance.finished
+  }
+
+  claim lands_within(needed.limits, start, legs, at)
+
+  plan.flights_never_overlap(aircraft, flight)
+  counters.a_reset_limits_the_counts(start, legs, chance.stop, at + 1, chance.finished)
+  prove legs[chance.stop..at + 1].sum(leg => leg.arrives - leg.departs)
+    == minutes_in(aircraft.flights[chance.stop..at + 1])
+  prove minutes_in(aircraft.flights[chance.stop..at + 1])
+    <= minutes_in(aircraft.flights[chance.stop..flight + 1])
 }

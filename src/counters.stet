@@ -102,7 +102,7 @@ pub fn first_break(limits: Limits, start: Counters, legs: [Leg]) -> Size? {
 
 // What the counters should read, in terms that share no code with the functions above.
 
-spec fn minutes_after(start: Counters, legs: [Leg]) -> Int {
+pub spec fn minutes_after(start: Counters, legs: [Leg]) -> Int {
   claim result >= 0
 
   leg = legs.last() else return start.minutes
@@ -110,14 +110,14 @@ spec fn minutes_after(start: Counters, legs: [Leg]) -> Int {
   earlier + leg.arrives - leg.departs
 }
 
-spec fn landings_after(start: Counters, legs: [Leg]) -> Int {
+pub spec fn landings_after(start: Counters, legs: [Leg]) -> Int {
   claim result >= 0
 
   leg = legs.last() else return start.landings
   if leg.reset is none { landings_after(start, legs[..legs.size - 1]) + 1 } else { 1 }
 }
 
-spec fn last_done_after(start: Counters, legs: [Leg]) -> Int {
+pub spec fn last_done_after(start: Counters, legs: [Leg]) -> Int {
   leg = legs.last() else return start.last_done
   leg.reset else last_done_after(start, legs[..legs.size - 1])
 }
@@ -169,4 +169,23 @@ proof fn run_is_counted(start: Counters, legs: [Leg], from: Int, to: Int) {
   claim landings_after(start, legs[..to]) >= to - from
 
   if from + 1 < to { run_is_counted(start, legs, from, to - 1) }
+}
+
+// After a reset at the time `since` or later, nothing from before it is counted.
+pub proof fn a_reset_limits_the_counts(
+  start: Counters,
+  legs: [Leg],
+  from: Int,
+  to: Int,
+  since: Int,
+) {
+  require 0 <= from < to <= legs.size
+  require legs[from].reset is not none
+  require every at in from..to { (legs[at].reset else since) >= since }
+
+  claim minutes_after(start, legs[..to]) <= legs[from..to].sum(leg => leg.arrives - leg.departs)
+  claim landings_after(start, legs[..to]) <= to - from
+  claim last_done_after(start, legs[..to]) >= since
+
+  if from + 1 < to { a_reset_limits_the_counts(start, legs, from, to - 1, since) }
 }
