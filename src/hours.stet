@@ -18,6 +18,14 @@ pub type Hours { shifts: List<Shift> }
 pub fn shifts_on(day: Weekday, opens: Amount, closes: Amount) -> List<Shift> {
   require opens < minutes_per_day, closes <= minutes_per_day
 
+  // It lasts from a minute to a whole day, and wraps around the end of the week.
+  claim every minute: Int {
+    has_minute(result, minute)
+      == (0 <= minute < minutes_per_week
+        and (minute - Int(day) * 24 * 60 - opens).floor_mod(minutes_per_week)
+          <= (closes - opens - 1).floor_mod(24 * 60))
+  }
+
   midnight = Int(day) * minutes_per_day
   start = midnight + opens
   end = midnight + closes + if closes <= opens { minutes_per_day } else { 0 }
@@ -31,9 +39,19 @@ pub fn shifts_on(day: Weekday, opens: Amount, closes: Amount) -> List<Shift> {
 
 // The shifts may overlap, and come in any order.
 pub fn Hours.new(shifts: [Shift]) -> Hours {
+  claim every minute: Int {
+    has_minute(result.shifts, minute) == has_minute(shifts, minute)
+  }
+
+  in_order = shifts.sorted_by(shift => shift.opens)
   var apart = List<Shift>(), covered = 0
-  for shift in shifts.sorted_by(shift => shift.opens) {
+  for at, shift in in_order {
     invariant are_apart(apart), every earlier in apart { earlier.closes <= covered }
+    invariant every minute: Int {
+      has_minute(apart, minute) == has_minute(in_order[..at], minute)
+    }
+
+    invariant covered == 0 or any earlier in in_order[..at] { earlier.closes == covered }
 
     if shift.closes <= covered { continue }
     apart.push(Shift { opens: max(shift.opens, covered), closes: shift.closes })
@@ -103,6 +121,11 @@ spec fn are_apart(shifts: [Shift]) -> Bool {
   every later in 0..shifts.size {
     every earlier in 0..later { shifts[earlier].closes <= shifts[later].opens }
   }
+}
+
+// `minute` counts from the start of the week.
+spec fn has_minute(shifts: [Shift], minute: Int) -> Bool {
+  any shift in shifts { shift.opens <= minute < shift.closes }
 }
 
 spec fn is_in_shift(shift: Shift, at: Int) -> Bool {

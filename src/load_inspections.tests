@@ -26,6 +26,34 @@ test "an inspection includes whatever its smaller ones include" {
     == ["A check+D+W", "D", "", "D"]
 }
 
+const four: List<Int> = [0, 1, 2, 3]
+
+// Item 4 * larger + smaller says whether one of four inspections includes another.
+fn listed(includes: [Bool], larger: Int) -> Text {
+  four.filter(smaller => includes[4 * larger + smaller]).map(smaller => "{smaller}").join(";")
+}
+
+test "includes are followed to any depth, in every pattern of four inspections" {
+  for links in 0..1 << 16 {
+    var includes = List.filled_by(16, bit => ((links >> bit) & 1) == 1)
+    rows = List.filled_by(4, larger => "M,{larger},1,,,1,{listed(includes, larger)}").join("\n")
+    for middle in 0..4 {
+      for bit in 0..16 {
+        if includes[bit / 4 * 4 + middle] and includes[4 * middle + bit % 4] {
+          includes[bit] = true
+        }
+      }
+    }
+
+    if four.any(at => includes[5 * at]) {
+      expect refusal(rows).ends_with("includes itself")
+    } else {
+      expect load(rows).map(inspection => inspection.includes.sorted().join(";"))
+        == List.filled_by(4, larger => listed(includes, larger))
+    }
+  }
+}
+
 test "refuses inspections that make no sense" {
   expect refusal("M,A,,,,1,")
     == "inspections.csv:2: there has to be a limit in hours, landings or days"
