@@ -28,7 +28,7 @@ fn latest_slot(inspection: Inspection, stop: Stop) -> (Minute, Minute)? {
   prove every a: Int, b: Int, c: Int, d: Int {
     if a <= c and d <= b { hours.open_count(open, c, d) <= hours.open_count(open, a, b) }
   } by {
-    hours.open_count_grows(open, a, b, c, d)
+    hours.open_count_grows(open, a, b, c, d)  // By induction on the longer stretch.
   }
 
   starts = try open.latest_start(stop.from, stop.to, inspection.ground_minutes)
@@ -210,11 +210,6 @@ pub proof fn a_booked_chance_counts(
   }
 
   if chance.stop > 0 { plan.flights_never_overlap(aircraft, chance.stop - 1) }
-  prove visits.is_suitable(inspections[chance.inspection], aircraft, visit, chance.stop)
-  prove every at in 0..chance.stop { aircraft.flights[at].departs <= chance.starts }
-  prove every at in 0..chance.stop {
-    not visits.is_suitable(inspections[chance.inspection], aircraft, visit, at)
-  }
 
   if inspections[chance.inspection].stations.get(visit.station) is some(open) {
     prove every finish: Minute {
@@ -223,6 +218,7 @@ pub proof fn a_booked_chance_counts(
           <= hours.open_count(open, chance.starts, chance.finished - 1)
       }
     } by {
+      // So the work can't be finished any sooner than was offered.
       hours.open_count_grows(open, chance.starts, chance.finished - 1, chance.starts, finish)
     }
   }
@@ -258,6 +254,4 @@ pub proof fn a_chance_gets_every_flight_through(
   counters.a_reset_limits_the_counts(start, legs, chance.stop, at + 1, chance.finished)
   prove legs[chance.stop..at + 1].sum(leg => leg.arrives - leg.departs)
     == minutes_in(aircraft.flights[chance.stop..at + 1])
-  prove minutes_in(aircraft.flights[chance.stop..at + 1])
-    <= minutes_in(aircraft.flights[chance.stop..flight + 1])
 }

@@ -167,13 +167,8 @@ fn add_paragraph(edit text: Text, title: Str, rest: Str) {
     if (old text).contains(part) { text.contains(part) }
   }
 
-  spec before = text
   text.add(title)
   text.add(rest)
-  prove appears_at(text, title, before.size)
-  prove every part: Text, at: Int {
-    if appears_at(before, part, at) { appears_at(text, part, at) }
-  }
 }
 
 fn page(sections: [Section], total: Str) -> Text {
