@@ -3,9 +3,10 @@ fn load(
   counted: Str = "T,A,10:30,7,2027-01-01 00:00\nT,L,,3,",
   flights: Str = "",
   visits: Str = "",
+  limits: Str = "50,50,50",
 ) -> Plan {
   read_plan(Files {
-    inspections: "type,inspection,hours,landings,days,ground_time,includes\nM,A,50,50,50,1,\nM,L,,9,,1,",
+    inspections: "type,inspection,hours,landings,days,ground_time,includes\nM,A,{limits},1,\nM,L,,9,,1,",
     stations: "station,type,inspection,days,opens,closes",
     aircraft: "tail,type,station,as_of\n{aircraft}",
     counters: "tail,inspection,hours,landings,last_done\n{counted}",
@@ -49,6 +50,20 @@ test "a count that a limit needs is never guessed" {
   expect refusal(() => load(counted: blank)).contains(" is blank, but should be ")
   expect refusal(() => load(counted: "T,A,1,7,2027-01-11 00:01"))
     == "counters.csv:2: last_done is after T's as_of time"
+}
+
+test "a counter may be blank just when there's no limit of its own kind" {
+  limits = [each("", "50"), each("", "50"), each("", "50")]
+  cells = [each("", "1"), each("", "7"), each("", "2027-01-01 00:00")]
+  if limits.all(limit => limit.is_empty()) { return }
+
+  is_missing = [0, 1, 2].any(at => cells[at].is_empty() and not limits[at].is_empty())
+  answer = refusal(() => load(counted: "T,L,,3,\nT,A,{cells.join(",")}", limits: limits.join(",")))
+  expect if is_missing {
+    answer.contains(" is blank, but should be ")
+  } else {
+    answer == "accepted"
+  }
 }
 
 test "refuses a row for an aircraft that isn't listed" {
