@@ -8,6 +8,8 @@ SPEC.md leaves these open. Each has the answer that the program gives today.
 3. **Can two inspections be worked on at once?** Yes. Each visit is judged alone, and hangar space and staff aren't counted.
 4. **Can work pause while a station is closed?** Yes. Only the open minutes count, and they needn't be in one shift, but they have to be in one stop.
 5. **Are a flight's times off-blocks or airborne?** Whichever the controller supplies. Every minute between them counts as flying, so block times bring an inspection due early.
+6. **May aircraft of different types be swapped?** Yes. Each keeps its own type's inspections, and nothing checks that it suits the route.
+7. **How long may an aircraft wait for a visit after its last flight?** Any time. A visit that counts keeps it from being called grounded, even if it's after `--until`.
 
 ## Rules that must always hold
 1. No flight that takes an aircraft past a limit in hours, landings or days goes unnoticed, and the flight that I'm shown is the first one.
@@ -17,10 +19,11 @@ SPEC.md leaves these open. Each has the answer that the program gives today.
 5. Minutes and landings are counted exactly, and stay with the aircraft that flew them, even after a swap.
 6. The last chance that I'm offered really gets the aircraft through that flight, and there's no later one.
 7. A plan that can't be read, or can't be flown, is never called clear.
+8. The report and the exit code show trouble whenever any aircraft has it, by the limits of its own type.
 
 ## Other rules that a user would notice
 - Work starts as soon as the aircraft, the booking and the station's hours allow. Days count from when it has had its ground time, and not from the end of the booking.
-- A booking that spans several stops is done once, in the first that it fits.
+- A booking that spans several stops is done once, in the first that it fits. If it fits none, the reason given is that of the longest.
 - Time before `as_of` doesn't count toward a visit, and no last chance is offered in it. A flight before `as_of` is refused.
 - A large inspection that's cut short resets nothing, not even the smaller ones in it.
 - Being qualified for a large inspection doesn't qualify a station for a smaller one alone. The large one may be offered as the last chance.
@@ -28,6 +31,8 @@ SPEC.md leaves these open. Each has the answer that the program gives today.
 - A last chance is for one inspection and the trouble that's shown. Nothing is reported after an aircraft's first bad flight, so check again once the visit is booked.
 - A visit that resets nothing is always mentioned, but isn't trouble by itself. Nor is work that falls due after the last flight at a station that's open for it.
 - The soonest trouble is printed first, and then the clear aircraft in the order of aircraft.csv.
+- Swaps are made in the order given, and the plan has to be flyable before the first and after each one.
+- A repeated heading is refused, and so is a row with more or fewer cells than the headings.
 - Names have to match exactly, apart from spaces around them. Headings and weekdays may be in any case.
 - A shift that runs past midnight belongs to the day on which it opens.
 - Decimal hours, seconds and offsets from UTC are refused. So is a count of minutes, landings or days above 4,294,967,295.

@@ -38,19 +38,29 @@ A plan is a folder of six CSV files, like [example/](example). **Every time is U
 
 ## What's proved
 
-These hold for every plan, once it has been read.
+The proofs start from the plan and the options as they were read, and cover every run that doesn't crash.
 
-- The flight that's blamed does break a limit, and no earlier flight of that aircraft breaks one. If none is blamed, none breaks one. Minutes and landings are counted exactly.
-- A visit counts if, and only if, the aircraft is at that station, the station is qualified, and it's open for the whole ground time within the booking and one stop.
+**The plan that's checked**
+- It can be flown, before and after each swap: every flight leaves from where its aircraft is, once it's there.
+- Every swap is made, in order. Its two aircraft exchange just their later flights, and nothing else changes. A swap that has been read is refused only if the result can't be flown.
+- Joining up a station's shifts neither adds nor loses a minute of the week.
+
+**Each aircraft,** against the inspections of its own type
+- The flight that's blamed does break a limit, and no earlier flight of that aircraft breaks one. If none is blamed, none breaks one. Just the inspections that it breaks are found, with their minutes and landings counted exactly.
+- A visit counts if, and only if, the aircraft is at that station, the station is qualified, and it's open for the whole ground time within the booking and one stop. It counts in the first such stop, from the minute that it has had its ground time.
 - A visit that counts resets its own inspection and those that it includes, and no others.
-- A last chance fits its stop and the station's hours, and keeps that inspection within its limits until the flight has landed. No such visit could start later, and if none is offered, there's none.
-- A swap gives each flight to the right aircraft, loses none, and leaves the counters and visits alone.
+- If no flight is blamed, just the inspections that fall due while the aircraft is watched are found, with the soonest first. It's grounded if, and only if, its station can't work on one of them at the minute that it falls due.
+- A last chance counts if it's booked for the times offered. That reset keeps the inspection within its limits on every flight up to the one that's blamed, or leaves it not yet due when the aircraft would be grounded. No such visit could start later, and if none is offered, there's none.
+
+**The report and the exit code**
+- The report has a title for every aircraft, which says rightly whether it `is clear`, `IS GROUNDED` or `BREAKS A LIMIT`, and names the flight.
+- Apart from `--help`, the exit code is 0 or 1 only if the whole report was printed. It's then 1 if any aircraft has trouble, and otherwise 0.
+- If the plan's rows or a swap are refused, the exit code is 2 and there's no report.
 
 ## What's only tested
 
-- Reading the files, which includes joining up a station's shifts, following `includes` through several levels, and refusing a plan that can't be flown.
-- The report: its words, times and exit code, which inspections it lists under a flight, and the reasons that it gives.
-- Finding what falls due after the last flight, and whether that grounds the aircraft.
-- Working out each stop's station and times from the flights, which the proof of the last chance takes as given.
+- Reading the files and the options: that a sound plan is accepted, that every row and number gets into it, that a missing count is refused, and which aircraft and time a `--swap` names. That includes dates and their weekdays, and following `includes` through several levels.
+- The rest of the report: the lines under each title, the reasons that they give, how times are written, the order of the aircraft, the last line, and that nothing else is in it.
+- That the program doesn't crash. Indexes and sums are checked as it runs, and a crash exits with 101, so it can't pass for a clear plan.
 
-The findings are compared with a separate hour-by-hour model on 5,000 random plans. A week for 2,000 aircraft, with 112,000 flights, takes about half a second.
+The command's whole report and exit code are compared with those of a separate minute-by-minute model, on 6,000 fixed random plans and more that are generated. Each has up to three aircraft of two types, weekly shifts, and sometimes swaps or a broken route. A week for 2,000 aircraft, with 112,000 flights, takes under half a second.
