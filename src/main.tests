@@ -134,6 +134,18 @@ test "an aircraft is grounded if its station is closed when the work falls due" 
   })
 }
 
+test "a visit that's finished after the watch doesn't hide a grounded aircraft" with scenarios {
+  with_example(() => {
+    take_last_chance()
+    change("stations.csv", "LGW,E190,Weekly,daily,00:00,24:00", "LGW,E190,Weekly,daily,06:00,22:00")
+    change("stations.csv", "daily,19:00,06:00", "Mon-Fri,19:00,06:00")
+    add_row("visits.csv", "G-NSAB,LGW,Weekly,2030-01-14 08:00,2030-01-14 12:00")
+    result = run_command("plan --until 2027-01-18T03:00")
+    expect result.exit_code == 1
+    expect result.stdout.starts_with("G-NSAB IS GROUNDED at LGW")
+  })
+}
+
 test "work that falls due at an open station is mentioned, but isn't trouble" with scenarios {
   with_example(() => {
     take_last_chance()
