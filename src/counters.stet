@@ -118,6 +118,9 @@ pub spec fn landings_after(start: Counters, legs: [Leg]) -> Int {
 }
 
 pub spec fn last_done_after(start: Counters, legs: [Leg]) -> Int {
+  claim result == start.last_done
+    or any leg in legs { leg.reset is some(reset) and reset == result }
+
   leg = legs.last() else return start.last_done
   leg.reset else last_done_after(start, legs[..legs.size - 1])
 }

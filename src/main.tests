@@ -256,9 +256,7 @@ test "a report that's lost isn't taken for a clear one" with scenarios {
   })
 }
 
-// Runs the command on a random plan, compares it with the model, and returns a record of the run.
-fn run_against_model(seed: u64) -> Text {
-  world = worlds.random_world(seed)
+fn run_world(world: worlds.World) -> CommandResult {
   files = world.files()
   write_file("plan/inspections.csv", files.inspections)
   write_file("plan/stations.csv", files.stations)
@@ -266,8 +264,34 @@ fn run_against_model(seed: u64) -> Text {
   write_file("plan/counters.csv", files.counters)
   write_file("plan/flights.csv", files.flights)
   write_file("plan/visits.csv", files.visits)
+  run_command("plan{world.options()}")
+}
 
-  result = run_command("plan{world.options()}")
+// Returns the exit code, and the lines of the report that aren't details.
+fn verdicts(result: CommandResult) -> (Int, Text) {
+  (result.exit_code, result.stdout.lines().filter(line => not line.starts_with(" ")).join("\n"))
+}
+
+test "no visit that starts once the watch has ended changes a verdict" (seed: u64) with scenarios {
+  world = worlds.random_world(seed)
+  starts = world.until else world.last_landing()
+  var with_late_visits = copy world
+  for edit plane in with_late_visits.fleet {
+    station = plane.hops.last()?.to else plane.station
+    for kind in 0..plane.counts.size {
+      plane.bookings.push(worlds.Booking { station, kind, starts, ends: starts + 14 * worlds.day })
+    }
+  }
+
+  scenarios.run(main, autostart: false, () => {
+    expect verdicts(run_world(with_late_visits)) == verdicts(run_world(world))
+  })
+}
+
+// Runs the command on a random plan, compares it with the model, and returns a record of the run.
+fn run_against_model(seed: u64) -> Text {
+  world = worlds.random_world(seed)
+  result = run_world(world)
   expected = model.answer(world)
   expect (seed, result.exit_code, result.stdout) == (seed, expected.exit_code, expected.stdout)
   expect if expected.exit_code == 2 {

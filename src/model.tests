@@ -221,7 +221,7 @@ fn Model.first_bad_hop(self) -> Paragraph? {
 
 fn Model.watch_parked(self, until: Int) -> Paragraph {
   station = @stays()[@plane.hops.size].station
-  counts = List.filled_by(@kinds.size, kind => @count(kind, @resets(kind), end_of_january))
+  counts = List.filled_by(@kinds.size, kind => @count(kind, @resets(kind), until))
   var is_due = List.filled(@kinds.size, false), details = "", trouble_at: Int? = none
   for now in @plane.parked()..=until {
     for index, kind in @kinds {

@@ -177,7 +177,7 @@ pub spec fn can_work_on(inspections: [Inspection], name: Str, station: Str, at: 
   }
 }
 
-spec fn is_reset_by(work: Work, inspections: [Inspection], name: Str, stop: Int) -> Bool {
+pub spec fn is_reset_by(work: Work, inspections: [Inspection], name: Str, stop: Int) -> Bool {
   work.stop == stop
     and inspections.get(work.inspection) is some(done)
     and (done.name == name or done.includes.has(name))

@@ -209,6 +209,16 @@ pub fn fly(inspections: [Inspection], aircraft: Aircraft, until: Minute) -> Find
     }
   }
 
+  // The harm to rule out: an inspection's days run out on a parked aircraft, and nobody is told.
+  claim if judge_visits(inspections, aircraft) returns judged {
+    if result.verdict is :completes(dues) {
+      every index in 0..inspections.size {
+        is_in_date(inspections, index, aircraft, judged.works, until)
+          or any due in dues { due.inspection == index }
+      }
+    }
+  }
+
   Judged { works, wasted } = judge_visits(inspections, aircraft)
   tracks = tracks_of(inspections, aircraft, works)
   verdict: Verdict = match first_bad_flight(inspections, aircraft.counters, tracks) {
@@ -321,6 +331,25 @@ spec fn are_final(
       and counted.landings == 0
       and visits.is_latest_reset(counted.last_done, inspections, inspection.name, works, last)
   }
+}
+
+// At the time `at`, the inspection has days left, from before the plan or from work that's behind
+// the aircraft by then.
+spec fn is_in_date(
+  inspections: [Inspection],
+  index: Int,
+  aircraft: Aircraft,
+  works: [Work],
+  at: Int,
+) -> Bool {
+  inspection = inspections.get(index) else return false
+  days = inspection.limits.days else return true
+  (aircraft.counters.get(index) is some(start) and at < start.last_done + days * 24 * 60)
+    or any work in works {
+      visits.is_reset_by(work, inspections, inspection.name, work.stop)
+        and (work.stop < aircraft.flights.size or work.finished <= at)
+        and at < work.finished + days * 24 * 60
+    }
 }
 
 // The time is the first on the ground at which a limit is reached, and the station is judged then.
