@@ -9,7 +9,7 @@ SPEC.md leaves these open. Each has the answer that the program gives today.
 4. **Can work pause while a station is closed?** Yes. Only the open minutes count, and they needn't be in one shift, but they have to be in one stop.
 5. **Are a flight's times off-blocks or airborne?** Whichever the controller supplies. Every minute between them counts as flying, so block times bring an inspection due early.
 6. **May aircraft of different types be swapped?** Yes. Each keeps its own type's inspections, and nothing checks that it suits the route.
-7. **How long may an aircraft wait for a visit after its last flight?** Any time. A visit that counts keeps it from being called grounded, even if it's after `--until`.
+7. **May an inspection fall due on the ground, where or when it can't be done, if a visit follows?** Yes, and nothing is said, as long as the work is finished before the next flight, or by the end of the watch if there's none. The stricter reading would report every one.
 
 ## Rules that must always hold
 1. No flight that takes an aircraft past a limit in hours, landings or days goes unnoticed, and the flight that I'm shown is the first one.
@@ -27,7 +27,6 @@ SPEC.md leaves these open. Each has the answer that the program gives today.
 - Time before `as_of` doesn't count toward a visit, and no last chance is offered in it. A flight before `as_of` is refused.
 - A large inspection that's cut short resets nothing, not even the smaller ones in it.
 - Being qualified for a large inspection doesn't qualify a station for a smaller one alone. The large one may be offered as the last chance.
-- An inspection may fall due on the ground without trouble, if a visit gets it done before the next flight.
 - A last chance is for one inspection and the trouble that's shown. Nothing is reported after an aircraft's first bad flight, so check again once the visit is booked.
 - A visit that resets nothing is always mentioned, but isn't trouble by itself. Nor is work that falls due after the last flight at a station that's open for it.
 - The soonest trouble is printed first, and then the clear aircraft in the order of aircraft.csv.

@@ -130,6 +130,14 @@ fn overruns(
   found
 }
 
+// Work that isn't finished by `until` has reset nothing by then.
+fn finished_by(works: [Work], until: Minute) -> List<Work> {
+  claim every work in result { works.has(work) and work.finished <= until }
+  claim every work in works { work.finished > until or result.has(work) }
+
+  works.filter(work => work.finished <= until)
+}
+
 // Returns an inspection's counters after the last flight, and after any work that follows it.
 fn final_counters(
   inspections: [Inspection],
@@ -202,8 +210,10 @@ pub fn fly(inspections: [Inspection], aircraft: Aircraft, until: Minute) -> Find
         :completes(dues) => are_safe_before(
           inspections, aircraft.counters, legs, aircraft.flights.size,
         )
-          and if all_final_counters(inspections, aircraft, judged.works, legs) returns standing {
-            are_dues(dues, inspections, aircraft, standing, until)
+          and if finished_by(judged.works, until) returns done {
+            if all_final_counters(inspections, aircraft, done, legs) returns standing {
+              are_dues(dues, inspections, aircraft, standing, until)
+            }
           }
       }
     }
@@ -224,7 +234,7 @@ pub fn fly(inspections: [Inspection], aircraft: Aircraft, until: Minute) -> Find
   verdict: Verdict = match first_bad_flight(inspections, aircraft.counters, tracks) {
     some(flight) => :breaks(flight, overruns(inspections, aircraft, tracks, flight))
     none => {
-      standing = all_final_counters(inspections, aircraft, works, tracks)
+      standing = all_final_counters(inspections, aircraft, finished_by(works, until), tracks)
       :completes(due_at_end(inspections, aircraft, standing, until))
     }
   }

@@ -80,9 +80,17 @@ test "days run out on a parked aircraft, at an hour when the station may be clos
     and other.readiness == :open
 }
 
-test "a visit after the last flight takes care of what's due" {
+test "a visit after the last flight takes care of what's due, once it's finished" {
   visit = samples.visit("LINE", small, 32, 34)
-  expect due_after_one_flight("LINE", Limits { landings: 1, days: 1 }, 30, [visit]).is_empty()
+  limits = Limits { landings: 1, days: 1 }
+  expect due_after_one_flight("LINE", limits, 34, [visit]).is_empty()
+  expect due_after_one_flight("LINE", limits, each(30, 33), [visit]) is [due] and due.at == hour(7)
+}
+
+test "a late visit doesn't hide what falls due after an earlier one" {
+  booked = [samples.visit("LINE", small, 8, 10), samples.visit("LINE", small, 56, 58)]
+  expect due_after_one_flight("LINE", Limits { days: 1 }, 40, booked) is [due]
+    and due.at == hour(34)
 }
 
 test "what falls due soonest comes first, wherever it's listed" {
