@@ -19,7 +19,7 @@ That swap on Tuesday leaves G-NSAA in Inverness on Friday:
         Last chance: A-check at LGW before NS201, Mon 2027-01-11 22:00 to Tue 2027-01-12 06:00
       The A-check visit on Wed 2027-01-13 20:00 resets nothing: the aircraft isn't at LGW then
 
-An aircraft that has flown its last flight is watched up to the fleet's last landing, or up to a later time such as `--until 2027-01-17T23:59`. It's reported as grounded if an inspection falls due while its station is unqualified or closed, and no visit has finished the work by the end of that watch.
+An aircraft that has flown its last flight is watched up to the fleet's last landing, or up to a later time such as `--until 2027-01-17T23:59`. It's reported as grounded if an inspection falls due while its station is unqualified or closed, and no visit has finished the work by the end of that watch. The report says when a later visit would finish it.
 
 The exit code is 0 if all is clear, 1 if a flight breaks a limit or an aircraft is grounded, 2 if the plan or an option is refused, and 3 if the report couldn't be written.
 

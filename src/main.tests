@@ -142,7 +142,29 @@ test "a visit that's finished after the watch doesn't hide a grounded aircraft" 
     add_row("visits.csv", "G-NSAB,LGW,Weekly,2030-01-14 08:00,2030-01-14 12:00")
     result = run_command("plan --until 2027-01-18T03:00")
     expect result.exit_code == 1
-    expect result.stdout.starts_with("G-NSAB IS GROUNDED at LGW")
+    expect result.stdout.starts_with("""
+      G-NSAB IS GROUNDED at LGW, where its plan ends
+        Weekly: its limit of 8 days runs out on Mon 2027-01-18 03:00
+          It's due on Mon 2027-01-18 03:00, and LGW is closed for that work then
+          Its visit isn't finished until Mon 2030-01-14 11:00
+          Last chance: Weekly at LGW, Sun 2027-01-17 19:00 to Sun 2027-01-17 22:00
+
+      """)
+  })
+}
+
+test "work that's under way when the watch ends isn't said to need a visit" with scenarios {
+  with_example(() => {
+    take_last_chance()
+    add_row("visits.csv", "G-NSAB,LGW,Weekly,2027-01-18 02:00,2027-01-18 06:00")
+    expect run_command("plan --until 2027-01-18T04:59").stdout.contains("""
+      G-NSAB is clear
+        Weekly: its limit of 8 days runs out on Mon 2027-01-18 03:00
+          It's due on Mon 2027-01-18 03:00, and LGW can do it then
+          Its visit isn't finished until Mon 2027-01-18 05:00
+
+      """)
+    expect run_command("plan --until 2027-01-18T05:00").stdout.contains("G-NSAB is clear\n\n")
   })
 }
 
@@ -274,10 +296,10 @@ fn verdicts(result: CommandResult) -> (Int, Text) {
 
 test "no visit that starts once the watch has ended changes a verdict" (seed: u64) with scenarios {
   world = worlds.random_world(seed)
-  starts = world.until else world.last_landing()
+  starts = world.watch_ends()
   var with_late_visits = copy world
   for edit plane in with_late_visits.fleet {
-    station = plane.hops.last()?.to else plane.station
+    station = plane.last_station()
     for kind in 0..plane.counts.size {
       plane.bookings.push(worlds.Booking { station, kind, starts, ends: starts + 14 * worlds.day })
     }
@@ -323,6 +345,7 @@ test "agrees with the model on fixed plans, which have every kind of answer" wit
     "landings",
     "runs out",
     "needs a visit",
+    "isn't finished until",
     "closed for that work then",
     "isn't qualified",
     "is too short",

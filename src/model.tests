@@ -229,18 +229,21 @@ fn Model.watch_parked(self, until: Int) -> Paragraph {
       is_due[index] = true
       details.add(limits_over(kind, counts[index], now, 0))
       details.add("    It's due on {shown(now)}, and {station} ")
+      late = @resets(index).filter(done => done > until).min()
+      visit = late.map(done => "    Its visit isn't finished until {shown(done)}\n") else ""
       able = @covering(index).filter(larger => is_qualified(larger, station))
       if able.any(
         larger => open_minutes(larger, Stay { station, from: now, to: now + 1 }).size > 0
       ) {
-        details.add("can do it then, but it needs a visit\n")
+        details.add("can do it then")
+        details.add(if late is none { ", but it needs a visit\n" } else { "\n{visit}" })
         continue
       }
 
       details.add(
         if able.is_empty() { "isn't qualified for it" } else { "is closed for that work then" }
       )
-      details.add("\n    Last chance: {@last_chance(index, now, 0)}\n")
+      details.add("\n{visit}    Last chance: {@last_chance(index, now, 0)}\n")
       trouble_at = trouble_at else now
     }
   }
@@ -258,7 +261,7 @@ pub data Answer { exit_code: Int, stdout: Text }
 
 pub fn answer(world: World) -> Answer {
   fleet = world.swapped_fleet() else return Answer { exit_code: 2, stdout: "" }
-  until = world.until else world.last_landing()
+  until = world.watch_ends()
   var troubled = List<Paragraph>(), clear = ""
   for plane in fleet {
     model = Model { kinds: world.types[plane.model], plane }

@@ -90,12 +90,17 @@ fn describe_due(
   }
 
   ability = match due.readiness {
-    :open => "can do it then, but it needs a visit"
+    :open if due.late_reset is none => "can do it then, but it needs a visit"
+    :open => "can do it then"
     :closed => "is closed for that work then"
     :not_qualified => "isn't qualified for it"
   }
 
   lines.push("    It's due on {format_time(due.at)}, and {station} {ability}")
+  if due.late_reset is some(finished) {
+    lines.push("    Its visit isn't finished until {format_time(finished)}")
+  }
+
   if due.readiness is not :open {
     lines.push("    {describe_chance(inspections, aircraft, due.last_chance)}")
   }

@@ -151,6 +151,15 @@ pub fn resets(inspections: [Inspection], name: Str, works: [Work], stops: Size) 
   latest
 }
 
+// Returns the first time after `after` that the named inspection is done, alone or as part of a
+// larger one.
+pub fn next_reset(inspections: [Inspection], name: Str, works: [Work], after: Minute) -> Minute? {
+  works
+    .filter(work => work.finished > after and inspections[work.inspection].covers(name))
+    .map(work => work.finished)
+    .min()
+}
+
 // The station is qualified, and is open for long enough between the two times.
 pub spec fn fits(inspection: Inspection, station: Str, from: Int, to: Int) -> Bool {
   inspection.stations.get(station) is some(hours)

@@ -21,6 +21,7 @@ pub data Due {
   counters: Counters,
   at: Minute,
   readiness: Readiness,
+  late_reset: Minute?,  // When a visit gets it done, if one does after the watch has ended.
   last_chance: Chance?,
 }
 
@@ -174,6 +175,7 @@ fn all_final_counters(
 fn due_at_end(
   inspections: [Inspection],
   aircraft: Aircraft,
+  works: [Work],
   standing: [Counters],
   until: Minute,
 ) -> List<Due> {
@@ -190,6 +192,7 @@ fn due_at_end(
       counters: standing[index],
       at,
       readiness: visits.readiness(inspections, inspection, stop.station, at),
+      late_reset: visits.next_reset(inspections, inspection.name, works, until),
       last_chance: chances.last_chance(inspections, inspection, aircraft, :stand(at)),
     })
   }
@@ -235,7 +238,7 @@ pub fn fly(inspections: [Inspection], aircraft: Aircraft, until: Minute) -> Find
     some(flight) => :breaks(flight, overruns(inspections, aircraft, tracks, flight))
     none => {
       standing = all_final_counters(inspections, aircraft, finished_by(works, until), tracks)
-      :completes(due_at_end(inspections, aircraft, standing, until))
+      :completes(due_at_end(inspections, aircraft, works, standing, until))
     }
   }
 

@@ -93,6 +93,10 @@ pub fn World.last_landing(self) -> Int {
   @fleet.map(plane => plane.parked()).max() else panic("there's an aircraft")
 }
 
+pub fn World.watch_ends(self) -> Int { @until else @last_landing() }
+
+pub fn Plane.last_station(self) -> Text { @hops.last()?.to else @station }
+
 fn Dice.plane(edit self, tail: Str, start: Int) -> Plane {
   as_of = start + @hours(0, 3)
   model = @below(type_names.size)
@@ -124,6 +128,13 @@ fn Dice.plane(edit self, tail: Str, start: Int) -> Plane {
   }
 
   plane
+}
+
+// Its work may be finished just before the watch ends, or some time after.
+fn Dice.late_booking(edit self, plane: Plane, watch_ends: Int) -> Booking {
+  starts = watch_ends + @hours(-6, 6)
+  ends = starts + @hours(1, 72)
+  Booking { station: plane.last_station(), kind: @below(kind_names.size), starts, ends }
 }
 
 // Has one flight leave from another station, or a minute before the aircraft is there.
@@ -190,6 +201,11 @@ pub fn random_world(seed: u64) -> World {
 
   if dice.below(20) == 0 {
     dice.break_route(edit world.fleet[dice.below(world.fleet.size)])
+  }
+
+  watch_ends = world.watch_ends()
+  for edit plane in world.fleet {
+    for _ in 0..dice.below(3) { plane.bookings.push(dice.late_booking(plane, watch_ends)) }
   }
 
   world
