@@ -182,6 +182,21 @@ test "work that falls due at an open station is mentioned, but isn't trouble" wi
   })
 }
 
+test "the aircraft isn't blamed for time before its plan starts" with scenarios {
+  with_example(() => {
+    add_row("visits.csv", "G-NSAB,LGW,Weekly,2027-01-10 00:00,2027-01-10 03:00")
+    add_row("visits.csv", "G-NSAB,LGW,A-check,2027-01-10 19:00,2027-01-11 06:00")
+    expect run_command("plan").stdout.contains("""
+      G-NSAB is clear
+        The Weekly visit on Sun 2027-01-10 00:00 resets nothing: it's over by the time the plan starts
+          Time before Mon 2027-01-11 00:00, when the aircraft's plan starts, doesn't count
+        The A-check visit on Sun 2027-01-10 19:00 resets nothing: 6:00 on the ground at LGW is too short
+          Time before Mon 2027-01-11 00:00, when the aircraft's plan starts, doesn't count
+
+      """)
+  })
+}
+
 test "a swap on Tuesday leaves an aircraft far from the hangar on Friday" with scenarios {
   with_example(() => {
     take_last_chance()
