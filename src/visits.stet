@@ -28,6 +28,10 @@ pub fn attempt(inspection: Inspection, stop: Stop) -> Attempt {
       and not fits(inspection, stop.station, stop.from, finished - 1)
   }
 
+  claim if result is :blocked(reason) {
+    is_true_of(reason, inspection, stop.station, stop.from, stop.to)
+  }
+
   hours = inspection.stations.get(stop.station) else return :blocked(:not_qualified)
   needed = inspection.ground_minutes
   if stop.to - stop.from < needed { return :blocked(:too_short(stop.to - stop.from)) }
@@ -110,6 +114,8 @@ pub fn outcome(inspections: [Inspection], aircraft: Aircraft, visit: Visit) -> O
     every at in 0..aircraft.flights.size + 1 { not is_suitable(booked, aircraft, visit, at) }
   }
 
+  claim if result is :wasted(reason) { is_true_reason(reason, booked, aircraft, visit) }
+
   // The harm to rule out: work is never credited in the air, or in less than its ground time.
   claim if result is :done(work) {
     work.finished - max(aircraft.stop(work.stop).from, visit.starts) >= booked.ground_minutes
@@ -175,6 +181,51 @@ pub spec fn is_suitable(inspection: Inspection, aircraft: Aircraft, visit: Visit
   leaves = if at == flights.size { visit.ends } else { flights[at].departs }
   station == visit.station
     and fits(inspection, station, max(landed, visit.starts), min(leaves, visit.ends))
+}
+
+// The obstacle is a fact about the station between the two times.
+spec fn is_true_of(
+  reason: Obstacle,
+  inspection: Inspection,
+  station: Str,
+  from: Int,
+  to: Int,
+) -> Bool {
+  hours = inspection.stations.get(station) else return reason is :not_qualified
+  match reason {
+    :too_short(minutes) => minutes == to - from and minutes < inspection.ground_minutes
+    :closed(minutes) =>
+      minutes == open_count(hours, from, to) and minutes < inspection.ground_minutes
+    else => false
+  }
+}
+
+spec fn is_attended(stop: Stop, visit: Visit) -> Bool {
+  stop.station == visit.station and max(stop.from, visit.starts) < min(stop.to, visit.ends)
+}
+
+// The plan itself shows that the reason is so. It says nothing of the time before `as_of`.
+spec fn is_true_reason(
+  reason: Obstacle,
+  inspection: Inspection,
+  aircraft: Aircraft,
+  visit: Visit,
+) -> Bool {
+  match reason {
+    :away => visit.ends > aircraft.as_of
+      and every at in 0..aircraft.flights.size + 1 { not is_attended(aircraft.stop(at), visit) }
+    else => any at in 0..aircraft.flights.size + 1 {
+      stop = aircraft.stop(at)
+      is_attended(stop, visit)
+        and is_true_of(
+          reason,
+          inspection,
+          visit.station,
+          max(stop.from, visit.starts),
+          min(stop.to, visit.ends),
+        )
+    }
+  }
 }
 
 // The station is open at that minute for the named inspection, or for one that includes it.
