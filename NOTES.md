@@ -10,6 +10,7 @@ SPEC.md leaves these open. Each has the answer that the program gives today.
 5. **Are a flight's times off-blocks or airborne?** Whichever the controller supplies. Every minute between them counts as flying, so block times bring an inspection due early.
 6. **May aircraft of different types be swapped?** Yes. Each keeps its own type's inspections, and nothing checks that it suits the route.
 7. **May an inspection fall due on the ground, where or when it can't be done, if a visit follows?** Yes, and nothing is said, as long as the work is finished before the next flight, or by the end of the watch if there's none. The stricter reading would report every one.
+8. **Does work that's under way at `as_of` keep its earlier hours?** No. Only the time from `as_of` counts, and the report says so if the visit resets nothing. Trusting the booking would avoid a false alarm, but the plan doesn't say where the aircraft was.
 
 ## Rules that must always hold
 1. No flight that takes an aircraft past a limit in hours, landings or days goes unnoticed, and the flight that I'm shown is the first one.
@@ -24,7 +25,7 @@ SPEC.md leaves these open. Each has the answer that the program gives today.
 ## Other rules that a user would notice
 - Work starts as soon as the aircraft, the booking and the station's hours allow. Days count from when it has had its ground time, and not from the end of the booking.
 - A booking that spans several stops is done once, in the first that it fits. If it fits none, the reason given is that of the longest.
-- Time before `as_of` doesn't count toward a visit, and no last chance is offered in it. A flight before `as_of` is refused.
+- No last chance is offered before `as_of`, and a flight before then is refused.
 - A large inspection that's cut short resets nothing, not even the smaller ones in it.
 - Being qualified for a large inspection doesn't qualify a station for a smaller one alone. The large one may be offered as the last chance.
 - A last chance is for one inspection and the trouble that's shown. Nothing is reported after an aircraft's first bad flight, so check again once the visit is booked.

@@ -367,6 +367,7 @@ test "agrees with the model on fixed plans, which have every kind of answer" wit
     "throughout",
     "open for only",
     "isn't at",
+    "over by the time",
     "none in this plan",
     "chance: C",
     "duecheck: --swap",

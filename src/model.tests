@@ -184,10 +184,15 @@ fn Model.wasted(self) -> Text {
     kind = @kinds[booking.kind]
     reason = match @attended(booking).min_by(stay => stay.from - stay.to) {
       some(longest) => obstacle([kind], longest) else panic("the work wasn't finished")
+      none if booking.ends <= @plane.as_of => "it's over by the time the plan starts"
       none => "the aircraft isn't at {booking.station} then"
     }
 
     lines.add("  The {kind.name} visit on {shown(booking.starts)} resets nothing: {reason}\n")
+    if booking.starts < @plane.as_of {
+      as_of = shown(@plane.as_of)
+      lines.add("    Time before {as_of}, when the aircraft's plan starts, doesn't count\n")
+    }
   }
 
   lines

@@ -27,6 +27,7 @@ fn describe_limit(measure: Measure, limits: Limits, counted: Counters) -> Text {
 
 fn describe_obstacle(obstacle: Obstacle, station: Str) -> Text {
   match obstacle {
+    :before_plan => "it's over by the time the plan starts"
     :away => "the aircraft isn't at {station} then"
     :not_qualified => "{station} isn't qualified for it"
     :too_short(minutes) => "{format_length(minutes)} on the ground at {station} is too short"
@@ -108,10 +109,17 @@ fn describe_due(
   lines
 }
 
-fn describe_wasted(inspections: [Inspection], wasted: WastedVisit) -> Text {
+fn describe_wasted(
+  inspections: [Inspection],
+  aircraft: Aircraft,
+  wasted: WastedVisit,
+) -> List<Text> {
   visit = wasted.visit
   booking = "{inspections[visit.inspection].name} visit on {format_time(visit.starts)}"
-  "  The {booking} resets nothing: {describe_obstacle(wasted.obstacle, visit.station)}"
+  line = "  The {booking} resets nothing: {describe_obstacle(wasted.obstacle, visit.station)}"
+  if visit.starts >= aircraft.as_of { return [line] }
+  as_of = format_time(aircraft.as_of)
+  [line, "    Time before {as_of}, when the aircraft's plan starts, doesn't count"]
 }
 
 // Returns when an aircraft's trouble starts, or none if it has none.
@@ -151,7 +159,7 @@ fn details_of(inspections: [Inspection], aircraft: Aircraft, findings: Findings)
       overruns.flat_map(overrun => describe_overrun(inspections, aircraft, at, overrun))
   }
 
-  details + findings.wasted.map(each => describe_wasted(inspections, each))
+  details + findings.wasted.flat_map(each => describe_wasted(inspections, aircraft, each))
 }
 
 fn section(checked: Plan, aircraft: Aircraft, until: Minute) -> Section {

@@ -5,6 +5,7 @@ import ./plan { Aircraft, Inspection, Stop, Visit }
 
 // Why an inspection can't be done in some stretch of time.
 pub type Obstacle =
+  | before_plan
   | away
   | not_qualified
   | too_short(ground_minutes: Int)
@@ -122,8 +123,16 @@ pub fn outcome(inspections: [Inspection], aircraft: Aircraft, visit: Visit) -> O
       and work.finished <= min(aircraft.stop(work.stop).to, visit.ends)
   }
 
-  var wasted_by = Obstacle.away, longest = 0
+  var wasted_by: Obstacle = if visit.ends <= aircraft.as_of { :before_plan } else { :away }
+  var longest = 0
   for at in 0..aircraft.flights.size + 1 {
+    invariant if longest == 0 {
+      wasted_by == (if visit.ends <= aircraft.as_of { Obstacle.before_plan } else { Obstacle.away })
+        and every earlier in 0..at { not is_attended(aircraft.stop(earlier), visit) }
+    } else {
+      is_true_reason(wasted_by, booked, aircraft, visit)
+    }
+
     part = booked_part(aircraft.stop(at), visit) else continue
     match attempt(inspections[visit.inspection], part) {
       :finished(finished) => return :done(Work { inspection: visit.inspection, stop: at, finished })
@@ -212,6 +221,7 @@ spec fn is_true_reason(
   visit: Visit,
 ) -> Bool {
   match reason {
+    :before_plan => visit.ends <= aircraft.as_of
     :away => visit.ends > aircraft.as_of
       and every at in 0..aircraft.flights.size + 1 { not is_attended(aircraft.stop(at), visit) }
     else => any at in 0..aircraft.flights.size + 1 {
