@@ -87,6 +87,11 @@ fn main() -> u8 {
     result == 2 and io.write_stdout never called
   }
 
+  // What's checked is what was read, with none of the options left out.
+  claim before check(given_files, given_options) {
+    read_files returned given_files and cli.read<Options> returned given_options
+  }
+
   options = cli.read<Options>("duecheck") catch e { return cli.report(e) }
   files = read_files(options.folder.path()) catch e { return stop_with(exit_bad_input, "{e}") }
   found = check(files, options) catch e { return stop_with(exit_bad_input, e.message) }

@@ -57,6 +57,9 @@ pub fn apply(edit changed: Plan, request: Str) {
   claim if succeeds and all_can_be_flown((old changed).fleet) { all_can_be_flown(changed.fleet) }
   claim identical(changed.programs, (old changed).programs)
 
+  // A request that can't be read is never passed over.
+  claim if succeeds { read_request(_, request) returned _ }
+
   // A request that can be read is carried out, and refused only if the result can't be flown.
   claim if read_request((old changed).fleet, request) returns asked {
     is_swapped((old changed).fleet, changed.fleet, asked)

@@ -49,6 +49,11 @@ fn judge_visits(inspections: [Inspection], aircraft: Aircraft) -> Judged {
     }
   }
 
+  claim every each in result.wasted {
+    aircraft.visits.has(each.visit)
+      and visits.outcome(inspections, aircraft, each.visit) == :wasted(each.obstacle)
+  }
+
   var works = List<Work>(), wasted = List<WastedVisit>()
   for visit in aircraft.visits {
     match visits.outcome(inspections, aircraft, visit) {
