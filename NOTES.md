@@ -11,6 +11,8 @@ SPEC.md leaves these open. Each has the answer that the program gives today.
 6. **May aircraft of different types be swapped?** Yes. Each keeps its own type's inspections, and nothing checks that it suits the route.
 7. **May an inspection fall due on the ground, where or when it can't be done, if a visit follows?** Yes, and nothing is said, as long as the work is finished before the next flight, or by the end of the watch if there's none. The stricter reading would report every one.
 8. **Does work that's under way at `as_of` keep its earlier hours?** No. Only the time from `as_of` counts, and the report says so if the visit resets nothing. Trusting the booking would avoid a false alarm, but the plan doesn't say where the aircraft was.
+9. **Is a station that's about to close able to do the work?** Yes. Only the minute at which the inspection falls due is looked at, so a parked aircraft is clear at 21:59 on Friday at a station that closes at 22:00 for the weekend. The stricter reading would ask for the whole ground time in that shift.
+10. **May a swap exchange no flights?** Yes, and nothing is said. So a time after both aircraft's last flights, such as one with the wrong year, gives the report for the plan as it stands. It could be refused instead.
 
 ## Rules that must always hold
 1. No flight that takes an aircraft past a limit in hours, landings or days goes unnoticed, and the flight that I'm shown is the first one.
@@ -21,6 +23,7 @@ SPEC.md leaves these open. Each has the answer that the program gives today.
 6. The last chance that I'm offered really gets the aircraft through that flight, and there's no later one.
 7. A plan that can't be read, or can't be flown, is never called clear.
 8. The report and the exit code show trouble whenever any aircraft has it, by the limits of its own type.
+9. Work that isn't finished when the watch ends never makes an aircraft clear.
 
 ## Other rules that a user would notice
 - Work starts as soon as the aircraft, the booking and the station's hours allow. Days count from when it has had its ground time, and not from the end of the booking.
@@ -33,6 +36,7 @@ SPEC.md leaves these open. Each has the answer that the program gives today.
 - The soonest trouble is printed first, and then the clear aircraft in the order of aircraft.csv.
 - Swaps are made in the order given, and the plan has to be flyable before the first and after each one.
 - A repeated heading is refused, and so is a row with more or fewer cells than the headings.
+- A file has to be UTF-8. It may be a link only to another file in the plan's folder.
 - Names have to match exactly, apart from spaces around them. Headings and weekdays may be in any case.
 - A shift that runs past midnight belongs to the day on which it opens.
 - Decimal hours, seconds and offsets from UTC are refused. So is a count of minutes, landings or days above 4,294,967,295.

@@ -49,8 +49,9 @@ The proofs start from the plan and the options as they were read, and cover ever
 - The flight that's blamed does break a limit, and no earlier flight of that aircraft breaks one. If none is blamed, none breaks one. Just the inspections that it breaks are found, with their minutes and landings counted exactly.
 - A visit counts if, and only if, the aircraft is at that station, the station is qualified, and it's open for the whole ground time within the booking and one stop. It counts in the first such stop, from the minute that it has had its ground time.
 - A visit that counts resets its own inspection and those that it includes, and no others.
-- If no flight is blamed, just the inspections that fall due while the aircraft is watched are found, with the soonest first. It's grounded if, and only if, its station can't work on one of them at the minute that it falls due.
-- A last chance counts if it's booked for the times offered. That reset keeps the inspection within its limits on every flight up to the one that's blamed, or leaves it not yet due when the aircraft would be grounded. No such visit could start later, and if none is offered, there's none.
+- Just the visits that don't count are found to reset nothing, each for a reason that the plan bears out.
+- If no flight is blamed, just the inspections that are due when the watch ends are found, with the soonest first. Only work that's finished by then is credited. It's grounded if, and only if, its station can't work on one of them at the minute that it falls due.
+- A last chance counts if it's booked for the times offered. That reset keeps the inspection within its limits on every flight up to the one that's blamed, or leaves it not yet due when the aircraft would be grounded. No such visit could start later and be finished before that flight or that minute, and if none is offered, there's none.
 
 **The report and the exit code**
 - The report has a title for every aircraft, which says rightly whether it `is clear`, `IS GROUNDED` or `BREAKS A LIMIT`, and names the flight.
@@ -60,7 +61,7 @@ The proofs start from the plan and the options as they were read, and cover ever
 ## What's only tested
 
 - Reading the files and the options: that a sound plan is accepted, that every row and number gets into it, that a missing count is refused, and which aircraft and time a `--swap` names. That includes dates and their weekdays, and following `includes` through several levels.
-- The rest of the report: the lines under each title, the reasons that they give, how times are written, the order of the aircraft, the last line, and that nothing else is in it.
+- The rest of the report: the lines under each title, which of a visit's reasons is given, the reason that work can't be done just before a flight, when a late visit is finished, how times are written, the order of the aircraft, the last line, and that nothing else is in it.
 - That the program doesn't crash. Indexes and sums are checked as it runs, and a crash exits with 101, so it can't pass for a clear plan.
 
 The command's whole report and exit code are compared with those of a separate minute-by-minute model, on 6,000 fixed random plans and more that are generated. Each has up to three aircraft of two types, weekly shifts, and sometimes swaps or a broken route. A week for 2,000 aircraft, with 112,000 flights, takes under half a second.
