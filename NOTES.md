@@ -3,14 +3,6 @@
 ## Open questions
 SPEC.md leaves these open. Each has the answer that the program gives today.
 
-1. **May a flight land exactly on a limit?** Yes. The inspection is then due, and the next flight breaks the limit.
-2. **Does a limit in days run to midnight?** No. A day is 24 hours from the minute that the work was finished, which is the stricter reading. A flight has to land by then.
-3. **Can two inspections be worked on at once?** Yes. Each visit is judged alone, and hangar space and staff aren't counted.
-4. **Can work pause while a station is closed?** Yes. Only the open minutes count, and they needn't be in one shift, but they have to be in one stop.
-5. **Are a flight's times off-blocks or airborne?** Whichever the controller supplies. Every minute between them counts as flying, so block times bring an inspection due early.
-6. **May aircraft of different types be swapped?** Yes. Each keeps its own type's inspections, and nothing checks that it suits the route.
-7. **May an inspection fall due on the ground, where or when it can't be done, if a visit follows?** Yes, and nothing is said, as long as the work is finished before the next flight, or by the end of the watch if there's none. The stricter reading would report every one.
-8. **Does work that's under way at `as_of` keep its earlier hours?** No. Only the time from `as_of` counts, and the report says so if the visit resets nothing. Trusting the booking would avoid a false alarm, but the plan doesn't say where the aircraft was.
 9. **Is a station that's about to close able to do the work?** Yes. Only the minute at which the inspection falls due is looked at, so a parked aircraft is clear at 21:59 on Friday at a station that closes at 22:00 for the weekend. The stricter reading would ask for the whole ground time in that shift.
 10. **May a swap exchange no flights?** Yes, and nothing is said. So a time after both aircraft's last flights, such as one with the wrong year, gives the report for the plan as it stands. It could be refused instead.
 
@@ -26,6 +18,13 @@ SPEC.md leaves these open. Each has the answer that the program gives today.
 9. Work that isn't finished when the watch ends never makes an aircraft clear.
 
 ## Other rules that a user would notice
+- A flight may land exactly on a limit. The inspection is then due, and the next flight breaks the limit.
+- A day is 24 hours from the minute that the work was finished, and doesn't run on to midnight. A flight has to land by the time that its days run out.
+- Every minute between a flight's two times counts as flying, whether they're off-blocks or airborne. So block times bring an inspection due early.
+- An inspection may fall due on the ground where or when it can't be done, and nothing is said, as long as a visit finishes it before the next flight, or by the end of the watch if there's none.
+- Two inspections can be worked on at once. Each visit is judged alone, and hangar space and staff aren't counted.
+- A booked visit or a last chance may pause while the station is closed. Only the open minutes count, and they needn't be in one shift, but they have to be in one stop.
+- Work that's under way at `as_of` counts only from then, and the report says so if the visit resets nothing.
 - Work starts as soon as the aircraft, the booking and the station's hours allow. Days count from when it has had its ground time, and not from the end of the booking.
 - A booking that spans several stops is done once, in the first that it fits. If it fits none, the reason given is that of the longest.
 - No last chance is offered before `as_of`, and a flight before then is refused.
@@ -35,6 +34,7 @@ SPEC.md leaves these open. Each has the answer that the program gives today.
 - A visit that resets nothing is always mentioned, but isn't trouble by itself. Nor is work that falls due after the last flight at a station that's open for it.
 - The soonest trouble is printed first, and then the clear aircraft in the order of aircraft.csv.
 - Swaps are made in the order given, and the plan has to be flyable before the first and after each one.
+- Aircraft of different types may be swapped. Each keeps its own type's inspections, and nothing checks that it suits the route.
 - A repeated heading is refused, and so is a row with more or fewer cells than the headings.
 - A file has to be UTF-8. It may be a link only to another file in the plan's folder.
 - Names have to match exactly, apart from spaces around them. Headings and weekdays may be in any case.

@@ -30,7 +30,7 @@ A plan is a folder of six CSV files, like [example/](example). **Every time is U
 | File | Columns | What it says |
 |-|-|-|
 | inspections.csv | type, inspection, hours, landings, days, ground_time, includes | Each aircraft type's limits. Leave a limit blank if there's none. `includes` lists smaller inspections, as in `Weekly;Gear`, and takes in whatever they include. |
-| stations.csv | station, type, inspection, days, opens, closes | What a station is qualified for, and when. `days` is `daily`, or like `Mon-Wed;Sat`. A shift may run past midnight, and a second shift is a second row. A station that isn't listed can do nothing. |
+| stations.csv | station, type, inspection, days, opens, closes | What a station is qualified for, and when. `days` is `daily`, or like `Mon-Wed;Sat`. A shift may run past midnight, and a second shift is a second row. A shift that opens and closes at the same time is refused: a whole day is `00:00` to `24:00`. A station that isn't listed can do nothing. |
 | aircraft.csv | tail, type, station, as_of | Where each aircraft stands when its plan starts. |
 | counters.csv | tail, inspection, hours, landings, last_done | What it had flown by `as_of` since each inspection. A cell may be blank if there's no such limit. |
 | flights.csv | flight, tail, from, to, departs, arrives | Each flight adds one landing, and the minutes between its two times. |
