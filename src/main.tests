@@ -293,16 +293,195 @@ test "a report that's lost isn't taken for a clear one" with scenarios {
   })
 }
 
-fn run_world(world: worlds.World) -> CommandResult {
-  files = world.files()
+fn run_plan(files: load.Files, options: Str) -> CommandResult {
   write_file("plan/inspections.csv", files.inspections)
   write_file("plan/stations.csv", files.stations)
   write_file("plan/aircraft.csv", files.aircraft)
   write_file("plan/counters.csv", files.counters)
   write_file("plan/flights.csv", files.flights)
   write_file("plan/visits.csv", files.visits)
-  run_command("plan{world.options()}")
+  run_command("plan {options}")
 }
+
+// A small plan, without its headings.
+data Rows {
+  inspections: List<Text>,
+  stations: List<Text>,
+  aircraft: List<Text>,
+  counters: List<Text>,
+  flights: List<Text> = [],
+  visits: List<Text> = [],
+}
+
+fn Rows.files(self) -> load.Files {
+  var files = worlds.headings()
+  files.inspections.add(@inspections.join("\n"))
+  files.stations.add(@stations.join("\n"))
+  files.aircraft.add(@aircraft.join("\n"))
+  files.counters.add(@counters.join("\n"))
+  files.flights.add(@flights.join("\n"))
+  files.visits.add(@visits.join("\n"))
+  files
+}
+
+fn expect_trouble(rows: Rows, options: Str, stdout: Str) {
+  scenarios.run(main, autostart: false, () => {
+    expect run_plan(rows.files(), options) == CommandResult { exit_code: 1, stdout }
+  })
+}
+
+test "an aircraft is grounded if its station closes a minute after the work falls due"
+    with scenarios {
+  rows = Rows {
+    inspections: ["E190,Weekly,,,8,3:00,"],
+    stations: [
+      "LGW,E190,Weekly,daily,00:00,24:00", "EDI,E190,Weekly,Mon;Tue;Wed;Thu;Fri,06:00,22:00",
+    ],
+    aircraft: ["G-NSAA,E190,LGW,2027-01-11 00:00"],
+    counters: ["G-NSAA,Weekly,0:00,0,2027-01-07 21:59"],
+    flights: ["NS301,G-NSAA,LGW,EDI,2027-01-15 08:00,2027-01-15 09:20"],
+  }
+
+  stdout = """
+    G-NSAA IS GROUNDED at EDI, where its plan ends
+      Weekly: its limit of 8 days runs out on Fri 2027-01-15 21:59
+        It's due on Fri 2027-01-15 21:59, and EDI closes too soon to do it then
+        Last chance: Weekly at EDI, Fri 2027-01-15 18:59 to Fri 2027-01-15 21:59
+
+    Trouble for 1 of 1 aircraft, up to Sun 2027-01-17 23:59
+
+    """
+  expect_trouble(rows, "--until 2027-01-17T23:59", stdout)
+}
+
+test "a station that closes just as the work ends can do it, but not if it's a minute short"
+    with scenarios {
+  rows = Rows {
+    inspections: ["E190,Weekly,,,8,3:00,"],
+    stations: ["EDI,E190,Weekly,Mon;Tue;Wed;Thu;Fri,06:00,22:00"],
+    aircraft: [
+      "G-NSAA,E190,EDI,2027-01-11 00:00",
+      "G-NSAB,E190,EDI,2027-01-11 00:00",
+      "G-NSAC,E190,EDI,2027-01-11 00:00",
+    ],
+    counters: [
+      "G-NSAA,Weekly,0:00,0,2027-01-07 19:00",
+      "G-NSAB,Weekly,0:00,0,2027-01-07 22:00",
+      "G-NSAC,Weekly,0:00,0,2027-01-07 19:01",
+    ],
+  }
+
+  stdout = """
+    G-NSAC IS GROUNDED at EDI, where its plan ends
+      Weekly: its limit of 8 days runs out on Fri 2027-01-15 19:01
+        It's due on Fri 2027-01-15 19:01, and EDI closes too soon to do it then
+        Last chance: Weekly at EDI, Fri 2027-01-15 16:01 to Fri 2027-01-15 19:01
+
+    G-NSAB IS GROUNDED at EDI, where its plan ends
+      Weekly: its limit of 8 days runs out on Fri 2027-01-15 22:00
+        It's due on Fri 2027-01-15 22:00, and EDI is closed for that work then
+        Last chance: Weekly at EDI, Fri 2027-01-15 19:00 to Fri 2027-01-15 22:00
+
+    G-NSAA is clear
+      Weekly: its limit of 8 days runs out on Fri 2027-01-15 19:00
+        It's due on Fri 2027-01-15 19:00, and EDI can do it then, but it needs a visit
+
+    Trouble for 2 of 3 aircraft, up to Sun 2027-01-17 23:59
+
+    """
+  expect_trouble(rows, "--until 2027-01-17T23:59", stdout)
+}
+
+test "shifts that touch count as one, even from Sunday into Monday and after the watch"
+    with scenarios {
+  rows = Rows {
+    inspections: ["E190,Weekly,,,8,3:00,"],
+    stations: [
+      "GLA,E190,Weekly,Sun,18:00,24:00", "GLA,E190,Weekly,Mon,00:00,02:00",
+      "INV,E190,Weekly,Sun,18:00,24:00", "INV,E190,Weekly,Mon,00:01,06:00",
+    ],
+    aircraft: ["G-NSAA,E190,GLA,2027-01-11 00:00", "G-NSAB,E190,INV,2027-01-11 00:00"],
+    counters: ["G-NSAA,Weekly,0:00,0,2027-01-09 23:00", "G-NSAB,Weekly,0:00,0,2027-01-09 23:00"],
+  }
+
+  stdout = """
+    G-NSAB IS GROUNDED at INV, where its plan ends
+      Weekly: its limit of 8 days runs out on Sun 2027-01-17 23:00
+        It's due on Sun 2027-01-17 23:00, and INV closes too soon to do it then
+        Last chance: Weekly at INV, Sun 2027-01-17 20:00 to Sun 2027-01-17 23:00
+
+    G-NSAA is clear
+      Weekly: its limit of 8 days runs out on Sun 2027-01-17 23:00
+        It's due on Sun 2027-01-17 23:00, and GLA can do it then, but it needs a visit
+
+    Trouble for 1 of 2 aircraft, up to Sun 2027-01-17 23:59
+
+    """
+  expect_trouble(rows, "--until 2027-01-17T23:59", stdout)
+}
+
+test "a larger inspection serves by its own hours and its own ground time" with scenarios {
+  rows = Rows {
+    inspections: ["E190,Weekly,,,8,3:00,", "E190,A-check,,,120,8:00,Weekly"],
+    stations: ["LGW,E190,Weekly,daily,06:00,22:00", "LGW,E190,A-check,daily,19:00,06:00"],
+    aircraft: ["G-NSAA,E190,LGW,2027-01-11 00:00", "G-NSAB,E190,LGW,2027-01-11 00:00"],
+    counters: [
+      "G-NSAA,Weekly,0:00,0,2027-01-07 21:00",
+      "G-NSAA,A-check,0:00,0,2027-01-01 00:00",
+      "G-NSAB,Weekly,0:00,0,2027-01-07 22:30",
+      "G-NSAB,A-check,0:00,0,2027-01-01 00:00",
+    ],
+  }
+
+  stdout = """
+    G-NSAB IS GROUNDED at LGW, where its plan ends
+      Weekly: its limit of 8 days runs out on Fri 2027-01-15 22:30
+        It's due on Fri 2027-01-15 22:30, and LGW closes too soon to do it then
+        Last chance: Weekly at LGW, Fri 2027-01-15 19:00 to Fri 2027-01-15 22:00
+
+    G-NSAA is clear
+      Weekly: its limit of 8 days runs out on Fri 2027-01-15 21:00
+        It's due on Fri 2027-01-15 21:00, and LGW can do it then, but it needs a visit
+
+    Trouble for 1 of 2 aircraft, up to Sun 2027-01-17 23:59
+
+    """
+  expect_trouble(rows, "--until 2027-01-17T23:59", stdout)
+}
+
+test "at a station that closes too soon, a visit helps only if it's finished in the watch"
+    with scenarios {
+  rows = Rows {
+    inspections: ["E190,Gear,,250,,2:00,"],
+    stations: ["LGW,E190,Gear,daily,00:00,24:00", "EDI,E190,Gear,Mon;Tue;Wed;Thu;Fri,06:00,22:00"],
+    aircraft: ["G-NSAA,E190,LGW,2027-01-11 00:00", "G-NSAB,E190,LGW,2027-01-11 00:00"],
+    counters: ["G-NSAA,Gear,0:00,249,2027-01-11 00:00", "G-NSAB,Gear,0:00,249,2027-01-11 00:00"],
+    flights: [
+      "NS301,G-NSAA,LGW,EDI,2027-01-11 19:40,2027-01-11 21:00",
+      "NS303,G-NSAB,LGW,EDI,2027-01-11 19:40,2027-01-11 21:00",
+    ],
+    visits: [
+      "G-NSAA,EDI,Gear,2027-01-11 21:00,2027-01-12 07:00",
+      "G-NSAB,EDI,Gear,2027-01-12 06:00,2027-01-12 08:00",
+    ],
+  }
+
+  stdout = """
+    G-NSAB IS GROUNDED at EDI, where its plan ends
+      Gear: 250 landings, against a limit of 250
+        It's due on Mon 2027-01-11 21:00, and EDI closes too soon to do it then
+        Its visit isn't finished until Tue 2027-01-12 08:00
+        Last chance: Gear at LGW before NS303, Mon 2027-01-11 17:40 to Mon 2027-01-11 19:40
+
+    G-NSAA is clear
+
+    Trouble for 1 of 2 aircraft, up to Tue 2027-01-12 07:00
+
+    """
+  expect_trouble(rows, "--until 2027-01-12T07:00", stdout)
+}
+
+fn run_world(world: worlds.World) -> CommandResult { run_plan(world.files(), world.options()) }
 
 // Returns the exit code, and the lines of the report that aren't details.
 fn verdicts(result: CommandResult) -> (Int, Text) {

@@ -258,8 +258,8 @@ fn add_plane(edit files: load.Files, plane: Plane) {
   }
 }
 
-pub fn World.files(self) -> load.Files {
-  var files = load.Files {
+pub fn headings() -> load.Files {
+  load.Files {
     inspections: "type,inspection,hours,landings,days,ground_time,includes\n",
     stations: "station,type,inspection,days,opens,closes\n",
     aircraft: "tail,type,station,as_of\n",
@@ -267,7 +267,10 @@ pub fn World.files(self) -> load.Files {
     flights: "flight,tail,from,to,departs,arrives\n",
     visits: "tail,station,inspection,starts,ends\n",
   }
+}
 
+pub fn World.files(self) -> load.Files {
+  var files = headings()
   for model, kinds in @types { add_type(edit files, type_names[model], kinds) }
   for plane in @fleet { add_plane(edit files, plane) }
   files
