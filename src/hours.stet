@@ -136,6 +136,19 @@ pub spec fn is_open_at(hours: Hours, at: Int) -> Bool {
   any shift in hours.shifts { is_in_shift(shift, at) }
 }
 
+pub spec fn is_open_throughout(hours: Hours, from: Int, to: Int) -> Bool {
+  every at in from..to { is_open_at(hours, at) }
+}
+
+// Work that starts at `from` has had the minutes that it needs by any time that the station closes.
+pub spec fn is_done_by_closing(hours: Hours, from: Int, needed: Int) -> Bool {
+  every closes: Int {
+    if closes >= from and not is_open_at(hours, closes) {
+      open_count(hours, from, closes) >= needed
+    }
+  }
+}
+
 // Counts the open minutes one at a time.
 pub spec fn open_count(hours: Hours, from: Int, to: Int) -> Int {
   claim 0 <= result <= max(to - from, 0)

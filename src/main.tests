@@ -541,6 +541,7 @@ test "agrees with the model on fixed plans, which have every kind of answer" wit
     "needs a visit",
     "isn't finished until",
     "closed for that work then",
+    "closes too soon",
     "isn't qualified",
     "is too short",
     "throughout",

@@ -34,6 +34,11 @@ fn open_minutes(kind: Kind, stay: Stay) -> List<Int> {
   open
 }
 
+// Whether a station is open for a kind in every one of the `length` minutes from `now`.
+fn is_open_for(kind: Kind, station: Str, now: Int, length: Int) -> Bool {
+  open_minutes(kind, Stay { station, from: now, to: now + length }).size == length
+}
+
 // With a margin of 0 this asks whether a limit is reached, and with 1 whether it's broken.
 fn is_over(kind: Kind, count: Count, now: Int, margin: Int) -> Bool {
   (kind.minutes > 0 and count.minutes >= kind.minutes + margin)
@@ -237,18 +242,21 @@ fn Model.watch_parked(self, until: Int) -> Paragraph {
       late = @resets(index).filter(done => done > until).min()
       visit = late.map(done => "    Its visit isn't finished until {shown(done)}\n") else ""
       able = @covering(index).filter(larger => is_qualified(larger, station))
-      if able.any(
-        larger => open_minutes(larger, Stay { station, from: now, to: now + 1 }).size > 0
-      ) {
+      if able.any(larger => is_open_for(larger, station, now, larger.ground)) {
         details.add("can do it then")
         details.add(if late is none { ", but it needs a visit\n" } else { "\n{visit}" })
         continue
       }
 
-      details.add(
-        if able.is_empty() { "isn't qualified for it" } else { "is closed for that work then" }
-      )
-      details.add("\n{visit}    Last chance: {@last_chance(index, now, 0)}\n")
+      reason = if able.is_empty() {
+        "isn't qualified for it"
+      } else if able.any(larger => is_open_for(larger, station, now, 1)) {
+        "closes too soon to do it then"
+      } else {
+        "is closed for that work then"
+      }
+
+      details.add("{reason}\n{visit}    Last chance: {@last_chance(index, now, 0)}\n")
       trouble_at = trouble_at else now
     }
   }

@@ -1,6 +1,6 @@
 // Decides which visits get their work done, and which counters that resets.
 import ./clock { Minute }
-import ./hours { is_open_at, open_count }
+import ./hours { is_done_by_closing, is_open_throughout, open_count }
 import ./plan { Aircraft, Inspection, Stop, Visit }
 
 // Why an inspection can't be done in some stretch of time.
@@ -70,9 +70,17 @@ pub fn readiness(
   station: Str,
   at: Minute,
 ) -> Readiness {
-  claim (result is :open) == can_work_on(inspections, needed.name, station, at)
+  claim (result is :open) == can_do_then(inspections, needed.name, station, at)
   claim (result is :not_qualified) == every inspection in inspections {
     if inspection.stations.has(station) { not inspection.covers(needed.name) }
+  }
+
+  // The harm to rule out: the station is relied on, and closes with the work unfinished. Nor is it
+  // ruled out when it would finish.
+  claim (result is :open) == any inspection in inspections {
+    (inspection.name == needed.name or inspection.includes.has(needed.name))
+      and inspection.stations.get(station) is some(hours)
+      and is_done_by_closing(hours, at, inspection.ground_minutes)
   }
 
   var found = Readiness.not_qualified
@@ -238,12 +246,13 @@ spec fn is_true_reason(
   }
 }
 
-// The station is open at that minute for the named inspection, or for one that includes it.
-pub spec fn can_work_on(inspections: [Inspection], name: Str, station: Str, at: Int) -> Bool {
+// From that minute, the station is open for the whole ground time of the named inspection, or of
+// one that includes it.
+pub spec fn can_do_then(inspections: [Inspection], name: Str, station: Str, at: Int) -> Bool {
   any inspection in inspections {
     (inspection.name == name or inspection.includes.has(name))
       and inspection.stations.get(station) is some(hours)
-      and is_open_at(hours, at)
+      and is_open_throughout(hours, at, at + inspection.ground_minutes)
   }
 }
 

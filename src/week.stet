@@ -386,7 +386,7 @@ spec fn is_due_when_parked(
     and is_used_up(inspection.limits, due.counters, due.at)
     and (due.at == landed or not is_used_up(inspection.limits, due.counters, due.at - 1))
     and (due.readiness is :open)
-      == visits.can_work_on(inspections, inspection.name, station, due.at)
+      == visits.can_do_then(inspections, inspection.name, station, due.at)
     and is_last_chance(due.last_chance, inspections, inspection, aircraft, :stand(due.at))
 }
 
