@@ -3,7 +3,6 @@
 ## Open questions
 SPEC.md leaves these open. Each has the answer that the program gives today.
 
-9. **Is a station that's about to close able to do the work?** Yes. Only the minute at which the inspection falls due is looked at, so a parked aircraft is clear at 21:59 on Friday at a station that closes at 22:00 for the weekend. The stricter reading would ask for the whole ground time in that shift.
 10. **May a swap exchange no flights?** Yes, and nothing is said. So a time after both aircraft's last flights, such as one with the wrong year, gives the report for the plan as it stands. It could be refused instead.
 
 ## Rules that must always hold
@@ -16,6 +15,7 @@ SPEC.md leaves these open. Each has the answer that the program gives today.
 7. A plan that can't be read, or can't be flown, is never called clear.
 8. The report and the exit code show trouble whenever any aircraft has it, by the limits of its own type.
 9. Work that isn't finished when the watch ends never makes an aircraft clear.
+10. I'm told that a station "can do it then" if, and only if, work begun at that minute would be finished by the time that it next closes.
 
 ## Other rules that a user would notice
 - A flight may land exactly on a limit. The inspection is then due, and the next flight breaks the limit.
@@ -31,7 +31,8 @@ SPEC.md leaves these open. Each has the answer that the program gives today.
 - A large inspection that's cut short resets nothing, not even the smaller ones in it.
 - Being qualified for a large inspection doesn't qualify a station for a smaller one alone. The large one may be offered as the last chance.
 - A last chance is for one inspection and the trouble that's shown. Nothing is reported after an aircraft's first bad flight, so check again once the visit is booked.
-- A visit that resets nothing is always mentioned, but isn't trouble by itself. Nor is work that falls due after the last flight at a station that's open for it.
+- A visit that resets nothing is always mentioned, but isn't trouble by itself. Nor is work that falls due after the last flight at a station that can do it then.
+- A station "closes too soon" if it's open at that minute for the inspection, or for one that includes it, but could finish none of them. The hours of two inspections are never added together.
 - The soonest trouble is printed first, and then the clear aircraft in the order of aircraft.csv.
 - Swaps are made in the order given, and the plan has to be flyable before the first and after each one.
 - Aircraft of different types may be swapped. Each keeps its own type's inspections, and nothing checks that it suits the route.

@@ -19,7 +19,11 @@ That swap on Tuesday leaves G-NSAA in Inverness on Friday:
         Last chance: A-check at LGW before NS201, Mon 2027-01-11 22:00 to Tue 2027-01-12 06:00
       The A-check visit on Wed 2027-01-13 20:00 resets nothing: the aircraft isn't at LGW then
 
-An aircraft that has flown its last flight is watched up to the fleet's last landing, or up to a later time such as `--until 2027-01-17T23:59`. It's reported as grounded if an inspection falls due while its station is unqualified or closed, and no visit has finished the work by the end of that watch. The report says when a later visit would finish it.
+An aircraft that has flown its last flight is watched up to the fleet's last landing, or up to a later time such as `--until 2027-01-17T23:59`. It's reported as grounded if an inspection falls due when its station can't do it, and no visit has finished the work by the end of that watch. The report says when a later visit would finish it.
+
+A station "can do it then" only if it's open for that work, without a break, from that minute for the whole ground time. Closing just as the work ends is enough. Otherwise it isn't qualified, is closed, or "closes too soon". Shifts that touch or overlap count as one, also across midnight and from Sunday into Monday, and may run on past the end of the watch. A larger inspection that includes it serves too, by its own hours and its own ground time.
+
+Booked visits and last chances may pause while a station is closed. So an inspection that's longer than any of a station's shifts can never be done there "then", and has to be booked.
 
 The exit code is 0 if all is clear, 1 if a flight breaks a limit or an aircraft is grounded, 2 if the plan or an option is refused, and 3 if the report couldn't be written.
 
@@ -50,7 +54,8 @@ The proofs start from the plan and the options as they were read, and cover ever
 - A visit counts if, and only if, the aircraft is at that station, the station is qualified, and it's open for the whole ground time within the booking and one stop. It counts in the first such stop, from the minute that it has had its ground time.
 - A visit that counts resets its own inspection and those that it includes, and no others.
 - Just the visits that don't count are found to reset nothing, each for a reason that the plan bears out.
-- If no flight is blamed, just the inspections that are due when the watch ends are found, with the soonest first. Only work that's finished by then is credited. It's grounded if, and only if, its station can't work on one of them at the minute that it falls due.
+- If no flight is blamed, just the inspections that are due when the watch ends are found, with the soonest first. Only work that's finished by then is credited. It's grounded if, and only if, its station can't do one of them when it falls due.
+- A station is found able to do an inspection then if, and only if, it's open without a break from that minute for the whole ground time of that inspection, or of one that includes it. That's just when work begun at that minute would be finished by the time that it next closes.
 - A last chance counts if it's booked for the times offered. That reset keeps the inspection within its limits on every flight up to the one that's blamed, or leaves it not yet due when the aircraft would be grounded. No such visit could start later and be finished before that flight or that minute, and if none is offered, there's none.
 
 **The report and the exit code**

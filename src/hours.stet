@@ -62,7 +62,7 @@ pub fn Hours.new(shifts: [Shift]) -> Hours {
 }
 
 // Counts the shift's minutes from the Monday before 1970 up to `at`. It's negative before then.
-fn Shift.minutes_before(self, at: Minute) -> Int {
+fn Shift.minutes_before(self, at: Int) -> Int {
   claim result == shift_total(self, at)
 
   weeks = (at + epoch_in_week).floor_div(minutes_per_week)
@@ -70,8 +70,8 @@ fn Shift.minutes_before(self, at: Minute) -> Int {
   weeks * (@closes - @opens) + in_week.clamp(@opens, @closes) - @opens
 }
 
-// Counts the open minutes from `from` up to `to`.
-pub fn Hours.open_minutes(self, from: Minute, to: Minute) -> Int {
+// Counts the open minutes from `from` up to `to`, which may be after the year 9999.
+pub fn Hours.open_minutes(self, from: Minute, to: Int) -> Int {
   claim result == open_count(self, from, to)
 
   if to <= from { return 0 }
@@ -84,6 +84,14 @@ pub fn Hours.is_open(self, at: Minute) -> Bool {
 
   in_week = (at + epoch_in_week).floor_mod(minutes_per_week)
   @shifts.any(shift => shift.opens <= in_week < shift.closes)
+}
+
+// Returns whether it's open without a break for the `needed` minutes that start at `from`.
+pub fn Hours.stays_open(self, from: Minute, needed: Amount) -> Bool {
+  claim result == is_open_throughout(self, from, from + needed)
+  claim result == is_done_by_closing(self, from, needed)
+
+  @open_minutes(from, from + needed) == needed
 }
 
 // Returns when work that starts at `from` is finished, or none if that's after `to`.

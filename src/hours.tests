@@ -27,6 +27,7 @@ test "a station that never closes is open for every minute of every year" {
   hours = Hours.new(Weekday.all.flat_map(day => shifts_on(day, 0, each(0, 1440))))
   expect hours.open_minutes(clock.first_minute, clock.last_minute)
     == clock.last_minute - clock.first_minute
+  expect hours.stays_open(each(clock.first_minute, clock.last_minute), each(1, 0xffff_ffff))
 }
 
 type TimeOfDay = Int where 0 <= it < 1440
@@ -55,6 +56,9 @@ test "agrees with a walk through every minute" (
   expect hours.is_open(from) == rows.any(row => row.is_open(from))
 
   needed = extra + 1
+  expect hours.stays_open(from, needed) == List
+    .filled_by(needed, step => from + step)
+    .all(minute => rows.any(row => row.is_open(minute)))
   expect hours.open_minutes(from, to) == open.size
   expect hours.earliest_finish(from, to, needed) == open.get(needed - 1).map(last => last + 1)
   expect hours.latest_start(from, to, needed) == open.get(open.size - needed)

@@ -284,6 +284,30 @@ test "the first and last times that can be written are handled" with scenarios {
   })
 }
 
+test "work that would run on past the last time that can be written is judged too" with scenarios {
+  rows = Rows {
+    inspections: ["E190,Weekly,,,8,3:00,"],
+    stations: ["LGW,E190,Weekly,daily,00:00,24:00", "EDI,E190,Weekly,Mon-Fri,00:00,24:00"],
+    aircraft: ["G-NSAA,E190,LGW,9999-12-31 23:59", "G-NSAB,E190,EDI,9999-12-31 23:59"],
+    counters: ["G-NSAA,Weekly,,,9999-12-23 23:59", "G-NSAB,Weekly,,,9999-12-23 23:59"],
+  }
+
+  stdout = """
+    G-NSAB IS GROUNDED at EDI, where its plan ends
+      Weekly: its limit of 8 days runs out on Fri 9999-12-31 23:59
+        It's due on Fri 9999-12-31 23:59, and EDI closes too soon to do it then
+        Last chance: none in this plan
+
+    G-NSAA is clear
+      Weekly: its limit of 8 days runs out on Fri 9999-12-31 23:59
+        It's due on Fri 9999-12-31 23:59, and LGW can do it then, but it needs a visit
+
+    Trouble for 1 of 2 aircraft, up to Fri 9999-12-31 23:59
+
+    """
+  expect_trouble(rows, "", stdout)
+}
+
 test "a report that's lost isn't taken for a clear one" with scenarios {
   with_example(() => {
     take_last_chance()

@@ -93,6 +93,7 @@ fn describe_due(
   ability = match due.readiness {
     :open if due.late_reset is none => "can do it then, but it needs a visit"
     :open => "can do it then"
+    :closes_too_soon => "closes too soon to do it then"
     :closed => "is closed for that work then"
     :not_qualified => "isn't qualified for it"
   }
@@ -219,7 +220,7 @@ pub fn check(checked: Plan, until: Minute) -> Report {
 // A flight breaks a limit, or work falls due where or when it can't be done.
 spec fn is_trouble(verdict: Verdict) -> Bool {
   :completes(dues) = verdict else return true
-  any due in dues { due.readiness is :closed | :not_qualified }
+  any due in dues { due.readiness is :closes_too_soon | :closed | :not_qualified }
 }
 
 // The aircraft has been flown against the inspections of its own type, and has no trouble.

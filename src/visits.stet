@@ -1,6 +1,6 @@
 // Decides which visits get their work done, and which counters that resets.
 import ./clock { Minute }
-import ./hours { is_done_by_closing, is_open_throughout, open_count }
+import ./hours { is_done_by_closing, is_open_at, is_open_throughout, open_count }
 import ./plan { Aircraft, Inspection, Stop, Visit }
 
 // Why an inspection can't be done in some stretch of time.
@@ -11,7 +11,7 @@ pub type Obstacle =
   | too_short(ground_minutes: Int)
   | closed(open_minutes: Int)
 
-pub type Readiness = open | closed | not_qualified
+pub type Readiness = open | closes_too_soon | closed | not_qualified
 
 pub type Attempt = finished(Minute) | blocked(Obstacle)
 
@@ -62,8 +62,8 @@ pub fn obstacle(inspections: [Inspection], needed: Inspection, stop: Stop) -> Ob
   reason
 }
 
-// Returns whether a station could work on an inspection at some minute, even as part of a larger
-// one.
+// Returns whether a station could start an inspection at some minute and finish it before it
+// closes, even as part of a larger one.
 pub fn readiness(
   inspections: [Inspection],
   needed: Inspection,
@@ -71,6 +71,7 @@ pub fn readiness(
   at: Minute,
 ) -> Readiness {
   claim (result is :open) == can_do_then(inspections, needed.name, station, at)
+  claim (result is :open | :closes_too_soon) == can_start(inspections, needed.name, station, at)
   claim (result is :not_qualified) == every inspection in inspections {
     if inspection.stations.has(station) { not inspection.covers(needed.name) }
   }
@@ -87,8 +88,12 @@ pub fn readiness(
   for inspection in inspections {
     if not inspection.covers(needed.name) { continue }
     hours = inspection.stations.get(station) else continue
-    if hours.is_open(at) { return :open }
-    found = :closed
+    if hours.is_open(at) {
+      if hours.stays_open(at, inspection.ground_minutes) { return :open }
+      found = :closes_too_soon
+    } else if found is :not_qualified {
+      found = :closed
+    }
   }
 
   found
@@ -243,6 +248,15 @@ spec fn is_true_reason(
           min(stop.to, visit.ends),
         )
     }
+  }
+}
+
+// The station is open at that minute for the named inspection, or for one that includes it.
+spec fn can_start(inspections: [Inspection], name: Str, station: Str, at: Int) -> Bool {
+  any inspection in inspections {
+    (inspection.name == name or inspection.includes.has(name))
+      and inspection.stations.get(station) is some(hours)
+      and is_open_at(hours, at)
   }
 }
 

@@ -54,3 +54,10 @@ test "a stop has an obstacle only if no inspection that would do can be done the
   expect obstacle(inspections, inspections[large], Stop { ..stop, station: "LINE" })
     == :not_qualified
 }
+
+test "an inspection that's longer than any shift can be booked, but never done there and then" {
+  long = Inspection { ..samples.inspections()[small], ground_minutes: 10 * 60 + 1 }
+  expect readiness([long], long, "LINE", hour(each(8..18))) == :closes_too_soon
+  expect attempt(long, Stop { station: "LINE", from: hour(8), to: hour(48) })
+    == :finished(hour(32) + 1)
+}

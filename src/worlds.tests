@@ -137,6 +137,15 @@ fn Dice.late_booking(edit self, plane: Plane, watch_ends: Int) -> Booking {
   Booking { station: plane.last_station(), kind: @below(kind_names.size), starts, ends }
 }
 
+// A daily shift where the plane is parked. It's open when a kind's days from before the plan run
+// out, and closes within a minute of when that work would end.
+fn Dice.tight_opening(edit self, plane: Plane, kind: Kind, count: Count) -> Opening {
+  early = @hours(0, 3)
+  opens = (count.done - early) % day
+  length = early + kind.ground - 1 + @below(3)
+  Opening { station: plane.last_station(), first_day: 0, days: 7, opens, length }
+}
+
 // Has one flight leave from another station, or a minute before the aircraft is there.
 fn Dice.break_route(edit self, edit plane: Plane) {
   if plane.hops.is_empty() { return }
@@ -206,6 +215,14 @@ pub fn random_world(seed: u64) -> World {
   watch_ends = world.watch_ends()
   for edit plane in world.fleet {
     for _ in 0..dice.below(3) { plane.bookings.push(dice.late_booking(plane, watch_ends)) }
+  }
+
+  for plane in world.fleet {
+    for at, edit kind in world.types[plane.model] {
+      if kind.days > 0 and dice.below(4) == 0 {
+        kind.openings.push(dice.tight_opening(plane, kind, plane.counts[at]))
+      }
+    }
   }
 
   world
