@@ -505,6 +505,64 @@ test "at a station that closes too soon, a visit helps only if it's finished in 
   expect_trouble(rows, "--until 2027-01-12T07:00", stdout)
 }
 
+// Only G-NSAA has a flight, and G-NSAB's Weekly would run out during it.
+fn one_flight_and_two_spares() -> Rows {
+  Rows {
+    inspections: ["E190,Weekly,,,8,3:00,"],
+    stations: [
+      "LGW,E190,Weekly,daily,00:00,24:00", "EDI,E190,Weekly,Mon;Tue;Wed;Thu;Fri,06:00,22:00",
+    ],
+    aircraft: [
+      "G-NSAA,E190,LGW,2027-01-11 00:00",
+      "G-NSAB,E190,LGW,2027-01-11 00:00",
+      "G-NSAC,E190,LGW,2027-01-11 00:00",
+    ],
+    counters: [
+      "G-NSAA,Weekly,0:00,0,2027-01-10 05:00",
+      "G-NSAB,Weekly,0:00,0,2027-01-07 09:00",
+      "G-NSAC,Weekly,0:00,0,2027-01-10 06:00",
+    ],
+    flights: ["NS301,G-NSAA,LGW,EDI,2027-01-15 08:00,2027-01-15 09:20"],
+  }
+}
+
+test "a swap that exchanges no flights is refused" with scenarios {
+  request = "G-NSAA,G-NSAB,{each("2028-01-15T08:00", "2027-01-15T08:01")}"
+  scenarios.run(main, autostart: false, () => {
+    expect run_plan(one_flight_and_two_spares().files(), "--swap {request}") == CommandResult {
+      exit_code: 2,
+      stderr: "duecheck: --swap {request}: it exchanges no flights\n",
+    }
+  })
+}
+
+test "a swap is refused if an earlier one has left it no flights to exchange" with scenarios {
+  options = "--swap G-NSAA,G-NSAC,2027-01-15T06:00 --swap G-NSAA,G-NSAB,2027-01-15T06:00"
+  scenarios.run(main, autostart: false, () => {
+    expect run_plan(one_flight_and_two_spares().files(), options) == CommandResult {
+      exit_code: 2,
+      stderr: "duecheck: --swap G-NSAA,G-NSAB,2027-01-15T06:00: it exchanges no flights\n",
+    }
+  })
+}
+
+test "a spare with no flights can take over, whichever is named first" with scenarios {
+  stdout = """
+    G-NSAB BREAKS A LIMIT on NS301 LGW-EDI, Fri 2027-01-15 08:00 to Fri 2027-01-15 09:20
+      Weekly: its limit of 8 days runs out on Fri 2027-01-15 09:00
+        Last chance: Weekly at LGW before NS301, Fri 2027-01-15 05:00 to Fri 2027-01-15 08:00
+
+    G-NSAA is clear
+
+    G-NSAC is clear
+
+    Trouble for 1 of 3 aircraft, up to Fri 2027-01-15 09:20
+
+    """
+  pair = each("G-NSAA,G-NSAB", "G-NSAB,G-NSAA")
+  expect_trouble(one_flight_and_two_spares(), "--swap {pair},2027-01-15T08:00", stdout)
+}
+
 fn run_world(world: worlds.World) -> CommandResult { run_plan(world.files(), world.options()) }
 
 // Returns the exit code, and the lines of the report that aren't details.
