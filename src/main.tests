@@ -592,8 +592,8 @@ fn run_against_model(seed: u64) -> Text {
   result = run_world(world)
   expected = model.answer(world)
   expect (seed, result.exit_code, result.stdout) == (seed, expected.exit_code, expected.stdout)
-  expect if expected.exit_code == 2 {
-    result.stderr.contains(" can't fly ")
+  expect if expected.refusal is some(refusal) {
+    result.stderr.contains(refusal.words)
   } else {
     result.stderr.is_empty()
   }
@@ -633,6 +633,7 @@ test "agrees with the model on fixed plans, which have every kind of answer" wit
     "none in this plan",
     "chance: C",
     "duecheck: --swap",
+    "exchanges no flights",
     "duecheck: flights.csv",
     "0 swaps, exit 1",
     "1 swaps, exit 1",

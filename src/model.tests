@@ -1,7 +1,7 @@
 // A slow model that writes the whole report for a plan. It looks at a station one minute at a time,
 // and finds a last chance by trying every visit. It calls none of the checker's code.
 import ./worlds {
-  Booking, Count, Kind, Opening, Plane, World, day, length_text, time_text, weekdays,
+  Booking, Count, Kind, Opening, Plane, Refusal, World, day, length_text, time_text, weekdays,
 }
 
 // Some time on the ground.
@@ -270,10 +270,13 @@ fn Model.watch_parked(self, until: Int) -> Paragraph {
   Paragraph { trouble_at, text: "{@plane.tail} {verdict}\n{details}" }
 }
 
-pub data Answer { exit_code: Int, stdout: Text }
+pub data Answer { exit_code: Int, stdout: Text, refusal: Refusal? = none }
 
 pub fn answer(world: World) -> Answer {
-  fleet = world.swapped_fleet() else return Answer { exit_code: 2, stdout: "" }
+  fleet = world.swapped_fleet() catch refusal {
+    return Answer { exit_code: 2, stdout: "", refusal }
+  }
+
   until = world.watch_ends()
   var troubled = List<Paragraph>(), clear = ""
   for plane in fleet {

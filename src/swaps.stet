@@ -60,11 +60,19 @@ pub fn apply(edit changed: Plan, request: Str) {
   // A request that can't be read is never passed over.
   claim if succeeds { read_request(_, request) returned _ }
 
-  // A request that can be read is carried out, and refused only if the result can't be flown.
+  // A request that can be read is refused if it has no flights to exchange. Otherwise it's carried
+  // out, and refused only if the result can't be flown.
   claim if read_request((old changed).fleet, request) returns asked {
-    is_swapped((old changed).fleet, changed.fleet, asked)
-      and if all_can_be_flown(changed.fleet) { succeeds }
+    if has_flights_to_exchange((old changed).fleet, asked) {
+      is_swapped((old changed).fleet, changed.fleet, asked)
+        and if all_can_be_flown(changed.fleet) { succeeds }
+    } else {
+      fails
+    }
   }
+
+  // The harm to rule out: a swap is accepted, and every flight stays where it was.
+  claim if succeeds { has_moved_a_flight((old changed).fleet, changed.fleet) }
 
   Swap { first, second, from } = read_request(changed.fleet, request)
   changed.fleet.edit_two(
@@ -95,4 +103,20 @@ spec fn is_swapped(before: [Aircraft], after: [Aircraft], asked: Swap) -> Bool {
     and every at, aircraft in before {
       at == asked.first or at == asked.second or identical(after[at], aircraft)
     }
+}
+
+spec fn has_flights_to_exchange(fleet: [Aircraft], asked: Swap) -> Bool {
+  any at, aircraft in fleet {
+    (at == asked.first or at == asked.second)
+      and any flight in aircraft.flights { flight.departs >= asked.from }
+  }
+}
+
+// Some aircraft now has a flight that was another's.
+spec fn has_moved_a_flight(before: [Aircraft], after: [Aircraft]) -> Bool {
+  any from, giver in before {
+    any to, taker in after {
+      from != to and any flight in giver.flights { taker.flights.has(flight) }
+    }
+  }
 }

@@ -177,11 +177,17 @@ fn Plane.can_fly(self) -> Bool {
   true
 }
 
-// Returns the fleet after its swaps, or none if at any point it couldn't fly its flights.
-pub fn World.swapped_fleet(self) -> List<Plane>? {
+pub table Refusal | words: Str {
+  cannot_fly      | " can't fly "
+  empty_swap      | ": it exchanges no flights"
+}
+
+// Returns the fleet after its swaps. It fails if at any point the fleet couldn't fly its flights,
+// or a swap moves none.
+pub fn World.swapped_fleet(self) -> List<Plane> {
   var fleet = @fleet
   for made in @swaps {
-    if not fleet.all(plane => plane.can_fly()) { return none }
+    if not fleet.all(plane => plane.can_fly()) { fail Refusal.cannot_fly }
     before = copy fleet
     for (taker, giver) in [(made.first, made.second), (made.second, made.first)] {
       fleet[taker].hops.retain(hop => hop.departs < made.from)
@@ -189,9 +195,12 @@ pub fn World.swapped_fleet(self) -> List<Plane>? {
         if hop.departs >= made.from { fleet[taker].hops.push(hop) }
       }
     }
+
+    if fleet == before { fail Refusal.empty_swap }
   }
 
-  if fleet.all(plane => plane.can_fly()) { fleet } else { none }
+  if not fleet.all(plane => plane.can_fly()) { fail Refusal.cannot_fly }
+  fleet
 }
 
 // The plan starts on any day of the week, and all of its times are in January.
@@ -202,10 +211,12 @@ pub fn random_world(seed: u64) -> World {
   for tail in tails[..1 + dice.below(tails.size)] { world.fleet.push(dice.plane(tail, start)) }
   if dice.below(2) == 0 { world.until = world.last_landing() + dice.hours(0, 40) }
 
-  // Most swaps can't be flown, so only a few of those are kept.
+  // Most swaps are refused, so only a few of those are kept.
   for _ in 0..dice.below(5) * (world.fleet.size - 1) {
     world.swaps.push(dice.swap(world.fleet))
-    if world.swapped_fleet() is none and dice.below(20) > 0 { _ = world.swaps.pop() }
+    _ = world.swapped_fleet() catch _ {
+      if dice.below(20) > 0 { _ = world.swaps.pop() }
+    }
   }
 
   if dice.below(20) == 0 {
