@@ -1,9 +1,7 @@
 # Notes
 
 ## Open questions
-SPEC.md leaves these open. Each has the answer that the program gives today.
-
-10. **May a swap exchange no flights?** Yes, and nothing is said. So a time after both aircraft's last flights, such as one with the wrong year, gives the report for the plan as it stands. It could be refused instead.
+None.
 
 ## Rules that must always hold
 1. No flight that takes an aircraft past a limit in hours, landings or days goes unnoticed, and the flight that I'm shown is the first one.
@@ -16,6 +14,7 @@ SPEC.md leaves these open. Each has the answer that the program gives today.
 8. The report and the exit code show trouble whenever any aircraft has it, by the limits of its own type.
 9. Work that isn't finished when the watch ends never makes an aircraft clear.
 10. I'm told that a station "can do it then" if, and only if, work begun at that minute would be finished by the time that it next closes.
+11. Every swap that's accepted moves at least one flight.
 
 ## Other rules that a user would notice
 - A flight may land exactly on a limit. The inspection is then due, and the next flight breaks the limit.

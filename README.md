@@ -7,7 +7,7 @@ Flies each aircraft's planned week on paper, and finds where an inspection would
     stet release -o out/duecheck
     out/duecheck example
 
-`--swap TAIL,TAIL,TIME` tries out a swap first: the two aircraft exchange every flight that departs at or after that time. Counters and booked visits stay with each aircraft. It can be repeated, and changes no file.
+`--swap TAIL,TAIL,TIME` tries out a swap first: the two aircraft exchange every flight that departs at or after that time. Counters and booked visits stay with each aircraft. It can be repeated, and changes no file. A swap is refused if neither aircraft has such a flight, in the plan as any earlier swaps left it. If only one has, the other takes over as a spare.
 
     out/duecheck example --swap G-NSAA,G-NSAB,2027-01-12T06:00
 
@@ -46,7 +46,7 @@ The proofs start from the plan and the options as they were read, and cover ever
 
 **The plan that's checked**
 - It can be flown, before and after each swap: every flight leaves from where its aircraft is, once it's there.
-- Every swap is made, in order. Its two aircraft exchange just their later flights, and nothing else changes. A swap that has been read is refused only if the result can't be flown.
+- Every swap is made, in order. Its two aircraft exchange just their later flights, and nothing else changes. Every swap that's accepted moves at least one flight. One that has been read is refused only if it has no flights to exchange, or the result can't be flown.
 - Joining up a station's shifts neither adds nor loses a minute of the week.
 
 **Each aircraft,** against the inspections of its own type

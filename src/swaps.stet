@@ -28,6 +28,10 @@ fn exchange_flights(edit first: Aircraft, edit second: Aircraft, from: Minute) {
   second.flights = second.flights.filter(flight => flight.departs < from) + for_second
 }
 
+fn has_flight_from(aircraft: Aircraft, from: Minute) -> Bool {
+  aircraft.flights.any(flight => flight.departs >= from)
+}
+
 fn refusal(request: Str, reason: Str) -> Invalid {
   Invalid { message: "--swap {request}: {reason}" }
 }
@@ -75,6 +79,11 @@ pub fn apply(edit changed: Plan, request: Str) {
   claim if succeeds { has_moved_a_flight((old changed).fleet, changed.fleet) }
 
   Swap { first, second, from } = read_request(changed.fleet, request)
+  if not has_flight_from(changed.fleet[first], from)
+      and not has_flight_from(changed.fleet[second], from) {
+    fail refusal(request, "it exchanges no flights")
+  }
+
   changed.fleet.edit_two(
     first,
     second,

@@ -53,9 +53,14 @@ test "refuses a swap that only one of the two can fly, whichever is named first"
     and message.contains(": B can't fly F9 from OUT")
 }
 
+test "a flight that's already in the air isn't one to exchange" {
+  request = "{each("A,B", "B,A")},1970-01-06T00:01"
+  expect refused(request) == "--swap {request}: it exchanges no flights"
+}
+
 test "refuses a request that makes no sense" {
   expect refused(each("", "A,B", "A,B,C,D")).ends_with("write it as TAIL,TAIL,TIME")
   expect refused("A,B,noon").contains("the time should be")
   expect refused("A,C,1970-01-05T12:00").ends_with("there's no aircraft C")
-  expect refused("A,A,1970-01-05T12:00").ends_with("two different aircraft")
+  expect refused("A,A,{each("1970", "1971")}-01-05T12:00").ends_with("two different aircraft")
 }
