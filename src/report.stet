@@ -1,10 +1,10 @@
 // Words the findings for the controller.
-import ./chances { Chance }
+import ./chances
 import ./clock { Minute, format_length, format_time }
 import ./counters { Counters, Limits, Measure }
 import ./plan { Aircraft, Inspection, Plan }
 import ./visits { Obstacle }
-import ./week { Due, Findings, Overrun, Verdict, WastedVisit }
+import ./week { Due, Findings, Need, Overrun, Verdict, WastedVisit }
 
 pub data Report { text: Text, has_trouble: Bool }
 
@@ -36,8 +36,9 @@ fn describe_obstacle(obstacle: Obstacle, station: Str) -> Text {
   }
 }
 
-fn describe_chance(inspections: [Inspection], aircraft: Aircraft, last_chance: Chance?) -> Text {
-  chance = last_chance else return "Last chance: none in this plan"
+fn describe_chance(inspections: [Inspection], aircraft: Aircraft, need: Need) -> Text {
+  chance = chances.last_chance(inspections, inspections[need.inspection], aircraft, need.goal)
+    else return "    Last chance: none in this plan"
   place = "{inspections[chance.inspection].name} at {aircraft.stop(chance.stop).station}"
   times = "{format_time(chance.starts)} to {format_time(chance.finished)}"
   before = if aircraft.flights.get(chance.stop) is some(flight) {
@@ -46,7 +47,7 @@ fn describe_chance(inspections: [Inspection], aircraft: Aircraft, last_chance: C
     ""
   }
 
-  "Last chance: {place}{before}, {times}"
+  "    Last chance: {place}{before}, {times}"
 }
 
 fn describe_overrun(
@@ -72,7 +73,8 @@ fn describe_overrun(
     )
   }
 
-  lines.push("    {describe_chance(inspections, aircraft, overrun.last_chance)}")
+  need = Need { inspection: overrun.inspection, goal: :fly(at) }
+  lines.push(describe_chance(inspections, aircraft, need))
   lines
 }
 
@@ -104,7 +106,8 @@ fn describe_due(
   }
 
   if due.readiness is not :open {
-    lines.push("    {describe_chance(inspections, aircraft, due.last_chance)}")
+    need = Need { inspection: due.inspection, goal: :stand(due.at) }
+    lines.push(describe_chance(inspections, aircraft, need))
   }
 
   lines
@@ -153,6 +156,12 @@ fn title_of(aircraft: Aircraft, verdict: Verdict) -> Text {
 }
 
 fn details_of(inspections: [Inspection], aircraft: Aircraft, findings: Findings) -> List<Text> {
+  claim every need: Need {
+    if week.is_needed(findings.verdict, need) {
+      if describe_chance(inspections, aircraft, need) returns line { result.has(line) }
+    }
+  }
+
   station = aircraft.stop(aircraft.flights.size).station
   details = match findings.verdict {
     :completes(dues) => dues.flat_map(due => describe_due(inspections, aircraft, station, due))

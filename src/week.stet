@@ -1,5 +1,5 @@
 // Flies one aircraft's plan on paper, and finds the first thing that goes wrong.
-import ./chances { Chance, is_last_chance }
+import ./chances { Goal }
 import ./clock { Minute }
 import ./counters { Counters, Leg, are_exact, is_used_up, lands_within }
 import ./plan { Aircraft, Flight, Inspection, Visit }
@@ -12,7 +12,6 @@ pub data Overrun {
   inspection: Size,
   counters: Counters,
   obstacle: Obstacle?,  // Why the work can't be done just before the flight, if it can't.
-  last_chance: Chance?,
 }
 
 // An inspection that falls due at the time `at`, where the last flight has left the aircraft.
@@ -22,7 +21,6 @@ pub data Due {
   at: Minute,
   readiness: Readiness,
   late_reset: Minute?,  // When a visit gets it done, if one does after the watch has ended.
-  last_chance: Chance?,
 }
 
 pub type Verdict =
@@ -31,6 +29,9 @@ pub type Verdict =
   | completes(List<Due>)
 
 pub data Findings { verdict: Verdict, wasted: List<WastedVisit> }
+
+// An inspection that's in trouble, and what a last chance to do it has to achieve.
+pub data Need { inspection: Size, goal: Goal }
 
 data Judged { works: List<Work>, wasted: List<WastedVisit> }
 
@@ -129,7 +130,6 @@ fn overruns(
       inspection: index,
       counters: on_landing,
       obstacle: visits.obstacle(inspections, inspection, aircraft.stop(flight)),
-      last_chance: chances.last_chance(inspections, inspection, aircraft, :fly(flight)),
     })
   }
 
@@ -198,7 +198,6 @@ fn due_at_end(
       at,
       readiness: visits.readiness(inspections, inspection, stop.station, at),
       late_reset: visits.next_reset(inspections, inspection.name, works, until),
-      last_chance: chances.last_chance(inspections, inspection, aircraft, :stand(at)),
     })
   }
 
@@ -250,6 +249,32 @@ pub fn fly(inspections: [Inspection], aircraft: Aircraft, until: Minute) -> Find
   Findings { verdict, wasted }
 }
 
+// Returns the work that the report gives a last chance for, in the report's order.
+pub fn Verdict.needs(self) -> List<Need> {
+  claim every need: Need { result.has(need) == is_needed(self, need) }
+
+  match self {
+    :breaks(flight, found) =>
+      found.map(overrun => Need { inspection: overrun.inspection, goal: :fly(flight) })
+    :completes(dues) => dues
+      .filter(due => due.readiness is not :open)
+      .map(due => Need { inspection: due.inspection, goal: :stand(due.at) })
+  }
+}
+
+// The flight that's blamed breaks this inspection, or it falls due when it can't be done.
+pub spec fn is_needed(verdict: Verdict, need: Need) -> Bool {
+  match verdict {
+    :breaks(flight, found) => need.goal == :fly(flight)
+      and any overrun in found { overrun.inspection == need.inspection }
+    :completes(dues) => any due in dues {
+      due.readiness is :closes_too_soon | :closed | :not_qualified
+        and due.inspection == need.inspection
+        and need.goal == :stand(due.at)
+    }
+  }
+}
+
 // The legs are the aircraft's own flights, with a reset just where some work covers the inspection.
 spec fn is_track(
   legs: [Leg],
@@ -299,7 +324,7 @@ spec fn are_safe_before(
   }
 }
 
-// The flight breaks a limit of this inspection, and the counters and the last chance are its own.
+// The flight breaks a limit of this inspection, and the counters are its own.
 spec fn is_overrun(
   overrun: Overrun,
   inspections: [Inspection],
@@ -313,7 +338,6 @@ spec fn is_overrun(
     and flight < legs.size
     and not lands_within(inspection.limits, start, legs, flight)
     and are_exact(overrun.counters, start, legs[..flight + 1])
-    and is_last_chance(overrun.last_chance, inspections, inspection, aircraft, :fly(flight))
 }
 
 spec fn are_overruns(
@@ -387,7 +411,6 @@ spec fn is_due_when_parked(
     and (due.at == landed or not is_used_up(inspection.limits, due.counters, due.at - 1))
     and (due.readiness is :open)
       == visits.can_do_then(inspections, inspection.name, station, due.at)
-    and is_last_chance(due.last_chance, inspections, inspection, aircraft, :stand(due.at))
 }
 
 // These are just the inspections that fall due by `until`, with the soonest first.

@@ -1,3 +1,4 @@
+import ./chances { Chance }
 import ./counters { Limits }
 import ./samples { hour, large, small }
 
@@ -20,6 +21,12 @@ test "the earliest flight is blamed, whichever inspection it breaks" {
 test "every inspection that the flight breaks is named" {
   expect broken(fly_two_days(Limits { days: 1 }, Limits { minutes: 150 }, []))
     == (2, [small, large])
+}
+
+test "work is needed for each broken limit, and not for what the station can do then" {
+  expect fly_two_days(Limits { days: 1 }, Limits { minutes: 150 }, []).verdict.needs()
+    == [Need { inspection: small, goal: :fly(2) }, Need { inspection: large, goal: :fly(2) }]
+  expect Verdict.completes(due_after_one_flight("HEAVY", Limits { days: 1 }, 24)).needs() == []
 }
 
 test "a large visit clears both inspections, and a small one only itself" {
@@ -72,9 +79,13 @@ test "a limit that's reached on the last landing falls due there" {
 
 test "days run out on a parked aircraft, at an hour when the station may be closed" {
   expect due_after_one_flight("LINE", Limits { days: 1 }, 23).is_empty()
-  expect due_after_one_flight("LINE", Limits { days: 1 }, 24) is [due]
-    and due.readiness == :closed
-    and due.last_chance
+  dues = due_after_one_flight("LINE", Limits { days: 1 }, 24)
+  expect dues is [due] and due.readiness == :closed
+
+  inspections = samples.inspections(Limits { days: 1 })
+  aircraft = samples.aircraft([(6, "LINE")])
+  expect Verdict.completes(dues).needs() is [need]
+    and chances.last_chance(inspections, inspections[need.inspection], aircraft, need.goal)
       == Chance { inspection: small, stop: 1, starts: hour(16), finished: hour(18) }
   expect due_after_one_flight("HEAVY", Limits { days: 1 }, 24) is [other]
     and other.readiness == :open
