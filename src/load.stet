@@ -1,5 +1,6 @@
 // Reads a whole plan from the text of its files.
 import ./counters { Counters }
+import ./load_hangars
 import ./load_inspections { find_inspection, inspections_file }
 import ./plan { Aircraft, Flight, Inspection, Plan, Programs, Visit }
 import ./sheet { Invalid, Row }
@@ -16,6 +17,7 @@ pub data Files {
   counters: Text,
   flights: Text,
   visits: Text,
+  hangars: Text? = none,
 }
 
 // The aircraft, by tail.
@@ -36,7 +38,12 @@ pub fn read_plan(files: Files) -> Plan {
     }
   }
 
-  Plan { programs, fleet: fleet.values() }
+  var loaded = Plan { programs, fleet: fleet.values() }
+  if files.hangars is some(text) {
+    loaded.hangars = load_hangars.read_hangars(text, loaded.programs)
+  }
+
+  loaded
 }
 
 fn unknown_tail(row: Row) -> Invalid {

@@ -23,7 +23,7 @@ pub fn find_inspection(row: Row, programs: Programs, model: Str) -> Size {
 }
 
 // Splits a cell such as "A; B".
-fn items(cell: Str) -> List<Text> {
+pub fn items(cell: Str) -> List<Text> {
   cell.split(';')
     .map(item => item.trim())
     .filter(item => not item.is_empty())

@@ -1,9 +1,11 @@
 // The command: reads a plan's folder, checks it and prints the report.
 import cli
+import file_details
 import io
 import system
 import ./clock { Minute }
 import ./load
+import ./load_hangars
 import ./load_inspections
 import ./plan { Plan }
 import ./report
@@ -15,8 +17,9 @@ const exit_bad_input = 2
 const exit_output_lost = 3
 
 // Flies each aircraft's plan on paper, and finds where an inspection falls due that can't be done.
-// FOLDER holds inspections.csv, stations.csv, aircraft.csv, counters.csv, flights.csv and
-// visits.csv. Exits with 0 if all is clear, 1 if there's trouble, and 2 if the plan is refused.
+// FOLDER holds inspections.csv, stations.csv, aircraft.csv, counters.csv, flights.csv, visits.csv
+// and perhaps hangars.csv. Exits with 0 if all is clear, 1 if there's trouble, and 2 if the plan is
+// refused.
 data Options {
   folder: cli.File,
   swaps: List<Text>,  // first have two aircraft exchange their flights from this UTC time on
@@ -27,6 +30,12 @@ Options is cli.Cli {
   folder as "FOLDER", swaps as "--swap TAIL,TAIL,TIME", until as "--until TIME"
 }
 
+// A link to nothing is there, and fails. Otherwise a broken link would lift every hangar's limit.
+fn read_if_there(path: Path) -> Text? {
+  if file_details.metadata(path, follow: false) is none { return none }
+  io.read_text(path)
+}
+
 fn read_files(folder: Path) -> load.Files {
   load.Files {
     inspections: io.read_text("{folder}/{load_inspections.inspections_file}"),
@@ -35,6 +44,7 @@ fn read_files(folder: Path) -> load.Files {
     counters: io.read_text("{folder}/{load.counters_file}"),
     flights: io.read_text("{folder}/{load.flights_file}"),
     visits: io.read_text("{folder}/{load.visits_file}"),
+    hangars: read_if_there("{folder}/{load_hangars.hangars_file}"),
   }
 }
 

@@ -253,6 +253,20 @@ test "a plan that's refused prints no report" with scenarios {
   })
 }
 
+test "a hangars.csv that's wrong or can't be read is refused" with scenarios {
+  with_example(() => {
+    write_file("plan/hangars.csv", "station,bays,inspections\nLWG,1,Weekly\n")
+    expect run_command("plan") == CommandResult {
+      exit_code: 2,
+      stderr: "duecheck: hangars.csv:2: stations.csv has no station LWG\n",
+    }
+
+    write_file("plan/hangars.csv", each<List<u8>>([], [0xff]))
+    result = run_command("plan")
+    expect result.exit_code == 2 and result.stderr.contains("hangars.csv")
+  })
+}
+
 test "a damaged file ends in a report or a refusal, and never a crash" (
   file: u8,
   position: u16,
@@ -324,6 +338,7 @@ fn run_plan(files: load.Files, options: Str) -> CommandResult {
   write_file("plan/counters.csv", files.counters)
   write_file("plan/flights.csv", files.flights)
   write_file("plan/visits.csv", files.visits)
+  if files.hangars is some(text) { write_file("plan/hangars.csv", text) }
   run_command("plan {options}")
 }
 

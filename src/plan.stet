@@ -32,7 +32,13 @@ pub data Aircraft {
   visits: List<Visit>,
 }
 
-pub data Plan { programs: Programs, fleet: List<Aircraft> }
+pub type BayCount = Amount where it > 0
+
+// A visit at the station needs a bay if its inspection is one of these, or includes one of them.
+pub data Hangar { station: Text, bays: BayCount, inspections: List<Text> }
+
+// A station with no hangar listed has no limit.
+pub data Plan { programs: Programs, fleet: List<Aircraft>, hangars: List<Hangar> = [] }
 
 pub data Stop { station: Text, from: Minute, to: Minute }
 

@@ -59,7 +59,7 @@ fn read_request(fleet: [Aircraft], request: Str) -> Swap {
 // Makes the swap. If it fails, the plan is of no further use.
 pub fn apply(edit changed: Plan, request: Str) {
   claim if succeeds and all_can_be_flown((old changed).fleet) { all_can_be_flown(changed.fleet) }
-  claim identical(changed.programs, (old changed).programs)
+  claim identical(changed, Plan { ..old changed, fleet: changed.fleet })
 
   // A request that can't be read is never passed over.
   claim if succeeds { read_request(_, request) returned _ }

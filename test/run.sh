@@ -27,5 +27,11 @@ expect_text out 'Last chance: Weekly at LGW before NS301'
 expect_exit 2 missing
 expect_text err 'no such file or folder'
 
+# A link to nothing isn't taken for a plan without hangars.
+cp -R "$example" linked
+ln -s moved.csv linked/hangars.csv
+expect_exit 2 linked
+expect_text err hangars.csv
+
 expect_exit 0 --help
 expect_text out usage
