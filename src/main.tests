@@ -338,7 +338,11 @@ fn run_plan(files: load.Files, options: Str) -> CommandResult {
   write_file("plan/counters.csv", files.counters)
   write_file("plan/flights.csv", files.flights)
   write_file("plan/visits.csv", files.visits)
-  if files.hangars is some(text) { write_file("plan/hangars.csv", text) }
+  match files.hangars {
+    some(text) => write_file("plan/hangars.csv", text)
+    none => scenarios.remove_file("plan/hangars.csv")
+  }
+
   run_command("plan {options}")
 }
 
@@ -350,6 +354,7 @@ data Rows {
   counters: List<Text>,
   flights: List<Text> = [],
   visits: List<Text> = [],
+  hangars: List<Text> = [],
 }
 
 fn Rows.files(self) -> load.Files {
@@ -360,6 +365,7 @@ fn Rows.files(self) -> load.Files {
   files.counters.add(@counters.join("\n"))
   files.flights.add(@flights.join("\n"))
   files.visits.add(@visits.join("\n"))
+  if not @hangars.is_empty() { files.hangars = worlds.hangars_text(@hangars) }
   files
 }
 
@@ -578,6 +584,58 @@ test "a spare with no flights can take over, whichever is named first" with scen
   expect_trouble(one_flight_and_two_spares(), "--swap {pair},2027-01-15T08:00", stdout)
 }
 
+// Returns the rows of counters.csv for aircraft that have just had these inspections.
+fn fresh_counters(tails: [Str], inspections: [Str]) -> List<Text> {
+  tails.flat_map(tail => inspections.map(name => "{tail},{name},0:00,0,2027-01-11 00:00"))
+}
+
+test "each stretch with more aircraft than bays is shown, even after the watch" with scenarios {
+  rows = Rows {
+    inspections: [
+      "E190,Daily,,,2,1:00,", "E190,Weekly,,,8,3:00,", "E190,A-check,750:00,,,8:00,Weekly",
+    ],
+    stations: [
+      "LGW,E190,Daily,daily,00:00,24:00",
+      "LGW,E190,Weekly,daily,00:00,24:00",
+      "LGW,E190,A-check,daily,19:00,06:00",
+    ],
+    aircraft: [
+      "G-NSAA,E190,LGW,2027-01-11 00:00",
+      "G-NSAB,E190,LGW,2027-01-11 00:00",
+      "G-NSAC,E190,EDI,2027-01-11 00:00",
+      "G-NSAD,E190,LGW,2027-01-11 00:00",
+    ],
+    counters: fresh_counters(["G-NSAA", "G-NSAB", "G-NSAC", "G-NSAD"], ["Daily", "A-check"])
+      + ["A", "B", "C", "D"].map(letter => "G-NSA{letter},Weekly,0:00,0,2027-01-10 05:00"),
+    visits: [
+      "G-NSAA,LGW,A-check,2027-01-11 19:00,2027-01-12 05:00",
+      "G-NSAA,LGW,Weekly,2027-01-11 20:00,2027-01-11 23:00",
+      "G-NSAB,LGW,Daily,2027-01-11 21:00,2027-01-11 22:00",
+      "G-NSAB,LGW,Weekly,2027-01-12 04:00,2027-01-12 07:00",
+      "G-NSAC,LGW,Weekly,2027-01-12 09:00,2027-01-12 12:00",
+      "G-NSAD,LGW,Weekly,2027-01-12 07:00,2027-01-12 10:00",
+    ],
+    hangars: ["LGW,1,Weekly"],
+  }
+
+  stdout = """
+    G-NSAA is clear
+
+    G-NSAB is clear
+
+    G-NSAC is clear
+      The Weekly visit on Tue 2027-01-12 09:00 resets nothing: the aircraft isn't at LGW then
+
+    G-NSAD is clear
+
+    Trouble for 0 of 4 aircraft, up to Tue 2027-01-12 08:00
+    LGW IS OVERBOOKED, Tue 2027-01-12 04:00 to Tue 2027-01-12 05:00: G-NSAA, G-NSAB
+    LGW IS OVERBOOKED, Tue 2027-01-12 09:00 to Tue 2027-01-12 10:00: G-NSAC, G-NSAD
+
+    """
+  expect_trouble(rows, "--until 2027-01-12T08:00", stdout)
+}
+
 fn run_world(world: worlds.World) -> CommandResult { run_plan(world.files(), world.options()) }
 
 // Returns the exit code, and the lines of the report that aren't details.
@@ -614,6 +672,15 @@ fn run_against_model(seed: u64) -> Text {
   }
 
   "{result.stdout}{result.stderr}{world.swaps.size} swaps, exit {result.exit_code}"
+}
+
+test "finds the overbooked hangars that the model does" (seed: u64) with scenarios {
+  world = worlds.busy_world(seed)
+  expected = model.answer(world)
+  scenarios.run(main, autostart: false, () => {
+    expect verdicts(run_world(world))
+      == verdicts(CommandResult { exit_code: expected.exit_code, stdout: expected.stdout })
+  })
 }
 
 test "agrees with the model" (seed: u64) with scenarios {

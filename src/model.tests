@@ -1,7 +1,7 @@
 // A slow model that writes the whole report for a plan. It looks at a station one minute at a time,
 // and finds a last chance by trying every visit. It calls none of the checker's code.
 import ./worlds {
-  Booking, Count, Kind, Opening, Plane, Refusal, World, day, length_text, time_text, weekdays,
+  Booking, Count, Kind, Opening, Plane, Refusal, Shed, World, day, length_text, time_text, weekdays,
 }
 
 // Some time on the ground.
@@ -17,10 +17,6 @@ fn shown(minute: Int) -> Text {
 fn has_minute(row: Opening, minute: Int) -> Bool {
   opened = minute - (minute - row.opens) % day
   minute - opened < row.length and (weekday(opened) + 7 - row.first_day) % 7 < row.days
-}
-
-fn is_qualified(kind: Kind, station: Str) -> Bool {
-  kind.openings.any(row => row.station == station)
 }
 
 fn open_minutes(kind: Kind, stay: Stay) -> List<Int> {
@@ -140,6 +136,21 @@ fn Model.count(self, kind: Int, resets: [Int], now: Int) -> Count {
   count
 }
 
+fn Model.needs_bay(self, shed: Shed, station: Str, kind: Int) -> Bool {
+  station == shed.station and shed.kinds.any(listed => @covers(kind, listed))
+}
+
+// Says for each minute of January whether the aircraft holds one of a shed's bays.
+fn Model.in_shed(self, shed: Shed) -> List<Bool> {
+  var is_in = List.filled(end_of_january, false)
+  for booking in @plane.bookings {
+    if not @needs_bay(shed, booking.station, booking.kind) { continue }
+    for minute in max(booking.starts, @plane.as_of)..booking.ends { is_in[minute] = true }
+  }
+
+  is_in
+}
+
 // Tries every start from the latest back, and sees what the counters would read with that visit
 // too.
 fn Model.last_chance(self, kind: Int, now: Int, margin: Int) -> Text {
@@ -170,7 +181,7 @@ fn Model.last_chance(self, kind: Int, now: Int, margin: Int) -> Text {
 // is that of the first one that the station is qualified for.
 fn obstacle(kinds: [Kind], stay: Stay) -> Text? {
   if kinds.any(kind => open_minutes(kind, stay).size >= kind.ground) { return none }
-  kind = kinds.first_where(each => is_qualified(each, stay.station))
+  kind = kinds.first_where(each => each.is_qualified(stay.station))
     else return "{stay.station} isn't qualified for it"
   open = open_minutes(kind, stay).size
   if stay.to - stay.from < kind.ground {
@@ -241,7 +252,7 @@ fn Model.watch_parked(self, until: Int) -> Paragraph {
       details.add("    It's due on {shown(now)}, and {station} ")
       late = @resets(index).filter(done => done > until).min()
       visit = late.map(done => "    Its visit isn't finished until {shown(done)}\n") else ""
-      able = @covering(index).filter(larger => is_qualified(larger, station))
+      able = @covering(index).filter(larger => larger.is_qualified(station))
       if able.any(larger => is_open_for(larger, station, now, larger.ground)) {
         details.add("can do it then")
         details.add(if late is none { ", but it needs a visit\n" } else { "\n{visit}" })
@@ -270,6 +281,32 @@ fn Model.watch_parked(self, until: Int) -> Paragraph {
   Paragraph { trouble_at, text: "{@plane.tail} {verdict}\n{details}" }
 }
 
+// Returns a line for each stretch in which a shed has more aircraft than bays.
+fn overbooked(sheds: [Shed], models: [Model]) -> Text {
+  var lines = List<(Int, Text)>()
+  for shed in sheds {
+    is_in = models.map(model => model.in_shed(shed))
+    var since: Int? = none
+    for now in 0..end_of_january {
+      if is_in.count(minutes => minutes[now]) > shed.bays {
+        since = since else now
+        continue
+      }
+
+      from = since.take() else continue
+      var tails = List<Text>()
+      for at, model in models {
+        if is_in[at][from..now].has(true) { tails.push(model.plane.tail) }
+      }
+
+      times = "{shown(from)} to {shown(now)}"
+      lines.push((from, "{shed.station} IS OVERBOOKED, {times}: {tails.join(", ")}\n"))
+    }
+  }
+
+  lines.sorted_by(((from, _)) => from).map(((_, line)) => line).join("")
+}
+
 pub data Answer { exit_code: Int, stdout: Text, refusal: Refusal? = none }
 
 pub fn answer(world: World) -> Answer {
@@ -279,8 +316,8 @@ pub fn answer(world: World) -> Answer {
 
   until = world.watch_ends()
   var troubled = List<Paragraph>(), clear = ""
-  for plane in fleet {
-    model = Model { kinds: world.types[plane.model], plane }
+  models = fleet.map(plane => Model { kinds: world.types[plane.model], plane })
+  for model in models {
     var paragraph = model.first_bad_hop() else model.watch_parked(until)
     paragraph.text.add("{model.wasted()}\n")
     if paragraph.trouble_at is none { clear.add(paragraph.text) } else { troubled.push(paragraph) }
@@ -288,5 +325,7 @@ pub fn answer(world: World) -> Answer {
 
   trouble = troubled.sorted_by(each => each.trouble_at else 0).map(each => each.text).join("")
   total = "Trouble for {troubled.size} of {fleet.size} aircraft, up to {shown(until)}"
-  Answer { exit_code: min(troubled.size, 1), stdout: "{trouble}{clear}{total}\n" }
+  warnings = overbooked(world.sheds, models)
+  exit_code = min(troubled.size + warnings.size, 1)
+  Answer { exit_code, stdout: "{trouble}{clear}{total}\n{warnings}" }
 }

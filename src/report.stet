@@ -2,6 +2,7 @@
 import ./chances
 import ./clock { Minute, format_length, format_time }
 import ./counters { Counters, Limits, Measure }
+import ./hangars { Overbooking }
 import ./plan { Aircraft, Inspection, Plan }
 import ./visits { Obstacle }
 import ./week { Due, Findings, Need, Overrun, Verdict, WastedVisit }
@@ -184,6 +185,11 @@ fn section(checked: Plan, aircraft: Aircraft, until: Minute) -> Section {
   }
 }
 
+fn describe_overbooking(overbooking: Overbooking) -> Text {
+  times = "{format_time(overbooking.stretch.from)} to {format_time(overbooking.stretch.to)}"
+  "{overbooking.station} IS OVERBOOKED, {times}: {overbooking.tails.join(", ")}"
+}
+
 fn add_paragraph(edit text: Text, title: Str, rest: Str) {
   claim text.contains(title)
   claim every part: Text {
@@ -194,8 +200,9 @@ fn add_paragraph(edit text: Text, title: Str, rest: Str) {
   text.add(rest)
 }
 
-fn page(sections: [Section], total: Str) -> Text {
+fn page(sections: [Section], total: Str, warnings: [Text]) -> Text {
   claim every each in sections { result.contains(each.title) }
+  claim every line in warnings { result.contains(line) }
 
   var text = ""
   for at, each in sections {
@@ -206,24 +213,28 @@ fn page(sections: [Section], total: Str) -> Text {
   }
 
   add_paragraph(edit text, total, "\n")
+  for line in warnings { add_paragraph(edit text, line, "\n") }
   text
 }
 
-// Checks every aircraft. The soonest trouble comes first, and the rest keep their order.
+// Checks every aircraft and hangar. The soonest trouble comes first, and the rest keep their order.
 pub fn check(checked: Plan, until: Minute) -> Report {
   proved require plan.all_can_be_flown(checked.fleet)
   proved require every aircraft in checked.fleet { plan.parked_at(aircraft) <= until }
 
   claim result.has_trouble
-    == any aircraft in checked.fleet { not is_clear(checked, aircraft, until) }
+    == ((any aircraft in checked.fleet { not is_clear(checked, aircraft, until) })
+      or hangars.is_overbooked(checked))
   claim every aircraft in checked.fleet { is_shown(result.text, checked, aircraft, until) }
 
+  counted = hangars.occupancies(checked)
   var sections = checked.fleet.map(aircraft => section(checked, aircraft, until))
   sections.sort_by(each => each.trouble_at else Int.max_value())
 
   troubled = sections.count(each => each.trouble_at is not none)
   total = "Trouble for {troubled} of {sections.size} aircraft, up to {format_time(until)}"
-  Report { text: page(sections, total), has_trouble: troubled > 0 }
+  warnings = hangars.overbookings(checked, counted).map(each => describe_overbooking(each))
+  Report { text: page(sections, total, warnings), has_trouble: troubled > 0 or warnings.size > 0 }
 }
 
 // A flight breaks a limit, or work falls due where or when it can't be done.

@@ -24,6 +24,10 @@ pub data Kind {
   openings: List<Opening>,
 }
 
+pub fn Kind.is_qualified(self, station: Str) -> Bool {
+  @openings.any(row => row.station == station)
+}
+
 pub data Count { minutes: Int, landings: Int, done: Int }
 pub data Hop { name: Text, from: Text, to: Text, departs: Int, arrives: Int }
 pub data Booking { station: Text, kind: Int, starts: Int, ends: Int }
@@ -41,8 +45,16 @@ pub data Plane {
 // `first` and `second` are positions in the fleet.
 pub data Swap { first: Int, second: Int, from: Int }
 
+pub data Shed { station: Text, bays: Int, kinds: List<Int> }
+
 // The types use the same names for different inspections, so a mix-up gives a wrong answer.
-pub data World { types: List<List<Kind>>, fleet: List<Plane>, swaps: List<Swap>, until: Int? }
+pub data World {
+  types: List<List<Kind>>,
+  fleet: List<Plane>,
+  swaps: List<Swap>,
+  until: Int?,
+  sheds: List<Shed> = [],
+}
 
 // Lengths of time are whole hours unless `is_ragged`, so that ties are common.
 type Dice { rng: Rng, is_ragged: Bool }
@@ -239,6 +251,38 @@ pub fn random_world(seed: u64) -> World {
   world
 }
 
+fn Dice.shed(edit self, station: Str) -> Shed {
+  var kinds = List<Int>()
+  for _ in 0..1 + @below(3) { kinds.push(@below(kind_names.size)) }
+  Shed { station, bays: 1 + @below(3) / 2, kinds }
+}
+
+// A plan with more aircraft, longer opening hours and some hangars, so that bays are in demand.
+pub fn busy_world(seed: u64) -> World {
+  var world = random_world(seed)
+  var dice = Dice { rng: random.new(~seed), is_ragged: seed % 2 == 1 }
+  start = world.fleet[0].as_of / day * day
+  for tail in ["N", "S"] { world.fleet.push(dice.plane(tail, start)) }
+  world.until = world.last_landing() + dice.hours(0, 60)
+
+  for edit kinds in world.types {
+    for edit kind in kinds {
+      for _ in 0..dice.below(4) { kind.openings.push(Opening { ..dice.opening(), days: 7 }) }
+    }
+  }
+
+  most_bookings = dice.below(6)
+  for edit plane in world.fleet { plane.bookings.truncate(most_bookings) }
+
+  for station in stations {
+    is_listed = world.types.any(kinds => kinds.any(kind => kind.is_qualified(station)))
+    if is_listed and dice.below(5) > 0 { world.sheds.push(dice.shed(station)) }
+  }
+
+  dice.rng.shuffle(edit world.sheds)
+  world
+}
+
 pub fn length_text(minutes: Int) -> Text { "{minutes / 60}:{(minutes % 60).zero_pad(2)}" }
 
 pub fn time_text(minute: Int) -> Text {
@@ -253,6 +297,10 @@ fn Opening.cells(self) -> Text {
   days = "{weekdays[@first_day]}-{weekdays[(@first_day + @days - 1) % 7]}"
   if @length == day { return "{days},00:00,24:00" }
   "{days},{length_text(@opens)},{length_text((@opens + @length) % day)}"
+}
+
+fn Shed.cells(self) -> Text {
+  "{@station},{@bays},{@kinds.map(kind => kind_names[kind]).join(";")}"
 }
 
 fn add_type(edit files: load.Files, model: Str, kinds: [Kind]) {
@@ -297,10 +345,16 @@ pub fn headings() -> load.Files {
   }
 }
 
+pub fn hangars_text(rows: [Text]) -> Text { "station,bays,inspections\n{rows.join("\n")}" }
+
 pub fn World.files(self) -> load.Files {
   var files = headings()
   for model, kinds in @types { add_type(edit files, type_names[model], kinds) }
   for plane in @fleet { add_plane(edit files, plane) }
+  if not @sheds.is_empty() {
+    files.hangars = hangars_text(@sheds.map(shed => shed.cells()))
+  }
+
   files
 }
 

@@ -1,0 +1,130 @@
+// Counts the aircraft in each hangar, and finds when there are more than it has bays for.
+import ./plan { Aircraft, Hangar, Inspection, Plan, Programs }
+import ./tally { Stretch, Tally, are_apart, has_minute }
+
+// How many of a hangar's bays are held at each minute.
+pub data Occupancy { hangar: Hangar, in_use: Tally }
+
+// An unbroken stretch with more aircraft than bays, and all that hold a bay at some time in it.
+pub data Overbooking { station: Text, stretch: Stretch, tails: List<Text> }
+
+fn takes_bay(hangar: Hangar, station: Str, inspection: Inspection) -> Bool {
+  claim result == needs_bay(hangar, station, inspection)
+
+  station == hangar.station and hangar.inspections.any(name => inspection.covers(name))
+}
+
+// Returns when an aircraft holds one of a hangar's bays. Visits that overlap share a bay.
+fn held_by(hangar: Hangar, programs: Programs, aircraft: Aircraft) -> List<Stretch> {
+  claim are_apart(result)
+  claim every at: Int {
+    has_minute(result, at) == holds_bay(hangar, programs, aircraft, at)
+  }
+
+  inspections = plan.inspections_of(programs, aircraft.model)
+  var booked = Tally.new()
+  for visit in aircraft.visits {
+    from = max(visit.starts, aircraft.as_of)
+    if from < visit.ends and takes_bay(hangar, visit.station, inspections[visit.inspection]) {
+      booked.add(Stretch { from, to: visit.ends }, 1)
+    }
+  }
+
+  booked.at_least(1)
+}
+
+// Counts an aircraft in if `by` is 1, and out again if it's -1.
+fn Occupancy.count(edit self, programs: Programs, aircraft: Aircraft, by: Int) {
+  claim @hangar == old @hangar
+  claim every at: Int {
+    @in_use.count_at(at)
+      == (old @in_use).count_at(at)
+        + if holds_bay(@hangar, programs, aircraft, at) { by } else { 0 }
+  }
+
+  for stretch in held_by(@hangar, programs, aircraft) { @in_use.add(stretch, by) }
+}
+
+fn occupancy_of(hangar: Hangar, programs: Programs, fleet: [Aircraft]) -> Occupancy {
+  claim is_occupancy(result, hangar, programs, fleet)
+
+  var occupancy = Occupancy { hangar, in_use: Tally.new() }
+  for aircraft in fleet { occupancy.count(programs, aircraft, 1) }
+  occupancy
+}
+
+pub fn occupancies(checked: Plan) -> List<Occupancy> {
+  claim are_occupancies(result, checked)
+
+  checked.hangars.map(hangar => occupancy_of(hangar, checked.programs, checked.fleet))
+}
+
+fn Occupancy.overbookings(self, programs: Programs, fleet: [Aircraft]) -> List<Overbooking> {
+  held = fleet.map(aircraft => held_by(@hangar, programs, aircraft))
+  @in_use.at_least(@hangar.bays + 1).map(stretch => {
+    var tails = List<Text>()
+    for at, aircraft in fleet {
+      if tally.first_overlap(held[at], stretch.from, stretch.to) is not none {
+        tails.push(aircraft.tail)
+      }
+    }
+
+    Overbooking { station: @hangar.station, stretch, tails }
+  })
+}
+
+// The soonest comes first, and those that start together are in the order of their hangars.
+pub fn overbookings(checked: Plan, counted: [Occupancy]) -> List<Overbooking> {
+  proved require are_occupancies(counted, checked)
+
+  claim (result.size > 0) == is_overbooked(checked)
+
+  counted
+    .flat_map(occupancy => occupancy.overbookings(checked.programs, checked.fleet))
+    .sorted_by(each => each.stretch.from)
+}
+
+// The work is at the hangar's station, and is listed there or includes something that is.
+pub spec fn needs_bay(hangar: Hangar, station: Str, inspection: Inspection) -> Bool {
+  station == hangar.station
+    and any name in hangar.inspections { inspection.name == name or inspection.includes.has(name) }
+}
+
+// Whether the work is paused, or resets anything, makes no difference.
+pub spec fn holds_bay(hangar: Hangar, programs: Programs, aircraft: Aircraft, at: Int) -> Bool {
+  inspections = programs.get(aircraft.model) else return false
+  aircraft.as_of <= at and any visit in aircraft.visits {
+    visit.starts <= at < visit.ends
+      and inspections.get(visit.inspection) is some(inspection)
+      and needs_bay(hangar, visit.station, inspection)
+  }
+}
+
+pub spec fn bays_held(hangar: Hangar, programs: Programs, fleet: [Aircraft], at: Int) -> Int {
+  fleet.count(aircraft => holds_bay(hangar, programs, aircraft, at))
+}
+
+pub spec fn is_overbooked(checked: Plan) -> Bool {
+  any hangar in checked.hangars {
+    any at: Int {
+      bays_held(hangar, checked.programs, checked.fleet, at) > hangar.bays
+    }
+  }
+}
+
+spec fn is_occupancy(
+  occupancy: Occupancy,
+  hangar: Hangar,
+  programs: Programs,
+  fleet: [Aircraft],
+) -> Bool {
+  occupancy.hangar == hangar and every at: Int {
+    occupancy.in_use.count_at(at) == bays_held(hangar, programs, fleet, at)
+  }
+}
+
+pub spec fn are_occupancies(counted: [Occupancy], checked: Plan) -> Bool {
+  counted.size == checked.hangars.size and every at, hangar in checked.hangars {
+    is_occupancy(counted[at], hangar, checked.programs, checked.fleet)
+  }
+}
