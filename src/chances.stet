@@ -1,6 +1,7 @@
 // Looks back from some trouble for the last chance to do the work.
 import ./clock { Minute }
 import ./counters { Counters, Leg, is_within, lands_within }
+import ./hangars { Full, has_room }
 import ./hours
 import ./plan { Aircraft, Flight, Inspection, Stop, Visit, can_be_flown }
 import ./visits { Work, fits }
@@ -37,6 +38,31 @@ fn latest_slot(inspection: Inspection, stop: Stop) -> (Minute, Minute)? {
   (starts, finished)
 }
 
+// Returns the latest slot for which the work has a bay throughout, if it needs one.
+fn latest_free_slot(inspection: Inspection, stop: Stop, full: [Full]) -> (Minute, Minute)? {
+  claim if result is some((starts, finished)) {
+    is_slot(inspection, stop, starts, finished)
+      and has_room(full, stop.station, inspection, starts, finished)
+  }
+
+  claim every other_start: Int, other_finish: Int {
+    if is_slot(inspection, stop, other_start, other_finish)
+        and has_room(full, stop.station, inspection, other_start, other_finish) {
+      result is some((starts, finished)) and other_start <= starts and other_finish <= finished
+    }
+  }
+
+  var left = copy stop
+  loop {
+    (starts, finished) = try latest_slot(inspection, left)
+    clash =
+      hangars.clash(full, stop.station, inspection, starts, finished) else return (starts, finished)
+
+    // No slot starts later than this one, so a free one has to end before the clash.
+    left.to = clash.from
+  }
+}
+
 // Returns the counters after work that's finished at `finished`, and then these flights.
 fn counters_after(finished: Minute, flights: [Flight]) -> Counters {
   minutes = flights.sum(flight => flight.arrives - flight.departs)
@@ -65,20 +91,21 @@ fn Goal.deadline(self, aircraft: Aircraft) -> (Size, Minute) {
   }
 }
 
-// Returns the visit that starts latest, of those that would meet the goal for `needed`. Of two that
-// start together, it's the one that's listed first.
+// Returns the visit that starts latest, of those that would meet the goal for `needed` and isn't
+// kept out of a hangar that's `full`. Of two that start together, it's the one that's listed first.
 pub fn last_chance(
   inspections: [Inspection],
   needed: Inspection,
   aircraft: Aircraft,
   goal: Goal,
+  full: [Full] = [],
 ) -> Chance? {
-  claim is_last_chance(result, inspections, needed, aircraft, goal)
+  claim is_last_chance(result, inspections, needed, aircraft, goal, full)
 
   (last_stop, deadline) = goal.deadline(aircraft)
   for stop in reverse 0..last_stop + 1 {
     invariant every other: Chance {
-      if is_chance(inspections, needed, aircraft, goal, other) { other.stop < stop }
+      if is_free_chance(inspections, needed, aircraft, goal, full, other) { other.stop < stop }
     }
 
     whole = aircraft.stop(stop)
@@ -86,19 +113,19 @@ pub fn last_chance(
     var best: Chance? = none
     for index, inspection in inspections {
       invariant if best is some(chance) {
-        chance.stop == stop and is_chance(inspections, needed, aircraft, goal, chance)
+        chance.stop == stop and is_free_chance(inspections, needed, aircraft, goal, full, chance)
       }
 
       invariant every other: Chance {
         if other.stop == stop
             and other.inspection < index
-            and is_chance(inspections, needed, aircraft, goal, other) {
+            and is_free_chance(inspections, needed, aircraft, goal, full, other) {
           best is some(chance) and other.starts <= chance.starts
         }
       }
 
       if not inspection.covers(needed.name) { continue }
-      (starts, finished) = latest_slot(inspection, in_time) else continue
+      (starts, finished) = latest_free_slot(inspection, in_time, full) else continue
       chance = Chance { inspection: index, stop, starts, finished }
       if best is some(rival) and rival.starts >= starts { continue }
       if meets_goal(needed, aircraft, chance, goal) { best = chance }
@@ -170,21 +197,43 @@ spec fn is_chance(
     and is_enough(needed, aircraft, chance.stop, chance.finished, goal)
 }
 
+pub spec fn is_free_chance(
+  inspections: [Inspection],
+  needed: Inspection,
+  aircraft: Aircraft,
+  goal: Goal,
+  full: [Full],
+  chance: Chance,
+) -> Bool {
+  is_chance(inspections, needed, aircraft, goal, chance)
+    and has_room(
+      full,
+      aircraft.stop(chance.stop).station,
+      inspections[chance.inspection],
+      chance.starts,
+      chance.finished,
+    )
+}
+
 spec fn is_no_later(other: Chance, chance: Chance) -> Bool {
   other.stop < chance.stop or (other.stop == chance.stop and other.starts <= chance.starts)
 }
 
-// What's offered is a chance, and none is later. If nothing is offered, there's no chance.
+// What's offered is a chance with any bay that it needs, and no such chance is later. If nothing is
+// offered, there's none.
 pub spec fn is_last_chance(
   offered: Chance?,
   inspections: [Inspection],
   needed: Inspection,
   aircraft: Aircraft,
   goal: Goal,
+  full: [Full],
 ) -> Bool {
-  (if offered is some(chance) { is_chance(inspections, needed, aircraft, goal, chance) })
+  (if offered is some(chance) {
+    is_free_chance(inspections, needed, aircraft, goal, full, chance)
+  })
     and every other: Chance {
-      if is_chance(inspections, needed, aircraft, goal, other) {
+      if is_free_chance(inspections, needed, aircraft, goal, full, other) {
         offered is some(chance) and is_no_later(other, chance)
       }
     }

@@ -1,4 +1,5 @@
 // Counts the aircraft in each hangar, and finds when there are more than it has bays for.
+import ./clock { Minute }
 import ./plan { Aircraft, Hangar, Inspection, Plan, Programs }
 import ./tally { Stretch, Tally, are_apart, has_minute }
 
@@ -7,6 +8,10 @@ pub data Occupancy { hangar: Hangar, in_use: Tally }
 
 // An unbroken stretch with more aircraft than bays, and all that hold a bay at some time in it.
 pub data Overbooking { station: Text, stretch: Stretch, tails: List<Text> }
+
+// The times at which other aircraft leave one aircraft no bay in a hangar.
+pub type Full { pub readonly hangar: Hangar, pub readonly stretches: List<Stretch> }
+  claim are_apart(@stretches)
 
 fn takes_bay(hangar: Hangar, station: Str, inspection: Inspection) -> Bool {
   claim result == needs_bay(hangar, station, inspection)
@@ -59,6 +64,52 @@ pub fn occupancies(checked: Plan) -> List<Occupancy> {
   checked.hangars.map(hangar => occupancy_of(hangar, checked.programs, checked.fleet))
 }
 
+fn Occupancy.full_for(self, programs: Programs, aircraft: Aircraft) -> Full {
+  claim result.hangar == @hangar
+  claim every at: Int {
+    has_minute(result.stretches, at)
+      == (@in_use.count_at(at) - Int(holds_bay(@hangar, programs, aircraft, at)) >= @hangar.bays)
+  }
+
+  var others = copy self
+  others.count(programs, aircraft, -1)
+  Full { hangar: @hangar, stretches: others.in_use.at_least(@hangar.bays) }
+}
+
+// Returns when each hangar is full for one of the plan's aircraft.
+pub fn full_for(checked: Plan, counted: [Occupancy], aircraft: Aircraft) -> List<Full> {
+  proved require are_occupancies(counted, checked)
+
+  claim are_full_for(result, checked, aircraft)
+
+  counted.map(occupancy => occupancy.full_for(checked.programs, aircraft))
+}
+
+// Returns a stretch in which some work would find no bay, if there is one between the two times.
+pub fn clash(
+  full: [Full],
+  station: Str,
+  inspection: Inspection,
+  from: Minute,
+  to: Minute,
+) -> Stretch? {
+  require from < to
+
+  claim (result is none) == has_room(full, station, inspection, from, to)
+  claim if result is some(found) {
+    found.from < to
+      and from < found.to
+      and every at in found.from..found.to { is_full(full, station, inspection, at) }
+  }
+
+  for each in full {
+    if not takes_bay(each.hangar, station, inspection) { continue }
+    if tally.first_overlap(each.stretches, from, to) is some(found) { return found }
+  }
+
+  none
+}
+
 fn Occupancy.overbookings(self, programs: Programs, fleet: [Aircraft]) -> List<Overbooking> {
   held = fleet.map(aircraft => held_by(@hangar, programs, aircraft))
   @in_use.at_least(@hangar.bays + 1).map(stretch => {
@@ -102,6 +153,34 @@ pub spec fn holds_bay(hangar: Hangar, programs: Programs, aircraft: Aircraft, at
 
 pub spec fn bays_held(hangar: Hangar, programs: Programs, fleet: [Aircraft], at: Int) -> Int {
   fleet.count(aircraft => holds_bay(hangar, programs, aircraft, at))
+}
+
+// A hangar is full just when the other aircraft hold as many bays as it has.
+pub spec fn are_full_for(full: [Full], checked: Plan, aircraft: Aircraft) -> Bool {
+  full.size == checked.hangars.size and every index, hangar in checked.hangars {
+    full[index].hangar == hangar and every at: Int {
+      own = Int(holds_bay(hangar, checked.programs, aircraft, at))
+      has_minute(full[index].stretches, at)
+        == (bays_held(hangar, checked.programs, checked.fleet, at) - own >= hangar.bays)
+    }
+  }
+}
+
+pub spec fn is_full(full: [Full], station: Str, inspection: Inspection, at: Int) -> Bool {
+  any each in full {
+    needs_bay(each.hangar, station, inspection) and has_minute(each.stretches, at)
+  }
+}
+
+// The work needs no bay, or has one free from `from` up to `to`.
+pub spec fn has_room(
+  full: [Full],
+  station: Str,
+  inspection: Inspection,
+  from: Int,
+  to: Int,
+) -> Bool {
+  every at in from..to { not is_full(full, station, inspection, at) }
 }
 
 pub spec fn is_overbooked(checked: Plan) -> Bool {

@@ -636,6 +636,46 @@ test "each stretch with more aircraft than bays is shown, even after the watch" 
   expect_trouble(rows, "--until 2027-01-12T08:00", stdout)
 }
 
+test "a last chance is the latest with a bay free, and there may be none" with scenarios {
+  rows = Rows {
+    inspections: ["E190,Weekly,,,8,3:00,"],
+    stations: ["LGW,E190,Weekly,daily,00:00,24:00"],
+    aircraft: [
+      "G-NSAA,E190,LGW,2027-01-11 00:00",
+      "G-NSAB,E190,LGW,2027-01-11 00:00",
+      "G-NSAC,E190,INV,2027-01-11 00:00",
+    ],
+    counters: [
+      "G-NSAA,Weekly,0:00,0,2027-01-10 05:00",
+      "G-NSAB,Weekly,0:00,0,2027-01-04 10:00",
+      "G-NSAC,Weekly,0:00,0,2027-01-04 08:30",
+    ],
+    flights: [
+      "NS201,G-NSAB,LGW,INV,2027-01-12 09:00,2027-01-12 10:40",
+      "NS202,G-NSAC,INV,LGW,2027-01-11 22:21,2027-01-12 00:01",
+      "NS101,G-NSAC,LGW,JER,2027-01-12 08:00,2027-01-12 09:00",
+    ],
+    visits: ["G-NSAA,LGW,Weekly,2027-01-12 03:00,2027-01-12 07:00"],
+    hangars: ["LGW,1,Weekly"],
+  }
+
+  stdout = """
+    G-NSAC BREAKS A LIMIT on NS101 LGW-JER, Tue 2027-01-12 08:00 to Tue 2027-01-12 09:00
+      Weekly: its limit of 8 days runs out on Tue 2027-01-12 08:30
+        Last chance: none with a bay free
+
+    G-NSAB BREAKS A LIMIT on NS201 LGW-INV, Tue 2027-01-12 09:00 to Tue 2027-01-12 10:40
+      Weekly: its limit of 8 days runs out on Tue 2027-01-12 10:00
+        Last chance: Weekly at LGW before NS201, Tue 2027-01-12 00:00 to Tue 2027-01-12 03:00
+
+    G-NSAA is clear
+
+    Trouble for 2 of 3 aircraft, up to Tue 2027-01-12 10:40
+
+    """
+  expect_trouble(rows, "", stdout)
+}
+
 fn run_world(world: worlds.World) -> CommandResult { run_plan(world.files(), world.options()) }
 
 // Returns the exit code, and the lines of the report that aren't details.
@@ -660,8 +700,8 @@ test "no visit that starts once the watch has ended changes a verdict" (seed: u6
 }
 
 // Runs the command on a random plan, compares it with the model, and returns a record of the run.
-fn run_against_model(seed: u64) -> Text {
-  world = worlds.random_world(seed)
+fn run_against_model(seed: u64, make: fn(u64) -> worlds.World) -> Text {
+  world = make(seed)
   result = run_world(world)
   expected = model.answer(world)
   expect (seed, result.exit_code, result.stdout) == (seed, expected.exit_code, expected.stdout)
@@ -674,24 +714,15 @@ fn run_against_model(seed: u64) -> Text {
   "{result.stdout}{result.stderr}{world.swaps.size} swaps, exit {result.exit_code}"
 }
 
-test "finds the overbooked hangars that the model does" (seed: u64) with scenarios {
-  world = worlds.busy_world(seed)
-  expected = model.answer(world)
-  scenarios.run(main, autostart: false, () => {
-    expect verdicts(run_world(world))
-      == verdicts(CommandResult { exit_code: expected.exit_code, stdout: expected.stdout })
-  })
-}
-
 test "agrees with the model" (seed: u64) with scenarios {
-  scenarios.run(main, autostart: false, () => { _ = run_against_model(seed) })
+  scenarios.run(main, autostart: false, () => { _ = run_against_model(seed, worlds.random_world) })
 }
 
 test "agrees with the model on fixed plans, which have every kind of answer" with scenarios {
   set_time_limit(120s)
   var runs = List<Text>()
   scenarios.run(main, autostart: false, () => {
-    for seed in 0..6000 { runs.push(run_against_model(u64(seed))) }
+    for seed in 0..6000 { runs.push(run_against_model(u64(seed), worlds.random_world)) }
   })
 
   kinds_of_answer: List<Text> = [
@@ -722,4 +753,19 @@ test "agrees with the model on fixed plans, which have every kind of answer" wit
     "3 swaps, exit 1",
   ]
   expect kinds_of_answer.filter(words => runs.count(each => each.contains(words)) < 100) == []
+}
+
+test "agrees with the model about hangars" (seed: u64) with scenarios {
+  scenarios.run(main, autostart: false, () => { _ = run_against_model(seed, worlds.busy_world) })
+}
+
+test "agrees with the model on fixed plans whose bays are in demand" with scenarios {
+  set_time_limit(120s)
+  var runs = List<Text>()
+  scenarios.run(main, autostart: false, () => {
+    for seed in 0..1500 { runs.push(run_against_model(u64(seed), worlds.busy_world)) }
+  })
+
+  kinds_of_answer: List<Text> = ["LGW IS OVERBOOKED", "R, P, ", "none with a bay", "none in this"]
+  expect kinds_of_answer.filter(words => runs.count(each => each.contains(words)) < 25) == []
 }

@@ -62,8 +62,11 @@ fn limits_over(kind: Kind, count: Count, now: Int, margin: Int) -> Text {
   lines.map(line => "  {kind.name}: {line}\n").join("")
 }
 
+// How many of a shed's bays other aircraft hold, in each minute of January.
+data Crowd { shed: Shed, held: List<Int> }
+
 // An aircraft, with the inspections of its type.
-data Model { kinds: List<Kind>, plane: Plane }
+data Model { kinds: List<Kind>, plane: Plane, crowds: List<Crowd> = [] }
 
 const end_of_january = 31 * day
 
@@ -140,6 +143,13 @@ fn Model.needs_bay(self, shed: Shed, station: Str, kind: Int) -> Bool {
   station == shed.station and shed.kinds.any(listed => @covers(kind, listed))
 }
 
+fn Model.has_room(self, wanted: Booking) -> Bool {
+  @crowds.all(crowd => {
+    not @needs_bay(crowd.shed, wanted.station, wanted.kind)
+      or crowd.held[wanted.starts..wanted.ends].all(count => count < crowd.shed.bays)
+  })
+}
+
 // Says for each minute of January whether the aircraft holds one of a shed's bays.
 fn Model.in_shed(self, shed: Shed) -> List<Bool> {
   var is_in = List.filled(end_of_january, false)
@@ -154,18 +164,24 @@ fn Model.in_shed(self, shed: Shed) -> List<Bool> {
 // Tries every start from the latest back, and sees what the counters would read with that visit
 // too.
 fn Model.last_chance(self, kind: Int, now: Int, margin: Int) -> Text {
-  var resets = @resets(kind)
+  var resets = @resets(kind), nothing = "none in this plan"
   resets.push(0)
   for position, stay in reverse @stays() {
     before = if @plane.hops.get(position) is some(hop) { " before {hop.name}" } else { "" }
     place = "{stay.station}{before}"
     var found = List<(Int, Text)>()
-    for larger in @covering(kind) {
+    for index, larger in @kinds {
+      if not @covers(index, kind) { continue }
       open = open_minutes(larger, Stay { ..stay, to: min(stay.to, now) })
       for at, starts in reverse open {
         finished = (open.get(at + larger.ground - 1) else continue) + 1
         resets[resets.size - 1] = finished
         if is_over(@kinds[kind], @count(kind, resets, now), now, margin) { continue }
+        if not @has_room(Booking { station: stay.station, kind: index, starts, ends: finished }) {
+          nothing = "none with a bay free"
+          continue
+        }
+
         found.push((starts, "{larger.name} at {place}, {shown(starts)} to {shown(finished)}"))
         break
       }
@@ -174,7 +190,7 @@ fn Model.last_chance(self, kind: Int, now: Int, margin: Int) -> Text {
     if found.min_by(((starts, _)) => -starts) is some((_, words)) { return words }
   }
 
-  "none in this plan"
+  nothing
 }
 
 // Says why none of these inspections can be done in a stay, or returns none if one can. The reason
@@ -281,6 +297,22 @@ fn Model.watch_parked(self, until: Int) -> Paragraph {
   Paragraph { trouble_at, text: "{@plane.tail} {verdict}\n{details}" }
 }
 
+// Returns the aircraft at position `at`, with the bays that the others hold.
+fn among_others(sheds: [Shed], models: [Model], at: Int) -> Model {
+  var model = models[at]
+  for shed in sheds {
+    var held = List.filled(end_of_january, 0)
+    for index, other in models {
+      if index == at { continue }
+      for minute, is_in in other.in_shed(shed) { held[minute] += Int(is_in) }
+    }
+
+    model.crowds.push(Crowd { shed, held })
+  }
+
+  model
+}
+
 // Returns a line for each stretch in which a shed has more aircraft than bays.
 fn overbooked(sheds: [Shed], models: [Model]) -> Text {
   var lines = List<(Int, Text)>()
@@ -317,7 +349,8 @@ pub fn answer(world: World) -> Answer {
   until = world.watch_ends()
   var troubled = List<Paragraph>(), clear = ""
   models = fleet.map(plane => Model { kinds: world.types[plane.model], plane })
-  for model in models {
+  for at in 0..models.size {
+    model = among_others(world.sheds, models, at)
     var paragraph = model.first_bad_hop() else model.watch_parked(until)
     paragraph.text.add("{model.wasted()}\n")
     if paragraph.trouble_at is none { clear.add(paragraph.text) } else { troubled.push(paragraph) }

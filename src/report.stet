@@ -2,7 +2,7 @@
 import ./chances
 import ./clock { Minute, format_length, format_time }
 import ./counters { Counters, Limits, Measure }
-import ./hangars { Overbooking }
+import ./hangars { Full, Occupancy, Overbooking }
 import ./plan { Aircraft, Inspection, Plan }
 import ./visits { Obstacle }
 import ./week { Due, Findings, Need, Overrun, Verdict, WastedVisit }
@@ -37,9 +37,22 @@ fn describe_obstacle(obstacle: Obstacle, station: Str) -> Text {
   }
 }
 
-fn describe_chance(inspections: [Inspection], aircraft: Aircraft, need: Need) -> Text {
-  chance = chances.last_chance(inspections, inspections[need.inspection], aircraft, need.goal)
-    else return "    Last chance: none in this plan"
+fn describe_chance(
+  inspections: [Inspection],
+  aircraft: Aircraft,
+  full: [Full],
+  need: Need,
+) -> Text {
+  needed = inspections[need.inspection]
+  chance = chances.last_chance(inspections, needed, aircraft, need.goal, full) else {
+    if not full.is_empty()
+        and chances.last_chance(inspections, needed, aircraft, need.goal) is not none {
+      return "    Last chance: none with a bay free"
+    }
+
+    return "    Last chance: none in this plan"
+  }
+
   place = "{inspections[chance.inspection].name} at {aircraft.stop(chance.stop).station}"
   times = "{format_time(chance.starts)} to {format_time(chance.finished)}"
   before = if aircraft.flights.get(chance.stop) is some(flight) {
@@ -54,6 +67,7 @@ fn describe_chance(inspections: [Inspection], aircraft: Aircraft, need: Need) ->
 fn describe_overrun(
   inspections: [Inspection],
   aircraft: Aircraft,
+  full: [Full],
   at: Size,
   overrun: Overrun,
 ) -> List<Text> {
@@ -75,13 +89,14 @@ fn describe_overrun(
   }
 
   need = Need { inspection: overrun.inspection, goal: :fly(at) }
-  lines.push(describe_chance(inspections, aircraft, need))
+  lines.push(describe_chance(inspections, aircraft, full, need))
   lines
 }
 
 fn describe_due(
   inspections: [Inspection],
   aircraft: Aircraft,
+  full: [Full],
   station: Str,
   due: Due,
 ) -> List<Text> {
@@ -108,7 +123,7 @@ fn describe_due(
 
   if due.readiness is not :open {
     need = Need { inspection: due.inspection, goal: :stand(due.at) }
-    lines.push(describe_chance(inspections, aircraft, need))
+    lines.push(describe_chance(inspections, aircraft, full, need))
   }
 
   lines
@@ -156,32 +171,48 @@ fn title_of(aircraft: Aircraft, verdict: Verdict) -> Text {
   "{aircraft.tail} IS GROUNDED at {station}, where its plan ends"
 }
 
-fn details_of(inspections: [Inspection], aircraft: Aircraft, findings: Findings) -> List<Text> {
+fn details_of(
+  inspections: [Inspection],
+  aircraft: Aircraft,
+  full: [Full],
+  findings: Findings,
+) -> List<Text> {
   claim every need: Need {
     if week.is_needed(findings.verdict, need) {
-      if describe_chance(inspections, aircraft, need) returns line { result.has(line) }
+      if describe_chance(inspections, aircraft, full, need) returns line { result.has(line) }
     }
   }
 
   station = aircraft.stop(aircraft.flights.size).station
   details = match findings.verdict {
-    :completes(dues) => dues.flat_map(due => describe_due(inspections, aircraft, station, due))
+    :completes(dues) =>
+      dues.flat_map(due => describe_due(inspections, aircraft, full, station, due))
     :breaks(at, overruns) =>
-      overruns.flat_map(overrun => describe_overrun(inspections, aircraft, at, overrun))
+      overruns.flat_map(overrun => describe_overrun(inspections, aircraft, full, at, overrun))
   }
 
   details + findings.wasted.flat_map(each => describe_wasted(inspections, aircraft, each))
 }
 
-fn section(checked: Plan, aircraft: Aircraft, until: Minute) -> Section {
+fn section(checked: Plan, counted: [Occupancy], aircraft: Aircraft, until: Minute) -> Section {
+  proved require hangars.are_occupancies(counted, checked)
+
   claim is_section(result, checked, aircraft, until)
+
+  // Its last chances are fitted around the bays that the rest of the fleet holds.
+  claim before details_of(_, _, full, _) { hangars.are_full_for(full, checked, aircraft) }
 
   inspections = plan.inspections_of(checked.programs, aircraft.model)
   findings = week.fly(inspections, aircraft, until)
   Section {
     trouble_at: trouble_time(aircraft, findings.verdict),
     title: title_of(aircraft, findings.verdict),
-    details: details_of(inspections, aircraft, findings),
+    details: details_of(
+      inspections,
+      aircraft,
+      hangars.full_for(checked, counted, aircraft),
+      findings,
+    ),
   }
 }
 
@@ -228,7 +259,7 @@ pub fn check(checked: Plan, until: Minute) -> Report {
   claim every aircraft in checked.fleet { is_shown(result.text, checked, aircraft, until) }
 
   counted = hangars.occupancies(checked)
-  var sections = checked.fleet.map(aircraft => section(checked, aircraft, until))
+  var sections = checked.fleet.map(aircraft => section(checked, counted, aircraft, until))
   sections.sort_by(each => each.trouble_at else Int.max_value())
 
   troubled = sections.count(each => each.trouble_at is not none)
