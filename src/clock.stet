@@ -49,12 +49,17 @@ pub fn parse_length(text: Str) -> Amount? {
 
 pub fn parse_amount(text: Str) -> Amount? { Amount.of(try text.parse_digits(10)) }
 
+fn date_of(at: Minute) -> time.Date { time.Date.from_day_number(at.floor_div(minutes_per_day)) }
+
+// Returns a time as the plan's files have it, such as 2027-01-11 06:30.
+pub fn format_plain_time(at: Minute) -> Text {
+  minutes = at.floor_mod(minutes_per_day)
+  "{date_of(at)} {(minutes / 60).zero_pad(2)}:{(minutes % 60).zero_pad(2)}"
+}
+
 // Returns a time such as Mon 2027-01-11 06:30.
 pub fn format_time(at: Minute) -> Text {
-  date = time.Date.from_day_number(at.floor_div(minutes_per_day))
-  minutes = at.floor_mod(minutes_per_day)
-  weekday = Weekday.all[date.weekday() - 1]
-  "{weekday.label} {date} {(minutes / 60).zero_pad(2)}:{(minutes % 60).zero_pad(2)}"
+  "{Weekday.all[date_of(at).weekday() - 1].label} {format_plain_time(at)}"
 }
 
 // Returns a length such as 599:45.

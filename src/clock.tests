@@ -27,6 +27,8 @@ test "a time has its weekday" {
 
 test "a time reads back" (at: Minute) { expect parse_time(format_time(at)[4..]) == at }
 
+test "a plain time reads back" (at: Minute) { expect parse_time(format_plain_time(at)) == at }
+
 test "a length reads back" (minutes: Amount) {
   expect parse_length(format_length(minutes)) == minutes
 }

@@ -64,6 +64,25 @@ pub fn occupancies(checked: Plan) -> List<Occupancy> {
   checked.hangars.map(hangar => occupancy_of(hangar, checked.programs, checked.fleet))
 }
 
+// Replaces the aircraft at position `at`, and keeps the counts true.
+pub fn replace_aircraft(
+  edit changed: Plan,
+  edit counted: List<Occupancy>,
+  at: Size,
+  take aircraft: Aircraft,
+) {
+  proved require are_occupancies(counted, changed)
+
+  claim are_occupancies(counted, changed)
+
+  for edit occupancy in counted {
+    occupancy.count(changed.programs, changed.fleet[at], -1)
+    occupancy.count(changed.programs, aircraft, 1)
+  }
+
+  changed.fleet[at] = aircraft
+}
+
 fn Occupancy.full_for(self, programs: Programs, aircraft: Aircraft) -> Full {
   claim result.hangar == @hangar
   claim every at: Int {

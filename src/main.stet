@@ -8,6 +8,7 @@ import ./load
 import ./load_hangars
 import ./load_inspections
 import ./plan { Plan }
+import ./proposals
 import ./report
 import ./sheet { Invalid }
 import ./swaps
@@ -24,6 +25,7 @@ data Options {
   folder: cli.File,
   swaps: List<Text>,  // first have two aircraft exchange their flights from this UTC time on
   until: Text?,       // watch parked aircraft up to this UTC time, and not just to the last landing
+  propose: Bool,      // propose visits, and report on the plan as if they were booked
 }
 
 Options is cli.Cli {
@@ -72,13 +74,32 @@ fn check(files: load.Files, options: Options) -> report.Report {
 
   claim before report.check(given, until) {
     swaps.apply.calls.size == options.swaps.size
+      and watch_until(_, options.until) returned until
+      and if options.propose {
+        last proposals.book(booked, _) returned _ and identical(booked, given)
+      } else {
+        is_latest_plan(given)
+      }
+  }
+
+  // Visits are proposed just once, after the swaps, and only if that's asked for.
+  claim before proposals.book(given, until) {
+    options.propose
+      and proposals.book never called
+      and swaps.apply.calls.size == options.swaps.size
       and is_latest_plan(given)
       and watch_until(_, options.until) returned until
   }
 
   var loaded = load.read_plan(files)
   for request in options.swaps { swaps.apply(edit loaded, request) }
-  report.check(loaded, watch_until(loaded, options.until))
+  until = watch_until(loaded, options.until)
+  if not options.propose { return report.check(loaded, until) }
+
+  proposed = proposals.book(edit loaded, until)
+  rows = report.describe_proposals(loaded, proposed)
+  found = report.check(loaded, until)
+  report.Report { ..found, text: rows + found.text }
 }
 
 fn stop_with(exit_code: u8, message: Str) -> u8 {
@@ -89,8 +110,12 @@ fn main() -> u8 {
   // The exit code is 0 or 1 only if the whole report was printed, and then says what it found.
   claim if result <= 1 {
     last report.check returned found
-      and io.printed() == found.text
       and (result == 1) == found.has_trouble
+      and if proposals.book never called {
+        io.printed() == found.text
+      } else {
+        last report.describe_proposals returned rows and io.printed() == rows + found.text
+      }
   }
 
   claim if load.read_plan failed or swaps.apply failed {

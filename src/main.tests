@@ -676,6 +676,120 @@ test "a last chance is the latest with a bay free, and there may be none" with s
   expect_trouble(rows, "", stdout)
 }
 
+fn expect_proposals(rows: Rows, options: Str, exit_code: Int, stdout: Str) {
+  scenarios.run(main, autostart: false, () => {
+    expect run_plan(rows.files(), "{options} --propose") == CommandResult { exit_code, stdout }
+    expect read_file("plan/visits.csv") == rows.files().visits
+  })
+}
+
+// G-NSAA's return trip to Jersey on each day from Monday to Friday.
+fn jersey_shuttle() -> List<Text> {
+  [11, 12, 13, 14, 15].flat_map(day => [
+    "NS101,G-NSAA,LGW,JER,2027-01-{day} 08:00,2027-01-{day} 09:00",
+    "NS102,G-NSAA,JER,LGW,2027-01-{day} 17:00,2027-01-{day} 18:00",
+  ])
+}
+
+test "last chances are proposed until no more are offered" with scenarios {
+  rows = Rows {
+    inspections: ["E190,Daily,,,2,1:00,"],
+    stations: ["LGW,E190,Daily,daily,00:00,24:00"],
+    aircraft: ["G-NSAA,E190,LGW,2027-01-11 00:00"],
+    counters: ["G-NSAA,Daily,0:00,0,2027-01-10 06:00"],
+    flights: jersey_shuttle(),
+  }
+
+  stdout = """
+    Proposed, and not yet booked:
+    tail,station,inspection,starts,ends
+    G-NSAA,LGW,Daily,2027-01-12 07:00,2027-01-12 08:00
+    G-NSAA,LGW,Daily,2027-01-14 07:00,2027-01-14 08:00
+
+    G-NSAA is clear
+
+    Trouble for 0 of 1 aircraft, up to Fri 2027-01-15 18:00
+
+    """
+  expect_proposals(rows, "", 0, stdout)
+}
+
+test "the soonest trouble has the first turn, and holds its bay against the rest" with scenarios {
+  rows = Rows {
+    inspections: ["E190,Weekly,,,8,3:00,"],
+    stations: ["LGW,E190,Weekly,daily,00:00,24:00"],
+    aircraft: ["A", "B", "C"].map(letter => "G-NSA{letter},E190,INV,2027-01-11 00:00"),
+    counters: ["A", "B", "C"].map(letter => "G-NSA{letter},Weekly,0:00,0,2027-01-04 06:30"),
+    flights: [
+      "NS201,G-NSAA,INV,LGW,2027-01-11 21:20,2027-01-11 23:00",
+      "NS101,G-NSAA,LGW,JER,2027-01-12 08:00,2027-01-12 09:00",
+      "NS203,G-NSAB,INV,LGW,2027-01-11 21:20,2027-01-11 23:00",
+      "NS103,G-NSAB,LGW,JER,2027-01-12 06:00,2027-01-12 07:00",
+      "NS205,G-NSAC,INV,LGW,2027-01-11 21:20,2027-01-11 23:00",
+      "NS105,G-NSAC,LGW,JER,2027-01-12 07:00,2027-01-12 08:00",
+    ],
+    hangars: ["LGW,1,Weekly"],
+  }
+
+  stdout = """
+    Proposed, and not yet booked:
+    tail,station,inspection,starts,ends
+    G-NSAC,LGW,Weekly,2027-01-12 00:00,2027-01-12 03:00
+    G-NSAB,LGW,Weekly,2027-01-12 03:00,2027-01-12 06:00
+
+    G-NSAA BREAKS A LIMIT on NS101 LGW-JER, Tue 2027-01-12 08:00 to Tue 2027-01-12 09:00
+      Weekly: its limit of 8 days runs out on Tue 2027-01-12 06:30
+        Last chance: none with a bay free
+
+    G-NSAB is clear
+
+    G-NSAC is clear
+
+    Trouble for 1 of 3 aircraft, up to Tue 2027-01-12 09:00
+
+    """
+  expect_proposals(rows, "", 1, stdout)
+}
+
+test "proposals follow the swaps and the watch, and hold a bay while paused" with scenarios {
+  rows = Rows {
+    inspections: ["E190,Weekly,,,8,3:00,"],
+    stations: [
+      "LGW,E190,Weekly,daily,00:00,24:00", "EDI,E190,Weekly,Mon;Tue;Wed;Thu;Fri,06:00,22:00",
+    ],
+    aircraft: [
+      "G-NSAA,E190,LGW,2027-01-11 00:00",
+      "G-NSAB,E190,LGW,2027-01-11 00:00",
+      "G-NSAC,E190,EDI,2027-01-11 00:00",
+    ],
+    counters: [
+      "G-NSAA,Weekly,0:00,0,2027-01-10 05:00",
+      "G-NSAB,Weekly,0:00,0,2027-01-08 12:00",
+      "G-NSAC,Weekly,0:00,0,2027-01-10 06:00",
+    ],
+    flights: ["NS301,G-NSAA,LGW,EDI,2027-01-14 08:00,2027-01-14 09:20"],
+    visits: ["G-NSAC,EDI,Weekly,2027-01-15 08:00,2027-01-15 22:00"],
+    hangars: ["EDI,1,Weekly"],
+  }
+
+  stdout = """
+    Proposed, and not yet booked:
+    tail,station,inspection,starts,ends
+    G-NSAB,EDI,Weekly,2027-01-14 21:00,2027-01-15 08:00
+
+    G-NSAA is clear
+
+    G-NSAB is clear
+
+    G-NSAC is clear
+
+    Trouble for 0 of 3 aircraft, up to Sun 2027-01-17 23:59
+
+    """
+  options = "--swap G-NSAA,G-NSAB,2027-01-14T06:00 --until 2027-01-17T23:59"
+  expect_proposals(rows, options, 0, stdout)
+}
+
 fn run_world(world: worlds.World) -> CommandResult { run_plan(world.files(), world.options()) }
 
 // Returns the exit code, and the lines of the report that aren't details.
@@ -768,4 +882,10 @@ test "agrees with the model on fixed plans whose bays are in demand" with scenar
 
   kinds_of_answer: List<Text> = ["LGW IS OVERBOOKED", "R, P, ", "none with a bay", "none in this"]
   expect kinds_of_answer.filter(words => runs.count(each => each.contains(words)) < 25) == []
+}
+
+test "agrees with the model about proposals" (seed: u64) with scenarios {
+  scenarios.run(main, autostart: false, () => {
+    _ = run_against_model(seed, worlds.proposing_world)
+  })
 }

@@ -10,9 +10,9 @@ data Stay { station: Text, from: Int, to: Int }
 // 2027 began on a Friday.
 fn weekday(minute: Int) -> Int { (minute / day + 4) % 7 }
 
-fn shown(minute: Int) -> Text {
-  "{weekdays[weekday(minute)]} {time_text(minute).replace("T", " ")}"
-}
+fn written(minute: Int) -> Text { time_text(minute).replace("T", " ") }
+
+fn shown(minute: Int) -> Text { "{weekdays[weekday(minute)]} {written(minute)}" }
 
 fn has_minute(row: Opening, minute: Int) -> Bool {
   opened = minute - (minute - row.opens) % day
@@ -161,15 +161,17 @@ fn Model.in_shed(self, shed: Shed) -> List<Bool> {
   is_in
 }
 
+data Offer { words: Text, booking: Booking? = none }
+
 // Tries every start from the latest back, and sees what the counters would read with that visit
 // too.
-fn Model.last_chance(self, kind: Int, now: Int, margin: Int) -> Text {
+fn Model.last_chance(self, kind: Int, now: Int, margin: Int) -> Offer {
   var resets = @resets(kind), nothing = "none in this plan"
   resets.push(0)
   for position, stay in reverse @stays() {
     before = if @plane.hops.get(position) is some(hop) { " before {hop.name}" } else { "" }
     place = "{stay.station}{before}"
-    var found = List<(Int, Text)>()
+    var found = List<(Int, Offer)>()
     for index, larger in @kinds {
       if not @covers(index, kind) { continue }
       open = open_minutes(larger, Stay { ..stay, to: min(stay.to, now) })
@@ -177,20 +179,22 @@ fn Model.last_chance(self, kind: Int, now: Int, margin: Int) -> Text {
         finished = (open.get(at + larger.ground - 1) else continue) + 1
         resets[resets.size - 1] = finished
         if is_over(@kinds[kind], @count(kind, resets, now), now, margin) { continue }
-        if not @has_room(Booking { station: stay.station, kind: index, starts, ends: finished }) {
+        booking = Booking { station: stay.station, kind: index, starts, ends: finished }
+        if not @has_room(booking) {
           nothing = "none with a bay free"
           continue
         }
 
-        found.push((starts, "{larger.name} at {place}, {shown(starts)} to {shown(finished)}"))
+        words = "{larger.name} at {place}, {shown(starts)} to {shown(finished)}"
+        found.push((starts, Offer { words, booking }))
         break
       }
     }
 
-    if found.min_by(((starts, _)) => -starts) is some((_, words)) { return words }
+    if found.min_by(((starts, _)) => -starts) is some((_, offer)) { return offer }
   }
 
-  nothing
+  Offer { words: nothing }
 }
 
 // Says why none of these inspections can be done in a stay, or returns none if one can. The reason
@@ -230,12 +234,12 @@ fn Model.wasted(self) -> Text {
   lines
 }
 
-data Paragraph { trouble_at: Int?, text: Text }
+data Paragraph { trouble_at: Int?, text: Text, offers: List<Offer> }
 
 fn Model.first_bad_hop(self) -> Paragraph? {
   resets = List.filled_by(@kinds.size, kind => @resets(kind))
   for at, hop in @plane.hops {
-    var details = ""
+    var details = "", offers = List<Offer>()
     for index, kind in @kinds {
       count = @count(index, resets[index], hop.arrives)
       if not is_over(kind, count, hop.arrives, 1) { continue }
@@ -244,13 +248,15 @@ fn Model.first_bad_hop(self) -> Paragraph? {
         details.add("    It can't be done just before this flight: {reason}\n")
       }
 
-      details.add("    Last chance: {@last_chance(index, hop.arrives, 1)}\n")
+      offer = @last_chance(index, hop.arrives, 1)
+      details.add("    Last chance: {offer.words}\n")
+      offers.push(offer)
     }
 
     if details.is_empty() { continue }
     flight = "{hop.name} {hop.from}-{hop.to}, {shown(hop.departs)} to {shown(hop.arrives)}"
     text = "{@plane.tail} BREAKS A LIMIT on {flight}\n{details}"
-    return Paragraph { trouble_at: hop.departs, text }
+    return Paragraph { trouble_at: hop.departs, text, offers }
   }
 
   none
@@ -260,6 +266,7 @@ fn Model.watch_parked(self, until: Int) -> Paragraph {
   station = @stays()[@plane.hops.size].station
   counts = List.filled_by(@kinds.size, kind => @count(kind, @resets(kind), until))
   var is_due = List.filled(@kinds.size, false), details = "", trouble_at: Int? = none
+  var offers = List<Offer>()
   for now in @plane.parked()..=until {
     for index, kind in @kinds {
       if is_due[index] or not is_over(kind, counts[index], now, 0) { continue }
@@ -283,7 +290,9 @@ fn Model.watch_parked(self, until: Int) -> Paragraph {
         "is closed for that work then"
       }
 
-      details.add("{reason}\n{visit}    Last chance: {@last_chance(index, now, 0)}\n")
+      offer = @last_chance(index, now, 0)
+      details.add("{reason}\n{visit}    Last chance: {offer.words}\n")
+      offers.push(offer)
       trouble_at = trouble_at else now
     }
   }
@@ -294,7 +303,23 @@ fn Model.watch_parked(self, until: Int) -> Paragraph {
     "IS GROUNDED at {station}, where its plan ends"
   }
 
-  Paragraph { trouble_at, text: "{@plane.tail} {verdict}\n{details}" }
+  Paragraph { trouble_at, text: "{@plane.tail} {verdict}\n{details}", offers }
+}
+
+// Returns the aircraft's paragraph as it would be with these bookings too.
+fn Model.paragraph(self, until: Int, extra: [Booking] = []) -> Paragraph {
+  model = Model { ..self, plane: Plane { ..@plane, bookings: @plane.bookings + extra } }
+  model.first_bad_hop() else model.watch_parked(until)
+}
+
+fn Model.turn(self, until: Int) -> List<Booking> {
+  var taken = List<Booking>()
+  loop {
+    offered = @paragraph(until, taken).offers.filter_map(offer => offer.booking)
+    taken.push(offered.first() else break)
+  }
+
+  taken
 }
 
 // Returns the aircraft at position `at`, with the bays that the others hold.
@@ -311,6 +336,25 @@ fn among_others(sheds: [Shed], models: [Model], at: Int) -> Model {
   }
 
   model
+}
+
+// Gives every aircraft a turn, books what it keeps, and returns the start of the output.
+fn propose(sheds: [Shed], edit models: List<Model>, until: Int) -> Text {
+  trouble = models.map(model => model.paragraph(until).trouble_at else end_of_january)
+  var rows = List<(Int, Int, Int, Text)>()
+  for at in List.filled_by(models.size, at => Int(at)).sorted_by(at => trouble[at]) {
+    model = among_others(sheds, models, at)
+    for booking in model.turn(until) {
+      names = "{model.plane.tail},{booking.station},{model.kinds[booking.kind].name}"
+      times = "{written(booking.starts)},{written(booking.ends)}"
+      rows.push((booking.starts, at, booking.kind, "{names},{times}\n"))
+      models[at].plane.bookings.push(booking)
+    }
+  }
+
+  if rows.is_empty() { return "No visits are proposed\n\n" }
+  listed = rows.sorted().map(row => row.3).join("")
+  "Proposed, and not yet booked:\ntail,station,inspection,starts,ends\n{listed}\n"
 }
 
 // Returns a line for each stretch in which a shed has more aircraft than bays.
@@ -348,10 +392,11 @@ pub fn answer(world: World) -> Answer {
 
   until = world.watch_ends()
   var troubled = List<Paragraph>(), clear = ""
-  models = fleet.map(plane => Model { kinds: world.types[plane.model], plane })
+  var models = fleet.map(plane => Model { kinds: world.types[plane.model], plane })
+  proposed = if world.propose { propose(world.sheds, edit models, until) } else { "" }
   for at in 0..models.size {
     model = among_others(world.sheds, models, at)
-    var paragraph = model.first_bad_hop() else model.watch_parked(until)
+    var paragraph = model.paragraph(until)
     paragraph.text.add("{model.wasted()}\n")
     if paragraph.trouble_at is none { clear.add(paragraph.text) } else { troubled.push(paragraph) }
   }
@@ -360,5 +405,5 @@ pub fn answer(world: World) -> Answer {
   total = "Trouble for {troubled.size} of {fleet.size} aircraft, up to {shown(until)}"
   warnings = overbooked(world.sheds, models)
   exit_code = min(troubled.size + warnings.size, 1)
-  Answer { exit_code, stdout: "{trouble}{clear}{total}\n{warnings}" }
+  Answer { exit_code, stdout: "{proposed}{trouble}{clear}{total}\n{warnings}" }
 }

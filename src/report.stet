@@ -1,11 +1,12 @@
 // Words the findings for the controller.
+import csv
 import ./chances
 import ./clock { Minute, format_length, format_time }
 import ./counters { Counters, Limits, Measure }
 import ./hangars { Full, Occupancy, Overbooking }
-import ./plan { Aircraft, Inspection, Plan }
+import ./plan { Aircraft, Inspection, Plan, Visit }
 import ./visits { Obstacle }
-import ./week { Due, Findings, Need, Overrun, Verdict, WastedVisit }
+import ./week { Due, Findings, Need, Overrun, Verdict, WastedVisit, is_trouble, trouble_time }
 
 pub data Report { text: Text, has_trouble: Bool }
 
@@ -142,16 +143,6 @@ fn describe_wasted(
   [line, "    Time before {as_of}, when the aircraft's plan starts, doesn't count"]
 }
 
-// Returns when an aircraft's trouble starts, or none if it has none.
-fn trouble_time(aircraft: Aircraft, verdict: Verdict) -> Minute? {
-  claim (result is not none) == is_trouble(verdict)
-
-  match verdict {
-    :breaks(at, _) => aircraft.flights[at].departs
-    :completes(dues) => dues.first_where(due => due.readiness is not :open)?.at
-  }
-}
-
 fn title_of(aircraft: Aircraft, verdict: Verdict) -> Text {
   claim match verdict {
     :breaks(at, _) =>
@@ -248,6 +239,33 @@ fn page(sections: [Section], total: Str, warnings: [Text]) -> Text {
   text
 }
 
+// Returns rows for visits.csv, and a blank line. `proposed` has the visits of each aircraft in the
+// fleet.
+pub fn describe_proposals(checked: Plan, proposed: [List<Visit>]) -> Text {
+  var rows = List<(Size, Visit)>()
+  for at, listed in proposed {
+    for visit in listed { rows.push((at, visit)) }
+  }
+
+  if rows.is_empty() { return "No visits are proposed\n\n" }
+  rows.sort_by(((at, visit)) => (visit.starts, at, visit.inspection))
+
+  var out = csv.Writer.for_programs(',', line_ending: :lf)
+  out.write_row(["tail", "station", "inspection", "starts", "ends"])
+  for (at, visit) in rows {
+    aircraft = checked.fleet[at]
+    out.write_row([
+      aircraft.tail,
+      visit.station,
+      plan.inspections_of(checked.programs, aircraft.model)[visit.inspection].name,
+      clock.format_plain_time(visit.starts),
+      clock.format_plain_time(visit.ends),
+    ])
+  }
+
+  "Proposed, and not yet booked:\n{out.take_text()}\n"
+}
+
 // Checks every aircraft and hangar. The soonest trouble comes first, and the rest keep their order.
 pub fn check(checked: Plan, until: Minute) -> Report {
   proved require plan.all_can_be_flown(checked.fleet)
@@ -266,12 +284,6 @@ pub fn check(checked: Plan, until: Minute) -> Report {
   total = "Trouble for {troubled} of {sections.size} aircraft, up to {format_time(until)}"
   warnings = hangars.overbookings(checked, counted).map(each => describe_overbooking(each))
   Report { text: page(sections, total, warnings), has_trouble: troubled > 0 or warnings.size > 0 }
-}
-
-// A flight breaks a limit, or work falls due where or when it can't be done.
-spec fn is_trouble(verdict: Verdict) -> Bool {
-  :completes(dues) = verdict else return true
-  any due in dues { due.readiness is :closes_too_soon | :closed | :not_qualified }
 }
 
 // The aircraft has been flown against the inspections of its own type, and has no trouble.

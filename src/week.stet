@@ -249,6 +249,16 @@ pub fn fly(inspections: [Inspection], aircraft: Aircraft, until: Minute) -> Find
   Findings { verdict, wasted }
 }
 
+// Returns when an aircraft's trouble starts, or none if it has none.
+pub fn trouble_time(aircraft: Aircraft, verdict: Verdict) -> Minute? {
+  claim (result is not none) == is_trouble(verdict)
+
+  match verdict {
+    :breaks(at, _) => aircraft.flights[at].departs
+    :completes(dues) => dues.first_where(due => due.readiness is not :open)?.at
+  }
+}
+
 // Returns the work that the report gives a last chance for, in the report's order.
 pub fn Verdict.needs(self) -> List<Need> {
   claim every need: Need { result.has(need) == is_needed(self, need) }
@@ -260,6 +270,12 @@ pub fn Verdict.needs(self) -> List<Need> {
       .filter(due => due.readiness is not :open)
       .map(due => Need { inspection: due.inspection, goal: :stand(due.at) })
   }
+}
+
+// A flight breaks a limit, or work falls due where or when it can't be done.
+pub spec fn is_trouble(verdict: Verdict) -> Bool {
+  :completes(dues) = verdict else return true
+  any due in dues { due.readiness is :closes_too_soon | :closed | :not_qualified }
 }
 
 // The flight that's blamed breaks this inspection, or it falls due when it can't be done.

@@ -54,6 +54,7 @@ pub data World {
   swaps: List<Swap>,
   until: Int?,
   sheds: List<Shed> = [],
+  propose: Bool = false,
 }
 
 // Lengths of time are whole hours unless `is_ragged`, so that ties are common.
@@ -283,6 +284,8 @@ pub fn busy_world(seed: u64) -> World {
   world
 }
 
+pub fn proposing_world(seed: u64) -> World { World { ..busy_world(seed), propose: true } }
+
 pub fn length_text(minutes: Int) -> Text { "{minutes / 60}:{(minutes % 60).zero_pad(2)}" }
 
 pub fn time_text(minute: Int) -> Text {
@@ -367,5 +370,6 @@ pub fn World.options(self) -> Text {
   }
 
   if @until is some(until) { options.add(" --until {time_text(until)}") }
+  if @propose { options.add(" --propose") }
   options
 }
