@@ -714,6 +714,63 @@ test "last chances are proposed until no more are offered" with scenarios {
   expect_proposals(rows, "", 0, stdout)
 }
 
+test "a proposal is given up once a larger one does its work" with scenarios {
+  rows = Rows {
+    inspections: ["E190,Weekly,,,8,3:00,", "E190,A-check,750:00,,,8:00,Weekly"],
+    stations: ["LGW,E190,Weekly,daily,00:00,24:00", "LGW,E190,A-check,Mon,19:00,06:00"],
+    aircraft: ["G-NSAA,E190,LGW,2027-01-11 00:00"],
+    counters: ["G-NSAA,Weekly,0:00,0,2027-01-05 08:30", "G-NSAA,A-check,744:00,0,2027-01-11 00:00"],
+    flights: jersey_shuttle(),
+  }
+
+  stdout = """
+    Proposed, and not yet booked:
+    tail,station,inspection,starts,ends
+    G-NSAA,LGW,A-check,2027-01-11 22:00,2027-01-12 06:00
+
+    G-NSAA is clear
+
+    Trouble for 0 of 1 aircraft, up to Fri 2027-01-15 18:00
+
+    """
+  expect_proposals(rows, "", 0, stdout)
+}
+
+test "nothing is proposed that wouldn't put the trouble off, or for work that just needs a visit"
+    with scenarios {
+  rows = Rows {
+    inspections: ["E190,Weekly,,,8,3:00,", "E190,Gear,,250,,2:00,"],
+    stations: ["LGW,E190,Weekly,daily,00:00,24:00", "EDI,E190,Gear,daily,00:00,24:00"],
+    aircraft: ["G-NSAA,E190,LGW,2027-01-11 00:00", "G-NSAB,E190,LGW,2027-01-11 00:00"],
+    counters: [
+      "G-NSAA,Weekly,0:00,0,2027-01-04 06:00",
+      "G-NSAA,Gear,0:00,0,2027-01-11 00:00",
+      "G-NSAB,Weekly,0:00,0,2027-01-04 08:30",
+      "G-NSAB,Gear,0:00,250,2027-01-11 00:00",
+    ],
+    flights: ["NS101,G-NSAB,LGW,JER,2027-01-12 08:00,2027-01-12 09:00"],
+  }
+
+  stdout = """
+    No visits are proposed
+
+    G-NSAB BREAKS A LIMIT on NS101 LGW-JER, Tue 2027-01-12 08:00 to Tue 2027-01-12 09:00
+      Weekly: its limit of 8 days runs out on Tue 2027-01-12 08:30
+        Last chance: Weekly at LGW before NS101, Tue 2027-01-12 05:00 to Tue 2027-01-12 08:00
+      Gear: 251 landings, against a limit of 250
+        It can't be done just before this flight: LGW isn't qualified for it
+        Last chance: none in this plan
+
+    G-NSAA is clear
+      Weekly: its limit of 8 days runs out on Tue 2027-01-12 06:00
+        It's due on Tue 2027-01-12 06:00, and LGW can do it then, but it needs a visit
+
+    Trouble for 1 of 2 aircraft, up to Tue 2027-01-12 09:00
+
+    """
+  expect_proposals(rows, "", 1, stdout)
+}
+
 test "the soonest trouble has the first turn, and holds its bay against the rest" with scenarios {
   rows = Rows {
     inspections: ["E190,Weekly,,,8,3:00,"],
@@ -888,4 +945,20 @@ test "agrees with the model about proposals" (seed: u64) with scenarios {
   scenarios.run(main, autostart: false, () => {
     _ = run_against_model(seed, worlds.proposing_world)
   })
+}
+
+test "agrees with the model on fixed plans with proposals" with scenarios {
+  set_time_limit(120s)
+  var runs = List<Text>()
+  scenarios.run(main, autostart: false, () => {
+    for seed in 0..1500 {
+      runs.push(run_against_model(u64(seed), worlds.proposing_world))
+    }
+  })
+
+  kinds_of_answer: List<Text> = [
+    "No visits are", "Proposed,", "Trouble for 0 of", "OVERBOOKED", "none with a bay",
+    "1 swaps, exit 1",
+  ]
+  expect kinds_of_answer.filter(words => runs.count(each => each.contains(words)) < 25) == []
 }

@@ -312,6 +312,11 @@ fn Model.paragraph(self, until: Int, extra: [Booking] = []) -> Paragraph {
   model.first_bad_hop() else model.watch_parked(until)
 }
 
+// An aircraft that's clear comes after any trouble.
+fn Model.trouble_at(self, until: Int, extra: [Booking] = []) -> Int {
+  @paragraph(until, extra).trouble_at else end_of_january
+}
+
 fn Model.turn(self, until: Int) -> List<Booking> {
   var taken = List<Booking>()
   loop {
@@ -319,7 +324,15 @@ fn Model.turn(self, until: Int) -> List<Booking> {
     taken.push(offered.first() else break)
   }
 
-  taken
+  taken.sort_by(booking => (booking.starts, booking.kind))
+  loop {
+    trouble = @trouble_at(until, taken)
+    spare = taken.first_where(each => {
+      @trouble_at(until, taken.filter(other => other != each)) >= trouble
+    }) else return taken
+
+    taken = taken.filter(other => other != spare)
+  }
 }
 
 // Returns the aircraft at position `at`, with the bays that the others hold.
@@ -340,7 +353,7 @@ fn among_others(sheds: [Shed], models: [Model], at: Int) -> Model {
 
 // Gives every aircraft a turn, books what it keeps, and returns the start of the output.
 fn propose(sheds: [Shed], edit models: List<Model>, until: Int) -> Text {
-  trouble = models.map(model => model.paragraph(until).trouble_at else end_of_january)
+  trouble = models.map(model => model.trouble_at(until))
   var rows = List<(Int, Int, Int, Text)>()
   for at in List.filled_by(models.size, at => Int(at)).sorted_by(at => trouble[at]) {
     model = among_others(sheds, models, at)

@@ -1,4 +1,5 @@
-// Books the last chances that the report would offer, one aircraft at a time.
+// Books the last chances that the report would offer, one aircraft at a time, and keeps those that
+// help.
 import ./chances
 import ./clock { Minute }
 import ./hangars { Full }
@@ -46,6 +47,24 @@ fn first_offer(
   none
 }
 
+// Returns the position of the first proposal without which the aircraft would be clear, or its
+// trouble would start no sooner.
+fn first_spare(
+  inspections: [Inspection],
+  aircraft: Aircraft,
+  proposed: [Visit],
+  until: Minute,
+) -> Size? {
+  with_all = trouble_with(inspections, aircraft, proposed, until)
+  for at in 0..proposed.size {
+    others = proposed[..at] + proposed[at + 1..]
+    without = trouble_with(inspections, aircraft, others, until) else return at
+    if with_all is some(starts) and without >= starts { return at }
+  }
+
+  none
+}
+
 // Returns the visits that one aircraft proposes, with the earliest first.
 fn take_turn(
   inspections: [Inspection],
@@ -60,6 +79,9 @@ fn take_turn(
   }
 
   proposed.sort_by(visit => (visit.starts, visit.inspection))
+
+  // Giving one up can make an earlier one spare, so each search starts from the first again.
+  while first_spare(inspections, aircraft, proposed, until) is some(at) { _ = proposed.remove(at) }
   proposed
 }
 
