@@ -847,6 +847,45 @@ test "proposals follow the swaps and the watch, and hold a bay while paused" wit
   expect_proposals(rows, options, 0, stdout)
 }
 
+test "proposed rows are quoted where CSV needs it, and can be pasted as they are" with scenarios {
+  names = `"G ""A""","Gatwick, North","Daily, full"`
+  var rows = Rows {
+    inspections: [`E190,"Daily, full",,,2,1:00,`],
+    stations: [`"Gatwick, North",E190,"Daily, full",daily,00:00,24:00`],
+    aircraft: [`"G ""A""",E190,"Gatwick, North",2027-01-11 00:00`],
+    counters: [`"G ""A""","Daily, full",,,2027-01-10 00:00`],
+    flights: [`NS101,"G ""A""","Gatwick, North",JER,2027-01-12 00:00,2027-01-12 01:00`],
+  }
+
+  row = "{names},2027-01-11 23:00,2027-01-12 00:00"
+  clear = "G \"A\" is clear\n\nTrouble for 0 of 1 aircraft, up to Tue 2027-01-12 01:00\n"
+  heading = "Proposed, and not yet booked:\ntail,station,inspection,starts,ends"
+  scenarios.run(main, autostart: false, () => {
+    expect run_plan(rows.files(), "--propose").stdout == "{heading}\n{row}\n\n{clear}"
+    rows.visits.push(row)
+    expect run_plan(rows.files(), "") == CommandResult { exit_code: 0, stdout: clear }
+  })
+}
+
+test "nothing is proposed if a hangar's station is misspelled" with scenarios {
+  rows = Rows {
+    inspections: ["E190,Weekly,,,8,3:00,"],
+    stations: ["LGW,E190,Weekly,daily,00:00,24:00"],
+    aircraft: ["G-NSAA,E190,INV,2027-01-11 00:00"],
+    counters: ["G-NSAA,Weekly,0:00,0,2027-01-04 06:30"],
+    flights: [
+      "NS201,G-NSAA,INV,LGW,2027-01-11 21:20,2027-01-11 23:00",
+      "NS101,G-NSAA,LGW,JER,2027-01-12 08:00,2027-01-12 09:00",
+    ],
+    hangars: ["LWG,1,Weekly"],
+  }
+
+  scenarios.run(main, autostart: false, () => {
+    result = run_plan(rows.files(), "--propose")
+    expect result.exit_code == 2 and result.stdout.is_empty() and result.stderr.contains("LWG")
+  })
+}
+
 fn run_world(world: worlds.World) -> CommandResult { run_plan(world.files(), world.options()) }
 
 // Returns the exit code, and the lines of the report that aren't details.
@@ -867,6 +906,69 @@ test "no visit that starts once the watch has ended changes a verdict" (seed: u6
 
   scenarios.run(main, autostart: false, () => {
     expect verdicts(run_world(with_late_visits)) == verdicts(run_world(world))
+  })
+}
+
+// Runs the command with these rows added to visits.csv.
+fn run_with_rows(world: worlds.World, rows: [Str]) -> CommandResult {
+  var files = world.files()
+  files.visits.add(rows.join("\n"))
+  run_plan(files, world.options())
+}
+
+fn lines_with(report: Str, words: Str) -> List<Str> {
+  report.lines().filter(line => line.contains(words))
+}
+
+// Reads from a report when an aircraft's trouble starts.
+fn trouble_in(report: Str, tail: Str) -> Int? {
+  paragraph = report.split_text("\n\n").first_where(each => each.starts_with("{tail} "))
+    else panic("each aircraft has a paragraph")
+  if paragraph.starts_with("{tail} is clear") { return none }
+
+  line = paragraph.lines().first_where(each => {
+    each.contains("BREAKS") or (each.contains("It's due") and not each.contains("can do it"))
+  }) else panic("trouble has a time")
+
+  at = line.find_bytes("2027-") else panic("trouble has a time")
+  clock.parse_time(line[at..at + 16]) else panic("trouble has a time")
+}
+
+// This looks only at what the command prints, and doesn't use the model.
+fn check_pasted_proposals(seed: u64) {
+  world = worlds.busy_world(seed)
+  before = run_world(world)
+  proposing = run_world(worlds.World { ..world, propose: true })
+  (start, some(report)) = proposing.stdout.cut_text("\n\n") else {
+    expect proposing == before and before.exit_code == 2
+    return
+  }
+
+  rows = start.lines().filter(line => line.contains("2027-"))
+  expect run_with_rows(world, rows)
+    == CommandResult { exit_code: proposing.exit_code, stdout: report }
+  expect lines_with(report, "resets nothing").sorted()
+    == lines_with(before.stdout, "resets nothing").sorted()
+  expect lines_with(report, "OVERBOOKED") == lines_with(before.stdout, "OVERBOOKED")
+  expect proposing.exit_code == 1 or not report.contains("OVERBOOKED")
+
+  for row in rows {
+    (tail, _) = row.cut(',')
+    without = run_with_rows(world, rows.filter(other => other != row)).stdout
+    expect trouble_in(without, tail) is some(sooner)
+      and sooner < (trouble_in(report, tail) else Int.max_value())
+  }
+}
+
+test "pasted proposals give the same report, overbook nothing, and are all needed" (seed: u64)
+    with scenarios {
+  scenarios.run(main, autostart: false, () => check_pasted_proposals(seed))
+}
+
+test "pasted proposals hold up on fixed plans too" with scenarios {
+  set_time_limit(120s)
+  scenarios.run(main, autostart: false, () => {
+    for seed in 0..1000 { check_pasted_proposals(u64(seed)) }
   })
 }
 
