@@ -52,15 +52,13 @@ fn latest_free_slot(inspection: Inspection, stop: Stop, full: [Full]) -> (Minute
     }
   }
 
-  var left = copy stop
-  loop {
-    (starts, finished) = try latest_slot(inspection, left)
-    clash =
-      hangars.clash(full, stop.station, inspection, starts, finished) else return (starts, finished)
-
-    // No slot starts later than this one, so a free one has to end before the clash.
-    left.to = clash.from
+  var slot = try latest_slot(inspection, stop)
+  while hangars.clash(full, stop.station, inspection, slot.0, slot.1) is some(clash) {
+    // No free slot starts later than this one, so it would have to end before the clash.
+    slot = try latest_slot(inspection, Stop { ..stop, to: clash.from })
   }
+
+  slot
 }
 
 // Returns the counters after work that's finished at `finished`, and then these flights.

@@ -48,3 +48,34 @@ assert run.stdout.count("BREAKS A LIMIT on F55 ") == AIRCRAFT // 2
 overruns = run.stdout.count("1,001 landings, against a limit of 1,000")
 assert overruns == AIRCRAFT // 2 * (INSPECTIONS - 1)
 assert run.stdout.count(" is clear\n") == AIRCRAFT // 2
+
+
+def propose(bays, visits):
+    """Runs --propose, and checks that its rows give the same report once they're booked."""
+    write("hangars", "station,bays,inspections", [f"HUB,{bays},I0"])
+    write("visits", "tail,station,inspection,starts,ends", visits)
+    command = [os.environ["PROGRAM"], "."]
+    run = subprocess.run([*command, "--propose"], capture_output=True, text=True, timeout=60)
+    start, report = run.stdout.split("\n\n", 1)
+    rows = start.splitlines()[2:]
+
+    write("visits", "tail,station,inspection,starts,ends", visits + rows)
+    booked = subprocess.run(command, capture_output=True, text=True, timeout=60)
+    assert (booked.returncode, booked.stdout) == (run.returncode, report), run.stderr
+    assert "resets nothing" not in report and "OVERBOOKED" not in report
+    return len(rows), report.count(" is clear\n")
+
+
+# Now every inspection is short enough for a night, and every aircraft needs them all by Friday.
+# Each takes 20 last chances on the night before, and then gives up all but the largest.
+write("inspections", "type,inspection,hours,landings,days,ground_time,includes",
+      (f"M,I{k},900,32,30,{1 + k // 6}:{k % 6}0,{f'I{k - 1}' if k else ''}" for k in kinds))
+write("counters", "tail,inspection,hours,landings,last_done",
+      (f"T{t},I{k},0,0,{time(0)}" for t in tails for k in kinds))
+assert propose(AIRCRAFT, []) == (AIRCRAFT, AIRCRAFT)
+
+# With too few bays, and bookings that start at every minute of the night, some aircraft miss out.
+staggered = [f"T{t},HUB,I0,{time(d * 1440 + t % 300)},{time(d * 1440 + t % 300 + 60)}"
+             for t in tails for d in range(7)]
+proposed, clear = propose(AIRCRAFT // 4, staggered)
+assert proposed > 0 and 0 < clear < AIRCRAFT
