@@ -54,7 +54,23 @@ fn latest_free_slot(inspection: Inspection, stop: Stop, full: [Full]) -> (Minute
 
   var slot = try latest_slot(inspection, stop)
   while hangars.clash(full, stop.station, inspection, slot.0, slot.1) is some(clash) {
+    invariant is_slot(inspection, stop, slot.0, slot.1)
+    invariant every other_start: Int, other_finish: Int {
+      if is_slot(inspection, stop, other_start, other_finish)
+          and has_room(full, stop.station, inspection, other_start, other_finish) {
+        other_start <= slot.0 and other_finish <= slot.1
+      }
+    }
+
     // No free slot starts later than this one, so it would have to end before the clash.
+    prove every other_start: Int, other_finish: Int {
+      if other_start <= slot.0 and other_start < other_finish and clash.from < other_finish {
+        not has_room(full, stop.station, inspection, other_start, other_finish)
+      }
+    } by {
+      prove hangars.is_full(full, stop.station, inspection, max(other_start, clash.from))
+    }
+
     slot = try latest_slot(inspection, Stop { ..stop, to: clash.from })
   }
 

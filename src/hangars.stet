@@ -1,6 +1,6 @@
 // Counts the aircraft in each hangar, and finds when there are more than it has bays for.
 import ./clock { Minute }
-import ./plan { Aircraft, Hangar, Inspection, Plan, Programs }
+import ./plan { Aircraft, Hangar, Inspection, Plan, Programs, Visit }
 import ./tally { Stretch, Tally, are_apart, has_minute }
 
 // How many of a hangar's bays are held at each minute.
@@ -28,7 +28,14 @@ fn held_by(hangar: Hangar, programs: Programs, aircraft: Aircraft) -> List<Stret
 
   inspections = plan.inspections_of(programs, aircraft.model)
   var booked = Tally.new()
-  for visit in aircraft.visits {
+  for index, visit in aircraft.visits {
+    invariant every at: Int {
+      booked.count_at(at) >= 0
+        and (booked.count_at(at) > 0) == any earlier in aircraft.visits[..index] {
+          aircraft.as_of <= at and takes_bay_at(hangar, inspections, earlier, at)
+        }
+    }
+
     from = max(visit.starts, aircraft.as_of)
     if from < visit.ends and takes_bay(hangar, visit.station, inspections[visit.inspection]) {
       booked.add(Stretch { from, to: visit.ends }, 1)
@@ -47,7 +54,15 @@ fn Occupancy.count(edit self, programs: Programs, aircraft: Aircraft, by: Int) {
         + if holds_bay(@hangar, programs, aircraft, at) { by } else { 0 }
   }
 
-  for stretch in held_by(@hangar, programs, aircraft) { @in_use.add(stretch, by) }
+  held = held_by(@hangar, programs, aircraft)
+  for index, stretch in held {
+    invariant every at: Int {
+      @in_use.count_at(at)
+        == (old @in_use).count_at(at) + if has_minute(held[..index], at) { by } else { 0 }
+    }
+
+    @in_use.add(stretch, by)
+  }
 }
 
 fn occupancy_of(hangar: Hangar, programs: Programs, fleet: [Aircraft]) -> Occupancy {
@@ -74,6 +89,8 @@ pub fn replace_aircraft(
   proved require are_occupancies(counted, changed)
 
   claim are_occupancies(counted, changed)
+  claim identical(changed, Plan { ..old changed, fleet: changed.fleet })
+  claim identical(changed.fleet, (old changed).fleet.with_item_at(at, old aircraft))
 
   for edit occupancy in counted {
     occupancy.count(changed.programs, changed.fleet[at], -1)
@@ -129,17 +146,29 @@ pub fn clash(
   none
 }
 
+// Returns the tails of those that hold a bay during a stretch. `held` has each aircraft's times.
+fn holders(fleet: [Aircraft], held: [List<Stretch>], stretch: Stretch) -> List<Text> {
+  proved require every times in held { are_apart(times) }
+
+  var tails = List<Text>()
+  for at, aircraft in fleet {
+    if tally.first_overlap(held[at], stretch.from, stretch.to) is not none {
+      tails.push(aircraft.tail)
+    }
+  }
+
+  tails
+}
+
 fn Occupancy.overbookings(self, programs: Programs, fleet: [Aircraft]) -> List<Overbooking> {
+  proved require is_occupancy(self, @hangar, programs, fleet)
+
+  claim every each in result { is_overbooking(each, @hangar, programs, fleet) }
+  claim are_all_shown(result, @hangar, programs, fleet)
+
   held = fleet.map(aircraft => held_by(@hangar, programs, aircraft))
   @in_use.at_least(@hangar.bays + 1).map(stretch => {
-    var tails = List<Text>()
-    for at, aircraft in fleet {
-      if tally.first_overlap(held[at], stretch.from, stretch.to) is not none {
-        tails.push(aircraft.tail)
-      }
-    }
-
-    Overbooking { station: @hangar.station, stretch, tails }
+    Overbooking { station: @hangar.station, stretch, tails: holders(fleet, held, stretch) }
   })
 }
 
@@ -148,10 +177,30 @@ pub fn overbookings(checked: Plan, counted: [Occupancy]) -> List<Overbooking> {
   proved require are_occupancies(counted, checked)
 
   claim (result.size > 0) == is_overbooked(checked)
+  claim are_overbookings(result, checked)
 
-  counted
-    .flat_map(occupancy => occupancy.overbookings(checked.programs, checked.fleet))
-    .sorted_by(each => each.stretch.from)
+  var found = List<Overbooking>()
+  for at, occupancy in counted {
+    invariant every each in found {
+      any hangar in checked.hangars {
+        is_overbooking(each, hangar, checked.programs, checked.fleet)
+      }
+    }
+
+    invariant every hangar in checked.hangars[..at] {
+      are_all_shown(found, hangar, checked.programs, checked.fleet)
+    }
+
+    found.append(occupancy.overbookings(checked.programs, checked.fleet))
+  }
+
+  prove if found.first() is some(first) {
+    any hangar in checked.hangars {
+      bays_held(hangar, checked.programs, checked.fleet, first.stretch.from) > hangar.bays
+    }
+  }
+
+  found.sorted_by(each => each.stretch.from)
 }
 
 // The work is at the hangar's station, and is listed there or includes something that is.
@@ -161,13 +210,16 @@ pub spec fn needs_bay(hangar: Hangar, station: Str, inspection: Inspection) -> B
 }
 
 // Whether the work is paused, or resets anything, makes no difference.
+pub spec fn takes_bay_at(hangar: Hangar, inspections: [Inspection], visit: Visit, at: Int) -> Bool {
+  visit.starts <= at < visit.ends
+    and inspections.get(visit.inspection) is some(inspection)
+    and needs_bay(hangar, visit.station, inspection)
+}
+
 pub spec fn holds_bay(hangar: Hangar, programs: Programs, aircraft: Aircraft, at: Int) -> Bool {
   inspections = programs.get(aircraft.model) else return false
-  aircraft.as_of <= at and any visit in aircraft.visits {
-    visit.starts <= at < visit.ends
-      and inspections.get(visit.inspection) is some(inspection)
-      and needs_bay(hangar, visit.station, inspection)
-  }
+  aircraft.as_of <= at
+    and any visit in aircraft.visits { takes_bay_at(hangar, inspections, visit, at) }
 }
 
 pub spec fn bays_held(hangar: Hangar, programs: Programs, fleet: [Aircraft], at: Int) -> Int {
@@ -208,6 +260,47 @@ pub spec fn is_overbooked(checked: Plan) -> Bool {
       bays_held(hangar, checked.programs, checked.fleet, at) > hangar.bays
     }
   }
+}
+
+// The hangar has more aircraft than bays throughout the stretch, and not just before or after it.
+spec fn is_overbooking(
+  found: Overbooking,
+  hangar: Hangar,
+  programs: Programs,
+  fleet: [Aircraft],
+) -> Bool {
+  Stretch { from, to } = found.stretch
+  found.station == hangar.station
+    and (every at in from..to { bays_held(hangar, programs, fleet, at) > hangar.bays })
+    and bays_held(hangar, programs, fleet, from - 1) <= hangar.bays
+    and bays_held(hangar, programs, fleet, to) <= hangar.bays
+}
+
+spec fn are_all_shown(
+  found: [Overbooking],
+  hangar: Hangar,
+  programs: Programs,
+  fleet: [Aircraft],
+) -> Bool {
+  every at: Int {
+    if bays_held(hangar, programs, fleet, at) > hangar.bays {
+      any each in found {
+        each.station == hangar.station and each.stretch.from <= at < each.stretch.to
+      }
+    }
+  }
+}
+
+// These are just the stretches in which a hangar is overbooked.
+pub spec fn are_overbookings(found: [Overbooking], checked: Plan) -> Bool {
+  (every each in found {
+    any hangar in checked.hangars {
+      is_overbooking(each, hangar, checked.programs, checked.fleet)
+    }
+  })
+    and every hangar in checked.hangars {
+      are_all_shown(found, hangar, checked.programs, checked.fleet)
+    }
 }
 
 spec fn is_occupancy(

@@ -83,12 +83,18 @@ fn check(files: load.Files, options: Options) -> report.Report {
   }
 
   // Visits are proposed just once, after the swaps, and only if that's asked for.
-  claim before proposals.book(given, until) {
+  claim before proposals.book(_, until) {
     options.propose
-      and proposals.book never called
       and swaps.apply.calls.size == options.swaps.size
-      and is_latest_plan(given)
       and watch_until(_, options.until) returned until
+  }
+
+  claim before proposals.book(given, _) { is_latest_plan(given) }
+  claim proposals.book.calls.size <= 1
+  claim before report.describe_proposals(given, listed) {
+    last proposals.book(booked, _) returned proposed
+      and identical(booked, given)
+      and identical(proposed, listed)
   }
 
   var loaded = load.read_plan(files)

@@ -2,11 +2,14 @@
 // help.
 import ./chances
 import ./clock { Minute }
-import ./hangars { Full }
-import ./plan { Aircraft, Inspection, Plan, Visit }
+import ./hangars { Full, Occupancy, bays_held }
+import ./plan { Aircraft, Inspection, Plan, Programs, Visit }
+import ./visits
 import ./week
 
 fn with_visits(aircraft: Aircraft, proposed: [Visit]) -> Aircraft {
+  claim is_booked(result, aircraft, proposed)
+
   Aircraft { ..aircraft, visits: aircraft.visits + proposed }
 }
 
@@ -21,6 +24,16 @@ fn trouble_with(
   week.trouble_time(booked, week.fly(inspections, booked, until).verdict)
 }
 
+fn trouble_without(
+  inspections: [Inspection],
+  aircraft: Aircraft,
+  proposed: [Visit],
+  at: Size,
+  until: Minute,
+) -> Minute? {
+  trouble_with(inspections, aircraft, proposed[..at] + proposed[at + 1..], until)
+}
+
 // Returns the first last chance that the aircraft's paragraph offers, passing over any "none".
 fn first_offer(
   inspections: [Inspection],
@@ -28,6 +41,10 @@ fn first_offer(
   full: [Full],
   until: Minute,
 ) -> Visit? {
+  claim if result is some(visit) {
+    counts(inspections, aircraft, visit) and has_bay(inspections, full, visit)
+  }
+
   for need in week.fly(inspections, aircraft, until).verdict.needs() {
     chance = chances.last_chance(
       inspections,
@@ -55,10 +72,11 @@ fn first_spare(
   proposed: [Visit],
   until: Minute,
 ) -> Size? {
+  claim if result is none { are_all_needed(inspections, aircraft, proposed, until) }
+
   with_all = trouble_with(inspections, aircraft, proposed, until)
   for at in 0..proposed.size {
-    others = proposed[..at] + proposed[at + 1..]
-    without = trouble_with(inspections, aircraft, others, until) else return at
+    without = trouble_without(inspections, aircraft, proposed, at, until) else return at
     if with_all is some(starts) and without >= starts { return at }
   }
 
@@ -72,6 +90,12 @@ fn take_turn(
   full: [Full],
   until: Minute,
 ) -> List<Visit> {
+  claim every visit in result {
+    counts(inspections, aircraft, visit) and has_bay(inspections, full, visit)
+  }
+
+  claim are_all_needed(inspections, aircraft, result, until)
+
   // This ends, since each visit puts off one inspection's trouble and brings no limit sooner.
   var proposed = List<Visit>()
   while first_offer(inspections, with_visits(aircraft, proposed), full, until) is some(visit) {
@@ -88,8 +112,17 @@ fn take_turn(
 // Returns the positions of the aircraft that have trouble, in the report's order. The rest are
 // offered no last chance, so they need no turn.
 fn turns(checked: Plan, until: Minute) -> List<Size> {
+  claim every later in 0..result.size {
+    every earlier in 0..later { result[earlier] != result[later] }
+  }
+
   var troubled = List<(Minute, Size)>()
   for at, aircraft in checked.fleet {
+    invariant every each in troubled { each.1 < at }
+    invariant every later in 0..troubled.size {
+      every earlier in 0..later { troubled[earlier].1 != troubled[later].1 }
+    }
+
     inspections = plan.inspections_of(checked.programs, aircraft.model)
     if trouble_with(inspections, aircraft, [], until) is some(starts) {
       troubled.push((starts, at))
@@ -99,17 +132,149 @@ fn turns(checked: Plan, until: Minute) -> List<Size> {
   troubled.sorted().map(((_, at)) => at)
 }
 
+// Books the proposals of the aircraft at position `at`, and returns them.
+fn book_turn(
+  edit changed: Plan,
+  edit counted: List<Occupancy>,
+  at: Size,
+  until: Minute,
+) -> List<Visit> {
+  require at < changed.fleet.size
+  proved require hangars.are_occupancies(counted, changed)
+
+  claim hangars.are_occupancies(counted, changed)
+  claim has_same_rules(changed, old changed)
+  claim every index, aircraft in (old changed).fleet {
+    index == at or identical(changed.fleet[index], aircraft)
+  }
+
+  claim is_booked(changed.fleet[at], (old changed).fleet[at], result)
+  claim are_sound(changed.programs, (old changed).fleet[at], result, until)
+  claim are_within_bays(changed, (old changed).fleet[at], result)
+  claim is_no_more_overbooked(changed, old changed)
+
+  aircraft = changed.fleet[at]
+  inspections = plan.inspections_of(changed.programs, aircraft.model)
+  full = hangars.full_for(changed, counted, aircraft)
+  proposed = take_turn(inspections, aircraft, full, until)
+  hangars.replace_aircraft(edit changed, edit counted, at, with_visits(aircraft, proposed))
+  proposed
+}
+
 // Books the proposals in the plan, and returns those of each aircraft in the fleet.
 pub fn book(edit changed: Plan, until: Minute) -> List<List<Visit>> {
+  claim has_same_rules(changed, old changed), result.size == changed.fleet.size
+  claim every at, aircraft in (old changed).fleet {
+    is_booked(changed.fleet[at], aircraft, result[at])
+  }
+
+  claim every at, aircraft in (old changed).fleet {
+    are_sound(changed.programs, aircraft, result[at], until)
+  }
+
+  claim every at, aircraft in (old changed).fleet { are_within_bays(changed, aircraft, result[at]) }
+
+  // The harm to rule out: the proposals overbook a hangar, or make one that's overbooked worse.
+  claim is_no_more_overbooked(changed, old changed)
+
   var counted = hangars.occupancies(changed)
   var proposed = List.filled(changed.fleet.size, List<Visit>())
-  for at in turns(changed, until) {
-    aircraft = changed.fleet[at]
-    inspections = plan.inspections_of(changed.programs, aircraft.model)
-    full = hangars.full_for(changed, counted, aircraft)
-    proposed[at] = take_turn(inspections, aircraft, full, until)
-    hangars.replace_aircraft(edit changed, edit counted, at, with_visits(aircraft, proposed[at]))
+  order = turns(changed, until)
+  for turn, at in order {
+    invariant hangars.are_occupancies(counted, changed)
+    invariant has_same_rules(changed, old changed), proposed.size == changed.fleet.size
+    invariant is_no_more_overbooked(changed, old changed)
+    invariant every index, aircraft in (old changed).fleet {
+      is_booked(changed.fleet[index], aircraft, proposed[index])
+    }
+
+    invariant every index, aircraft in (old changed).fleet {
+      are_sound(changed.programs, aircraft, proposed[index], until)
+    }
+
+    invariant every index, aircraft in (old changed).fleet {
+      are_within_bays(changed, aircraft, proposed[index])
+    }
+
+    invariant every index, aircraft in (old changed).fleet {
+      order[..turn].has(index) or identical(changed.fleet[index], aircraft)
+    }
+
+    proposed[at] = book_turn(edit changed, edit counted, at, until)
   }
 
   proposed
+}
+
+// The aircraft has its own visits and then those proposed, and is otherwise as it was.
+pub spec fn is_booked(after: Aircraft, before: Aircraft, proposed: [Visit]) -> Bool {
+  identical(after, Aircraft { ..before, visits: after.visits })
+    and after.visits == before.visits + proposed
+}
+
+spec fn has_same_rules(after: Plan, before: Plan) -> Bool {
+  identical(after.programs, before.programs)
+    and after.hangars == before.hangars
+    and after.fleet.size == before.fleet.size
+}
+
+// By the claims of visits.outcome, this is just when a visit gets its work done.
+spec fn counts(inspections: [Inspection], aircraft: Aircraft, visit: Visit) -> Bool {
+  inspections.get(visit.inspection) is some(inspection) and any at in 0..aircraft.flights.size + 1 {
+    visits.is_suitable(inspection, aircraft, visit, at)
+  }
+}
+
+spec fn has_bay(inspections: [Inspection], full: [Full], visit: Visit) -> Bool {
+  inspections.get(visit.inspection) is some(inspection)
+    and hangars.has_room(full, visit.station, inspection, visit.starts, visit.ends)
+}
+
+// Leaving out any one would put the aircraft in trouble, or bring its trouble sooner.
+spec fn are_all_needed(
+  inspections: [Inspection],
+  aircraft: Aircraft,
+  proposed: [Visit],
+  until: Minute,
+) -> Bool {
+  every at in 0..proposed.size {
+    if trouble_with(inspections, aircraft, proposed, until) returns with_all {
+      if trouble_without(inspections, aircraft, proposed, at, until) returns without {
+        without is some(sooner) and if with_all is some(later) { sooner < later }
+      }
+    }
+  }
+}
+
+// By the inspections of the aircraft's own type, each proposal counts and is needed.
+spec fn are_sound(
+  programs: Programs,
+  aircraft: Aircraft,
+  proposed: [Visit],
+  until: Minute,
+) -> Bool {
+  inspections = programs.get(aircraft.model) else return proposed.is_empty()
+  (every visit in proposed { counts(inspections, aircraft, visit) })
+    and are_all_needed(inspections, aircraft, proposed, until)
+}
+
+// No hangar has more aircraft than bays in any minute for which one of these visits needs it.
+spec fn are_within_bays(booked: Plan, aircraft: Aircraft, proposed: [Visit]) -> Bool {
+  inspections = booked.programs.get(aircraft.model) else return proposed.is_empty()
+  every hangar in booked.hangars {
+    every at: Int {
+      if any visit in proposed { hangars.takes_bay_at(hangar, inspections, visit, at) } {
+        bays_held(hangar, booked.programs, booked.fleet, at) <= hangar.bays
+      }
+    }
+  }
+}
+
+spec fn is_no_more_overbooked(after: Plan, before: Plan) -> Bool {
+  every hangar in before.hangars {
+    every at: Int {
+      bays_held(hangar, before.programs, after.fleet, at)
+        <= max(hangar.bays, bays_held(hangar, before.programs, before.fleet, at))
+    }
+  }
 }

@@ -1,6 +1,6 @@
 // Words the findings for the controller.
 import csv
-import ./chances
+import ./chances { Chance }
 import ./clock { Minute, format_length, format_time }
 import ./counters { Counters, Limits, Measure }
 import ./hangars { Full, Occupancy, Overbooking }
@@ -38,22 +38,7 @@ fn describe_obstacle(obstacle: Obstacle, station: Str) -> Text {
   }
 }
 
-fn describe_chance(
-  inspections: [Inspection],
-  aircraft: Aircraft,
-  full: [Full],
-  need: Need,
-) -> Text {
-  needed = inspections[need.inspection]
-  chance = chances.last_chance(inspections, needed, aircraft, need.goal, full) else {
-    if not full.is_empty()
-        and chances.last_chance(inspections, needed, aircraft, need.goal) is not none {
-      return "    Last chance: none with a bay free"
-    }
-
-    return "    Last chance: none in this plan"
-  }
-
+fn describe_slot(inspections: [Inspection], aircraft: Aircraft, chance: Chance) -> Text {
   place = "{inspections[chance.inspection].name} at {aircraft.stop(chance.stop).station}"
   times = "{format_time(chance.starts)} to {format_time(chance.finished)}"
   before = if aircraft.flights.get(chance.stop) is some(flight) {
@@ -65,6 +50,34 @@ fn describe_chance(
   "    Last chance: {place}{before}, {times}"
 }
 
+fn describe_chance(
+  inspections: [Inspection],
+  aircraft: Aircraft,
+  full: [Full],
+  need: Need,
+) -> Text {
+  require need.inspection < inspections.size
+
+  spec wanted = inspections[need.inspection]
+  claim match chances.last_chance(inspections, wanted, aircraft, need.goal, full) {
+    some(chance) => result == describe_slot(inspections, aircraft, chance)
+    none if chances.last_chance(inspections, wanted, aircraft, need.goal, []) is none =>
+      result == "    Last chance: none in this plan"
+    none => result == "    Last chance: none with a bay free"
+  }
+
+  needed = inspections[need.inspection]
+  if chances.last_chance(inspections, needed, aircraft, need.goal, full) is some(chance) {
+    return describe_slot(inspections, aircraft, chance)
+  }
+
+  if full.is_empty() or chances.last_chance(inspections, needed, aircraft, need.goal) is none {
+    "    Last chance: none in this plan"
+  } else {
+    "    Last chance: none with a bay free"
+  }
+}
+
 fn describe_overrun(
   inspections: [Inspection],
   aircraft: Aircraft,
@@ -72,6 +85,11 @@ fn describe_overrun(
   at: Size,
   overrun: Overrun,
 ) -> List<Text> {
+  claim has_chance(result, inspections, aircraft, full, Need {
+    inspection: overrun.inspection,
+    goal: :fly(at),
+  })
+
   inspection = inspections[overrun.inspection]
   flight = aircraft.flights[at]
   var lines = List<Text>()
@@ -101,6 +119,11 @@ fn describe_due(
   station: Str,
   due: Due,
 ) -> List<Text> {
+  claim due.readiness is :open or has_chance(result, inspections, aircraft, full, Need {
+    inspection: due.inspection,
+    goal: :stand(due.at),
+  })
+
   inspection = inspections[due.inspection]
   var lines = List<Text>()
   for measure in Measure.all {
@@ -170,7 +193,7 @@ fn details_of(
 ) -> List<Text> {
   claim every need: Need {
     if week.is_needed(findings.verdict, need) {
-      if describe_chance(inspections, aircraft, full, need) returns line { result.has(line) }
+      has_chance(result, inspections, aircraft, full, need)
     }
   }
 
@@ -275,15 +298,31 @@ pub fn check(checked: Plan, until: Minute) -> Report {
     == ((any aircraft in checked.fleet { not is_clear(checked, aircraft, until) })
       or hangars.is_overbooked(checked))
   claim every aircraft in checked.fleet { is_shown(result.text, checked, aircraft, until) }
+  claim last hangars.overbookings returned found
+    and hangars.are_overbookings(found, checked)
+    and every each in found {
+      if describe_overbooking(each) returns line { result.text.contains(line) }
+    }
 
   counted = hangars.occupancies(checked)
   var sections = checked.fleet.map(aircraft => section(checked, counted, aircraft, until))
   sections.sort_by(each => each.trouble_at else Int.max_value())
 
   troubled = sections.count(each => each.trouble_at is not none)
+  prove (troubled > 0) == any aircraft in checked.fleet { not is_clear(checked, aircraft, until) }
   total = "Trouble for {troubled} of {sections.size} aircraft, up to {format_time(until)}"
   warnings = hangars.overbookings(checked, counted).map(each => describe_overbooking(each))
   Report { text: page(sections, total, warnings), has_trouble: troubled > 0 or warnings.size > 0 }
+}
+
+spec fn has_chance(
+  lines: [Text],
+  inspections: [Inspection],
+  aircraft: Aircraft,
+  full: [Full],
+  need: Need,
+) -> Bool {
+  if describe_chance(inspections, aircraft, full, need) returns line { lines.has(line) }
 }
 
 // The aircraft has been flown against the inspections of its own type, and has no trouble.

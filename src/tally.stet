@@ -52,7 +52,25 @@ pub fn Tally.at_least(self, least: Int) -> List<Stretch> {
   claim every at: Int { has_minute(result, at) == (@count_at(at) >= least) }
 
   var found = List<Stretch>(), count = 0, since: Minute? = none
-  for change in @changes {
+  for index, change in @changes {
+    invariant count == @changes[..index].sum(each => each.by)
+    invariant (since is not none) == (count >= least), are_apart(found)
+    invariant if since is some(from) { index > 0 and from <= @changes[index - 1].at }
+    invariant every stretch in found {
+      index > 0
+        and stretch.to <= @changes[index - 1].at
+        and if since is some(from) { stretch.to < from }
+    }
+
+    invariant every at: Int {
+      (has_minute(found, at) or (since is some(from) and from <= at))
+        == (total_at(@changes[..index], at) >= least)
+    }
+
+    prove every at: Int {
+      if change.at <= at { total_at(@changes[..index], at) == count }
+    }
+
     count += change.by
     if count >= least {
       since = since else change.at
@@ -74,6 +92,7 @@ pub fn first_overlap(stretches: [Stretch], from: Minute, to: Minute) -> Stretch?
   claim (result is none) == every at in from..to { not has_minute(stretches, at) }
 
   next = try stretches.get(stretches.partition_point(stretch => stretch.to <= from))
+  prove if next.from < to { has_minute(stretches, max(from, next.from)) }
   if next.from < to { next } else { none }
 }
 

@@ -252,6 +252,14 @@ pub fn fly(inspections: [Inspection], aircraft: Aircraft, until: Minute) -> Find
 // Returns when an aircraft's trouble starts, or none if it has none.
 pub fn trouble_time(aircraft: Aircraft, verdict: Verdict) -> Minute? {
   claim (result is not none) == is_trouble(verdict)
+  claim if verdict is :breaks(at, _) { result == aircraft.flights[at].departs }
+  claim if verdict is :completes(dues) and result is some(starts) {
+    any at, due in dues {
+      due.at == starts
+        and due.readiness is not :open
+        and every earlier in dues[..at] { earlier.readiness is :open }
+    }
+  }
 
   match verdict {
     :breaks(at, _) => aircraft.flights[at].departs
