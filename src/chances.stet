@@ -54,7 +54,6 @@ fn latest_free_slot(inspection: Inspection, stop: Stop, full: [Full]) -> (Minute
 
   var slot = try latest_slot(inspection, stop)
   while hangars.clash(full, stop.station, inspection, slot.0, slot.1) is some(clash) {
-    invariant is_slot(inspection, stop, slot.0, slot.1)
     invariant every other_start: Int, other_finish: Int {
       if is_slot(inspection, stop, other_start, other_finish)
           and has_room(full, stop.station, inspection, other_start, other_finish) {

@@ -72,14 +72,15 @@ fn check(files: load.Files, options: Options) -> report.Report {
     options.swaps.get(swaps.apply.calls.size) == request and is_latest_plan(given)
   }
 
-  claim before report.check(given, until) {
-    swaps.apply.calls.size == options.swaps.size
-      and watch_until(_, options.until) returned until
-      and if options.propose {
-        last proposals.book(booked, _) returned _ and identical(booked, given)
-      } else {
-        is_latest_plan(given)
-      }
+  claim before report.check(_, until) {
+    swaps.apply.calls.size == options.swaps.size and watch_until(_, options.until) returned until
+  }
+
+  claim before report.check(given, _) { options.propose or is_latest_plan(given) }
+  claim before report.check(given, _) {
+    if options.propose {
+      last proposals.book(booked, _) returned _ and identical(booked, given)
+    }
   }
 
   // Visits are proposed just once, after the swaps, and only if that's asked for.

@@ -181,21 +181,7 @@ pub fn book(edit changed: Plan, until: Minute) -> List<List<Visit>> {
   var proposed = List.filled(changed.fleet.size, List<Visit>())
   order = turns(changed, until)
   for turn, at in order {
-    invariant hangars.are_occupancies(counted, changed)
-    invariant has_same_rules(changed, old changed), proposed.size == changed.fleet.size
-    invariant is_no_more_overbooked(changed, old changed)
-    invariant every index, aircraft in (old changed).fleet {
-      is_booked(changed.fleet[index], aircraft, proposed[index])
-    }
-
-    invariant every index, aircraft in (old changed).fleet {
-      are_sound(changed.programs, aircraft, proposed[index], until)
-    }
-
-    invariant every index, aircraft in (old changed).fleet {
-      are_within_bays(changed, aircraft, proposed[index])
-    }
-
+    // No aircraft has two turns, so each starts its turn with just its own visits.
     invariant every index, aircraft in (old changed).fleet {
       order[..turn].has(index) or identical(changed.fleet[index], aircraft)
     }

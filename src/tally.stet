@@ -55,7 +55,6 @@ pub fn Tally.at_least(self, least: Int) -> List<Stretch> {
   for index, change in @changes {
     invariant count == @changes[..index].sum(each => each.by)
     invariant (since is not none) == (count >= least), are_apart(found)
-    invariant if since is some(from) { index > 0 and from <= @changes[index - 1].at }
     invariant every stretch in found {
       index > 0
         and stretch.to <= @changes[index - 1].at
@@ -65,10 +64,6 @@ pub fn Tally.at_least(self, least: Int) -> List<Stretch> {
     invariant every at: Int {
       (has_minute(found, at) or (since is some(from) and from <= at))
         == (total_at(@changes[..index], at) >= least)
-    }
-
-    prove every at: Int {
-      if change.at <= at { total_at(@changes[..index], at) == count }
     }
 
     count += change.by
