@@ -847,6 +847,27 @@ test "proposals follow the swaps and the watch, and hold a bay while paused" wit
   expect_proposals(rows, options, 0, stdout)
 }
 
+test "a watch of thousands of years gets the one proposal that it needs" with scenarios {
+  rows = Rows {
+    inspections: ["E190,Weekly,,,8,3:00,"],
+    stations: ["LGW,E190,Weekly,daily,06:00,22:00"],
+    aircraft: ["G-NSAA,E190,LGW,2027-01-11 00:00"],
+    counters: ["G-NSAA,Weekly,,,2027-01-10 23:00"],
+  }
+
+  stdout = """
+    Proposed, and not yet booked:
+    tail,station,inspection,starts,ends
+    G-NSAA,LGW,Weekly,9999-12-27 19:00,9999-12-27 22:00
+
+    G-NSAA is clear
+
+    Trouble for 0 of 1 aircraft, up to Fri 9999-12-31 23:59
+
+    """
+  expect_proposals(rows, "--until 9999-12-31T23:59", 0, stdout)
+}
+
 test "proposed rows are quoted where CSV needs it, and can be pasted as they are" with scenarios {
   names = `"G ""A""","Gatwick, North","Daily, full"`
   var rows = Rows {

@@ -96,9 +96,20 @@ fn take_turn(
 
   claim are_all_needed(inspections, aircraft, result, until)
 
+  parked = aircraft.stop(aircraft.flights.size).from
+
   // This ends, since each visit puts off one inspection's trouble and brings no limit sooner.
   var proposed = List<Visit>()
   while first_offer(inspections, with_visits(aircraft, proposed), full, until) is some(visit) {
+    invariant every each in proposed {
+      counts(inspections, aircraft, each) and has_bay(inspections, full, each)
+    }
+
+    // After the last flight only the latest visit for an inspection matters, so the one before it
+    // would be given up below. Dropping it now keeps a long watch from piling them up.
+    proposed.retain(
+      other => other.inspection != visit.inspection or not (parked <= other.starts < visit.starts)
+    )
     proposed.push(visit)
   }
 
