@@ -847,6 +847,28 @@ test "proposals follow the swaps and the watch, and hold a bay while paused" wit
   expect_proposals(rows, options, 0, stdout)
 }
 
+test "of two proposals that start together, the one that's listed first is given up first"
+    with scenarios {
+  // Nothing gets NS102 through, and either visit gets NS101 through.
+  rows = Rows {
+    inspections: ["E190,Tyres,,10,,2:00,", "E190,Gear,,10,,2:00,Tyres", "E190,Engine,,10,,2:00,"],
+    stations: ["LGW,E190,Tyres,daily,00:00,24:00", "LGW,E190,Gear,daily,00:00,24:00"],
+    aircraft: ["G-NSAA,E190,LGW,2027-01-11 00:00"],
+    counters: ["G-NSAA,Tyres,,10,", "G-NSAA,Gear,,9,", "G-NSAA,Engine,,9,"],
+    flights: jersey_shuttle(),
+  }
+
+  scenarios.run(main, autostart: false, () => {
+    expect run_plan(rows.files(), "--propose").stdout.starts_with("""
+      Proposed, and not yet booked:
+      tail,station,inspection,starts,ends
+      G-NSAA,LGW,Gear,2027-01-11 06:00,2027-01-11 08:00
+
+      G-NSAA BREAKS A LIMIT on NS102
+      """)
+  })
+}
+
 test "a watch of thousands of years gets the one proposal that it needs" with scenarios {
   rows = Rows {
     inspections: ["E190,Weekly,,,8,3:00,"],
