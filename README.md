@@ -1,6 +1,6 @@
 # duecheck
 
-Flies each aircraft's planned week on paper, and finds where an inspection would fall due at an airport or an hour where it can't be done. For each aircraft it reports the first flight that breaks a limit, and the last earlier chance to do the work.
+Flies each aircraft's planned week on paper, and finds where an inspection would fall due at an airport or an hour where it can't be done. For each aircraft it reports the first flight that breaks a limit, and the last earlier chance to do the work. It can also check hangar space, and propose the week's visits.
 
 ## Running it
 
@@ -25,11 +25,40 @@ A station "can do it then" only if it's open for that work, without a break, fro
 
 Booked visits and last chances may pause while a station is closed. So an inspection that's longer than any of a station's shifts can never be done there "then", and has to be booked.
 
-The exit code is 0 if all is clear, 1 if a flight breaks a limit or an aircraft is grounded, 2 if the plan or an option is refused, and 3 if the report couldn't be written.
+The exit code is 0 if all is clear, 1 if a flight breaks a limit, an aircraft is grounded or a hangar is overbooked, 2 if the plan or an option is refused, and 3 if the report couldn't be written.
+
+## Hangars
+
+If the plan has a hangars.csv, a visit at a station that's listed there needs a bay if its inspection is listed, or includes one that is. All types share the bays, and other stations have no limit.
+
+A visit holds its bay from `starts`, or its aircraft's `as_of` if that's later, until `ends`, even while it's paused and even if it resets nothing. An aircraft holds at most one of a station's bays at a time, and visits that are back to back don't clash. Each unbroken stretch with more aircraft than bays, even after the watch, adds a line at the end of the report, with the soonest first. It names every aircraft that holds a bay during the stretch:
+
+    LGW IS OVERBOOKED, Tue 2027-01-12 04:00 to Tue 2027-01-12 05:00: G-NSAA, G-NSAB
+
+A last chance that needs a bay is the latest for which other aircraft leave one free throughout. If only bays rule out every chance, it's `none with a bay free`. Nothing else in an aircraft's paragraph depends on bays, not even "can do it then".
+
+## Proposing visits
+
+`--propose` books last chances for you, on paper, after any swaps and up to the end of the watch. It changes no file, and never moves or drops a booked visit.
+
+    out/duecheck example --propose
+
+The output starts with rows for visits.csv, or with `No visits are proposed`. The report and the exit code are those of the plan with the rows booked. The rows always have these five columns, so rearrange them if your visits.csv differs.
+
+    Proposed, and not yet booked:
+    tail,station,inspection,starts,ends
+    G-NSAC,LGW,Weekly,2027-01-13 15:45,2027-01-13 18:45
+
+Aircraft take turns, in the order of the report without `--propose`. In its turn:
+
+1. An aircraft takes the first last chance that its paragraph offers, passing over any "none", and is checked again, until it's offered no more. So work that merely "needs a visit" gets no proposal.
+2. It gives up its earliest proposal without which it would be clear, or its trouble would start no sooner, until there's no such proposal. Trouble starts when the bad flight departs, or when the aircraft is grounded.
+
+What it keeps holds bays against later turns. **Another order might clear more aircraft,** so `none with a bay free` doesn't mean that the week can't be done. Booking that aircraft's visit yourself puts it ahead of every proposal.
 
 ## The plan
 
-A plan is a folder of six CSV files, like [example/](example). **Every time is UTC,** as in `2027-01-11 06:30`. Lengths of time are hours, as in `750` or `743:20`. Every column has to be there, in any order, and other columns are ignored.
+A plan is a folder of six CSV files, like [example/](example), and may have hangars.csv too. **Every time is UTC,** as in `2027-01-11 06:30`. Lengths of time are hours, as in `750` or `743:20`. Every column has to be there, in any order, and other columns are ignored.
 
 | File | Columns | What it says |
 |-|-|-|
@@ -39,6 +68,7 @@ A plan is a folder of six CSV files, like [example/](example). **Every time is U
 | counters.csv | tail, inspection, hours, landings, last_done | What it had flown by `as_of` since each inspection. A cell may be blank if there's no such limit. |
 | flights.csv | flight, tail, from, to, departs, arrives | Each flight adds one landing, and the minutes between its two times. |
 | visits.csv | tail, station, inspection, starts, ends | The maintenance that's booked. |
+| hangars.csv | station, bays, inspections | How many bays a station has, from 1 up, and which inspections need one, as in `Weekly;Gear`. Each station has one row, and has to be in stations.csv. |
 
 ## What's proved
 
@@ -56,17 +86,30 @@ The proofs start from the plan and the options as they were read, and cover ever
 - Just the visits that don't count are found to reset nothing, each for a reason that the plan bears out.
 - If no flight is blamed, just the inspections that are due when the watch ends are found, with the soonest first. Only work that's finished by then is credited. It's grounded if, and only if, its station can't do one of them when it falls due.
 - A station is found able to do an inspection then if, and only if, it's open without a break from that minute for the whole ground time of that inspection, or of one that includes it. That's just when work begun at that minute would be finished by the time that it next closes.
-- A last chance counts if it's booked for the times offered. That reset keeps the inspection within its limits on every flight up to the one that's blamed, or leaves it not yet due when the aircraft would be grounded. No such visit could start later and be finished before that flight or that minute, and if none is offered, there's none.
+- A last chance counts if it's booked for the times offered. That reset keeps the inspection within its limits on every flight up to the one that's blamed, or leaves it not yet due when the aircraft would be grounded. If it needs a bay, other aircraft leave one free throughout. No such visit could start later and be finished before that flight or that minute, and if none is offered, there's none. It's `none with a bay free` just when there would be one if bays didn't count.
+
+**Hangars**
+- Just the unbroken stretches with more aircraft than bays are found, counting each aircraft once, and each gets a line in the report.
+
+**Proposals**
+- They're made only with `--propose`, after the swaps. The plan that's then checked has the proposals added to each aircraft's visits, and is otherwise unchanged.
+- Each proposal counts as a visit.
+- No hangar is overbooked in any minute for which a proposal needs one of its bays. No hangar becomes overbooked, or more so.
+- Leaving out any one proposal would put its aircraft in trouble, or bring its trouble sooner.
 
 **The report and the exit code**
 - The report has a title for every aircraft, which says rightly whether it `is clear`, `IS GROUNDED` or `BREAKS A LIMIT`, and names the flight.
-- Apart from `--help`, the exit code is 0 or 1 only if the whole report was printed. It's then 1 if any aircraft has trouble, and otherwise 0.
+- Apart from `--help`, the exit code is 0 or 1 only if the whole report was printed. It's then 1 if any aircraft has trouble or any hangar is overbooked, and otherwise 0.
 - If the plan's rows or a swap are refused, the exit code is 2 and there's no report.
 
 ## What's only tested
 
 - Reading the files and the options: that a sound plan is accepted, that every row and number gets into it, that a missing count is refused, and which aircraft and time a `--swap` names. That includes dates and their weekdays, and following `includes` through several levels.
-- The rest of the report: the lines under each title, which of a visit's reasons is given, the reason that work can't be done just before a flight, when a late visit is finished, how times are written, the order of the aircraft, the last line, and that nothing else is in it.
+- The rest of the report: the lines under each title, which of a visit's reasons is given, the reason that work can't be done just before a flight, when a late visit is finished, how times are written, the order of the aircraft, the `Trouble for` line, and that nothing else is in it.
+- Which aircraft an overbooked hangar's line names, and the order and wording of those lines.
+- Which visits are proposed: that any are, the order of the turns, which last chances are taken and which are given up, and that the search ends. Also how the rows are written and ordered, and that pasting them into visits.csv gives the same report.
 - That the program doesn't crash. Indexes and sums are checked as it runs, and a crash exits with 101, so it can't pass for a clear plan.
 
-The command's whole report and exit code are compared with those of a separate minute-by-minute model, on 6,000 fixed random plans and more that are generated. Each has up to three aircraft of two types, weekly shifts, and sometimes swaps or a broken route. A week for 2,000 aircraft, with 112,000 flights, takes under half a second.
+The command's whole report and exit code are compared with those of a separate minute-by-minute model, on 6,000 fixed random plans and more that are generated. Each has up to three aircraft of two types, weekly shifts, and sometimes swaps or a broken route. Another 1,500 have up to five aircraft and some hangars, and are compared with and without `--propose`.
+
+A week for 2,000 aircraft, with 112,000 flights, takes under half a second. Proposing its visits takes about as long with four inspections, and a few seconds with twenty that all fall due.
