@@ -27,7 +27,7 @@
 - Two inspections can be worked on at once. Each visit is judged alone, and staff aren't counted.
 - A visit in an overbooked hangar still counts, and its aircraft may be called clear. The hangar has its own line, and isn't counted in `Trouble for`.
 - Whether a visit includes an inspection that's listed in hangars.csv goes by its aircraft's own type.
-- A last chance that needs a bay needs it while the work is paused too. A larger inspection that needs one is passed over for a smaller one that doesn't, and the aircraft's own bookings are never in its way.
+- A last chance that needs a bay needs it while the work is paused too. The aircraft's own bookings are never in its way.
 - An aircraft that `--propose` can't clear keeps the proposals that put its trouble off. Its paragraph may still offer a last chance that wouldn't.
 - A hangars.csv with only its headings sets no limit. One that's a link to nothing is refused.
 - A booked visit or a last chance may pause while the station is closed. Only the open minutes count, and they needn't be in one shift, but they have to be in one stop.

@@ -86,7 +86,7 @@ The proofs start from the plan and the options as they were read, and cover ever
 - Just the visits that don't count are found to reset nothing, each for a reason that the plan bears out.
 - If no flight is blamed, just the inspections that are due when the watch ends are found, with the soonest first. Only work that's finished by then is credited. It's grounded if, and only if, its station can't do one of them when it falls due.
 - A station is found able to do an inspection then if, and only if, it's open without a break from that minute for the whole ground time of that inspection, or of one that includes it. That's just when work begun at that minute would be finished by the time that it next closes.
-- A last chance counts if it's booked for the times offered. That reset keeps the inspection within its limits on every flight up to the one that's blamed, or leaves it not yet due when the aircraft would be grounded. If it needs a bay, other aircraft leave one free throughout. No such visit could start later and be finished before that flight or that minute, and if none is offered, there's none. It's `none with a bay free` just when there would be one if bays didn't count.
+- A last chance counts if it's booked for the times offered. That reset keeps the inspection within its limits on every flight up to the one that's blamed, or leaves it not yet due when the aircraft would be grounded. If it needs a bay, other aircraft leave one free throughout. No such visit could start later and be finished before that flight or that minute, and if none is offered, there's none. That's put down to bays just when there would be one if bays didn't count.
 
 **Hangars**
 - Just the unbroken stretches with more aircraft than bays are found, counting each aircraft once, and each gets a line in the report.

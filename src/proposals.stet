@@ -20,6 +20,12 @@ fn trouble_with(
   proposed: [Visit],
   until: Minute,
 ) -> Minute? {
+  claim if with_visits(aircraft, proposed) returns flown {
+    if week.fly(inspections, flown, until) returns findings {
+      result == week.trouble_time(flown, findings.verdict)
+    }
+  }
+
   booked = with_visits(aircraft, proposed)
   week.trouble_time(booked, week.fly(inspections, booked, until).verdict)
 }
@@ -31,6 +37,10 @@ fn trouble_without(
   at: Size,
   until: Minute,
 ) -> Minute? {
+  require at < proposed.size
+
+  claim result == trouble_with(inspections, aircraft, proposed.without(at), until)
+
   trouble_with(inspections, aircraft, proposed[..at] + proposed[at + 1..], until)
 }
 
