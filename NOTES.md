@@ -1,7 +1,7 @@
 # Notes
 
 ## Open questions
-1. Should proposed rows follow the columns of my own visits.csv? They always have the five columns that the ticket shows, in that order. If visits.csv has another order, or more columns, they have to be rearranged to fit it.
+1. What should `--margin` do with a visit that can't just be moved? At the earlier time the aircraft may not have landed, the station may be closed, the bay may be taken, or the work may be too early to help, which would break rule 12, 13 or 14. For now the same work starts earlier still in that stop, or else the latest other chance that leaves the margin is taken. If there's none, nothing is proposed for it, so an aircraft that's clear without `--margin` may have trouble with it.
 
 ## Rules that must always hold
 1. No flight that takes an aircraft past a limit in hours, landings or days goes unnoticed, and the flight that I'm shown is the first one.
@@ -18,6 +18,8 @@
 12. If I add the proposed rows to visits.csv and run the same command without `--propose`, each of those visits counts, and I get the same report and exit code.
 13. No last chance or proposal ever takes a bay that other aircraft need, and an overbooked hangar never exits with 0.
 14. Leaving out any one proposal would put its aircraft in trouble, or bring its trouble sooner.
+15. No proposal ends less than the margin before its aircraft's next departure.
+16. Proposed rows have the columns tail, station, inspection, starts and ends, in that order, whatever my visits.csv has.
 
 ## Other rules that a user would notice
 - A flight may land exactly on a limit. The inspection is then due, and the next flight breaks the limit.
@@ -29,6 +31,7 @@
 - Whether a visit includes an inspection that's listed in hangars.csv goes by its aircraft's own type.
 - A last chance that needs a bay needs it while the work is paused too. The aircraft's own bookings are never in its way.
 - An aircraft that `--propose` can't clear keeps the proposals that put its trouble off. Its paragraph may still offer a last chance that wouldn't.
+- A paused visit that's moved for the margin keeps its length, so it may end while the station is closed. Its days count from when the work is finished.
 - A hangars.csv with only its headings sets no limit. One that's a link to nothing is refused.
 - A booked visit or a last chance may pause while the station is closed. Only the open minutes count, and they needn't be in one shift, but they have to be in one stop.
 - Work that's under way at `as_of` counts only from then, and the report says so if the visit resets nothing.
