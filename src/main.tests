@@ -910,6 +910,24 @@ test "proposed rows are quoted where CSV needs it, and can be pasted as they are
   })
 }
 
+test "proposed rows keep their five columns, whatever visits.csv has" with scenarios {
+  with_example(() => {
+    write_file(
+      "plan/visits.csv",
+      """
+        ends,note,starts,inspection,station,tail
+        2027-01-14 05:00,booked,2027-01-13 20:00,A-check,LGW,G-NSAA
+        """,
+    )
+    expect run_command("plan --propose").stdout.starts_with("""
+      Proposed, and not yet booked:
+      tail,station,inspection,starts,ends
+      G-NSAC,LGW,Weekly,2027-01-13 15:45,2027-01-13 18:45
+
+      """)
+  })
+}
+
 test "nothing is proposed if a hangar's station is misspelled" with scenarios {
   rows = Rows {
     inspections: ["E190,Weekly,,,8,3:00,"],
