@@ -1,5 +1,5 @@
 // Looks back from some trouble for the last chance to do the work.
-import ./clock { Minute }
+import ./clock { Amount, Minute }
 import ./counters { Counters, Leg, is_within, lands_within }
 import ./hangars { Full, has_room }
 import ./hours
@@ -148,6 +148,51 @@ pub fn last_chance(
   }
 
   none
+}
+
+fn Chance.visit(self, aircraft: Aircraft) -> Visit {
+  station = aircraft.stop(@stop).station
+  Visit { station, inspection: @inspection, starts: @starts, ends: @finished }
+}
+
+// Returns the chance's visit, moved to end at `ends`. It's none if the visit then wouldn't count,
+// have its bay or meet the goal.
+fn moved_visit(
+  inspections: [Inspection],
+  needed: Inspection,
+  aircraft: Aircraft,
+  goal: Goal,
+  full: [Full],
+  chance: Chance,
+  ends: Int,
+) -> Visit? {
+  stop = aircraft.stop(chance.stop)
+  starts = ends - (chance.finished - chance.starts)
+  if starts < stop.from { return none }
+
+  inspection = inspections[chance.inspection]
+  :finished(finished) =
+    visits.attempt(inspection, Stop { ..stop, from: starts, to: ends }) else return none
+  if hangars.clash(full, stop.station, inspection, starts, ends) is not none { return none }
+  if not meets_goal(needed, aircraft, Chance { ..chance, starts, finished }, goal) { return none }
+  Visit { ..chance.visit(aircraft), starts, ends }
+}
+
+// Returns the visit that takes the last chance, brought forward if it would end less than `margin`
+// minutes before the aircraft's next departure.
+pub fn visit_to_propose(
+  inspections: [Inspection],
+  needed: Inspection,
+  aircraft: Aircraft,
+  goal: Goal,
+  full: [Full],
+  margin: Amount,
+) -> Visit? {
+  chance = try last_chance(inspections, needed, aircraft, goal, full)
+  flight = aircraft.flights.get(chance.stop) else return chance.visit(aircraft)
+  ends = flight.departs - margin
+  if chance.finished <= ends { return chance.visit(aircraft) }
+  moved_visit(inspections, needed, aircraft, goal, full, chance, ends)
 }
 
 // Work that starts at `starts` has had just its ground time at `finished`, all within the stop.

@@ -3,7 +3,7 @@ import cli
 import file_details
 import io
 import system
-import ./clock { Minute }
+import ./clock { Amount, Minute }
 import ./load
 import ./load_hangars
 import ./load_inspections
@@ -26,10 +26,14 @@ data Options {
   swaps: List<Text>,  // first have two aircraft exchange their flights from this UTC time on
   until: Text?,       // watch parked aircraft up to this UTC time, and not just to the last landing
   propose: Bool,      // propose visits, and report on the plan as if they were booked
+  margin: Text?,      // end each proposed visit at least this many minutes before the next flight
 }
 
 Options is cli.Cli {
-  folder as "FOLDER", swaps as "--swap TAIL,TAIL,TIME", until as "--until TIME"
+  folder as "FOLDER",
+  swaps as "--swap TAIL,TAIL,TIME",
+  until as "--until TIME",
+  margin as "--margin MINUTES"
 }
 
 // A link to nothing is there, and fails. Otherwise a broken link would lift every hangar's limit.
@@ -66,6 +70,12 @@ fn watch_until(loaded: Plan, option: Str?) -> Minute {
   until
 }
 
+fn read_margin(option: Str?) -> Amount {
+  text = option else return 0
+  clock.parse_amount(text)
+    else fail Invalid { message: "--margin should be a whole number of minutes up to 4294967295" }
+}
+
 fn check(files: load.Files, options: Options) -> report.Report {
   // Every swap is made, in order, and each step is given the plan that the last one left.
   claim before swaps.apply(given, request) {
@@ -79,21 +89,21 @@ fn check(files: load.Files, options: Options) -> report.Report {
   claim before report.check(given, _) { options.propose or is_latest_plan(given) }
   claim before report.check(given, _) {
     if options.propose {
-      last proposals.book(booked, _) returned _ and identical(booked, given)
+      last proposals.book(booked, _, _) returned _ and identical(booked, given)
     }
   }
 
   // Visits are proposed just once, after the swaps, and only if that's asked for.
-  claim before proposals.book(_, until) {
+  claim before proposals.book(_, until, _) {
     options.propose
       and swaps.apply.calls.size == options.swaps.size
       and watch_until(_, options.until) returned until
   }
 
-  claim before proposals.book(given, _) { is_latest_plan(given) }
+  claim before proposals.book(given, _, _) { is_latest_plan(given) }
   claim proposals.book.calls.size <= 1
   claim before report.describe_proposals(given, listed) {
-    last proposals.book(booked, _) returned proposed
+    last proposals.book(booked, _, _) returned proposed
       and identical(booked, given)
       and identical(proposed, listed)
   }
@@ -101,9 +111,10 @@ fn check(files: load.Files, options: Options) -> report.Report {
   var loaded = load.read_plan(files)
   for request in options.swaps { swaps.apply(edit loaded, request) }
   until = watch_until(loaded, options.until)
+  margin = read_margin(options.margin)
   if not options.propose { return report.check(loaded, until) }
 
-  proposed = proposals.book(edit loaded, until)
+  proposed = proposals.book(edit loaded, until, margin)
   rows = report.describe_proposals(loaded, proposed)
   found = report.check(loaded, until)
   report.Report { ..found, text: rows + found.text }

@@ -947,6 +947,224 @@ test "nothing is proposed if a hangar's station is misspelled" with scenarios {
   })
 }
 
+// Both aircraft need a Weekly before they fly, and G-NSAA's is booked to end as it departs.
+fn two_morning_flights() -> Rows {
+  Rows {
+    inspections: ["E190,Weekly,,,8,3:00,"],
+    stations: ["LGW,E190,Weekly,daily,00:00,24:00"],
+    aircraft: ["G-NSAA,E190,LGW,2027-01-11 00:00", "G-NSAB,E190,LGW,2027-01-11 00:00"],
+    counters: ["G-NSAA,Weekly,0:00,0,2027-01-04 06:00", "G-NSAB,Weekly,0:00,0,2027-01-04 06:00"],
+    flights: [
+      "NS101,G-NSAA,LGW,JER,2027-01-12 08:00,2027-01-12 09:00",
+      "NS201,G-NSAB,LGW,INV,2027-01-12 09:00,2027-01-12 10:40",
+    ],
+    visits: ["G-NSAA,LGW,Weekly,2027-01-12 05:00,2027-01-12 08:00"],
+  }
+}
+
+test "a proposal is brought forward to leave the margin, and a booked visit isn't" with scenarios {
+  stdout = """
+    Proposed, and not yet booked:
+    tail,station,inspection,starts,ends
+    G-NSAB,LGW,Weekly,2027-01-12 05:30,2027-01-12 08:30
+
+    G-NSAA is clear
+
+    G-NSAB is clear
+
+    Trouble for 0 of 2 aircraft, up to Tue 2027-01-12 10:40
+
+    """
+  expect_proposals(two_morning_flights(), "--margin 30", 0, stdout)
+}
+
+test "without --propose, a margin changes nothing" with scenarios {
+  stdout = """
+    G-NSAB BREAKS A LIMIT on NS201 LGW-INV, Tue 2027-01-12 09:00 to Tue 2027-01-12 10:40
+      Weekly: its limit of 8 days runs out on Tue 2027-01-12 06:00
+        Last chance: Weekly at LGW before NS201, Tue 2027-01-12 06:00 to Tue 2027-01-12 09:00
+
+    G-NSAA is clear
+
+    Trouble for 1 of 2 aircraft, up to Tue 2027-01-12 10:40
+
+    """
+  expect_trouble(two_morning_flights(), "--margin 30", stdout)
+}
+
+test "a margin that isn't a whole number within the limit is refused" with scenarios {
+  margin = each("0:30", "-1", "+30", "1.5", "30m", "4294967296")
+  options = "--margin {margin} {each("--propose", "")}"
+  scenarios.run(main, autostart: false, () => {
+    expect run_plan(two_morning_flights().files(), options) == CommandResult {
+      exit_code: 2,
+      stderr: "duecheck: --margin should be a whole number of minutes up to 4294967295\n",
+    }
+  })
+}
+
+// A Daily that ends as NS101 departs lasts until NS103 lands, with 15 minutes to spare.
+fn daily_that_just_lasts() -> Rows {
+  Rows {
+    inspections: ["E190,Daily,,,2,1:00,"],
+    stations: ["LGW,E190,Daily,daily,00:00,24:00"],
+    aircraft: ["G-NSAA,E190,LGW,2027-01-11 00:00"],
+    counters: ["G-NSAA,Daily,0:00,0,2027-01-10 06:00"],
+    flights: [
+      "NS101,G-NSAA,LGW,JER,2027-01-12 08:00,2027-01-12 09:00",
+      "NS102,G-NSAA,JER,LGW,2027-01-12 17:00,2027-01-12 18:00",
+      "NS103,G-NSAA,LGW,JER,2027-01-14 06:45,2027-01-14 07:45",
+    ],
+  }
+}
+
+test "with a margin of 0, a proposal may end as the flight departs" with scenarios {
+  stdout = """
+    Proposed, and not yet booked:
+    tail,station,inspection,starts,ends
+    G-NSAA,LGW,Daily,2027-01-12 07:00,2027-01-12 08:00
+
+    G-NSAA is clear
+
+    Trouble for 0 of 1 aircraft, up to Thu 2027-01-14 07:45
+
+    """
+  expect_proposals(daily_that_just_lasts(), "--margin 0", 0, stdout)
+}
+
+test "a visit that's brought forward makes the next one fall due sooner" with scenarios {
+  stdout = """
+    Proposed, and not yet booked:
+    tail,station,inspection,starts,ends
+    G-NSAA,LGW,Daily,2027-01-12 06:30,2027-01-12 07:30
+    G-NSAA,LGW,Daily,2027-01-14 05:15,2027-01-14 06:15
+
+    G-NSAA is clear
+
+    Trouble for 0 of 1 aircraft, up to Thu 2027-01-14 07:45
+
+    """
+  expect_proposals(daily_that_just_lasts(), "--margin 30", 0, stdout)
+}
+
+test "a chance that leaves just the margin stays, and rows are ordered by their new starts"
+    with scenarios {
+  rows = Rows {
+    inspections: ["E190,Weekly,,,8,3:00,"],
+    stations: ["EDI,E190,Weekly,Mon;Tue;Wed;Thu;Fri,06:00,22:00"],
+    aircraft: [
+      "G-NSAA,E190,EDI,2027-01-11 00:00",
+      "G-NSAB,E190,EDI,2027-01-11 00:00",
+      "G-NSAC,E190,EDI,2027-01-11 00:00",
+    ],
+    counters: [
+      "G-NSAA,Weekly,0:00,0,2027-01-04 22:00",
+      "G-NSAB,Weekly,0:00,0,2027-01-04 22:00",
+      "G-NSAC,Weekly,0:00,0,2027-01-04 22:00",
+    ],
+    flights: [
+      "NS302,G-NSAA,EDI,LGW,2027-01-12 22:30,2027-01-12 23:50",
+      "NS304,G-NSAB,EDI,LGW,2027-01-12 22:29,2027-01-12 23:49",
+      "NS306,G-NSAC,EDI,LGW,2027-01-12 22:10,2027-01-12 23:30",
+    ],
+  }
+
+  stdout = """
+    Proposed, and not yet booked:
+    tail,station,inspection,starts,ends
+    G-NSAC,EDI,Weekly,2027-01-12 18:40,2027-01-12 21:40
+    G-NSAB,EDI,Weekly,2027-01-12 18:59,2027-01-12 21:59
+    G-NSAA,EDI,Weekly,2027-01-12 19:00,2027-01-12 22:00
+
+    G-NSAA is clear
+
+    G-NSAB is clear
+
+    G-NSAC is clear
+
+    Trouble for 0 of 3 aircraft, up to Tue 2027-01-12 23:50
+
+    """
+  expect_proposals(rows, "--margin 30", 0, stdout)
+}
+
+test "the margin is before the next departure after any swaps, if there is one" with scenarios {
+  rows = Rows {
+    inspections: ["E190,Weekly,,,8,3:00,"],
+    stations: [
+      "LGW,E190,Weekly,daily,00:00,24:00", "EDI,E190,Weekly,Mon;Tue;Wed;Thu;Fri,06:00,22:00",
+    ],
+    aircraft: [
+      "G-NSAA,E190,LGW,2027-01-11 00:00",
+      "G-NSAB,E190,LGW,2027-01-11 00:00",
+      "G-NSAC,E190,EDI,2027-01-11 00:00",
+    ],
+    counters: [
+      "G-NSAA,Weekly,0:00,0,2027-01-10 05:00",
+      "G-NSAB,Weekly,0:00,0,2027-01-06 12:00",
+      "G-NSAC,Weekly,0:00,0,2027-01-08 12:00",
+    ],
+    flights: [
+      "NS201,G-NSAA,LGW,INV,2027-01-12 09:00,2027-01-12 10:40",
+      "NS202,G-NSAA,INV,LGW,2027-01-15 07:00,2027-01-15 08:40",
+      "NS101,G-NSAB,LGW,JER,2027-01-12 08:00,2027-01-12 09:00",
+    ],
+  }
+
+  stdout = """
+    Proposed, and not yet booked:
+    tail,station,inspection,starts,ends
+    G-NSAB,LGW,Weekly,2027-01-12 04:30,2027-01-12 07:30
+    G-NSAC,EDI,Weekly,2027-01-15 19:00,2027-01-15 22:00
+
+    G-NSAA is clear
+
+    G-NSAB is clear
+
+    G-NSAC is clear
+
+    Trouble for 0 of 3 aircraft, up to Sun 2027-01-17 23:59
+
+    """
+  options = "--swap G-NSAA,G-NSAB,2027-01-12T06:00 --until 2027-01-17T23:59 --margin 90"
+  expect_proposals(rows, options, 0, stdout)
+}
+
+test "a visit that the margin makes too early for a later flight still gets the first through"
+    with scenarios {
+  rows = Rows {
+    ..daily_that_just_lasts(),
+    flights: [
+      "NS101,G-NSAA,LGW,JER,2027-01-12 08:00,2027-01-12 09:00",
+      "NS102,G-NSAA,JER,LGW,2027-01-14 06:45,2027-01-14 07:45",
+    ],
+  }
+
+  stdout = """
+    Proposed, and not yet booked:
+    tail,station,inspection,starts,ends
+    G-NSAA,LGW,Daily,2027-01-12 06:44,2027-01-12 07:44
+
+    G-NSAA BREAKS A LIMIT on NS102 JER-LGW, Thu 2027-01-14 06:45 to Thu 2027-01-14 07:45
+      Daily: its limit of 2 days runs out on Thu 2027-01-14 07:44
+        It can't be done just before this flight: JER isn't qualified for it
+        Last chance: Daily at LGW before NS101, Tue 2027-01-12 07:00 to Tue 2027-01-12 08:00
+
+    Trouble for 1 of 1 aircraft, up to Thu 2027-01-14 07:45
+
+    """
+  expect_proposals(rows, "--margin 16", 1, stdout)
+}
+
+test "the largest margin is accepted, and leaves no room for a visit" with scenarios {
+  scenarios.run(main, autostart: false, () => {
+    files = two_morning_flights().files()
+    stdout = "No visits are proposed\n\n{run_plan(files, "").stdout}"
+    expect run_plan(files, "--propose --margin 4294967295")
+      == CommandResult { exit_code: 1, stdout }
+  })
+}
+
 fn run_world(world: worlds.World) -> CommandResult { run_plan(world.files(), world.options()) }
 
 // Returns the exit code, and the lines of the report that aren't details.

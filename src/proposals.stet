@@ -1,7 +1,7 @@
 // Books the last chances that the report would offer, one aircraft at a time, and keeps those that
 // help.
 import ./chances
-import ./clock { Minute }
+import ./clock { Amount, Minute }
 import ./hangars { Full, Occupancy, bays_held }
 import ./plan { Aircraft, Inspection, Plan, Programs, Visit }
 import ./visits
@@ -44,31 +44,23 @@ fn trouble_without(
   trouble_with(inspections, aircraft, proposed[..at] + proposed[at + 1..], until)
 }
 
-// Returns the first last chance that the aircraft's paragraph offers, passing over any "none".
+// Returns a visit for the first last chance that the aircraft's paragraph offers, passing over any
+// "none", and any that can't be made to leave the margin.
 fn first_offer(
   inspections: [Inspection],
   aircraft: Aircraft,
   full: [Full],
   until: Minute,
+  margin: Amount,
 ) -> Visit? {
   claim if result is some(visit) {
     counts(inspections, aircraft, visit) and has_bay(inspections, full, visit)
   }
 
   for need in week.fly(inspections, aircraft, until).verdict.needs() {
-    chance = chances.last_chance(
-      inspections,
-      inspections[need.inspection],
-      aircraft,
-      need.goal,
-      full,
-    ) else continue
-    return Visit {
-      station: aircraft.stop(chance.stop).station,
-      inspection: chance.inspection,
-      starts: chance.starts,
-      ends: chance.finished,
-    }
+    needed = inspections[need.inspection]
+    visit = chances.visit_to_propose(inspections, needed, aircraft, need.goal, full, margin)
+    if visit is not none { return visit }
   }
 
   none
@@ -99,6 +91,7 @@ fn take_turn(
   aircraft: Aircraft,
   full: [Full],
   until: Minute,
+  margin: Amount,
 ) -> List<Visit> {
   claim every visit in result {
     counts(inspections, aircraft, visit) and has_bay(inspections, full, visit)
@@ -110,7 +103,8 @@ fn take_turn(
 
   // This ends, since each visit puts off one inspection's trouble and brings no limit sooner.
   var proposed = List<Visit>()
-  while first_offer(inspections, with_visits(aircraft, proposed), full, until) is some(visit) {
+  while first_offer(inspections, with_visits(aircraft, proposed), full, until, margin)
+      is some(visit) {
     invariant every each in proposed {
       counts(inspections, aircraft, each) and has_bay(inspections, full, each)
     }
@@ -159,6 +153,7 @@ fn book_turn(
   edit counted: List<Occupancy>,
   at: Size,
   until: Minute,
+  margin: Amount,
 ) -> List<Visit> {
   require at < changed.fleet.size
   proved require hangars.are_occupancies(counted, changed)
@@ -177,13 +172,13 @@ fn book_turn(
   aircraft = changed.fleet[at]
   inspections = plan.inspections_of(changed.programs, aircraft.model)
   full = hangars.full_for(changed, counted, aircraft)
-  proposed = take_turn(inspections, aircraft, full, until)
+  proposed = take_turn(inspections, aircraft, full, until, margin)
   hangars.replace_aircraft(edit changed, edit counted, at, with_visits(aircraft, proposed))
   proposed
 }
 
 // Books the proposals in the plan, and returns those of each aircraft in the fleet.
-pub fn book(edit changed: Plan, until: Minute) -> List<List<Visit>> {
+pub fn book(edit changed: Plan, until: Minute, margin: Amount) -> List<List<Visit>> {
   claim has_same_rules(changed, old changed), result.size == changed.fleet.size
   claim every at, aircraft in (old changed).fleet {
     is_booked(changed.fleet[at], aircraft, result[at])
@@ -207,7 +202,7 @@ pub fn book(edit changed: Plan, until: Minute) -> List<List<Visit>> {
       order[..turn].has(index) or identical(changed.fleet[index], aircraft)
     }
 
-    proposed[at] = book_turn(edit changed, edit counted, at, until)
+    proposed[at] = book_turn(edit changed, edit counted, at, until, margin)
   }
 
   proposed

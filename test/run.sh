@@ -35,3 +35,4 @@ expect_text err hangars.csv
 
 expect_exit 0 --help
 expect_text out usage
+expect_text out '--margin MINUTES'
