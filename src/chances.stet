@@ -104,14 +104,16 @@ fn Goal.deadline(self, aircraft: Aircraft) -> (Size, Minute) {
   }
 }
 
-// Returns the visit that starts latest, of those that would meet the goal for `needed` and isn't
-// kept out of a hangar that's `full`. Of two that start together, it's the one that's listed first.
+// Returns the visit that starts latest, of those that would meet the goal for `needed`, aren't kept
+// out of a hangar that's `full`, and end at least `margin` minutes before their next departure. Of
+// two that start together, it's the one that's listed first.
 pub fn last_chance(
   inspections: [Inspection],
   needed: Inspection,
   aircraft: Aircraft,
   goal: Goal,
   full: [Full] = [],
+  margin: Amount = 0,
 ) -> Chance? {
   claim is_last_chance(result, inspections, needed, aircraft, goal, full)
 
@@ -122,7 +124,9 @@ pub fn last_chance(
     }
 
     whole = aircraft.stop(stop)
-    in_time = Stop { ..whole, to: min(whole.to, deadline) }
+    ends_by = if stop < aircraft.flights.size { whole.to - margin } else { whole.to }
+    if ends_by < whole.from { continue }
+    in_time = Stop { ..whole, to: min(ends_by, deadline) }
     var best: Chance? = none
     for index, inspection in inspections {
       invariant if best is some(chance) {
@@ -178,8 +182,27 @@ fn moved_visit(
   Visit { ..chance.visit(aircraft), starts, ends }
 }
 
+// Returns the latest chance to do the same work in the same stop, and be finished by `ends`.
+fn same_work_by(
+  inspections: [Inspection],
+  needed: Inspection,
+  aircraft: Aircraft,
+  goal: Goal,
+  full: [Full],
+  chance: Chance,
+  ends: Int,
+) -> Chance? {
+  stop = aircraft.stop(chance.stop)
+  if ends < stop.from { return none }
+
+  (starts, finished) =
+    try latest_free_slot(inspections[chance.inspection], Stop { ..stop, to: ends }, full)
+  earlier = Chance { ..chance, starts, finished }
+  if meets_goal(needed, aircraft, earlier, goal) { earlier } else { none }
+}
+
 // Returns the visit that takes the last chance, brought forward if it would end less than `margin`
-// minutes before the aircraft's next departure.
+// minutes before the aircraft's next departure. It's none if no chance leaves that margin.
 pub fn visit_to_propose(
   inspections: [Inspection],
   needed: Inspection,
@@ -192,7 +215,14 @@ pub fn visit_to_propose(
   flight = aircraft.flights.get(chance.stop) else return chance.visit(aircraft)
   ends = flight.departs - margin
   if chance.finished <= ends { return chance.visit(aircraft) }
-  moved_visit(inspections, needed, aircraft, goal, full, chance, ends)
+
+  moved = moved_visit(inspections, needed, aircraft, goal, full, chance, ends)
+  if moved is not none { return moved }
+
+  // The same work is tried first, so that the margin doesn't turn a small job into a large one.
+  earlier = try (same_work_by(inspections, needed, aircraft, goal, full, chance, ends)
+    else last_chance(inspections, needed, aircraft, goal, full, margin))
+  earlier.visit(aircraft)
 }
 
 // Work that starts at `starts` has had just its ground time at `finished`, all within the stop.

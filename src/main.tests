@@ -1165,6 +1165,97 @@ test "the largest margin is accepted, and leaves no room for a visit" with scena
   })
 }
 
+// G-NSAA lands at LGW on Monday evening, and needs a Weekly before it leaves again on Tuesday.
+fn overnight_at_gatwick(lands: Str, departs: Str) -> Rows {
+  Rows {
+    inspections: ["E190,Weekly,,,8,3:00,", "E190,A-check,,,120,8:00,Weekly"],
+    stations: ["LGW,E190,Weekly,daily,06:00,22:00"],
+    aircraft: ["G-NSAA,E190,EDI,2027-01-11 00:00", "G-NSAB,E190,LGW,2027-01-11 00:00"],
+    counters: ["G-NSAA,Weekly,,,2027-01-04 06:00", "G-NSAA,A-check,,,2027-01-04 06:00"]
+      + fresh_counters(["G-NSAB"], ["Weekly", "A-check"]),
+    flights: [
+      "NS302,G-NSAA,EDI,LGW,2027-01-11 12:00,2027-01-11 {lands}",
+      "NS101,G-NSAA,LGW,JER,2027-01-12 {departs},2027-01-12 10:00",
+    ],
+  }
+}
+
+// With a margin of 30 minutes, this one row is proposed for G-NSAA and clears the plan.
+fn expect_row_with_margin(rows: Rows, row: Str) {
+  stdout = """
+    Proposed, and not yet booked:
+    tail,station,inspection,starts,ends
+    G-NSAA,{row}
+
+    G-NSAA is clear
+
+    G-NSAB is clear
+
+    Trouble for 0 of 2 aircraft, up to Tue 2027-01-12 10:00
+
+    """
+  expect_proposals(rows, "--margin 30", 0, stdout)
+}
+
+test "a paused visit is moved whole, if it still counts" with scenarios {
+  // The last chance is from 19:20 to 06:20.
+  rows = overnight_at_gatwick("14:00", "06:20")
+  expect_row_with_margin(rows, "LGW,Weekly,2027-01-11 18:50,2027-01-12 05:50")
+}
+
+test "a visit that's moved never starts before the aircraft lands" with scenarios {
+  rows = overnight_at_gatwick("18:51", "06:20")
+  expect_row_with_margin(rows, "LGW,Weekly,2027-01-11 19:00,2027-01-11 22:00")
+}
+
+test "work that would be moved into closed hours starts sooner, and doesn't become a larger job"
+    with scenarios {
+  var rows = overnight_at_gatwick("14:00", "09:00")
+  rows.stations.push("LGW,E190,A-check,daily,19:00,06:00")
+  expect_row_with_margin(rows, "LGW,Weekly,2027-01-11 21:30,2027-01-12 08:30")
+}
+
+test "a larger inspection is proposed if only that leaves the margin" with scenarios {
+  var rows = overnight_at_gatwick("21:31", "09:00")
+  rows.stations.push("LGW,E190,A-check,daily,19:00,06:00")
+  expect_row_with_margin(rows, "LGW,A-check,2027-01-11 22:00,2027-01-12 06:00")
+}
+
+test "a visit isn't moved into a bay that another aircraft holds" with scenarios {
+  rows = Rows {
+    ..overnight_at_gatwick("14:00", "09:00"),
+    stations: ["LGW,E190,Weekly,daily,00:00,24:00"],
+    visits: ["G-NSAB,LGW,Weekly,2027-01-12 02:31,2027-01-12 05:31"],
+    hangars: ["LGW,1,Weekly"],
+  }
+
+  expect_row_with_margin(rows, "LGW,Weekly,2027-01-11 23:31,2027-01-12 02:31")
+}
+
+test "if a stop is too short for the margin, an earlier one is used, with its own margin"
+    with scenarios {
+  var rows = overnight_at_gatwick("22:00", "09:00")
+  rows.stations.push("EDI,E190,Weekly,daily,00:00,24:00")
+  expect_row_with_margin(rows, "EDI,Weekly,2027-01-11 08:30,2027-01-11 11:30")
+}
+
+test "if no chance leaves the margin, the trouble stays and its last chance is shown"
+    with scenarios {
+  stdout = """
+    No visits are proposed
+
+    G-NSAA BREAKS A LIMIT on NS101 LGW-JER, Tue 2027-01-12 09:00 to Tue 2027-01-12 10:00
+      Weekly: its limit of 8 days runs out on Tue 2027-01-12 06:00
+        Last chance: Weekly at LGW before NS101, Tue 2027-01-12 06:00 to Tue 2027-01-12 09:00
+
+    G-NSAB is clear
+
+    Trouble for 1 of 2 aircraft, up to Tue 2027-01-12 10:00
+
+    """
+  expect_proposals(overnight_at_gatwick("22:00", "09:00"), "--margin 30", 1, stdout)
+}
+
 fn run_world(world: worlds.World) -> CommandResult { run_plan(world.files(), world.options()) }
 
 // Returns the exit code, and the lines of the report that aren't details.
