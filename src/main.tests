@@ -1434,3 +1434,21 @@ test "agrees with the model on fixed plans with proposals" with scenarios {
   ]
   expect kinds_of_answer.filter(words => runs.count(each => each.contains(words)) < 25) == []
 }
+
+test "agrees with the model about margins" (seed: u64) with scenarios {
+  scenarios.run(main, autostart: false, () => { _ = run_against_model(seed, worlds.margin_world) })
+}
+
+test "agrees with the model on fixed plans with margins, which often change the answer"
+    with scenarios {
+  set_time_limit(120s)
+  var changed = 0
+  scenarios.run(main, autostart: false, () => {
+    for seed in 0..1500 {
+      run = run_against_model(u64(seed), worlds.margin_world)
+      if not run.starts_with(run_world(worlds.proposing_world(u64(seed))).stdout) { changed += 1 }
+    }
+  })
+
+  expect changed >= 500
+}

@@ -161,11 +161,15 @@ fn Model.in_shed(self, shed: Shed) -> List<Bool> {
   is_in
 }
 
-data Offer { words: Text, booking: Booking? = none }
+// A kind that has to be within its limits at the time `now`, as `is_over` judges that.
+data Want { kind: Int, now: Int, margin: Int }
+
+data Offer { want: Want, words: Text, booking: Booking? = none }
 
 // Tries every start from the latest back, and sees what the counters would read with that visit
 // too.
-fn Model.last_chance(self, kind: Int, now: Int, margin: Int) -> Offer {
+fn Model.last_chance(self, want: Want, is_allowed: fn(Booking) -> Bool) -> Offer {
+  Want { kind, now, margin } = want
   var resets = @resets(kind), nothing = "none in this plan"
   resets.push(0)
   for position, stay in reverse @stays() {
@@ -180,13 +184,14 @@ fn Model.last_chance(self, kind: Int, now: Int, margin: Int) -> Offer {
         resets[resets.size - 1] = finished
         if is_over(@kinds[kind], @count(kind, resets, now), now, margin) { continue }
         booking = Booking { station: stay.station, kind: index, starts, ends: finished }
+        if not is_allowed(booking) { continue }
         if not @has_room(booking) {
           nothing = "none with a bay free"
           continue
         }
 
         words = "{larger.name} at {place}, {shown(starts)} to {shown(finished)}"
-        found.push((starts, Offer { words, booking }))
+        found.push((starts, Offer { want, words, booking }))
         break
       }
     }
@@ -194,7 +199,7 @@ fn Model.last_chance(self, kind: Int, now: Int, margin: Int) -> Offer {
     if found.min_by(((starts, _)) => -starts) is some((_, offer)) { return offer }
   }
 
-  Offer { words: nothing }
+  Offer { want, words: nothing }
 }
 
 // Says why none of these inspections can be done in a stay, or returns none if one can. The reason
@@ -248,7 +253,7 @@ fn Model.first_bad_hop(self) -> Paragraph? {
         details.add("    It can't be done just before this flight: {reason}\n")
       }
 
-      offer = @last_chance(index, hop.arrives, 1)
+      offer = @last_chance(Want { kind: index, now: hop.arrives, margin: 1 }, _ => true)
       details.add("    Last chance: {offer.words}\n")
       offers.push(offer)
     }
@@ -290,7 +295,7 @@ fn Model.watch_parked(self, until: Int) -> Paragraph {
         "is closed for that work then"
       }
 
-      offer = @last_chance(index, now, 0)
+      offer = @last_chance(Want { kind: index, now, margin: 0 }, _ => true)
       details.add("{reason}\n{visit}    Last chance: {offer.words}\n")
       offers.push(offer)
       trouble_at = trouble_at else now
@@ -306,9 +311,13 @@ fn Model.watch_parked(self, until: Int) -> Paragraph {
   Paragraph { trouble_at, text: "{@plane.tail} {verdict}\n{details}", offers }
 }
 
+fn Model.with_bookings(self, extra: [Booking]) -> Model {
+  Model { ..self, plane: Plane { ..@plane, bookings: @plane.bookings + extra } }
+}
+
 // Returns the aircraft's paragraph as it would be with these bookings too.
 fn Model.paragraph(self, until: Int, extra: [Booking] = []) -> Paragraph {
-  model = Model { ..self, plane: Plane { ..@plane, bookings: @plane.bookings + extra } }
+  model = @with_bookings(extra)
   model.first_bad_hop() else model.watch_parked(until)
 }
 
@@ -317,10 +326,38 @@ fn Model.trouble_at(self, until: Int, extra: [Booking] = []) -> Int {
   @paragraph(until, extra).trouble_at else end_of_january
 }
 
-fn Model.turn(self, until: Int) -> List<Booking> {
+// Returns by how many minutes a booking is too late to end `lead` minutes before the next flight.
+fn Model.lateness(self, booking: Booking, lead: Int) -> Int {
+  next = @plane.hops.first_where(hop => hop.departs >= booking.ends) else return 0
+  max(lead - (next.departs - booking.ends), 0)
+}
+
+// Returns what's booked for an offer. `lead` is the value of --margin.
+fn Model.bring_forward(self, offer: Offer, lead: Int) -> Booking? {
+  offered = try offer.booking
+  late = @lateness(offered, lead)
+  if late == 0 { return offered }
+
+  Want { kind, now, margin } = offer.want
+  landed = @plane.hops.last_where(hop => hop.arrives <= offered.starts)?.arrives else @plane.as_of
+  moved = Booking { ..offered, starts: offered.starts - late, ends: offered.ends - late }
+  if moved.starts >= landed and @finish(moved) is some(done) and @has_room(moved) {
+    count = @count(kind, @resets(kind) + [done], now)
+    if not is_over(@kinds[kind], count, now, margin) { return moved }
+  }
+
+  same_work = @last_chance(offer.want, other => {
+    other.kind == offered.kind and other.starts >= landed and other.ends <= moved.ends
+  })
+
+  same_work.booking else @last_chance(offer.want, other => @lateness(other, lead) == 0).booking
+}
+
+fn Model.turn(self, until: Int, lead: Int) -> List<Booking> {
   var taken = List<Booking>()
   loop {
-    offered = @paragraph(until, taken).offers.filter_map(offer => offer.booking)
+    model = @with_bookings(taken)
+    offered = model.paragraph(until).offers.filter_map(offer => model.bring_forward(offer, lead))
     taken.push(offered.first() else break)
   }
 
@@ -352,12 +389,12 @@ fn among_others(sheds: [Shed], models: [Model], at: Int) -> Model {
 }
 
 // Gives every aircraft a turn, books what it keeps, and returns the start of the output.
-fn propose(sheds: [Shed], edit models: List<Model>, until: Int) -> Text {
+fn propose(sheds: [Shed], edit models: List<Model>, until: Int, lead: Int) -> Text {
   trouble = models.map(model => model.trouble_at(until))
   var rows = List<(Int, Int, Int, Text)>()
   for at in List.filled_by(models.size, at => Int(at)).sorted_by(at => trouble[at]) {
     model = among_others(sheds, models, at)
-    for booking in model.turn(until) {
+    for booking in model.turn(until, lead) {
       names = "{model.plane.tail},{booking.station},{model.kinds[booking.kind].name}"
       times = "{written(booking.starts)},{written(booking.ends)}"
       rows.push((booking.starts, at, booking.kind, "{names},{times}\n"))
@@ -406,7 +443,8 @@ pub fn answer(world: World) -> Answer {
   until = world.watch_ends()
   var troubled = List<Paragraph>(), clear = ""
   var models = fleet.map(plane => Model { kinds: world.types[plane.model], plane })
-  proposed = if world.propose { propose(world.sheds, edit models, until) } else { "" }
+  lead = world.margin else 0
+  proposed = if world.propose { propose(world.sheds, edit models, until, lead) } else { "" }
   for at in 0..models.size {
     model = among_others(world.sheds, models, at)
     var paragraph = model.paragraph(until)

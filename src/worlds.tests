@@ -55,6 +55,7 @@ pub data World {
   until: Int?,
   sheds: List<Shed> = [],
   propose: Bool = false,
+  margin: Int? = none,
 }
 
 // Lengths of time are whole hours unless `is_ragged`, so that ties are common.
@@ -286,6 +287,13 @@ pub fn busy_world(seed: u64) -> World {
 
 pub fn proposing_world(seed: u64) -> World { World { ..busy_world(seed), propose: true } }
 
+// The margin is often a whole hour, so that it ties, and is sometimes longer than any stop.
+pub fn margin_world(seed: u64) -> World {
+  var dice = Dice { rng: random.new(seed +% 1), is_ragged: seed % 2 == 1 }
+  margin = [1, 30, 60, dice.hours(0, 4), dice.hours(0, 16)][dice.below(5)]
+  World { ..proposing_world(seed), margin }
+}
+
 pub fn length_text(minutes: Int) -> Text { "{minutes / 60}:{(minutes % 60).zero_pad(2)}" }
 
 pub fn time_text(minute: Int) -> Text {
@@ -371,5 +379,6 @@ pub fn World.options(self) -> Text {
 
   if @until is some(until) { options.add(" --until {time_text(until)}") }
   if @propose { options.add(" --propose") }
+  if @margin is some(margin) { options.add(" --margin {margin}") }
   options
 }
