@@ -1304,9 +1304,20 @@ fn trouble_in(report: Str, tail: Str) -> Int? {
   clock.parse_time(line[at..at + 16]) else panic("trouble has a time")
 }
 
+// No flight of the row's aircraft departs during the visit, or within the margin after it.
+fn expect_margin(world: worlds.World, row: Str) {
+  [tail, _, _, starts, ends] = row.split(',').list() else panic("a row has five cells")
+  plane = world.swapped_fleet().first_where(each => each.tail == tail)
+    else panic("a row is for an aircraft")
+  for hop in plane.hops {
+    expect worlds.time_text(hop.departs) < starts.replace(" ", "T")
+      or worlds.time_text(hop.departs - (world.margin else 0)) >= ends.replace(" ", "T")
+  }
+}
+
 // This looks only at what the command prints, and doesn't use the model.
-fn check_pasted_proposals(seed: u64) {
-  world = worlds.busy_world(seed)
+fn check_pasted_proposals(seed: u64, make: fn(u64) -> worlds.World) {
+  world = worlds.World { ..make(seed), propose: false }
   before = run_world(world)
   proposing = run_world(worlds.World { ..world, propose: true })
   (start, some(report)) = proposing.stdout.cut_text("\n\n") else {
@@ -1323,6 +1334,7 @@ fn check_pasted_proposals(seed: u64) {
   expect proposing.exit_code == 1 or not report.contains("OVERBOOKED")
 
   for row in rows {
+    expect_margin(world, row)
     (tail, _) = row.cut(',')
     without = run_with_rows(world, rows.filter(other => other != row)).stdout
     expect trouble_in(without, tail) is some(sooner)
@@ -1332,13 +1344,32 @@ fn check_pasted_proposals(seed: u64) {
 
 test "pasted proposals give the same report, overbook nothing, and are all needed" (seed: u64)
     with scenarios {
-  scenarios.run(main, autostart: false, () => check_pasted_proposals(seed))
+  scenarios.run(main, autostart: false, () => check_pasted_proposals(seed, worlds.busy_world))
 }
 
 test "pasted proposals hold up on fixed plans too" with scenarios {
   set_time_limit(120s)
   scenarios.run(main, autostart: false, () => {
-    for seed in 0..1000 { check_pasted_proposals(u64(seed)) }
+    for seed in 0..1000 { check_pasted_proposals(u64(seed), worlds.busy_world) }
+  })
+}
+
+test "proposals leave the margin, and hold up when they're pasted" (seed: u64) with scenarios {
+  scenarios.run(main, autostart: false, () => check_pasted_proposals(seed, worlds.margin_world))
+}
+
+test "proposals with a margin hold up on fixed plans too" with scenarios {
+  set_time_limit(120s)
+  scenarios.run(main, autostart: false, () => {
+    for seed in 0..1000 { check_pasted_proposals(u64(seed), worlds.margin_world) }
+  })
+}
+
+test "a margin changes nothing if it's 0, or without --propose" (seed: u64) with scenarios {
+  world = worlds.margin_world(seed)
+  scenarios.run(main, autostart: false, () => {
+    expect run_world(worlds.World { ..world, margin: 0 }) == run_world(worlds.proposing_world(seed))
+    expect run_world(worlds.World { ..world, propose: false }) == run_world(worlds.busy_world(seed))
   })
 }
 

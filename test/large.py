@@ -50,14 +50,19 @@ assert overruns == AIRCRAFT // 2 * (INSPECTIONS - 1)
 assert run.stdout.count(" is clear\n") == AIRCRAFT // 2
 
 
-def propose(bays, visits):
+def propose(bays, visits, margin=0):
     """Runs --propose, and checks that its rows give the same report once they're booked."""
     write("hangars", "station,bays,inspections", [f"HUB,{bays},I0"])
     write("visits", "tail,station,inspection,starts,ends", visits)
     command = [os.environ["PROGRAM"], "."]
-    run = subprocess.run([*command, "--propose"], capture_output=True, text=True, timeout=60)
+    options = ["--propose", "--margin", str(margin)] if margin else ["--propose"]
+    run = subprocess.run([*command, *options], capture_output=True, text=True, timeout=60)
     start, report = run.stdout.split("\n\n", 1)
     rows = start.splitlines()[2:]
+
+    # The hub is open only at night, so each visit's next departure is at 06:00.
+    for row in rows:
+        assert not time(360 - margin)[-5:] < row[-5:] <= "20:00", row
 
     write("visits", "tail,station,inspection,starts,ends", visits + rows)
     booked = subprocess.run(command, capture_output=True, text=True, timeout=60)
@@ -77,5 +82,9 @@ assert propose(AIRCRAFT, []) == (AIRCRAFT, AIRCRAFT)
 # With too few bays, and bookings that start at every minute of the night, some aircraft miss out.
 staggered = [f"T{t},HUB,I0,{time(d * 1440 + t % 300)},{time(d * 1440 + t % 300 + 60)}"
              for t in tails for d in range(7)]
-proposed, clear = propose(AIRCRAFT // 4, staggered)
-assert proposed > 0 and 0 < clear < AIRCRAFT
+for margin in [0, 30]:
+    proposed, clear = propose(AIRCRAFT // 4, staggered, margin)
+    assert proposed > 0 and 0 < clear < AIRCRAFT
+
+# No stop is this long, so every search goes back to the start of the plan.
+assert propose(AIRCRAFT, [], margin=600) == (0, 0)
