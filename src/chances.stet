@@ -115,12 +115,14 @@ pub fn last_chance(
   full: [Full] = [],
   margin: Amount = 0,
 ) -> Chance? {
-  claim is_last_chance(result, inspections, needed, aircraft, goal, full)
+  claim is_last_chance(result, inspections, needed, aircraft, goal, full, margin)
 
   (last_stop, deadline) = goal.deadline(aircraft)
   for stop in reverse 0..last_stop + 1 {
     invariant every other: Chance {
-      if is_free_chance(inspections, needed, aircraft, goal, full, other) { other.stop < stop }
+      if is_free_chance(inspections, needed, aircraft, goal, full, margin, other) {
+        other.stop < stop
+      }
     }
 
     whole = aircraft.stop(stop)
@@ -130,13 +132,14 @@ pub fn last_chance(
     var best: Chance? = none
     for index, inspection in inspections {
       invariant if best is some(chance) {
-        chance.stop == stop and is_free_chance(inspections, needed, aircraft, goal, full, chance)
+        chance.stop == stop
+          and is_free_chance(inspections, needed, aircraft, goal, full, margin, chance)
       }
 
       invariant every other: Chance {
         if other.stop == stop
             and other.inspection < index
-            and is_free_chance(inspections, needed, aircraft, goal, full, other) {
+            and is_free_chance(inspections, needed, aircraft, goal, full, margin, other) {
           best is some(chance) and other.starts <= chance.starts
         }
       }
@@ -211,6 +214,33 @@ pub fn visit_to_propose(
   full: [Full],
   margin: Amount,
 ) -> Visit? {
+  claim if result is some(visit) {
+    inspections.get(visit.inspection) is some(inspection)
+      and has_room(full, visit.station, inspection, visit.starts, visit.ends)
+      and any stop in 0..aircraft.flights.size + 1 {
+        visits.is_suitable(inspection, aircraft, visit, stop)
+          and is_in_stop(aircraft, visit, stop, margin)
+      }
+  }
+
+  // A chance that leaves the margin is taken as it is, and with a margin of 0 that's every chance.
+  claim if last_chance(inspections, needed, aircraft, goal, full) returns offered {
+    match offered {
+      some(chance) => if margin == 0
+          or leaves_margin(aircraft, chance.stop, chance.finished, margin) {
+        result == chance.visit(aircraft)
+      }
+      none => result is none
+    }
+  }
+
+  // The harm to rule out: the margin costs the aircraft a visit that it could have had.
+  claim if result is none {
+    every other: Chance {
+      not is_free_chance(inspections, needed, aircraft, goal, full, margin, other)
+    }
+  }
+
   chance = try last_chance(inspections, needed, aircraft, goal, full)
   flight = aircraft.flights.get(chance.stop) else return chance.visit(aircraft)
   ends = flight.departs - margin
@@ -285,15 +315,29 @@ spec fn is_chance(
     and is_enough(needed, aircraft, chance.stop, chance.finished, goal)
 }
 
+// The time `ends` is at least the margin before any flight that follows the stop.
+spec fn leaves_margin(aircraft: Aircraft, stop: Int, ends: Int, margin: Int) -> Bool {
+  if aircraft.flights.get(stop) is some(flight) { ends + margin <= flight.departs }
+}
+
+// The visit is all within the stop, and leaves the margin.
+pub spec fn is_in_stop(aircraft: Aircraft, visit: Visit, stop: Int, margin: Int) -> Bool {
+  0 <= stop <= aircraft.flights.size
+    and aircraft.stop(stop).from <= visit.starts
+    and leaves_margin(aircraft, stop, visit.ends, margin)
+}
+
 pub spec fn is_free_chance(
   inspections: [Inspection],
   needed: Inspection,
   aircraft: Aircraft,
   goal: Goal,
   full: [Full],
+  margin: Int,
   chance: Chance,
 ) -> Bool {
   is_chance(inspections, needed, aircraft, goal, chance)
+    and leaves_margin(aircraft, chance.stop, chance.finished, margin)
     and has_room(
       full,
       aircraft.stop(chance.stop).station,
@@ -307,8 +351,8 @@ spec fn is_no_later(other: Chance, chance: Chance) -> Bool {
   other.stop < chance.stop or (other.stop == chance.stop and other.starts <= chance.starts)
 }
 
-// What's offered is a chance with any bay that it needs, and no such chance is later. If nothing is
-// offered, there's none.
+// What's offered is a chance that leaves the margin and has any bay that it needs, and no such
+// chance is later. If nothing is offered, there's none.
 pub spec fn is_last_chance(
   offered: Chance?,
   inspections: [Inspection],
@@ -316,12 +360,13 @@ pub spec fn is_last_chance(
   aircraft: Aircraft,
   goal: Goal,
   full: [Full],
+  margin: Int,
 ) -> Bool {
   (if offered is some(chance) {
-    is_free_chance(inspections, needed, aircraft, goal, full, chance)
+    is_free_chance(inspections, needed, aircraft, goal, full, margin, chance)
   })
     and every other: Chance {
-      if is_free_chance(inspections, needed, aircraft, goal, full, other) {
+      if is_free_chance(inspections, needed, aircraft, goal, full, margin, other) {
         offered is some(chance) and is_no_later(other, chance)
       }
     }

@@ -71,6 +71,10 @@ fn watch_until(loaded: Plan, option: Str?) -> Minute {
 }
 
 fn read_margin(option: Str?) -> Amount {
+  claim if succeeds {
+    if option is some(text) { clock.parse_amount(text) == result } else { result == 0 }
+  }
+
   text = option else return 0
   clock.parse_amount(text)
     else fail Invalid { message: "--margin should be a whole number of minutes up to 4294967295" }
@@ -100,6 +104,7 @@ fn check(files: load.Files, options: Options) -> report.Report {
       and watch_until(_, options.until) returned until
   }
 
+  claim before proposals.book(_, _, margin) { read_margin(options.margin) returned margin }
   claim before proposals.book(given, _, _) { is_latest_plan(given) }
   claim proposals.book.calls.size <= 1
   claim before report.describe_proposals(given, listed) {

@@ -57,6 +57,8 @@ fn first_offer(
     counts(inspections, aircraft, visit) and has_bay(inspections, full, visit)
   }
 
+  claim if result is some(visit) { leaves_margin(aircraft, visit, margin) }
+
   for need in week.fly(inspections, aircraft, until).verdict.needs() {
     needed = inspections[need.inspection]
     visit = chances.visit_to_propose(inspections, needed, aircraft, need.goal, full, margin)
@@ -97,6 +99,7 @@ fn take_turn(
     counts(inspections, aircraft, visit) and has_bay(inspections, full, visit)
   }
 
+  claim every visit in result { leaves_margin(aircraft, visit, margin) }
   claim are_all_needed(inspections, aircraft, result, until)
 
   parked = aircraft.stop(aircraft.flights.size).from
@@ -108,6 +111,8 @@ fn take_turn(
     invariant every each in proposed {
       counts(inspections, aircraft, each) and has_bay(inspections, full, each)
     }
+
+    invariant every each in proposed { leaves_margin(aircraft, each, margin) }
 
     // After the last flight only the latest visit for an inspection matters, so the one before it
     // would be given up below. Dropping it now keeps a long watch from piling them up.
@@ -167,6 +172,7 @@ fn book_turn(
   claim is_booked(changed.fleet[at], (old changed).fleet[at], result)
   claim are_sound(changed.programs, (old changed).fleet[at], result, until)
   claim are_within_bays(changed, (old changed).fleet[at], result)
+  claim every visit in result { leaves_margin((old changed).fleet[at], visit, margin) }
   claim is_no_more_overbooked(changed, old changed)
 
   aircraft = changed.fleet[at]
@@ -189,6 +195,9 @@ pub fn book(edit changed: Plan, until: Minute, margin: Amount) -> List<List<Visi
   }
 
   claim every at, aircraft in (old changed).fleet { are_within_bays(changed, aircraft, result[at]) }
+  claim every at, aircraft in (old changed).fleet {
+    every visit in result[at] { leaves_margin(aircraft, visit, margin) }
+  }
 
   // The harm to rule out: the proposals overbook a hangar, or make one that's overbooked worse.
   claim is_no_more_overbooked(changed, old changed)
@@ -230,6 +239,29 @@ spec fn counts(inspections: [Inspection], aircraft: Aircraft, visit: Visit) -> B
 spec fn has_bay(inspections: [Inspection], full: [Full], visit: Visit) -> Bool {
   inspections.get(visit.inspection) is some(inspection)
     and hangars.has_room(full, visit.station, inspection, visit.starts, visit.ends)
+}
+
+// The visit is all within one stop, and ends at least the margin before any flight that ends it.
+spec fn leaves_margin(aircraft: Aircraft, visit: Visit, margin: Int) -> Bool {
+  any stop in 0..aircraft.flights.size + 1 { chances.is_in_stop(aircraft, visit, stop, margin) }
+}
+
+// The harm to rule out: any of the aircraft's flights is in the air during a proposal, or departs
+// too soon after it.
+pub proof fn no_flight_is_rushed(aircraft: Aircraft, visit: Visit, margin: Int, at: Int) {
+  require plan.can_be_flown(aircraft), leaves_margin(aircraft, visit, margin)
+  require 0 <= at < aircraft.flights.size
+
+  claim aircraft.flights[at].arrives <= visit.starts
+    or visit.ends + margin <= aircraft.flights[at].departs
+
+  prove every later in 0..aircraft.flights.size {
+    every earlier in 0..later {
+      aircraft.flights[earlier].arrives <= aircraft.flights[later].departs
+    }
+  } by {
+    plan.flights_never_overlap(aircraft, later)
+  }
 }
 
 // Leaving out any one would put the aircraft in trouble, or bring its trouble sooner.
