@@ -259,8 +259,6 @@ pub proof fn no_flight_is_rushed(aircraft: Aircraft, visit: Visit, margin: Int, 
     every earlier in 0..later {
       aircraft.flights[earlier].arrives <= aircraft.flights[later].departs
     }
-  } by {
-    plan.flights_never_overlap(aircraft, later)
   }
 }
 
