@@ -32,6 +32,7 @@
 - A last chance that needs a bay needs it while the work is paused too. The aircraft's own bookings are never in its way.
 - An aircraft that `--propose` can't clear keeps the proposals that put its trouble off. Its paragraph may still offer a last chance that wouldn't.
 - A paused visit that's moved for the margin keeps its length, so it may end while the station is closed. Its days count from when the work is finished.
+- If `--margin` is given twice, only the last is read.
 - A hangars.csv with only its headings sets no limit. One that's a link to nothing is refused.
 - A booked visit or a last chance may pause while the station is closed. Only the open minutes count, and they needn't be in one shift, but they have to be in one stop.
 - Work that's under way at `as_of` counts only from then, and the report says so if the visit resets nothing.

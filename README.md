@@ -43,7 +43,7 @@ A last chance that needs a bay is the latest for which other aircraft leave one 
 
     out/duecheck example --propose
 
-The output starts with rows for visits.csv, or with `No visits are proposed`. The report and the exit code are those of the plan with the rows booked. The rows always have these five columns, so rearrange them if your visits.csv differs.
+The output starts with rows for visits.csv, or with `No visits are proposed`. The report and the exit code are those of the plan with the rows booked. The rows always have these five columns, in this order, so rearrange them if your visits.csv differs.
 
     Proposed, and not yet booked:
     tail,station,inspection,starts,ends
@@ -55,6 +55,23 @@ Aircraft take turns, in the order of the report without `--propose`. In its turn
 2. It gives up its earliest proposal without which it would be clear, or its trouble would start no sooner, until there's no such proposal. Trouble starts when the bad flight departs, or when the aircraft is grounded.
 
 What it keeps holds bays against later turns. **Another order might clear more aircraft,** so `none with a bay free` doesn't mean that the week can't be done. Booking that aircraft's visit yourself puts it ahead of every proposal.
+
+### Leaving a margin
+
+`--margin MINUTES` leaves time to tow the aircraft to the stand and board it. MINUTES is a whole number from 0, which is the default, to 4,294,967,295.
+
+    out/duecheck example --propose --margin 30
+
+If a last chance ends less than the margin before the aircraft's next departure, after any swaps, the visit is brought forward to end the margin before it. A Weekly from 06:00 to 09:00, for a 09:00 flight, becomes 05:30 to 08:30. The aircraft is checked again with that visit, so its next one may fall due sooner. A chance that already leaves the margin, or that no flight follows, is taken as it is.
+
+A visit isn't just moved if it would then start before the aircraft is there, have too few open hours, have no bay, or be too early to help. In its place comes the first of these that has none of those faults and leaves the margin:
+
+1. The same inspection, as late as it can be in the same stop.
+2. The latest other chance, which may be another inspection that does the work, or in an earlier stop.
+
+If there's neither, it's passed over like a "none". So **an aircraft that's clear without a margin may have trouble with one.** Its paragraph then shows the last chance, which you can book yourself.
+
+The margin is only for proposals. A booked visit may end as the flight departs, and `Last chance` lines take no account of it. Without `--propose` it changes nothing.
 
 ## The plan
 
@@ -96,6 +113,8 @@ The proofs start from the plan and the options as they were read, and cover ever
 - Each proposal counts as a visit.
 - No hangar is overbooked in any minute for which a proposal needs one of its bays. No hangar becomes overbooked, or more so.
 - Leaving out any one proposal would put its aircraft in trouble, or bring its trouble sooner.
+- Each proposal lies within one stop, and ends at least the margin before any later departure of its aircraft.
+- The visit that's found for a last chance is that very chance if it already leaves the margin, as every one does if that's 0. None is found only if no chance to do that work leaves the margin. That an aircraft then takes what's found is only tested.
 
 **The report and the exit code**
 - The report has a title for every aircraft, which says rightly whether it `is clear`, `IS GROUNDED` or `BREAKS A LIMIT`, and names the flight.
@@ -104,12 +123,12 @@ The proofs start from the plan and the options as they were read, and cover ever
 
 ## What's only tested
 
-- Reading the files and the options: that a sound plan is accepted, that every row and number gets into it, that a missing count is refused, and which aircraft and time a `--swap` names. That includes dates and their weekdays, and following `includes` through several levels.
+- Reading the files and the options: that a sound plan is accepted, that every row and number gets into it, that a missing count is refused, which aircraft and time a `--swap` names, and which values `--margin` accepts. That includes dates and their weekdays, and following `includes` through several levels.
 - The rest of the report: the lines under each title, which of a visit's reasons is given, the reason that work can't be done just before a flight, when a late visit is finished, how times are written, the order of the aircraft, the `Trouble for` line, and that nothing else is in it.
 - Which aircraft an overbooked hangar's line names, and the order and wording of those lines.
-- Which visits are proposed: that any are, the order of the turns, which last chances are taken and which are given up, and that the search ends. Also how the rows are written and ordered, and that pasting them into visits.csv gives the same report.
+- Which visits are proposed: that any are, the order of the turns, which last chances are taken and which are given up, just where a visit is brought forward to, and that the search ends. Also how the rows are written and ordered, and that pasting them into visits.csv gives the same report.
 - That the program doesn't crash. Indexes and sums are checked as it runs, and a crash exits with 101, so it can't pass for a clear plan.
 
-The command's whole report and exit code are compared with those of a separate minute-by-minute model, on 6,000 fixed random plans and more that are generated. Each has up to three aircraft of two types, weekly shifts, and sometimes swaps or a broken route. Another 1,500 have up to five aircraft and some hangars, and are compared with and without `--propose`.
+The command's whole report and exit code are compared with those of a separate minute-by-minute model, on 6,000 fixed random plans and more that are generated. Each has up to three aircraft of two types, weekly shifts, and sometimes swaps or a broken route. Another 1,500 have up to five aircraft and some hangars, and are compared without `--propose`, with it, and with a margin too.
 
 A week for 2,000 aircraft, with 112,000 flights, takes under half a second. Proposing its visits takes about as long with four inspections, and a few seconds with twenty that all fall due.

@@ -241,7 +241,7 @@ spec fn has_bay(inspections: [Inspection], full: [Full], visit: Visit) -> Bool {
     and hangars.has_room(full, visit.station, inspection, visit.starts, visit.ends)
 }
 
-// The visit is all within one stop, and ends at least the margin before any flight that ends it.
+// The visit is all within one stop, and ends at least the margin before any flight that follows.
 spec fn leaves_margin(aircraft: Aircraft, visit: Visit, margin: Int) -> Bool {
   any stop in 0..aircraft.flights.size + 1 { chances.is_in_stop(aircraft, visit, stop, margin) }
 }
