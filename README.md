@@ -89,24 +89,30 @@ A plan is a folder of six CSV files, like [example/](example), and may have hang
 
 ## What's proved
 
-The proofs start from the plan and the options as they were read, and cover every run that doesn't crash.
+The proofs start from the plan and the options as they were read, and cover every run that doesn't crash. They're about what the checker finds. Printing it correctly is only tested, apart from what's under "The report and the exit code". That goes for `Last chance` lines and proposed rows too.
 
 **The plan that's checked**
 - It can be flown, before and after each swap: every flight leaves from where its aircraft is, once it's there.
-- Every swap is made, in order. Its two aircraft exchange just their later flights, and nothing else changes. Every swap that's accepted moves at least one flight. One that has been read is refused only if it has no flights to exchange, or the result can't be flown.
+- Every swap is made, in order. Its two aircraft exchange just their later flights, and nothing else changes. Every swap that's accepted moves at least one flight. Once its aircraft and time have been read, a swap is refused only if it has no flights to exchange, or the result can't be flown.
 - Joining up a station's shifts neither adds nor loses a minute of the week.
 
 **Each aircraft,** against the inspections of its own type
-- The flight that's blamed does break a limit, and no earlier flight of that aircraft breaks one. If none is blamed, none breaks one. Just the inspections that it breaks are found, with their minutes and landings counted exactly.
-- A visit counts if, and only if, the aircraft is at that station, the station is qualified, and it's open for the whole ground time within the booking and one stop. It counts in the first such stop, from the minute that it has had its ground time.
+- The flight that's blamed does break a limit, and no earlier flight of that aircraft breaks one. Every inspection that it breaks is found, and no other, with minutes and landings counted exactly. If no flight is blamed, none breaks a limit.
+- A visit counts if, and only if, the aircraft is at that station, the station is qualified, and its open minutes within the booking and one stop add up to the ground time. It counts in the first such stop, from the minute that it has had its ground time.
 - A visit that counts resets its own inspection and those that it includes, and no others.
-- Just the visits that don't count are found to reset nothing, each for a reason that the plan bears out.
-- If no flight is blamed, just the inspections that are due when the watch ends are found, with the soonest first. Only work that's finished by then is credited. It's grounded if, and only if, its station can't do one of them when it falls due.
+- A visit is found to reset nothing if, and only if, it doesn't count, and the reason that's found is true.
+- If no flight is blamed, every inspection that's still due when the watch ends is found, and no other, with the soonest first. Only work that's finished by then is credited. The aircraft is grounded if, and only if, its station can't do one of those when it falls due. So an aircraft that's clear may have been out of date on the ground for a time.
 - A station is found able to do an inspection then if, and only if, it's open without a break from that minute for the whole ground time of that inspection, or of one that includes it. That's just when work begun at that minute would be finished by the time that it next closes.
-- A last chance counts if it's booked for the times offered. That reset keeps the inspection within its limits on every flight up to the one that's blamed, or leaves it not yet due when the aircraft would be grounded. If it needs a bay, other aircraft leave one free throughout. No such visit could start later and be finished before that flight or that minute, and if none is offered, there's none. That's put down to bays just when there would be one if bays didn't count.
+
+**Last chances,** each for one inspection
+- A last chance counts if it's booked for its times.
+- It keeps that inspection within its limits on every flight up to and including the one that's blamed. For a grounded aircraft, it puts off the minute at which that inspection falls due.
+- If it needs a bay, other aircraft leave one free throughout.
+- No visit that does all that, and is finished by that flight or that minute, could start later. If none is found, there's none.
+- When there's none, bays are blamed if, and only if, there would be one with no limit on bays.
 
 **Hangars**
-- Just the unbroken stretches with more aircraft than bays are found, counting each aircraft once, and each gets a line in the report.
+- Every unbroken stretch with more aircraft than bays is found, and no other. Each aircraft is counted once.
 
 **Proposals**
 - They're made only with `--propose`, after the swaps. The plan that's then checked has the proposals added to each aircraft's visits, and is otherwise unchanged.
@@ -114,18 +120,18 @@ The proofs start from the plan and the options as they were read, and cover ever
 - No hangar is overbooked in any minute for which a proposal needs one of its bays. No hangar becomes overbooked, or more so.
 - Leaving out any one proposal would put its aircraft in trouble, or bring its trouble sooner.
 - Each proposal lies within one stop, and ends at least the margin before any later departure of its aircraft.
-- The visit that's found for a last chance is that very chance if it already leaves the margin, as every one does if that's 0. None is found only if no chance to do that work leaves the margin. That an aircraft then takes what's found is only tested.
+- The search for a visit keeps a last chance as it is if it already leaves the margin, as it always does if that's 0. It finds a visit whenever some chance leaves the margin and has any bay that it needs. That the visit it finds is then proposed is only tested.
 
 **The report and the exit code**
-- The report has a title for every aircraft, which says rightly whether it `is clear`, `IS GROUNDED` or `BREAKS A LIMIT`, and names the flight.
+- The report has a title for every aircraft, which says rightly whether it `is clear`, `IS GROUNDED` or `BREAKS A LIMIT`, and gives the bad flight's number.
 - Apart from `--help`, the exit code is 0 or 1 only if the whole report was printed. It's then 1 if any aircraft has trouble or any hangar is overbooked, and otherwise 0.
 - If the plan's rows or a swap are refused, the exit code is 2 and there's no report.
 
 ## What's only tested
 
 - Reading the files and the options: that a sound plan is accepted, that every row and number gets into it, that a missing count is refused, which aircraft and time a `--swap` names, and which values `--margin` accepts. That includes dates and their weekdays, and following `includes` through several levels.
-- The rest of the report: the lines under each title, which of a visit's reasons is given, the reason that work can't be done just before a flight, when a late visit is finished, how times are written, the order of the aircraft, the `Trouble for` line, and that nothing else is in it.
-- Which aircraft an overbooked hangar's line names, and the order and wording of those lines.
+- The rest of the report: the route, date, times and station in a title, the lines under it, which of a visit's reasons is given, the reason that work can't be done just before a flight, when a late visit is finished, how times are written, the order of the aircraft, the `Trouble for` line, and that nothing else is in it.
+- The `IS OVERBOOKED` lines: their stations, times, aircraft, wording and order.
 - Which visits are proposed: that any are, the order of the turns, which last chances are taken and which are given up, just where a visit is brought forward to, and that the search ends. Also how the rows are written and ordered, and that pasting them into visits.csv gives the same report.
 - That the program doesn't crash. Indexes and sums are checked as it runs, and a crash exits with 101, so it can't pass for a clear plan.
 
