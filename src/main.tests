@@ -253,6 +253,46 @@ test "a plan that's refused prints no report" with scenarios {
   })
 }
 
+// Gives one of the example's files a column of notes, which are blank but for those on these lines.
+fn add_notes(name: Str, notes: [(Int, Str)]) {
+  text = read_file("plan/{name}") else panic("the example has that file")
+  var noted = ""
+  for at, line in text.lines() {
+    note = notes.first_where(((number, _)) => number == at + 1)?.1 else ""
+    noted.add("{line},{if at == 0 { "notes" } else { note }}\n")
+  }
+
+  write_file("plan/{name}", noted)
+}
+
+test "ditto marks are refused, and don't swallow the flights between them" with scenarios {
+  with_example(() => {
+    add_notes("flights.csv", [(18, "charter"), (19, `"`), (21, `"`)])
+    expect run_command("plan") == CommandResult {
+      exit_code: 2,
+      stderr: "duecheck: flights.csv:19: a cell holds a line break, or has a stray quote\n",
+    }
+  })
+}
+
+test "a line break is refused even if it's quoted, in a column that's ignored" with scenarios {
+  with_example(() => {
+    add_notes("visits.csv", [(3, "\"Night shift,\nthen tow\"")])
+    expect run_command("plan") == CommandResult {
+      exit_code: 2,
+      stderr: "duecheck: visits.csv:3: a cell holds a line break, or has a stray quote\n",
+    }
+  })
+}
+
+test "quoted commas and doubled quotes are read" with scenarios {
+  with_example(() => {
+    without_notes = run_command("plan")
+    add_notes("flights.csv", [(18, `"charter, full"`), (19, `""""`), (21, `""""`)])
+    expect run_command("plan") == without_notes
+  })
+}
+
 test "a hangars.csv that's wrong or can't be read is refused" with scenarios {
   with_example(() => {
     write_file("plan/hangars.csv", "station,bays,inspections\nLWG,1,Weekly\n")
