@@ -6,6 +6,8 @@ import ./clock { Amount, Minute }
 pub data Invalid { message: Text }
 
 pub type Row { file: Str, reader: read csv.Reader }
+  // The harm to rule out: a line of the plan is read as part of another line's cell.
+  claim every cell in @reader.row { not cell.has('\n') and not cell.has('\r') }
 
 pub fn invalid_line(file: Str, line: Int, reason: Str) -> Invalid {
   Invalid { message: "{file}:{line}: {reason}" }

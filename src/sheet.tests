@@ -37,3 +37,56 @@ test "a mistake is reported with its line" {
   expect refusal("tail,hours\nA,1,2\n").starts_with("f.csv:2: ")
   expect refusal("tail,hours\nA,\"1\n") == "f.csv:2: a quote isn't closed"
 }
+
+// What might be typed in a column that's ignored, and whether it's a whole cell on one line.
+table Note     | typed: Str | is_whole: Bool {
+  blank        | ""         | true
+  word         | "late"     | true
+  comma        | `"a, b"`   | true
+  quoted_ditto | `""""`     | true
+  ditto        | `"`        | false
+  opened       | `"a`       | false
+  closed       | `b"`       | false
+  two_lines    | "\"a\nb\"" | false
+  just_a_break | "\"\n\""   | false
+  old_break    | "\"a\rb\"" | false
+}
+
+// A line has one note, in its first column or its last, and may follow an empty line.
+data Line { note: Note, is_first: Bool, has_gap: Bool }
+
+// The first of the lines has the headings.
+fn check_lines(lines: [Line], ending: Str) {
+  var text = "", number = 0, numbers = List<Int>(), first_bad: Int? = none
+  for at, line in lines {
+    if line.has_gap { text.add(ending) }
+    number += 1 + Int(line.has_gap)
+    cells = if at == 0 { "tail,hours" } else { "A,{number}" }
+    text.add(
+      if line.is_first { "{line.note.typed},{cells}," } else { ",{cells},{line.note.typed}" }
+    )
+    text.add(ending)
+    if at > 0 { numbers.push(number) }
+    if not line.note.is_whole { first_bad = first_bad else number }
+  }
+
+  match first_bad {
+    some(bad) => expect refusal(text).starts_with("f.csv:{bad}: ")
+    none => expect read_all(text).map(((_, minutes)) => minutes / 60) == numbers
+  }
+}
+
+test "every line is read as a row, or the first that isn't a whole one is named" (
+  headings: Line,
+  rows: List<Line>,
+) {
+  check_lines([headings] + rows, each("\n", "\r\n"))
+}
+
+test "no two notes, in the headings or in rows, hide the line between them" {
+  plain = Line { note: :blank, is_first: true, has_gap: false }
+  upper = Line { note: each(Note.all), is_first: each(true, false), has_gap: each(true, false) }
+  lower = Line { note: each(Note.all), is_first: each(true, false), has_gap: false }
+  check_lines([upper, plain, lower], "\n")
+  check_lines([plain, upper, plain, lower], "\n")
+}
