@@ -77,6 +77,8 @@ The margin is only for proposals. A booked visit may end as the flight departs, 
 
 A plan is a folder of six CSV files, like [example/](example), and may have hangars.csv too. **Every time is UTC,** as in `2027-01-11 06:30`. Lengths of time are hours, as in `750` or `743:20`. Every column has to be there, in any order, and other columns are ignored.
 
+**Each row is one line.** A cell that holds a line break is refused, even if it's quoted or its column is ignored, since two ditto marks (`"`) would otherwise hide the rows between them. The message names the file and the line on which that row starts, as in `flights.csv:19`. Quoted commas and doubled quotes are read as usual.
+
 | File | Columns | What it says |
 |-|-|-|
 | inspections.csv | type, inspection, hours, landings, days, ground_time, includes | Each aircraft type's limits. Leave a limit blank if there's none. `includes` lists smaller inspections, as in `Weekly;Gear`, and takes in whatever they include. |
@@ -89,9 +91,10 @@ A plan is a folder of six CSV files, like [example/](example), and may have hang
 
 ## What's proved
 
-The proofs start from the plan and the options as they were read, and cover every run that doesn't crash. They're about what the checker finds. Printing it correctly is only tested, apart from what's under "The report and the exit code". That goes for `Last chance` lines and proposed rows too.
+Apart from one about line breaks, the proofs start from the plan and the options as they were read. They cover every run that doesn't crash. They're about what the checker finds. Printing it correctly is only tested, apart from what's under "The report and the exit code". That goes for `Last chance` lines and proposed rows too.
 
 **The plan that's checked**
+- No row that's read into it has a cell with a line break. That's only tested of headings, as is the line that's named.
 - It can be flown, before and after each swap: every flight leaves from where its aircraft is, once it's there.
 - Every swap is made, in order. Its two aircraft exchange just their later flights, and nothing else changes. Every swap that's accepted moves at least one flight. Once its aircraft and time have been read, a swap is refused only if it has no flights to exchange, or the result can't be flown.
 - Joining up a station's shifts neither adds nor loses a minute of the week.

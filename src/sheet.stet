@@ -13,11 +13,37 @@ pub fn invalid_line(file: Str, line: Int, reason: Str) -> Invalid {
   Invalid { message: "{file}:{line}: {reason}" }
 }
 
+const line_break_reason = "a cell holds a line break, or has a stray quote"
+
+// CSV lets a quoted cell run over several lines, so two ditto marks would hide the rows between.
+fn refuse_line_breaks(file: Str, line: Int, cells: [Text]) {
+  if cells.any(cell => cell.has('\n') or cell.has('\r')) {
+    fail invalid_line(file, line, line_break_reason)
+  }
+}
+
+// A stray quote may not upset the reader until a later line than the one that its row starts on.
+fn malformed(file: Str, starts: Int, error: csv.ParseError) -> Invalid {
+  if error.line > starts { return invalid_line(file, starts, line_break_reason) }
+  invalid_line(file, starts, "{error.kind.message()}")
+}
+
+fn headings_line(text: Str) -> Int {
+  at = text.trim_prefix("\u{feff}").lines().find_where(line => not line.is_empty())
+  (at else panic("headings that are wrong aren't empty")) + 1
+}
+
+fn current_row(file: Str, reader: csv.Reader) -> Row {
+  refuse_line_breaks(file, reader.line, reader.row)
+  Row { file, reader }
+}
+
 // Every one of `columns` has to be there, even if its cells may be blank, so that a misspelled
 // heading can't switch a limit off. Other columns, and rows that are wholly blank, are ignored.
 pub fn each_row(file: Str, text: Str, columns: [Str], handle: fn(Row) fails Invalid) {
+  var reader = csv.named_reader(text, ',') catch e { fail malformed(file, headings_line(text), e) }
   {
-    var reader = csv.named_reader(text, ',')
+    refuse_line_breaks(file, reader.line, reader.names)
     reader.rename_columns(name => name.trim().lower_ascii())
     for column in columns {
       if not reader.names.has(column) {
@@ -26,10 +52,11 @@ pub fn each_row(file: Str, text: Str, columns: [Str], handle: fn(Row) fails Inva
     }
 
     while reader.next() {
-      if not reader.row.all(cell => cell.is_blank()) { handle(Row { file, reader }) }
+      row = current_row(file, reader)
+      if not reader.row.all(cell => cell.is_blank()) { handle(row) }
     }
   } catch csv.ParseError(e) {
-    fail invalid_line(file, e.line, "{e.kind.message()}")
+    fail malformed(file, reader.line, e)
   }
 }
 
