@@ -566,6 +566,56 @@ test "at a station that closes too soon, a visit helps only if it's finished in 
   expect_trouble(rows, "--until 2027-01-12T07:00", stdout)
 }
 
+// Aircraft at LGW on Monday, whose type has a 3-hour Weekly and an 8-hour A-check.
+fn weekly_and_a_check(tails: [Str]) -> Rows {
+  Rows {
+    inspections: ["E190,Weekly,,,8,3:00,", "E190,A-check,,,120,8:00,Weekly"],
+    stations: [
+      "LGW,E190,Weekly,daily,00:00,24:00",
+      "LGW,E190,A-check,daily,19:00,06:00",
+      "EDI,E190,Weekly,Mon;Tue;Wed;Thu;Fri,06:00,22:00",
+    ],
+    aircraft: tails.map(tail => "{tail},E190,LGW,2027-01-11 00:00"),
+    counters: tails.flat_map(tail => [
+      "{tail},Weekly,0:00,0,2027-01-10 23:00",
+      "{tail},A-check,0:00,0,2027-01-01 00:00",
+    ]),
+  }
+}
+
+test "a booking that's too short is blamed, unless there's another reason" with scenarios {
+  var rows = Rows {
+    ..weekly_and_a_check(["G-NSAA", "G-NSAB"]),
+    flights: [
+      "NS201,G-NSAA,LGW,INV,2027-01-15 09:00,2027-01-15 10:40",
+      "NS203,G-NSAB,LGW,INV,2027-01-12 09:00,2027-01-12 10:40",
+    ],
+    visits: [
+      "G-NSAA,LGW,Weekly,2027-01-13 10:00,2027-01-13 12:00",
+      "G-NSAB,LGW,Weekly,2027-01-12 08:00,2027-01-12 10:00",
+      "G-NSAB,LGW,Weekly,2027-01-13 10:00,2027-01-13 12:00",
+      "G-NSAB,INV,Weekly,2027-01-14 10:00,2027-01-14 12:00",
+    ],
+  }
+
+  rows.counters[0] = "G-NSAA,Weekly,0:00,0,2027-01-07 09:00"
+  stdout = """
+    G-NSAA BREAKS A LIMIT on NS201 LGW-INV, Fri 2027-01-15 09:00 to Fri 2027-01-15 10:40
+      Weekly: its limit of 8 days runs out on Fri 2027-01-15 09:00
+        Last chance: Weekly at LGW before NS201, Fri 2027-01-15 06:00 to Fri 2027-01-15 09:00
+      The Weekly visit on Wed 2027-01-13 10:00 resets nothing: it's booked for only 2:00, and takes 3:00
+
+    G-NSAB is clear
+      The Weekly visit on Tue 2027-01-12 08:00 resets nothing: it's booked for only 2:00, and takes 3:00
+      The Weekly visit on Wed 2027-01-13 10:00 resets nothing: the aircraft isn't at LGW then
+      The Weekly visit on Thu 2027-01-14 10:00 resets nothing: INV isn't qualified for it
+
+    Trouble for 1 of 2 aircraft, up to Fri 2027-01-15 10:40
+
+    """
+  expect_trouble(rows, "", stdout)
+}
+
 // Only G-NSAA has a flight, and G-NSAB's Weekly would run out during it.
 fn one_flight_and_two_spares() -> Rows {
   Rows {
