@@ -1503,6 +1503,7 @@ test "agrees with the model on fixed plans, which have every kind of answer" wit
     "closes too soon",
     "isn't qualified",
     "is too short",
+    "booked for only",
     "throughout",
     "open for only",
     "isn't at",

@@ -223,7 +223,10 @@ fn Model.wasted(self) -> Text {
   for booking in @plane.bookings.sorted_by(each => each.starts) {
     if @finish(booking) is not none { continue }
     kind = @kinds[booking.kind]
+    length = booking.ends - booking.starts
     reason = match @attended(booking).min_by(stay => stay.from - stay.to) {
+      some(_) if kind.is_qualified(booking.station) and length < kind.ground =>
+        "it's booked for only {length_text(length)}, and takes {length_text(kind.ground)}"
       some(longest) => obstacle([kind], longest) else panic("the work wasn't finished")
       none if booking.ends <= @plane.as_of => "it's over by the time the plan starts"
       none => "the aircraft isn't at {booking.station} then"

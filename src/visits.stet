@@ -130,6 +130,9 @@ pub fn outcome(inspections: [Inspection], aircraft: Aircraft, visit: Visit) -> O
 
   claim if result is :wasted(reason) { is_true_reason(reason, booked, aircraft, visit) }
 
+  // The harm to rule out: the flights are blamed for a booking that no flights could make count.
+  claim if result is :wasted(:too_short(_)) { visit.ends - visit.starts >= booked.ground_minutes }
+
   // The harm to rule out: work is never credited in the air, or in less than its ground time.
   claim if result is :done(work) {
     work.finished - max(aircraft.stop(work.stop).from, visit.starts) >= booked.ground_minutes
