@@ -36,6 +36,7 @@
 - If `--margin` is given twice, only the last is read.
 - A hangars.csv with only its headings sets no limit. One that's a link to nothing is refused.
 - A booked visit or a last chance may pause while the station is closed. Only the open minutes count, and they needn't be in one shift, but they have to be in one stop.
+- A visit that's booked for less than its ground time is said to be `booked for only` that long, unless it's over by `as_of`, the aircraft isn't there or the station isn't qualified.
 - Work that's under way at `as_of` counts only from then, and the report says so if the visit resets nothing.
 - Work starts as soon as the aircraft, the booking and the station's hours allow. Days count from when it has had its ground time, and not from the end of the booking.
 - A booking that spans several stops is done once, in the first that it fits. If it fits none, the reason given is that of the longest.

@@ -103,7 +103,7 @@ Apart from one about line breaks, the proofs start from the plan and the options
 - The flight that's blamed does break a limit, and no earlier flight of that aircraft breaks one. Every inspection that it breaks is found, and no other, with minutes and landings counted exactly. If no flight is blamed, none breaks a limit.
 - A visit counts if, and only if, the aircraft is at that station, the station is qualified, and its open minutes within the booking and one stop add up to the ground time. It counts in the first such stop, from the minute that it has had its ground time.
 - A visit that counts resets its own inspection and those that it includes, and no others.
-- A visit is found to reset nothing if, and only if, it doesn't count, and the reason that's found is true.
+- A visit is found to reset nothing if, and only if, it doesn't count, and the reason that's found is true. Time on the ground is blamed only if the booking itself is long enough.
 - If no flight is blamed, every inspection that's still due when the watch ends is found, and no other, with the soonest first. Only work that's finished by then is credited. The aircraft is grounded if, and only if, its station can't do one of those when it falls due. So an aircraft that's clear may have been out of date on the ground for a time.
 - A station is found able to do an inspection then if, and only if, it's open without a break from that minute for the whole ground time of that inspection, or of one that includes it. That's just when work begun at that minute would be finished by the time that it next closes.
 

@@ -32,6 +32,8 @@ fn describe_obstacle(obstacle: Obstacle, station: Str) -> Text {
     :before_plan => "it's over by the time the plan starts"
     :away => "the aircraft isn't at {station} then"
     :not_qualified => "{station} isn't qualified for it"
+    :booked_short(minutes, needed) =>
+      "it's booked for only {format_length(minutes)}, and takes {format_length(needed)}"
     :too_short(minutes) => "{format_length(minutes)} on the ground at {station} is too short"
     :closed(0) => "{station} is closed for that work throughout"
     :closed(minutes) => "{station} is open for only {format_length(minutes)} of that time"

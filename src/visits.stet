@@ -8,6 +8,7 @@ pub type Obstacle =
   | before_plan
   | away
   | not_qualified
+  | booked_short(booked_minutes: Int, needed_minutes: Int)
   | too_short(ground_minutes: Int)
   | closed(open_minutes: Int)
 
@@ -160,6 +161,12 @@ pub fn outcome(inspections: [Inspection], aircraft: Aircraft, visit: Visit) -> O
     }
   }
 
+  length = visit.ends - visit.starts
+  needed = inspections[visit.inspection].ground_minutes
+  if wasted_by is :too_short(_) and length < needed {
+    return :wasted(:booked_short(length, needed))
+  }
+
   :wasted(wasted_by)
 }
 
@@ -240,6 +247,8 @@ spec fn is_true_reason(
     :before_plan => visit.ends <= aircraft.as_of
     :away => visit.ends > aircraft.as_of
       and every at in 0..aircraft.flights.size + 1 { not is_attended(aircraft.stop(at), visit) }
+    :booked_short(minutes, needed) =>
+      minutes == visit.ends - visit.starts and minutes < needed == inspection.ground_minutes
     else => any at in 0..aircraft.flights.size + 1 {
       stop = aircraft.stop(at)
       is_attended(stop, visit)

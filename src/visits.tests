@@ -9,7 +9,7 @@ fn outcome_of(visit: Visit) -> Outcome {
 test "a visit of exactly the ground time is enough, and a minute less isn't" {
   visit = samples.visit("LINE", small, 9, 11)
   expect outcome_of(visit) == :done(Work { inspection: small, stop: 1, finished: hour(11) })
-  expect outcome_of(Visit { ..visit, ends: hour(11) - 1 }) == :wasted(:too_short(119))
+  expect outcome_of(Visit { ..visit, ends: hour(11) - 1 }) == :wasted(:booked_short(119, 120))
 }
 
 test "a station has to be qualified for the inspection that was booked" {

@@ -41,7 +41,7 @@ test "a large visit that's cut short doesn't count as a small one" {
   visit = samples.visit("BASE", large, 12, 17)
   findings = fly_two_days(Limits { landings: 3 }, Limits {}, [visit])
   expect broken(findings) == (3, [small])
-  expect findings.wasted == [WastedVisit { visit, obstacle: :too_short(300) }]
+  expect findings.wasted == [WastedVisit { visit, obstacle: :booked_short(300, 360) }]
 }
 
 test "days count from when the work was finished, and not from the end of the booking" {
