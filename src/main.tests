@@ -616,6 +616,67 @@ test "a booking that's too short is blamed, unless there's another reason" with 
   expect_trouble(rows, "", stdout)
 }
 
+fn expect_clear(rows: Rows, options: Str, stdout: Str) {
+  scenarios.run(main, autostart: false, () => {
+    expect run_plan(rows.files(), options) == CommandResult { exit_code: 0, stdout }
+  })
+}
+
+test "a swap that sends a spare flying in the middle of its booking is mentioned" with scenarios {
+  rows = Rows {
+    ..weekly_and_a_check(["G-NSAA", "G-NSAB"]),
+    flights: [
+      "NS201,G-NSAA,LGW,INV,2027-01-15 09:00,2027-01-15 10:40",
+      "NS202,G-NSAA,INV,LGW,2027-01-16 07:00,2027-01-16 08:40",
+    ],
+    visits: ["G-NSAB,LGW,A-check,2027-01-14 19:00,2027-01-17 06:00"],
+  }
+
+  stdout = """
+    G-NSAA is clear
+
+    G-NSAB is clear
+      The A-check visit on Thu 2027-01-14 19:00 counts, but NS201 departs 45:00 before it ends
+
+    Trouble for 0 of 2 aircraft, up to Sat 2027-01-16 08:40
+
+    """
+  expect_clear(rows, "--swap G-NSAA,G-NSAB,2027-01-15T06:00", stdout)
+}
+
+test "only a departure after the work and before the end is mentioned, in the visits' order"
+    with scenarios {
+  rows = Rows {
+    ..weekly_and_a_check(["G-NSAA"]),
+    flights: [
+      "NS101,G-NSAA,LGW,JER,2027-01-11 08:00,2027-01-11 09:00",
+      "NS102,G-NSAA,JER,LGW,2027-01-11 17:00,2027-01-11 18:00",
+      "NS103,G-NSAA,LGW,JER,2027-01-12 08:00,2027-01-12 09:00",
+      "NS104,G-NSAA,JER,LGW,2027-01-12 10:00,2027-01-12 11:00",
+      "NS105,G-NSAA,LGW,JER,2027-01-12 15:00,2027-01-12 16:00",
+      "NS106,G-NSAA,JER,LGW,2027-01-13 10:00,2027-01-13 11:00",
+      "NS107,G-NSAA,LGW,JER,2027-01-13 13:00,2027-01-13 14:00",
+    ],
+    visits: [
+      "G-NSAA,LGW,Weekly,2027-01-13 10:00,2027-01-13 13:00",
+      "G-NSAA,LGW,Weekly,2027-01-12 07:00,2027-01-12 15:01",
+      "G-NSAA,LGW,Weekly,2027-01-11 04:00,2027-01-11 08:00",
+      "G-NSAA,LGW,Weekly,2027-01-11 20:00,2027-01-11 22:59",
+    ],
+  }
+
+  stdout = """
+    G-NSAA is clear
+      The Weekly visit on Mon 2027-01-11 20:00 resets nothing: it's booked for only 2:59, and takes 3:00
+      The Weekly visit on Tue 2027-01-12 07:00 counts, but NS105 departs 0:01 before it ends
+      The Weekly visit on Wed 2027-01-13 10:00 resets nothing: 2:00 on the ground at LGW is too short
+
+    Trouble for 0 of 1 aircraft, up to Wed 2027-01-13 14:00
+
+    """
+  expect_clear(rows, "", stdout)
+}
+
 // Only G-NSAA has a flight, and G-NSAB's Weekly would run out during it.
 fn one_flight_and_two_spares() -> Rows {
   Rows {
