@@ -1479,8 +1479,8 @@ fn check_pasted_proposals(seed: u64, make: fn(u64) -> worlds.World) {
   rows = start.lines().filter(line => line.contains("2027-"))
   expect run_with_rows(world, rows)
     == CommandResult { exit_code: proposing.exit_code, stdout: report }
-  expect lines_with(report, "resets nothing").sorted()
-    == lines_with(before.stdout, "resets nothing").sorted()
+  expect lines_with(report, " visit on ").sorted()
+    == lines_with(before.stdout, " visit on ").sorted()
   expect lines_with(report, "OVERBOOKED") == lines_with(before.stdout, "OVERBOOKED")
   expect proposing.exit_code == 1 or not report.contains("OVERBOOKED")
 
@@ -1565,6 +1565,7 @@ test "agrees with the model on fixed plans, which have every kind of answer" wit
     "isn't qualified",
     "is too short",
     "booked for only",
+    "counts, but",
     "throughout",
     "open for only",
     "isn't at",

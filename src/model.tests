@@ -218,11 +218,18 @@ fn obstacle(kinds: [Kind], stay: Stay) -> Text? {
   }
 }
 
-fn Model.wasted(self) -> Text {
+fn Model.odd_visits(self) -> Text {
   var lines = ""
   for booking in @plane.bookings.sorted_by(each => each.starts) {
-    if @finish(booking) is not none { continue }
     kind = @kinds[booking.kind]
+    visit = "  The {kind.name} visit on {shown(booking.starts)}"
+    if @finish(booking) is some(done) {
+      hop = @plane.hops.first_where(each => done <= each.departs < booking.ends) else continue
+      early = length_text(booking.ends - hop.departs)
+      lines.add("{visit} counts, but {hop.name} departs {early} before it ends\n")
+      continue
+    }
+
     length = booking.ends - booking.starts
     reason = match @attended(booking).min_by(stay => stay.from - stay.to) {
       some(_) if kind.is_qualified(booking.station) and length < kind.ground =>
@@ -232,7 +239,7 @@ fn Model.wasted(self) -> Text {
       none => "the aircraft isn't at {booking.station} then"
     }
 
-    lines.add("  The {kind.name} visit on {shown(booking.starts)} resets nothing: {reason}\n")
+    lines.add("{visit} resets nothing: {reason}\n")
     if booking.starts < @plane.as_of {
       as_of = shown(@plane.as_of)
       lines.add("    Time before {as_of}, when the aircraft's plan starts, doesn't count\n")
@@ -451,7 +458,7 @@ pub fn answer(world: World) -> Answer {
   for at in 0..models.size {
     model = among_others(world.sheds, models, at)
     var paragraph = model.paragraph(until)
-    paragraph.text.add("{model.wasted()}\n")
+    paragraph.text.add("{model.odd_visits()}\n")
     if paragraph.trouble_at is none { clear.add(paragraph.text) } else { troubled.push(paragraph) }
   }
 
