@@ -21,6 +21,7 @@
 15. No proposal ends less than the margin before its aircraft's next departure.
 16. Proposed rows have the columns tail, station, inspection, starts and ends, in that order, whatever my visits.csv has.
 17. No line of a plan is ever read as part of another line's cell.
+18. If an aircraft leaves before the end of a visit that counts, once the work is done, I'm told.
 
 ## Other rules that a user would notice
 - A flight may land exactly on a limit. The inspection is then due, and the next flight breaks the limit.

@@ -25,6 +25,10 @@ A station "can do it then" only if it's open for that work, without a break, fro
 
 Booked visits and last chances may pause while a station is closed. So an inspection that's longer than any of a station's shifts can never be done there "then", and has to be booked.
 
+If a visit counts, but the aircraft's next departure after the work is finished is before the visit `ends`, that's always said, among the `resets nothing` lines. It isn't trouble, and changes no counter or bay. A visit that ends just as the flight departs gets no line.
+
+      The A-check visit on Thu 2027-01-14 19:00 counts, but NS201 departs 45:00 before it ends
+
 The exit code is 0 if all is clear, 1 if a flight breaks a limit, an aircraft is grounded or a hangar is overbooked, 2 if the plan or an option is refused, and 3 if the report couldn't be written.
 
 ## Hangars
@@ -104,6 +108,7 @@ Apart from one about line breaks, the proofs start from the plan and the options
 - A visit counts if, and only if, the aircraft is at that station, the station is qualified, and its open minutes within the booking and one stop add up to the ground time. It counts in the first such stop, from the minute that it has had its ground time.
 - A visit that counts resets its own inspection and those that it includes, and no others.
 - A visit is found to reset nothing if, and only if, it doesn't count, and the reason that's found is true. Time on the ground is blamed only if the booking itself is long enough.
+- A visit that counts is found to be left early if, and only if, any flight departs once its work is done and before it ends. The flight that's found is the one that ends that stop.
 - If no flight is blamed, every inspection that's still due when the watch ends is found, and no other, with the soonest first. Only work that's finished by then is credited. The aircraft is grounded if, and only if, its station can't do one of those when it falls due. So an aircraft that's clear may have been out of date on the ground for a time.
 - A station is found able to do an inspection then if, and only if, it's open without a break from that minute for the whole ground time of that inspection, or of one that includes it. That's just when work begun at that minute would be finished by the time that it next closes.
 
@@ -127,13 +132,14 @@ Apart from one about line breaks, the proofs start from the plan and the options
 
 **The report and the exit code**
 - The report has a title for every aircraft, which says rightly whether it `is clear`, `IS GROUNDED` or `BREAKS A LIMIT`, and gives the bad flight's number.
+- It has a line for every visit that resets nothing or is left early. The line's words and its place are only tested.
 - Apart from `--help`, the exit code is 0 or 1 only if the whole report was printed. It's then 1 if any aircraft has trouble or any hangar is overbooked, and otherwise 0.
 - If the plan's rows or a swap are refused, the exit code is 2 and there's no report.
 
 ## What's only tested
 
 - Reading the files and the options: that a sound plan is accepted, that every row and number gets into it, that a missing count is refused, which aircraft and time a `--swap` names, and which values `--margin` accepts. That includes dates and their weekdays, and following `includes` through several levels.
-- The rest of the report: the route, date, times and station in a title, the lines under it, which of a visit's reasons is given, the reason that work can't be done just before a flight, when a late visit is finished, how times are written, the order of the aircraft, the `Trouble for` line, and that nothing else is in it.
+- The rest of the report: the route, date, times and station in a title, the other lines under it, which of a visit's reasons is given, the reason that work can't be done just before a flight, when a late visit is finished, how times are written, the order of the aircraft, the `Trouble for` line, and that nothing else is in it.
 - The `IS OVERBOOKED` lines: their stations, times, aircraft, wording and order.
 - Which visits are proposed: that any are, the order of the turns, which last chances are taken and which are given up, just where a visit is brought forward to, and that the search ends. Also how the rows are written and ordered, and that pasting them into visits.csv gives the same report.
 - That the program doesn't crash. Indexes and sums are checked as it runs, and a crash exits with 101, so it can't pass for a clear plan.

@@ -136,3 +136,26 @@ pub proof fn flights_never_overlap(aircraft: Aircraft, later: Int) {
 
   if later > 0 { flights_never_overlap(aircraft, later - 1) }
 }
+
+// After any time in a stop, no flight departs sooner than the one that ends the stop.
+pub proof fn a_stop_ends_with_the_next_departure(aircraft: Aircraft, stop: Int, at: Int) {
+  require 0 <= stop <= aircraft.flights.size, aircraft.stop(stop).from <= at
+
+  claim if can_be_flown(aircraft) {
+    every flight in aircraft.flights {
+      if at <= flight.departs {
+        stop < aircraft.flights.size and aircraft.flights[stop].departs <= flight.departs
+      }
+    }
+  }
+
+  if can_be_flown(aircraft) {
+    prove every later in 0..aircraft.flights.size {
+      every earlier in 0..later {
+        aircraft.flights[earlier].arrives <= aircraft.flights[later].departs
+      }
+    } by {
+      flights_never_overlap(aircraft, later)
+    }
+  }
+}

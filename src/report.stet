@@ -6,7 +6,7 @@ import ./counters { Counters, Limits, Measure }
 import ./hangars { Full, Occupancy, Overbooking }
 import ./plan { Aircraft, Inspection, Plan, Visit }
 import ./visits { Obstacle }
-import ./week { Due, Findings, Need, Overrun, Verdict, WastedVisit, is_trouble, trouble_time }
+import ./week { Due, Findings, Need, OddVisit, Overrun, Verdict, is_trouble, trouble_time }
 
 pub data Report { text: Text, has_trouble: Bool }
 
@@ -155,15 +155,23 @@ fn describe_due(
   lines
 }
 
-fn describe_wasted(
-  inspections: [Inspection],
-  aircraft: Aircraft,
-  wasted: WastedVisit,
-) -> List<Text> {
-  visit = wasted.visit
+fn odd_visit_line(inspections: [Inspection], aircraft: Aircraft, odd: OddVisit) -> Text {
+  visit = odd.visit
   booking = "{inspections[visit.inspection].name} visit on {format_time(visit.starts)}"
-  line = "  The {booking} resets nothing: {describe_obstacle(wasted.obstacle, visit.station)}"
-  if visit.starts >= aircraft.as_of { return [line] }
+  match odd.oddity {
+    :wasted(obstacle) =>
+      "  The {booking} resets nothing: {describe_obstacle(obstacle, visit.station)}"
+    :left_early(at) => {
+      flight = aircraft.flights[at]
+      early = format_length(visit.ends - flight.departs)
+      "  The {booking} counts, but {flight.name} departs {early} before it ends"
+    }
+  }
+}
+
+fn describe_odd_visit(inspections: [Inspection], aircraft: Aircraft, odd: OddVisit) -> List<Text> {
+  line = odd_visit_line(inspections, aircraft, odd)
+  if odd.oddity is :left_early(_) or odd.visit.starts >= aircraft.as_of { return [line] }
   as_of = format_time(aircraft.as_of)
   [line, "    Time before {as_of}, when the aircraft's plan starts, doesn't count"]
 }
@@ -199,6 +207,8 @@ fn details_of(
     }
   }
 
+  claim has_odd_visits(result, inspections, aircraft, findings)
+
   station = aircraft.stop(aircraft.flights.size).station
   details = match findings.verdict {
     :completes(dues) =>
@@ -207,7 +217,7 @@ fn details_of(
       overruns.flat_map(overrun => describe_overrun(inspections, aircraft, full, at, overrun))
   }
 
-  details + findings.wasted.flat_map(each => describe_wasted(inspections, aircraft, each))
+  details + findings.odd.flat_map(each => describe_odd_visit(inspections, aircraft, each))
 }
 
 fn section(checked: Plan, counted: [Occupancy], aircraft: Aircraft, until: Minute) -> Section {
@@ -237,30 +247,31 @@ fn describe_overbooking(overbooking: Overbooking) -> Text {
   "{overbooking.station} IS OVERBOOKED, {times}: {overbooking.tails.join(", ")}"
 }
 
-fn add_paragraph(edit text: Text, title: Str, rest: Str) {
-  claim text.contains(title)
+fn add_line(edit text: Text, line: Str) {
+  claim text.contains(line)
   claim every part: Text {
     if (old text).contains(part) { text.contains(part) }
   }
 
-  text.add(title)
-  text.add(rest)
+  text.add(line)
+  text.add("\n")
 }
 
 fn page(sections: [Section], total: Str, warnings: [Text]) -> Text {
-  claim every each in sections { result.contains(each.title) }
+  claim every each in sections { has_section(result, each) }
   claim every line in warnings { result.contains(line) }
 
   var text = ""
   for at, each in sections {
-    invariant every earlier in sections[..at] { text.contains(earlier.title) }
+    invariant every earlier in sections[..at] { has_section(text, earlier) }
 
-    details = each.details.map(line => "{line}\n").join("")
-    add_paragraph(edit text, each.title, "\n{details}\n")
+    add_line(edit text, each.title)
+    for line in each.details { add_line(edit text, line) }
+    add_line(edit text, "")
   }
 
-  add_paragraph(edit text, total, "\n")
-  for line in warnings { add_paragraph(edit text, line, "\n") }
+  add_line(edit text, total)
+  for line in warnings { add_line(edit text, line) }
   text
 }
 
@@ -314,7 +325,16 @@ pub fn check(checked: Plan, until: Minute) -> Report {
   prove (troubled > 0) == any aircraft in checked.fleet { not is_clear(checked, aircraft, until) }
   total = "Trouble for {troubled} of {sections.size} aircraft, up to {format_time(until)}"
   warnings = hangars.overbookings(checked, counted).map(each => describe_overbooking(each))
-  Report { text: page(sections, total, warnings), has_trouble: troubled > 0 or warnings.size > 0 }
+  text = page(sections, total, warnings)
+  prove every aircraft in checked.fleet {
+    every each in sections {
+      if is_section(each, checked, aircraft, until) { is_shown(text, checked, aircraft, until) }
+    }
+  } by {
+    a_section_shows_its_aircraft(text, each, checked, aircraft, until)
+  }
+
+  Report { text, has_trouble: troubled > 0 or warnings.size > 0 }
 }
 
 spec fn has_chance(
@@ -327,6 +347,21 @@ spec fn has_chance(
   if describe_chance(inspections, aircraft, full, need) returns line { lines.has(line) }
 }
 
+spec fn has_section(text: [u8], made: Section) -> Bool {
+  text.contains(made.title) and every line in made.details { text.contains(line) }
+}
+
+spec fn has_odd_visits(
+  lines: [Text],
+  inspections: [Inspection],
+  aircraft: Aircraft,
+  findings: Findings,
+) -> Bool {
+  every odd in findings.odd {
+    if odd_visit_line(inspections, aircraft, odd) returns line { lines.has(line) }
+  }
+}
+
 // The aircraft has been flown against the inspections of its own type, and has no trouble.
 spec fn is_clear(checked: Plan, aircraft: Aircraft, until: Minute) -> Bool {
   checked.programs.get(aircraft.model) is some(inspections)
@@ -336,11 +371,14 @@ spec fn is_clear(checked: Plan, aircraft: Aircraft, until: Minute) -> Bool {
     }
 }
 
-// The text has the title for the aircraft's verdict.
+// The text has the title for the aircraft's verdict, and a line for each of its odd visits.
 spec fn is_shown(text: [u8], checked: Plan, aircraft: Aircraft, until: Minute) -> Bool {
   checked.programs.get(aircraft.model) is some(inspections)
     and if week.fly(inspections, aircraft, until) returns findings {
-      if title_of(aircraft, findings.verdict) returns title { text.contains(title) }
+      (if title_of(aircraft, findings.verdict) returns title { text.contains(title) })
+        and every odd in findings.odd {
+          if odd_visit_line(inspections, aircraft, odd) returns line { text.contains(line) }
+        }
     }
 }
 
@@ -348,6 +386,19 @@ spec fn is_section(made: Section, checked: Plan, aircraft: Aircraft, until: Minu
   (made.trouble_at is none) == is_clear(checked, aircraft, until)
     and checked.programs.get(aircraft.model) is some(inspections)
     and if week.fly(inspections, aircraft, until) returns findings {
-      if title_of(aircraft, findings.verdict) returns title { made.title == title }
+      (if title_of(aircraft, findings.verdict) returns title { made.title == title })
+        and has_odd_visits(made.details, inspections, aircraft, findings)
     }
+}
+
+proof fn a_section_shows_its_aircraft(
+  text: [u8],
+  made: Section,
+  checked: Plan,
+  aircraft: Aircraft,
+  until: Minute,
+) {
+  require is_section(made, checked, aircraft, until), has_section(text, made)
+
+  claim is_shown(text, checked, aircraft, until)
 }

@@ -2,10 +2,16 @@
 import ./chances { Goal }
 import ./clock { Minute }
 import ./counters { Counters, Leg, are_exact, is_used_up, lands_within }
-import ./plan { Aircraft, Flight, Inspection, Visit }
+import ./plan { Aircraft, Flight, Inspection, Visit, can_be_flown }
 import ./visits { Obstacle, Readiness, Work }
 
-pub data WastedVisit { visit: Visit, obstacle: Obstacle }
+pub type Oddity =
+  | wasted(Obstacle)
+  // The visit counts, but the flight at this position departs before it ends.
+  | left_early(flight: Size)
+
+// A visit that the report always mentions.
+pub data OddVisit { visit: Visit, oddity: Oddity }
 
 // An inspection that a flight takes past a limit, with its counters when that flight lands.
 pub data Overrun {
@@ -28,12 +34,12 @@ pub type Verdict =
   | breaks(flight: Size, overruns: List<Overrun>)
   | completes(List<Due>)
 
-pub data Findings { verdict: Verdict, wasted: List<WastedVisit> }
+pub data Findings { verdict: Verdict, odd: List<OddVisit> }
 
 // An inspection that's in trouble, and what a last chance to do it has to achieve.
 pub data Need { inspection: Size, goal: Goal }
 
-data Judged { works: List<Work>, wasted: List<WastedVisit> }
+data Judged { works: List<Work>, odd: List<OddVisit> }
 
 fn judge_visits(inspections: [Inspection], aircraft: Aircraft) -> Judged {
   claim every work in result.works {
@@ -46,24 +52,44 @@ fn judge_visits(inspections: [Inspection], aircraft: Aircraft) -> Judged {
 
   claim every visit in aircraft.visits {
     if visits.outcome(inspections, aircraft, visit) is :wasted(obstacle) {
-      result.wasted.has(WastedVisit { visit, obstacle })
+      result.odd.has(OddVisit { visit, oddity: :wasted(obstacle) })
     }
   }
 
-  claim every each in result.wasted {
-    aircraft.visits.has(each.visit)
-      and visits.outcome(inspections, aircraft, each.visit) == :wasted(each.obstacle)
+  claim every each in result.odd {
+    aircraft.visits.has(each.visit) and match each.oddity {
+      :wasted(obstacle) => visits.outcome(inspections, aircraft, each.visit) == :wasted(obstacle)
+      :left_early(at) => visits.outcome(inspections, aircraft, each.visit) is :done(work)
+        and work.stop == at
+        and aircraft.flights.get(at) is some(flight)
+        and leaves_early(flight, each.visit, work)
+    }
   }
 
-  var works = List<Work>(), wasted = List<WastedVisit>()
+  // The harm to rule out: any flight takes the aircraft from a visit that counts, unnoticed.
+  claim every visit in aircraft.visits {
+    if visits.outcome(inspections, aircraft, visit) is :done(work) and can_be_flown(aircraft) {
+      if any flight in aircraft.flights { leaves_early(flight, visit, work) } {
+        result.odd.has(OddVisit { visit, oddity: :left_early(work.stop) })
+      }
+    }
+  }
+
+  var works = List<Work>(), odd = List<OddVisit>()
   for visit in aircraft.visits {
     match visits.outcome(inspections, aircraft, visit) {
-      :done(work) => works.push(work)
-      :wasted(obstacle) => wasted.push(WastedVisit { visit, obstacle })
+      :done(work) => {
+        proof plan.a_stop_ends_with_the_next_departure(aircraft, work.stop, work.finished)
+        works.push(work)
+        if aircraft.flights.get(work.stop) is some(next) and next.departs < visit.ends {
+          odd.push(OddVisit { visit, oddity: :left_early(work.stop) })
+        }
+      }
+      :wasted(obstacle) => odd.push(OddVisit { visit, oddity: :wasted(obstacle) })
     }
   }
 
-  Judged { works, wasted }
+  Judged { works, odd }
 }
 
 fn legs_of(flights: [Flight], resets: [Minute?]) -> List<Leg> {
@@ -207,7 +233,7 @@ fn due_at_end(
 // `inspections` are those of the aircraft's type. After its last flight, the aircraft is taken to
 // stand where it is up to the time `until`.
 pub fn fly(inspections: [Inspection], aircraft: Aircraft, until: Minute) -> Findings {
-  claim if judge_visits(inspections, aircraft) returns judged { result.wasted == judged.wasted }
+  claim if judge_visits(inspections, aircraft) returns judged { result.odd == judged.odd }
   claim if judge_visits(inspections, aircraft) returns judged {
     if tracks_of(inspections, aircraft, judged.works) returns legs {
       match result.verdict {
@@ -236,7 +262,7 @@ pub fn fly(inspections: [Inspection], aircraft: Aircraft, until: Minute) -> Find
     }
   }
 
-  Judged { works, wasted } = judge_visits(inspections, aircraft)
+  Judged { works, odd } = judge_visits(inspections, aircraft)
   tracks = tracks_of(inspections, aircraft, works)
   verdict: Verdict = match first_bad_flight(inspections, aircraft.counters, tracks) {
     some(flight) => :breaks(flight, overruns(inspections, aircraft, tracks, flight))
@@ -246,7 +272,7 @@ pub fn fly(inspections: [Inspection], aircraft: Aircraft, until: Minute) -> Find
     }
   }
 
-  Findings { verdict, wasted }
+  Findings { verdict, odd }
 }
 
 // Returns when an aircraft's trouble starts, or none if it has none.
@@ -297,6 +323,11 @@ pub spec fn is_needed(verdict: Verdict, need: Need) -> Bool {
         and need.goal == :stand(due.at)
     }
   }
+}
+
+// The flight departs once the work is done, and before the visit ends.
+spec fn leaves_early(flight: Flight, visit: Visit, work: Work) -> Bool {
+  work.finished <= flight.departs < visit.ends
 }
 
 // The legs are the aircraft's own flights, with a reset just where some work covers the inspection.

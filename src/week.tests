@@ -41,7 +41,13 @@ test "a large visit that's cut short doesn't count as a small one" {
   visit = samples.visit("BASE", large, 12, 17)
   findings = fly_two_days(Limits { landings: 3 }, Limits {}, [visit])
   expect broken(findings) == (3, [small])
-  expect findings.wasted == [WastedVisit { visit, obstacle: :booked_short(300, 360) }]
+  expect findings.odd == [OddVisit { visit, oddity: :wasted(:booked_short(300, 360)) }]
+}
+
+test "a flight that departs as the work is finished leaves early, and the visit still counts" {
+  visit = samples.visit("BASE", small, 28, 31)
+  expect fly_two_days(Limits { landings: 3 }, Limits {}, [visit])
+    == Findings { verdict: :completes([]), odd: [OddVisit { visit, oddity: :left_early(2) }] }
 }
 
 test "days count from when the work was finished, and not from the end of the booking" {
