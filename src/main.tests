@@ -1354,6 +1354,37 @@ test "a paused visit is moved whole, if it still counts" with scenarios {
   expect_row_with_margin(rows, "LGW,Weekly,2027-01-11 18:50,2027-01-12 05:50")
 }
 
+test "a proposal that leaves the margin doesn't hold a bay once its work is done" with scenarios {
+  rows = Rows {
+    ..weekly_and_a_check([]),
+    aircraft: ["G-NSAA,E190,EDI,2027-01-11 00:00", "G-NSAB,E190,EDI,2027-01-11 00:00"],
+    counters: ["G-NSAA", "G-NSAB"].flat_map(tail => [
+      "{tail},Weekly,0:00,0,2027-01-05 06:00",
+      "{tail},A-check,0:00,0,2027-01-01 00:00",
+    ]),
+    flights: [
+      "NS302,G-NSAA,EDI,LGW,2027-01-13 06:20,2027-01-13 07:40",
+      "NS304,G-NSAB,EDI,LGW,2027-01-13 09:30,2027-01-13 10:50",
+    ],
+    hangars: ["EDI,1,Weekly"],
+  }
+
+  stdout = """
+    Proposed, and not yet booked:
+    tail,station,inspection,starts,ends
+    G-NSAA,EDI,Weekly,2027-01-12 19:00,2027-01-12 22:00
+    G-NSAB,EDI,Weekly,2027-01-13 06:00,2027-01-13 09:00
+
+    G-NSAA is clear
+
+    G-NSAB is clear
+
+    Trouble for 0 of 2 aircraft, up to Wed 2027-01-13 10:50
+
+    """
+  expect_proposals(rows, "--margin 30", 0, stdout)
+}
+
 test "a visit that's moved never starts before the aircraft lands" with scenarios {
   rows = overnight_at_gatwick("18:51", "06:20")
   expect_row_with_margin(rows, "LGW,Weekly,2027-01-11 19:00,2027-01-11 22:00")
