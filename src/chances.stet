@@ -223,6 +223,9 @@ pub fn visit_to_propose(
       }
   }
 
+  // The harm to rule out: a visit holds its bay before its work starts, or after that's finished.
+  claim if result is some(visit) { is_tight(inspections[visit.inspection], visit) }
+
   // A chance that leaves the margin is taken as it is, and with a margin of 0 that's every chance.
   claim if last_chance(inspections, needed, aircraft, goal, full) returns offered {
     match offered {
@@ -261,6 +264,13 @@ spec fn is_slot(inspection: Inspection, stop: Stop, starts: Int, finished: Int) 
     and finished <= stop.to
     and fits(inspection, stop.station, starts, finished)
     and not fits(inspection, stop.station, starts, finished - 1)
+}
+
+// The work needs the visit's first minute and its last, and may pause in between.
+pub spec fn is_tight(inspection: Inspection, visit: Visit) -> Bool {
+  fits(inspection, visit.station, visit.starts, visit.ends)
+    and not fits(inspection, visit.station, visit.starts + 1, visit.ends)
+    and not fits(inspection, visit.station, visit.starts, visit.ends - 1)
 }
 
 spec fn minutes_in(flights: [Flight]) -> Int {

@@ -1497,6 +1497,19 @@ fn expect_margin(world: worlds.World, row: Str) {
   }
 }
 
+// The row would reset nothing if it started a minute later, or ended a minute sooner.
+fn expect_tight(world: worlds.World, row: Str, report: Str) {
+  [tail, station, name, starts, ends] = row.split(',').list() else panic("a row has five cells")
+  from = clock.parse_time(starts) else panic("a row has times")
+  to = clock.parse_time(ends) else panic("a row has times")
+  shorter = [(from + 1, to), (from, to - 1)].map(((first, last)) => {
+    "{tail},{station},{name},{clock.format_plain_time(first)},{clock.format_plain_time(last)}"
+  })
+
+  expect run_with_rows(world, shorter.map(each => each[..])).stdout.count("resets nothing")
+    == report.count("resets nothing") + 2
+}
+
 // This looks only at what the command prints, and doesn't use the model.
 fn check_pasted_proposals(seed: u64, make: fn(u64) -> worlds.World) {
   world = worlds.World { ..make(seed), propose: false }
@@ -1517,6 +1530,7 @@ fn check_pasted_proposals(seed: u64, make: fn(u64) -> worlds.World) {
 
   for row in rows {
     expect_margin(world, row)
+    expect_tight(world, row, report)
     (tail, _) = row.cut(',')
     without = run_with_rows(world, rows.filter(other => other != row)).stdout
     expect trouble_in(without, tail) is some(sooner)

@@ -57,7 +57,9 @@ fn first_offer(
     counts(inspections, aircraft, visit) and has_bay(inspections, full, visit)
   }
 
-  claim if result is some(visit) { leaves_margin(aircraft, visit, margin) }
+  claim if result is some(visit) {
+    leaves_margin(aircraft, visit, margin) and is_tight(inspections, visit)
+  }
 
   for need in week.fly(inspections, aircraft, until).verdict.needs() {
     needed = inspections[need.inspection]
@@ -99,7 +101,10 @@ fn take_turn(
     counts(inspections, aircraft, visit) and has_bay(inspections, full, visit)
   }
 
-  claim every visit in result { leaves_margin(aircraft, visit, margin) }
+  claim every visit in result {
+    leaves_margin(aircraft, visit, margin) and is_tight(inspections, visit)
+  }
+
   claim are_all_needed(inspections, aircraft, result, until)
 
   parked = aircraft.stop(aircraft.flights.size).from
@@ -112,7 +117,9 @@ fn take_turn(
       counts(inspections, aircraft, each) and has_bay(inspections, full, each)
     }
 
-    invariant every each in proposed { leaves_margin(aircraft, each, margin) }
+    invariant every each in proposed {
+      leaves_margin(aircraft, each, margin) and is_tight(inspections, each)
+    }
 
     // After the last flight only the latest visit for an inspection matters, so the one before it
     // would be given up below. Dropping it now keeps a long watch from piling them up.
@@ -236,6 +243,10 @@ spec fn counts(inspections: [Inspection], aircraft: Aircraft, visit: Visit) -> B
   }
 }
 
+spec fn is_tight(inspections: [Inspection], visit: Visit) -> Bool {
+  inspections.get(visit.inspection) is some(inspection) and chances.is_tight(inspection, visit)
+}
+
 spec fn has_bay(inspections: [Inspection], full: [Full], visit: Visit) -> Bool {
   inspections.get(visit.inspection) is some(inspection)
     and hangars.has_room(full, visit.station, inspection, visit.starts, visit.ends)
@@ -278,7 +289,7 @@ spec fn are_all_needed(
   }
 }
 
-// By the inspections of the aircraft's own type, each proposal counts and is needed.
+// By the inspections of the aircraft's own type, each proposal counts, is tight and is needed.
 spec fn are_sound(
   programs: Programs,
   aircraft: Aircraft,
@@ -286,8 +297,9 @@ spec fn are_sound(
   until: Minute,
 ) -> Bool {
   inspections = programs.get(aircraft.model) else return proposed.is_empty()
-  (every visit in proposed { counts(inspections, aircraft, visit) })
-    and are_all_needed(inspections, aircraft, proposed, until)
+  (every visit in proposed {
+    counts(inspections, aircraft, visit) and is_tight(inspections, visit)
+  }) and are_all_needed(inspections, aircraft, proposed, until)
 }
 
 // No hangar has more aircraft than bays in any minute for which one of these visits needs it.
