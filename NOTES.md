@@ -1,7 +1,7 @@
 # Notes
 
 ## Open questions
-1. What should `--margin` do with a visit that can't just be moved? At the earlier time the aircraft may not have landed, the station may be closed, the bay may be taken, or the work may be too early to help, which would break rule 12, 13 or 14. For now the same work starts earlier still in that stop, or else the latest other chance that leaves the margin is taken. If there's none, nothing is proposed for it, so an aircraft that's clear without `--margin` may have trouble with it.
+None.
 
 ## Rules that must always hold
 1. No flight that takes an aircraft past a limit in hours, landings or days goes unnoticed, and the flight that I'm shown is the first one.
@@ -22,6 +22,7 @@
 16. Proposed rows have the columns tail, station, inspection, starts and ends, in that order, whatever my visits.csv has.
 17. No line of a plan is ever read as part of another line's cell.
 18. If an aircraft leaves before the end of a visit that counts, once the work is done, I'm told.
+19. Every proposal starts when its work starts, and ends when that's finished.
 
 ## Other rules that a user would notice
 - A flight may land exactly on a limit. The inspection is then due, and the next flight breaks the limit.
@@ -33,7 +34,6 @@
 - Whether a visit includes an inspection that's listed in hangars.csv goes by its aircraft's own type.
 - A last chance that needs a bay needs it while the work is paused too. The aircraft's own bookings are never in its way.
 - An aircraft that `--propose` can't clear keeps the proposals that put its trouble off. Its paragraph may still offer a last chance that wouldn't.
-- A paused visit that's moved for the margin keeps its length, so it may end while the station is closed. Its days count from when the work is finished.
 - If `--margin` is given twice, only the last is read.
 - A hangars.csv with only its headings sets no limit. One that's a link to nothing is refused.
 - A booked visit or a last chance may pause while the station is closed. Only the open minutes count, and they needn't be in one shift, but they have to be in one stop.

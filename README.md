@@ -47,7 +47,7 @@ A last chance that needs a bay is the latest for which other aircraft leave one 
 
     out/duecheck example --propose
 
-The output starts with rows for visits.csv, or with `No visits are proposed`. The report and the exit code are those of the plan with the rows booked. The rows always have these five columns, in this order, so rearrange them if your visits.csv differs.
+The output starts with rows for visits.csv, or with `No visits are proposed`. The report and the exit code are those of the plan with the rows booked. The rows always have these five columns, in this order, so rearrange them if your visits.csv differs. Each starts when its work starts and ends when that's finished, and may pause in between.
 
     Proposed, and not yet booked:
     tail,station,inspection,starts,ends
@@ -66,12 +66,12 @@ What it keeps holds bays against later turns. **Another order might clear more a
 
     out/duecheck example --propose --margin 30
 
-If a last chance ends less than the margin before the aircraft's next departure, after any swaps, the visit is brought forward to end the margin before it. A Weekly from 06:00 to 09:00, for a 09:00 flight, becomes 05:30 to 08:30. The aircraft is checked again with that visit, so its next one may fall due sooner. A chance that already leaves the margin, or that no flight follows, is taken as it is.
-
-A visit isn't just moved if it would then start before the aircraft is there, have too few open hours, have no bay, or be too early to help. In its place comes the first of these that has none of those faults and leaves the margin:
+A last chance that already leaves the margin, or that no flight follows, is taken as it is. If it ends less than the margin before the aircraft's next departure, after any swaps, in its place comes the first of these that leaves the margin, has any bay that it needs, and isn't too early to help:
 
 1. The same inspection, as late as it can be in the same stop.
 2. The latest other chance, which may be another inspection that does the work, or in an earlier stop.
+
+A Weekly from 06:00 to 09:00, for a 09:00 flight, becomes 05:30 to 08:30 if the station is open then. The aircraft is checked again with that visit, so its next one may fall due sooner.
 
 If there's neither, it's passed over like a "none". So **an aircraft that's clear without a margin may have trouble with one.** Its paragraph then shows the last chance, which you can book yourself.
 
@@ -124,7 +124,7 @@ Apart from one about line breaks, the proofs start from the plan and the options
 
 **Proposals**
 - They're made only with `--propose`, after the swaps. The plan that's then checked has the proposals added to each aircraft's visits, and is otherwise unchanged.
-- Each proposal counts as a visit.
+- Each proposal counts as a visit. It starts when its work starts, and ends when that's finished.
 - No hangar is overbooked in any minute for which a proposal needs one of its bays. No hangar becomes overbooked, or more so.
 - Leaving out any one proposal would put its aircraft in trouble, or bring its trouble sooner.
 - Each proposal lies within one stop, and ends at least the margin before any later departure of its aircraft.

@@ -16,7 +16,11 @@ pub type Goal = fly(Size) | stand(Minute)
 
 // Returns when work starts and is finished, if it's left as late in a stop as it can be.
 fn latest_slot(inspection: Inspection, stop: Stop) -> (Minute, Minute)? {
-  claim if result is some((starts, finished)) { is_slot(inspection, stop, starts, finished) }
+  claim if result is some((starts, finished)) {
+    is_slot(inspection, stop, starts, finished)
+      and is_tight(inspection, stop.station, starts, finished)
+  }
+
   claim every other_start: Int, other_finish: Int {
     if is_slot(inspection, stop, other_start, other_finish) {
       result is some((starts, finished)) and other_start <= starts and other_finish <= finished
@@ -42,6 +46,7 @@ fn latest_slot(inspection: Inspection, stop: Stop) -> (Minute, Minute)? {
 fn latest_free_slot(inspection: Inspection, stop: Stop, full: [Full]) -> (Minute, Minute)? {
   claim if result is some((starts, finished)) {
     is_slot(inspection, stop, starts, finished)
+      and is_tight(inspection, stop.station, starts, finished)
       and has_room(full, stop.station, inspection, starts, finished)
   }
 
@@ -116,6 +121,7 @@ pub fn last_chance(
   margin: Amount = 0,
 ) -> Chance? {
   claim is_last_chance(result, inspections, needed, aircraft, goal, full, margin)
+  claim if result is some(chance) { is_tight_chance(inspections, aircraft, chance) }
 
   (last_stop, deadline) = goal.deadline(aircraft)
   for stop in reverse 0..last_stop + 1 {
@@ -134,6 +140,7 @@ pub fn last_chance(
       invariant if best is some(chance) {
         chance.stop == stop
           and is_free_chance(inspections, needed, aircraft, goal, full, margin, chance)
+          and is_tight_chance(inspections, aircraft, chance)
       }
 
       invariant every other: Chance {
@@ -160,29 +167,6 @@ pub fn last_chance(
 fn Chance.visit(self, aircraft: Aircraft) -> Visit {
   station = aircraft.stop(@stop).station
   Visit { station, inspection: @inspection, starts: @starts, ends: @finished }
-}
-
-// Returns the chance's visit, moved to end at `ends`. It's none if the visit then wouldn't count,
-// have its bay or meet the goal.
-fn moved_visit(
-  inspections: [Inspection],
-  needed: Inspection,
-  aircraft: Aircraft,
-  goal: Goal,
-  full: [Full],
-  chance: Chance,
-  ends: Int,
-) -> Visit? {
-  stop = aircraft.stop(chance.stop)
-  starts = ends - (chance.finished - chance.starts)
-  if starts < stop.from { return none }
-
-  inspection = inspections[chance.inspection]
-  :finished(finished) =
-    visits.attempt(inspection, Stop { ..stop, from: starts, to: ends }) else return none
-  if hangars.clash(full, stop.station, inspection, starts, ends) is not none { return none }
-  if not meets_goal(needed, aircraft, Chance { ..chance, starts, finished }, goal) { return none }
-  Visit { ..chance.visit(aircraft), starts, ends }
 }
 
 // Returns the latest chance to do the same work in the same stop, and be finished by `ends`.
@@ -224,7 +208,9 @@ pub fn visit_to_propose(
   }
 
   // The harm to rule out: a visit holds its bay before its work starts, or after that's finished.
-  claim if result is some(visit) { is_tight(inspections[visit.inspection], visit) }
+  claim if result is some(visit) {
+    is_tight(inspections[visit.inspection], visit.station, visit.starts, visit.ends)
+  }
 
   // A chance that leaves the margin is taken as it is, and with a margin of 0 that's every chance.
   claim if last_chance(inspections, needed, aircraft, goal, full) returns offered {
@@ -249,9 +235,6 @@ pub fn visit_to_propose(
   ends = flight.departs - margin
   if chance.finished <= ends { return chance.visit(aircraft) }
 
-  moved = moved_visit(inspections, needed, aircraft, goal, full, chance, ends)
-  if moved is not none { return moved }
-
   // The same work is tried first, so that the margin doesn't turn a small job into a large one.
   earlier = try (same_work_by(inspections, needed, aircraft, goal, full, chance, ends)
     else last_chance(inspections, needed, aircraft, goal, full, margin))
@@ -266,11 +249,16 @@ spec fn is_slot(inspection: Inspection, stop: Stop, starts: Int, finished: Int) 
     and not fits(inspection, stop.station, starts, finished - 1)
 }
 
-// The work needs the visit's first minute and its last, and may pause in between.
-pub spec fn is_tight(inspection: Inspection, visit: Visit) -> Bool {
-  fits(inspection, visit.station, visit.starts, visit.ends)
-    and not fits(inspection, visit.station, visit.starts + 1, visit.ends)
-    and not fits(inspection, visit.station, visit.starts, visit.ends - 1)
+// The work needs the first of these minutes and the last, and may pause in between.
+pub spec fn is_tight(inspection: Inspection, station: Str, from: Int, to: Int) -> Bool {
+  fits(inspection, station, from, to)
+    and not fits(inspection, station, from + 1, to)
+    and not fits(inspection, station, from, to - 1)
+}
+
+spec fn is_tight_chance(inspections: [Inspection], aircraft: Aircraft, chance: Chance) -> Bool {
+  station = aircraft.stop(chance.stop).station
+  is_tight(inspections[chance.inspection], station, chance.starts, chance.finished)
 }
 
 spec fn minutes_in(flights: [Flight]) -> Int {

@@ -1348,10 +1348,10 @@ fn expect_row_with_margin(rows: Rows, row: Str) {
   expect_proposals(rows, "--margin 30", 0, stdout)
 }
 
-test "a paused visit is moved whole, if it still counts" with scenarios {
+test "a paused chance that misses the margin becomes the latest that leaves it" with scenarios {
   // The last chance is from 19:20 to 06:20.
   rows = overnight_at_gatwick("14:00", "06:20")
-  expect_row_with_margin(rows, "LGW,Weekly,2027-01-11 18:50,2027-01-12 05:50")
+  expect_row_with_margin(rows, "LGW,Weekly,2027-01-11 19:00,2027-01-11 22:00")
 }
 
 test "a proposal that leaves the margin doesn't hold a bay once its work is done" with scenarios {

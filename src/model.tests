@@ -348,16 +348,9 @@ fn Model.bring_forward(self, offer: Offer, lead: Int) -> Booking? {
   late = @lateness(offered, lead)
   if late == 0 { return offered }
 
-  Want { kind, now, margin } = offer.want
   landed = @plane.hops.last_where(hop => hop.arrives <= offered.starts)?.arrives else @plane.as_of
-  moved = Booking { ..offered, starts: offered.starts - late, ends: offered.ends - late }
-  if moved.starts >= landed and @finish(moved) is some(done) and @has_room(moved) {
-    count = @count(kind, @resets(kind) + [done], now)
-    if not is_over(@kinds[kind], count, now, margin) { return moved }
-  }
-
   same_work = @last_chance(offer.want, other => {
-    other.kind == offered.kind and other.starts >= landed and other.ends <= moved.ends
+    other.kind == offered.kind and other.starts >= landed and other.ends <= offered.ends - late
   })
 
   same_work.booking else @last_chance(offer.want, other => @lateness(other, lead) == 0).booking

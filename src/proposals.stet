@@ -244,7 +244,8 @@ spec fn counts(inspections: [Inspection], aircraft: Aircraft, visit: Visit) -> B
 }
 
 spec fn is_tight(inspections: [Inspection], visit: Visit) -> Bool {
-  inspections.get(visit.inspection) is some(inspection) and chances.is_tight(inspection, visit)
+  inspections.get(visit.inspection) is some(inspection)
+    and chances.is_tight(inspection, visit.station, visit.starts, visit.ends)
 }
 
 spec fn has_bay(inspections: [Inspection], full: [Full], visit: Visit) -> Bool {
