@@ -1681,3 +1681,21 @@ test "agrees with the model on fixed plans with margins, which often change the 
 
   expect changed >= 500
 }
+
+test "agrees with the model about longer programmes" (seed: u64) with scenarios {
+  scenarios.run(main, autostart: false, () => {
+    _ = run_against_model(seed, worlds.itemised_world)
+  })
+}
+
+test "agrees with the model on fixed plans with longer programmes" with scenarios {
+  set_time_limit(120s)
+  var runs = List<Text>()
+  scenarios.run(main, autostart: false, () => {
+    for seed in 0..500 {
+      runs.push(run_against_model(u64(seed), worlds.itemised_world))
+    }
+  })
+
+  expect runs.count(each => each.lines().count(line => line.contains(",2027-")) >= 6) >= 100
+}

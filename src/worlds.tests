@@ -8,7 +8,7 @@ pub const weekdays: List<Text> = ["Mon", "Tue", "Wed", "Thu", "Fri", "Sat", "Sun
 const stations: List<Text> = ["LGW", "EDI", "INV"]
 const type_names: List<Text> = ["E190", "ATR"]
 const tails: List<Text> = ["R", "P", "Q"]
-const kind_names: List<Text> = ["A", "B", "C"]
+const kind_names: List<Text> = ["A", "B", "C", "D", "E", "F", "G", "H"]
 
 // A shift that opens on `days` days in a row, from the weekday `first_day`. Monday is 0.
 pub data Opening { station: Text, first_day: Int, days: Int, opens: Int, length: Int }
@@ -59,7 +59,7 @@ pub data World {
 }
 
 // Lengths of time are whole hours unless `is_ragged`, so that ties are common.
-type Dice { rng: Rng, is_ragged: Bool }
+type Dice { rng: Rng, is_ragged: Bool, kind_count: Size = 3 }
 
 fn Dice.below(edit self, count: Int) -> Int { @rng.below(count) }
 
@@ -80,11 +80,11 @@ fn Dice.opening(edit self) -> Opening {
 
 // A kind may include any of a lower rank, whether it's listed before or after.
 fn Dice.kinds(edit self) -> List<Kind> {
-  var ranks = List.filled_by(kind_names.size, at => Int(at))
+  var ranks = List.filled_by(@kind_count, at => Int(at))
   @rng.shuffle(edit ranks)
 
   var kinds = List<Kind>()
-  for at, name in kind_names {
+  for at, name in kind_names[..@kind_count] {
     minutes = @below(2) * @hours(3, 23)
     landings = @below(2) * (2 + @below(10))
     days = if minutes + landings == 0 or @below(2) == 0 { 1 + @below(6) } else { 0 }
@@ -115,7 +115,7 @@ fn Dice.plane(edit self, tail: Str, start: Int) -> Plane {
   as_of = start + @hours(0, 3)
   model = @below(type_names.size)
   var plane = Plane { tail, model, station: @station(), as_of, counts: [], hops: [], bookings: [] }
-  for _ in kind_names {
+  for _ in 0..@kind_count {
     plane.counts.push(Count {
       minutes: @hours(0, 4),
       landings: @below(3),
@@ -133,12 +133,7 @@ fn Dice.plane(edit self, tail: Str, start: Int) -> Plane {
   for _ in 0..@below(9) {
     starts = as_of + @hours(-4, (plane.parked() - as_of) / 60 + 16)
     ends = starts + @hours(1, 25)
-    plane.bookings.push(Booking {
-      station: @station(),
-      kind: @below(kind_names.size),
-      starts,
-      ends,
-    })
+    plane.bookings.push(Booking { station: @station(), kind: @below(@kind_count), starts, ends })
   }
 
   plane
@@ -148,7 +143,7 @@ fn Dice.plane(edit self, tail: Str, start: Int) -> Plane {
 fn Dice.late_booking(edit self, plane: Plane, watch_ends: Int) -> Booking {
   starts = watch_ends + @hours(-6, 6)
   ends = starts + @hours(1, 72)
-  Booking { station: plane.last_station(), kind: @below(kind_names.size), starts, ends }
+  Booking { station: plane.last_station(), kind: @below(@kind_count), starts, ends }
 }
 
 // A daily shift where the plane is parked. It's open when a kind's days from before the plan run
@@ -255,7 +250,7 @@ pub fn random_world(seed: u64) -> World {
 
 fn Dice.shed(edit self, station: Str) -> Shed {
   var kinds = List<Int>()
-  for _ in 0..1 + @below(3) { kinds.push(@below(kind_names.size)) }
+  for _ in 0..1 + @below(3) { kinds.push(@below(@kind_count)) }
   Shed { station, bays: 1 + @below(3) / 2, kinds }
 }
 
@@ -292,6 +287,28 @@ pub fn margin_world(seed: u64) -> World {
   var dice = Dice { rng: random.new(seed +% 1), is_ragged: seed % 2 == 1 }
   margin = [1, 30, 60, dice.hours(0, 4), dice.hours(0, 16)][dice.below(5)]
   World { ..proposing_world(seed), margin }
+}
+
+// Each type has eight inspections and long opening hours, so an aircraft has many proposals, which
+// often do each other's work.
+pub fn itemised_world(seed: u64) -> World {
+  var dice = Dice { rng: random.new(seed), is_ragged: seed % 2 == 1, kind_count: kind_names.size }
+  var world = World { types: [dice.kinds(), dice.kinds()], fleet: [], swaps: [], until: none }
+  for edit kinds in world.types {
+    for edit kind in kinds {
+      kind.includes.truncate(dice.below(3))
+      if kind.days > 2 { kind.days -= 2 }
+      for station in stations {
+        kind.openings.push(Opening { ..dice.opening(), station, days: 7 })
+      }
+    }
+  }
+
+  start = (2 + dice.below(7)) * day
+  for tail in tails[..2] { world.fleet.push(dice.plane(tail, start)) }
+  until = world.last_landing() + dice.hours(0, 60)
+  sheds = [dice.shed(stations[0])]
+  World { ..world, until, sheds, propose: true, margin: dice.below(2) * 30 }
 }
 
 pub fn length_text(minutes: Int) -> Text { "{minutes / 60}:{(minutes % 60).zero_pad(2)}" }

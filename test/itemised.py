@@ -3,6 +3,7 @@
 import collections
 import datetime
 import os
+import random
 import subprocess
 
 SECONDS = 20  # For each run. That's several times what it needs, to allow for a slow machine.
@@ -103,3 +104,50 @@ for aircraft, count in [(2000, 10), (2000, 20), (30, 40), (30, 80)]:
     write_week(aircraft, daily_and_items(count))
     _, report = propose()
     assert report.count(" is clear\n") == aircraft
+
+
+def draw_items(dice, count):
+    """Small items with any kind of limit, and up to four checks, each inside the next."""
+    days = dice.choice([[2], [2, 3], [2, 3, 7, 14, 30]])
+    ground_times = dice.choice([["0:30"], ["0:10", "0:30", "3:00"], ["0:30", "12:00"]])
+    items = [Item(f"X{k}", dice.choice(days), dice.choice(ground_times),
+                  hours=dice.choice(["", 21, 40]), landings=dice.choice(["", 12, 30]))
+             for k in range(count)]
+    includes = []
+    for level in range(dice.randrange(5)):
+        includes += [item.name for item in dice.sample(items[:count], count // 4)]
+        items.append(Item(f"C{level}", 2 + level, f"{2 + level}:00", ";".join(includes)))
+        includes = [f"C{level}"]
+
+    dice.shuffle(items)
+    return items
+
+
+def draw_week(seed, aircraft, count):
+    """Writes a week in which some work may find no chance, and returns the options for it."""
+    dice = random.Random(seed)
+    items = draw_items(dice, count)
+    write_week(aircraft, items)
+    shifts = dice.choice([["00:00,24:00"], ["00:00,24:00", "22:00,06:00"], ["20:00,08:00"]])
+    write("stations", "station,type,inspection,days,opens,closes",
+          (f"HUB,M,{item.name},daily,{dice.choice(shifts)}" for item in items))
+    in_hangar = ";".join(item.name for item in dice.sample(items, count // 4))
+    write("hangars", "station,bays,inspections",
+          dice.choice([[], [f"HUB,{aircraft // 10},{in_hangar}"]]))
+    booked = dice.sample(items, dice.choice([0, count // 4]))
+    write("visits", "tail,station,inspection,starts,ends",
+          (f"T{t},HUB,{item.name},{time(night)},{time(night + 360)}"
+           for t in range(aircraft) for item in booked for night in [dice.randrange(7) * 1440]))
+    return dice.choice([[], ["--margin", "30"]]) + dice.choice([[], ["--until", time(10 * 1440)]])
+
+
+# No other programme of that length is slow either, whatever is booked or in its way.
+verdicts = collections.Counter()
+for seed in range(24):
+    print(f"seed {seed}", flush=True)
+    rows, report = propose(*draw_week(seed, 30, 400))
+    verdicts.update(words for words in ["is clear", "BREAKS", "none with a bay", "none in this"]
+                    if words in report)
+    verdicts.update(["proposed"] if rows else [])
+
+assert len(verdicts) == 5 and min(verdicts.values()) >= 3, verdicts
