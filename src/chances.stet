@@ -102,7 +102,7 @@ fn meets_goal(needed: Inspection, aircraft: Aircraft, chance: Chance, goal: Goal
 }
 
 // Returns the last stop that the work could be in, and the time by which it has to be finished.
-fn Goal.deadline(self, aircraft: Aircraft) -> (Size, Minute) {
+pub fn Goal.deadline(self, aircraft: Aircraft) -> (Size, Minute) {
   match self {
     :fly(flight) => (flight, aircraft.flights[flight].departs)
     :stand(at) => (aircraft.flights.size, at)

@@ -2,10 +2,11 @@
 // help.
 import ./chances
 import ./clock { Amount, Minute }
+import ./drafts { Draft }
 import ./hangars { Full, Occupancy, bays_held }
 import ./plan { Aircraft, Inspection, Plan, Programs, Visit }
 import ./visits
-import ./week
+import ./week { Need }
 
 fn with_visits(aircraft: Aircraft, proposed: [Visit]) -> Aircraft {
   claim is_booked(result, aircraft, proposed)
@@ -45,13 +46,15 @@ fn trouble_without(
 }
 
 // Returns a visit for the first last chance that the aircraft's paragraph offers, passing over any
-// "none", and any that can't be made to leave the margin.
+// "none", and any that can't be made to leave the margin. The aircraft's own visits make no
+// difference to a chance, so a need that was once passed over isn't searched for again.
 fn first_offer(
   inspections: [Inspection],
   aircraft: Aircraft,
+  needs: [Need],
   full: [Full],
-  until: Minute,
   margin: Amount,
+  edit passed_over: Set<Need>,
 ) -> Visit? {
   claim if result is some(visit) {
     counts(inspections, aircraft, visit) and has_bay(inspections, full, visit)
@@ -61,29 +64,12 @@ fn first_offer(
     leaves_margin(aircraft, visit, margin) and is_tight(inspections, visit)
   }
 
-  for need in week.fly(inspections, aircraft, until).verdict.needs() {
+  for need in needs {
+    if passed_over.has(need) { continue }
     needed = inspections[need.inspection]
     visit = chances.visit_to_propose(inspections, needed, aircraft, need.goal, full, margin)
     if visit is not none { return visit }
-  }
-
-  none
-}
-
-// Returns the position of the first proposal without which the aircraft would be clear, or its
-// trouble would start no sooner.
-fn first_spare(
-  inspections: [Inspection],
-  aircraft: Aircraft,
-  proposed: [Visit],
-  until: Minute,
-) -> Size? {
-  claim if result is none { are_all_needed(inspections, aircraft, proposed, until) }
-
-  with_all = trouble_with(inspections, aircraft, proposed, until)
-  for at in 0..proposed.size {
-    without = trouble_without(inspections, aircraft, proposed, at, until) else return at
-    if with_all is some(starts) and without >= starts { return at }
+    passed_over.add(need)
   }
 
   none
@@ -107,33 +93,14 @@ fn take_turn(
 
   claim are_all_needed(inspections, aircraft, result, until)
 
-  parked = aircraft.stop(aircraft.flights.size).from
-
   // This ends, since each visit puts off one inspection's trouble and brings no limit sooner.
-  var proposed = List<Visit>()
-  while first_offer(inspections, with_visits(aircraft, proposed), full, until, margin)
+  var draft = Draft(inspections, aircraft, until), passed_over = Set<Need>()
+  while first_offer(inspections, aircraft, draft.needs(), full, margin, edit passed_over)
       is some(visit) {
-    invariant every each in proposed {
-      counts(inspections, aircraft, each) and has_bay(inspections, full, each)
-    }
-
-    invariant every each in proposed {
-      leaves_margin(aircraft, each, margin) and is_tight(inspections, each)
-    }
-
-    // After the last flight only the latest visit for an inspection matters, so the one before it
-    // would be given up below. Dropping it now keeps a long watch from piling them up.
-    proposed.retain(
-      other => other.inspection != visit.inspection or not (parked <= other.starts < visit.starts)
-    )
-    proposed.push(visit)
+    draft.add(visit)
   }
 
-  proposed.sort_by(visit => (visit.starts, visit.inspection))
-
-  // Giving one up can make an earlier one spare, so each search starts from the first again.
-  while first_spare(inspections, aircraft, proposed, until) is some(at) { _ = proposed.remove(at) }
-  proposed
+  draft.finish()
 }
 
 // Returns the positions of the aircraft that have trouble, in the report's order. The rest are

@@ -1,4 +1,6 @@
 // Flies one aircraft's plan on paper, and finds the first thing that goes wrong.
+part goals
+
 import ./chances { Goal }
 import ./clock { Minute }
 import ./counters { Counters, Leg, are_exact, is_used_up, lands_within }
@@ -290,19 +292,6 @@ pub fn trouble_time(aircraft: Aircraft, verdict: Verdict) -> Minute? {
   match verdict {
     :breaks(at, _) => aircraft.flights[at].departs
     :completes(dues) => dues.first_where(due => due.readiness is not :open)?.at
-  }
-}
-
-// Returns the work that the report gives a last chance for, in the report's order.
-pub fn Verdict.needs(self) -> List<Need> {
-  claim every need: Need { result.has(need) == is_needed(self, need) }
-
-  match self {
-    :breaks(flight, found) =>
-      found.map(overrun => Need { inspection: overrun.inspection, goal: :fly(flight) })
-    :completes(dues) => dues
-      .filter(due => due.readiness is not :open)
-      .map(due => Need { inspection: due.inspection, goal: :stand(due.at) })
   }
 }
 

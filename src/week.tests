@@ -23,10 +23,27 @@ test "every inspection that the flight breaks is named" {
     == (2, [small, large])
 }
 
+fn needs_of(inspections: [Inspection], hops: [(Int, Str)], until: Int) -> List<Need> {
+  aircraft = samples.aircraft(hops)
+  goals = [small, large].map(index => goal_for(inspections, index, aircraft, [], hour(until)))
+  needs(aircraft, goals)
+}
+
 test "work is needed for each broken limit, and not for what the station can do then" {
-  expect fly_two_days(Limits { days: 1 }, Limits { minutes: 150 }, []).verdict.needs()
+  hops: List<(Int, Str)> = [(6, "OUT"), (9, "BASE"), (30, "OUT"), (33, "BASE")]
+  expect needs_of(samples.inspections(Limits { days: 1 }, Limits { minutes: 150 }), hops, 34)
     == [Need { inspection: small, goal: :fly(2) }, Need { inspection: large, goal: :fly(2) }]
-  expect Verdict.completes(due_after_one_flight("HEAVY", Limits { days: 1 }, 24)).needs() == []
+  expect needs_of(samples.inspections(Limits { days: 1 }), [(6, "HEAVY")], 24) == []
+}
+
+test "work is needed only for the first bad flight, or else for all that grounds the aircraft" {
+  inspections = samples.inspections(Limits { days: 2 }, Limits { days: 1 })
+  expect needs_of(inspections, [(30, "OUT"), (50, "OUT")], 51)
+    == [Need { inspection: large, goal: :fly(0) }]
+  expect needs_of(inspections, [(6, "OUT")], 48) == [
+    Need { inspection: large, goal: :stand(hour(24)) },
+    Need { inspection: small, goal: :stand(hour(48)) },
+  ]
 }
 
 test "a large visit clears both inspections, and a small one only itself" {
@@ -90,7 +107,7 @@ test "days run out on a parked aircraft, at an hour when the station may be clos
 
   inspections = samples.inspections(Limits { days: 1 })
   aircraft = samples.aircraft([(6, "LINE")])
-  expect Verdict.completes(dues).needs() is [need]
+  expect needs_of(inspections, [(6, "LINE")], 24) is [need]
     and chances.last_chance(inspections, inspections[need.inspection], aircraft, need.goal)
       == Chance { inspection: small, stop: 1, starts: hour(16), finished: hour(18) }
   expect due_after_one_flight("HEAVY", Limits { days: 1 }, 24) is [other]
