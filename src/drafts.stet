@@ -1,50 +1,126 @@
 // One aircraft's proposals while it has its turn, and the trouble that they leave.
-import ./chances { Goal }
-import ./clock { Minute }
-import ./plan { Aircraft, Inspection, Visit }
-import ./visits { Work }
-import ./week { Need }
+part of proposals
 
 // What stays the same throughout the turn. `booked` is the work of the aircraft's own visits.
 type Given { inspections: [Inspection], aircraft: read Aircraft, until: Minute, booked: List<Work> }
+  claim every work: Work {
+    @booked.has(work) == week.is_done_in(work, @inspections, @aircraft, @aircraft.visits)
+  }
 
 data Proposal { visit: Visit, work: Work }
 
 // `goals` has each inspection's goal, with the proposals booked.
-pub type Draft { given: Given, proposals: List<Proposal>, goals: List<Goal?> }
+type Draft { given: Given, proposals: List<Proposal>, goals: List<Goal?> }
+  claim every each in @proposals {
+    visits.does_work(each.visit, each.work, @given.inspections, @given.aircraft)
+  }
+  claim are_goals(@goals, @given, @proposals)
 
 fn Given.resets(self, work: Work, index: Size) -> Bool {
+  claim result == is_reset(self, work, index)
+
   @inspections[work.inspection].covers(@inspections[index].name)
 }
 
-fn Given.starts(self, goal: Goal) -> Minute { goal.deadline(@aircraft).1 }
+fn Given.starts(self, goal: Goal) -> Minute {
+  claim result == week.start_of(goal, @aircraft)
+
+  goal.deadline(@aircraft).1
+}
 
 // Returns an inspection's goal if these proposals are booked, apart from any at position `without`.
 fn Given.goal(self, index: Size, proposals: [Proposal], without: Size? = none) -> Goal? {
+  require index < @inspections.size, if without is some(at) { at < proposals.size }
+
+  spec kept = if without is some(at) { proposals.without(at) } else { proposals }
+  claim is_goal(result, self, index, kept)
+
   var works = @booked.filter(work => @resets(work, index))
   for at, each in proposals {
+    invariant every work: Work {
+      works.has(work)
+        == (is_reset(self, work, index)
+          and (@booked.has(work)
+            or any earlier in 0..at { earlier != without and proposals[earlier].work == work }))
+    }
+
     if at != without and @resets(each.work, index) { works.push(each.work) }
   }
 
-  week.goal_for(@inspections, index, @aircraft, works, @until)
+  prove week.reset_alike(works, all_works(self, kept), @inspections, index)
+  goal = week.goal_for(@inspections, index, @aircraft, works, @until)
+  proof week.a_goal_ignores_other_work(
+    goal,
+    @inspections,
+    index,
+    @aircraft,
+    works,
+    all_works(self, kept),
+    @until,
+  )
+  goal
 }
 
 // Brings the goals up to date, after some work has been added or given up.
 fn Given.refresh(self, edit goals: List<Goal?>, proposals: [Proposal], changed: Work) {
+  proved require goals.size == @inspections.size
+  proved require every index, goal in goals {
+    is_reset(self, changed, index) or is_goal(goal, self, index, proposals)
+  }
+
+  claim are_goals(goals, self, proposals)
+
   for index in 0..goals.size {
     if @resets(changed, index) { goals[index] = @goal(index, proposals) }
   }
 }
 
-pub fn Draft.new(inspections: [Inspection], aircraft: Aircraft, until: Minute) -> Draft {
-  given = Given { inspections, aircraft, until, booked: week.booked_works(inspections, aircraft) }
+fn Draft.new(inspections: [Inspection], aircraft: Aircraft, until: Minute) -> Draft {
+  claim identical(result.given.inspections, inspections), identical(result.given.aircraft, aircraft)
+  claim result.given.until == until, result.proposals.is_empty()
+
+  given = Given {
+    inspections,
+    aircraft,
+    until,
+    booked: week.judge_visits(inspections, aircraft).works,
+  }
+
   goals = List.filled_by(inspections.size, index => given.goal(index, []))
   Draft { given, proposals: [], goals }
 }
 
-pub fn Draft.needs(self) -> List<Need> { week.needs(@given.aircraft, @goals) }
+// Returns the work that the aircraft's paragraph would give a last chance for, in that order.
+fn Draft.needs(self) -> List<Need> {
+  spec proposed = @proposals.map(each => each.visit)
+  claim every flown: Aircraft {
+    if is_booked(flown, @given.aircraft, proposed) {
+      if week.fly(@given.inspections, flown, @given.until) returns findings {
+        every need: Need { result.has(need) == week.is_needed(findings.verdict, need) }
+      }
+    }
+  } by {
+    if is_booked(flown, @given.aircraft, proposed)
+        and week.fly(@given.inspections, flown, @given.until) returns _ {
+      proposals_give_their_works(@given, @proposals, proposed, flown)
+      week.the_first_goals_are_the_needs(
+        @goals,
+        @given.inspections,
+        @given.aircraft,
+        all_works(@given, @proposals),
+        flown,
+        @given.until,
+      )
+    }
+  }
 
-pub fn Draft.add(edit self, take visit: Visit) {
+  week.needs(@given.aircraft, @goals)
+}
+
+fn Draft.add(edit self, take visit: Visit) {
+  claim identical(@given, old @given)
+  claim every each in @proposals { each.visit == old visit or (old @proposals).has(each) }
+
   :done(work) =
     visits.outcome(@given.inspections, @given.aircraft, visit) else panic("a proposal counts")
 
@@ -56,11 +132,19 @@ pub fn Draft.add(edit self, take visit: Visit) {
   })
 
   @proposals.push(Proposal { visit, work })
+  proof other_goals_stay(@given, old @proposals, @proposals, work)
   @given.refresh(edit @goals, @proposals, work)
 }
 
 // Returns some trouble that would start before `limit` without the proposal at position `at`.
 fn Draft.trouble_without(self, at: Size, limit: Int) -> Need? {
+  require at < @proposals.size
+
+  claim if result is some(need) {
+    is_goal(need.goal, @given, need.inspection, @proposals.without(at))
+      and week.start_of(need.goal, @given.aircraft) < limit
+  }
+
   for index in 0..@goals.size {
     if not @given.resets(@proposals[at].work, index) { continue }
     goal = @given.goal(index, @proposals, without: at) else continue
@@ -73,8 +157,21 @@ fn Draft.trouble_without(self, at: Size, limit: Int) -> Need? {
 // Returns the position of the first proposal without which the aircraft would be clear, or its
 // trouble would start no sooner. `reasons` keeps the trouble that each is known to put off.
 fn Draft.first_spare(self, edit reasons: List<Need?>) -> Size? {
+  proved require are_reasons(reasons, self)
+
+  claim are_reasons(reasons, self)
+  claim if result is some(at) { at < @proposals.size }
+  claim if result is none {
+    every reason in reasons { reason is some(need) and is_sooner(need, self) }
+  }
+
   limit = @goals.filter_map(each => @given.starts(try each)).min() else Int.max_value()
   for at in 0..@proposals.size {
+    invariant are_reasons(reasons, self)
+    invariant every reason in reasons[..at] {
+      reason is some(need) and week.start_of(need.goal, @given.aircraft) < limit
+    }
+
     if reasons[at] is some(need) and @given.starts(need.goal) < limit { continue }
     reasons[at] = @trouble_without(at, limit) else return at
   }
@@ -83,7 +180,14 @@ fn Draft.first_spare(self, edit reasons: List<Need?>) -> Size? {
 }
 
 fn Draft.give_up(edit self, at: Size, edit reasons: List<Need?>) {
+  proved require at < @proposals.size, are_reasons(reasons, self)
+
+  claim identical(@given, old @given), @proposals == (old @proposals).without(at)
+  claim are_reasons(reasons, self)
+
   work = @proposals.remove(at).work
+  proof other_goals_stay(@given, old @proposals, @proposals, work)
+  proof other_reasons_stay(@given, old @proposals, at)
   @given.refresh(edit @goals, @proposals, work)
   _ = reasons.remove(at)
   for edit reason in reasons {
@@ -92,12 +196,68 @@ fn Draft.give_up(edit self, at: Size, edit reasons: List<Need?>) {
 }
 
 // Gives up the proposals that don't put the trouble off, and returns the rest, earliest first.
-pub fn Draft.finish(take self) -> List<Visit> {
+fn Draft.finish(take self) -> List<Visit> {
+  proved require plan.can_be_flown(@given.aircraft)
+
+  claim every visit in result {
+    any each in old @proposals { each.visit == visit }
+  }
+
+  claim are_all_needed(old @given.inspections, old @given.aircraft, result, old @given.until)
+
   @proposals.sort_by(each => (each.visit.starts, each.visit.inspection))
+  proof goals_follow_the_work(@given, old @proposals, @proposals)
 
   // Giving one up can make an earlier one spare, so each search starts from the first again.
   var reasons = List<Need?>()
   reasons.grow_to(@proposals.size, none)
   while @first_spare(edit reasons) is some(at) { @give_up(at, edit reasons) }
-  @proposals.map(each => each.visit)
+  kept = @proposals.map(each => each.visit)
+  prove every at in 0..kept.size { is_needed(@given, kept, at) } by {
+    if reasons[at] is some(need) { a_reason_makes_it_needed(self, kept, at, need) }
+  }
+
+  kept
+}
+
+spec fn all_works(given: Given, proposals: [Proposal]) -> [Work] {
+  given.booked + proposals.map(each => each.work)
+}
+
+spec fn is_reset(given: Given, work: Work, index: Int) -> Bool {
+  given.inspections.get(index) is some(inspection)
+    and visits.is_reset_by(work, given.inspections, inspection.name, work.stop)
+}
+
+spec fn is_goal(goal: Goal?, given: Given, index: Size, proposals: [Proposal]) -> Bool {
+  week.is_goal(
+    goal,
+    given.inspections,
+    index,
+    given.aircraft,
+    all_works(given, proposals),
+    given.until,
+  )
+}
+
+spec fn are_goals(goals: [Goal?], given: Given, proposals: [Proposal]) -> Bool {
+  week.are_goals(goals, given.inspections, given.aircraft, all_works(given, proposals), given.until)
+}
+
+// Each reason is the goal that its inspection would have without that proposal.
+spec fn are_reasons(reasons: [Need?], draft: Draft) -> Bool {
+  reasons.size == draft.proposals.size and every at, reason in reasons {
+    if reason is some(need) {
+      is_goal(need.goal, draft.given, need.inspection, draft.proposals.without(at))
+    }
+  }
+}
+
+// The need's trouble would start before any that the draft has.
+spec fn is_sooner(need: Need, draft: Draft) -> Bool {
+  every each in draft.goals {
+    if each is some(goal) {
+      week.start_of(need.goal, draft.given.aircraft) < week.start_of(goal, draft.given.aircraft)
+    }
+  }
 }

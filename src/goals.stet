@@ -2,11 +2,6 @@
 // mean flying the whole plan again.
 part of week
 
-// Returns the work that's done in the aircraft's own visits.
-pub fn booked_works(inspections: [Inspection], aircraft: Aircraft) -> List<Work> {
-  judge_visits(inspections, aircraft).works
-}
-
 // Returns what a last chance for one inspection would have to achieve, if no other gave trouble
 // sooner. It's none if this one gives no trouble.
 pub fn goal_for(
@@ -16,6 +11,8 @@ pub fn goal_for(
   works: [Work],
   until: Minute,
 ) -> Goal? {
+  claim is_goal(result, inspections, index, aircraft, works, until)
+
   inspection = inspections[index]
   legs = legs_for(inspections, index, aircraft, works)
   if counters.first_break(inspection.limits, aircraft.counters[index], legs) is some(flight) {
@@ -32,13 +29,127 @@ pub fn goal_for(
 // Returns the work that the report gives a last chance for, in the report's order. `goals` has each
 // inspection's goal.
 pub fn needs(aircraft: Aircraft, goals: [Goal?]) -> List<Need> {
+  claim every need: Need { result.has(need) == is_first(need, aircraft, goals) }
+
   first_stop = goals.filter_map(goal => goal?.deadline(aircraft).0).min() else return []
   var found = List<Need>()
   for inspection, each in goals {
+    invariant every need: Need {
+      found.has(need)
+        == (need.inspection < inspection
+          and goals[need.inspection] == need.goal
+          and stop_of(need.goal, aircraft) == first_stop)
+    }
+
     if each is some(goal) and goal.deadline(aircraft).0 == first_stop {
       found.push(Need { inspection, goal })
     }
   }
 
   found.sorted_by(need => need.goal.deadline(aircraft).1)
+}
+
+// One of these visits gets the work done.
+pub spec fn is_done_in(
+  work: Work,
+  inspections: [Inspection],
+  aircraft: Aircraft,
+  booked: [Visit],
+) -> Bool {
+  any visit in booked { visits.does_work(visit, work, inspections, aircraft) }
+}
+
+// The two lists differ only in work that doesn't reset the inspection at position `index`.
+pub spec fn reset_alike(
+  some_works: [Work],
+  other_works: [Work],
+  inspections: [Inspection],
+  index: Int,
+) -> Bool {
+  every work: Work {
+    if visits.is_reset_by(work, inspections, inspections[index].name, work.stop) {
+      some_works.has(work) == other_works.has(work)
+    }
+  }
+}
+
+// The goal is the first flight that breaks this inspection, or else when it grounds the aircraft.
+pub spec fn is_goal(
+  goal: Goal?,
+  inspections: [Inspection],
+  index: Size,
+  aircraft: Aircraft,
+  works: [Work],
+  until: Minute,
+) -> Bool {
+  inspection = inspections.get(index) else return false
+  any legs: List<Leg> {
+    is_track(legs, inspections, inspection.name, aircraft, works)
+      and (if goal is some(:fly(flight)) {
+        flight < legs.size
+          and not is_safe(inspections, aircraft.counters, index, legs, flight)
+          and every at in 0..flight { is_safe(inspections, aircraft.counters, index, legs, at) }
+      } else {
+        (every at in 0..legs.size { is_safe(inspections, aircraft.counters, index, legs, at) })
+          and any counted: Counters {
+            are_final(
+              counted,
+              inspections,
+              index,
+              aircraft,
+              works.filter(work => work.finished <= until),
+              legs,
+            ) and is_grounding(goal, inspections, inspection, aircraft, counted, until)
+          }
+      })
+  }
+}
+
+spec fn is_grounding(
+  goal: Goal?,
+  inspections: [Inspection],
+  inspection: Inspection,
+  aircraft: Aircraft,
+  counted: Counters,
+  until: Minute,
+) -> Bool {
+  landed = plan.parked_at(aircraft)
+  station = aircraft.flights.last()?.to else aircraft.station
+  every at: Minute {
+    (goal == :stand(at))
+      == (landed <= at <= until
+        and is_used_up(inspection.limits, counted, at)
+        and (at == landed or not is_used_up(inspection.limits, counted, at - 1))
+        and not visits.can_do_then(inspections, inspection.name, station, at))
+  }
+}
+
+spec fn stop_of(goal: Goal, aircraft: Aircraft) -> Int {
+  if goal is :fly(flight) { flight } else { aircraft.flights.size }
+}
+
+pub spec fn start_of(goal: Goal, aircraft: Aircraft) -> Int {
+  match goal {
+    :fly(flight) => aircraft.flights.get(flight)?.departs else clock.last_minute
+    :stand(at) => at
+  }
+}
+
+// The need is its inspection's goal, and no inspection has a goal in an earlier stop.
+pub spec fn is_first(need: Need, aircraft: Aircraft, goals: [Goal?]) -> Bool {
+  need.inspection < goals.size and goals[need.inspection] == need.goal and every each in goals {
+    if each is some(other) { stop_of(need.goal, aircraft) <= stop_of(other, aircraft) }
+  }
+}
+
+pub spec fn are_goals(
+  goals: [Goal?],
+  inspections: [Inspection],
+  aircraft: Aircraft,
+  works: [Work],
+  until: Minute,
+) -> Bool {
+  goals.size == inspections.size and every index in 0..inspections.size {
+    is_goal(goals[index], inspections, index, aircraft, works, until)
+  }
 }

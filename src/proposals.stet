@@ -1,11 +1,12 @@
 // Books the last chances that the report would offer, one aircraft at a time, and keeps those that
 // help.
-import ./chances
+part drafts, proofs/drafts
+
+import ./chances { Goal }
 import ./clock { Amount, Minute }
-import ./drafts { Draft }
 import ./hangars { Full, Occupancy, bays_held }
 import ./plan { Aircraft, Inspection, Plan, Programs, Visit }
-import ./visits
+import ./visits { Work }
 import ./week { Need }
 
 fn with_visits(aircraft: Aircraft, proposed: [Visit]) -> Aircraft {
@@ -21,10 +22,12 @@ fn trouble_with(
   proposed: [Visit],
   until: Minute,
 ) -> Minute? {
+  claim with_visits(aircraft, proposed) returns _
   claim if with_visits(aircraft, proposed) returns flown {
-    if week.fly(inspections, flown, until) returns findings {
-      result == week.trouble_time(flown, findings.verdict)
-    }
+    week.fly(inspections, flown, until) returns _
+      and if week.fly(inspections, flown, until) returns findings {
+        result == week.trouble_time(flown, findings.verdict)
+      }
   }
 
   booked = with_visits(aircraft, proposed)
@@ -40,6 +43,7 @@ fn trouble_without(
 ) -> Minute? {
   require at < proposed.size
 
+  claim trouble_with(inspections, aircraft, proposed.without(at), until) returns _
   claim result == trouble_with(inspections, aircraft, proposed.without(at), until)
 
   trouble_with(inspections, aircraft, proposed[..at] + proposed[at + 1..], until)
@@ -83,6 +87,8 @@ fn take_turn(
   until: Minute,
   margin: Amount,
 ) -> List<Visit> {
+  proved require plan.can_be_flown(aircraft)
+
   claim every visit in result {
     counts(inspections, aircraft, visit) and has_bay(inspections, full, visit)
   }
@@ -97,6 +103,17 @@ fn take_turn(
   var draft = Draft(inspections, aircraft, until), passed_over = Set<Need>()
   while first_offer(inspections, aircraft, draft.needs(), full, margin, edit passed_over)
       is some(visit) {
+    invariant identical(draft.given.inspections, inspections),
+      identical(draft.given.aircraft, aircraft),
+      draft.given.until == until
+    invariant every each in draft.proposals {
+      counts(inspections, aircraft, each.visit) and has_bay(inspections, full, each.visit)
+    }
+
+    invariant every each in draft.proposals {
+      leaves_margin(aircraft, each.visit, margin) and is_tight(inspections, each.visit)
+    }
+
     draft.add(visit)
   }
 
@@ -135,7 +152,7 @@ fn book_turn(
   margin: Amount,
 ) -> List<Visit> {
   require at < changed.fleet.size
-  proved require hangars.are_occupancies(counted, changed)
+  proved require hangars.are_occupancies(counted, changed), plan.can_be_flown(changed.fleet[at])
 
   claim hangars.are_occupancies(counted, changed)
   claim has_same_rules(changed, old changed)
@@ -159,6 +176,8 @@ fn book_turn(
 
 // Books the proposals in the plan, and returns those of each aircraft in the fleet.
 pub fn book(edit changed: Plan, until: Minute, margin: Amount) -> List<List<Visit>> {
+  proved require plan.all_can_be_flown(changed.fleet)
+
   claim has_same_rules(changed, old changed), result.size == changed.fleet.size
   claim every at, aircraft in (old changed).fleet {
     is_booked(changed.fleet[at], aircraft, result[at])

@@ -140,6 +140,11 @@ pub fn outcome(inspections: [Inspection], aircraft: Aircraft, visit: Visit) -> O
       and work.finished <= min(aircraft.stop(work.stop).to, visit.ends)
   }
 
+  claim match result {
+    :done(work) => does_work(visit, work, inspections, aircraft)
+    :wasted(_) => every work: Work { not does_work(visit, work, inspections, aircraft) }
+  }
+
   var wasted_by: Obstacle = if visit.ends <= aircraft.as_of { :before_plan } else { :away }
   var longest = 0
   for at in 0..aircraft.flights.size + 1 {
@@ -213,6 +218,23 @@ pub spec fn is_suitable(inspection: Inspection, aircraft: Aircraft, visit: Visit
   leaves = if at == flights.size { visit.ends } else { flights[at].departs }
   station == visit.station
     and fits(inspection, station, max(landed, visit.starts), min(leaves, visit.ends))
+}
+
+// The work is in the first stop that suits the visit, and is finished as soon as it can be.
+pub spec fn does_work(
+  visit: Visit,
+  work: Work,
+  inspections: [Inspection],
+  aircraft: Aircraft,
+) -> Bool {
+  booked = inspections.get(visit.inspection) else return false
+  if not is_suitable(booked, aircraft, visit, work.stop) { return false }
+  landed = aircraft.flights.get(work.stop - 1)?.arrives else aircraft.as_of
+  starts = max(landed, visit.starts)
+  work.inspection == visit.inspection
+    and fits(booked, visit.station, starts, work.finished)
+    and not fits(booked, visit.station, starts, work.finished - 1)
+    and every at in 0..work.stop { not is_suitable(booked, aircraft, visit, at) }
 }
 
 // The obstacle is a fact about the station between the two times.
@@ -305,4 +327,23 @@ pub spec fn is_latest_reset(
         is_reset_by(work, inspections, name, stop) and work.finished == latest
       }
     }
+}
+
+pub proof fn a_visit_is_done_once(visit: Visit, inspections: [Inspection], aircraft: Aircraft) {
+  claim every work: Work, other: Work {
+    if does_work(visit, work, inspections, aircraft)
+        and does_work(visit, other, inspections, aircraft) {
+      work == other
+    }
+  }
+
+  if inspections.get(visit.inspection)?.stations.get(visit.station) is some(open) {
+    prove every from: Int, sooner: Int, later: Int {
+      if sooner <= later {
+        open_count(open, from, sooner) <= open_count(open, from, later)
+      }
+    } by {
+      hours.open_count_grows(open, from, later, from, sooner)
+    }
+  }
 }

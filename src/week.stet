@@ -1,5 +1,5 @@
 // Flies one aircraft's plan on paper, and finds the first thing that goes wrong.
-part goals
+part goals, proofs/goals
 
 import ./chances { Goal }
 import ./clock { Minute }
@@ -41,9 +41,13 @@ pub data Findings { verdict: Verdict, odd: List<OddVisit> }
 // An inspection that's in trouble, and what a last chance to do it has to achieve.
 pub data Need { inspection: Size, goal: Goal }
 
-data Judged { works: List<Work>, odd: List<OddVisit> }
+pub data Judged { works: List<Work>, odd: List<OddVisit> }
 
-fn judge_visits(inspections: [Inspection], aircraft: Aircraft) -> Judged {
+pub fn judge_visits(inspections: [Inspection], aircraft: Aircraft) -> Judged {
+  claim every work: Work {
+    result.works.has(work) == is_done_in(work, inspections, aircraft, aircraft.visits)
+  }
+
   claim every work in result.works {
     any visit in aircraft.visits { visits.outcome(inspections, aircraft, visit) == :done(work) }
   }
@@ -78,7 +82,12 @@ fn judge_visits(inspections: [Inspection], aircraft: Aircraft) -> Judged {
   }
 
   var works = List<Work>(), odd = List<OddVisit>()
-  for visit in aircraft.visits {
+  for at, visit in aircraft.visits {
+    invariant every work: Work {
+      works.has(work) == is_done_in(work, inspections, aircraft, aircraft.visits[..at])
+    }
+
+    proof visits.a_visit_is_done_once(visit, inspections, aircraft)
     match visits.outcome(inspections, aircraft, visit) {
       :done(work) => {
         proof plan.a_stop_ends_with_the_next_departure(aircraft, work.stop, work.finished)
