@@ -167,11 +167,6 @@ fn Draft.first_spare(self, edit reasons: List<Need?>) -> Size? {
 
   limit = @goals.filter_map(each => @given.starts(try each)).min() else Int.max_value()
   for at in 0..@proposals.size {
-    invariant are_reasons(reasons, self)
-    invariant every reason in reasons[..at] {
-      reason is some(need) and week.start_of(need.goal, @given.aircraft) < limit
-    }
-
     if reasons[at] is some(need) and @given.starts(need.goal) < limit { continue }
     reasons[at] = @trouble_without(at, limit) else return at
   }

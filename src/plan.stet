@@ -154,8 +154,6 @@ pub proof fn a_stop_ends_with_the_next_departure(aircraft: Aircraft, stop: Int, 
       every earlier in 0..later {
         aircraft.flights[earlier].arrives <= aircraft.flights[later].departs
       }
-    } by {
-      flights_never_overlap(aircraft, later)
     }
   }
 }

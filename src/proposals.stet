@@ -103,9 +103,6 @@ fn take_turn(
   var draft = Draft(inspections, aircraft, until), passed_over = Set<Need>()
   while first_offer(inspections, aircraft, draft.needs(), full, margin, edit passed_over)
       is some(visit) {
-    invariant identical(draft.given.inspections, inspections),
-      identical(draft.given.aircraft, aircraft),
-      draft.given.until == until
     invariant every each in draft.proposals {
       counts(inspections, aircraft, each.visit) and has_bay(inspections, full, each.visit)
     }

@@ -262,9 +262,7 @@ fn page(sections: [Section], total: Str, warnings: [Text]) -> Text {
   claim every line in warnings { result.contains(line) }
 
   var text = ""
-  for at, each in sections {
-    invariant every earlier in sections[..at] { has_section(text, earlier) }
-
+  for each in sections {
     add_line(edit text, each.title)
     for line in each.details { add_line(edit text, line) }
     add_line(edit text, "")

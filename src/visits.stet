@@ -342,8 +342,6 @@ pub proof fn a_visit_is_done_once(visit: Visit, inspections: [Inspection], aircr
       if sooner <= later {
         open_count(open, from, sooner) <= open_count(open, from, later)
       }
-    } by {
-      hours.open_count_grows(open, from, later, from, sooner)
     }
   }
 }

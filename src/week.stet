@@ -82,11 +82,7 @@ pub fn judge_visits(inspections: [Inspection], aircraft: Aircraft) -> Judged {
   }
 
   var works = List<Work>(), odd = List<OddVisit>()
-  for at, visit in aircraft.visits {
-    invariant every work: Work {
-      works.has(work) == is_done_in(work, inspections, aircraft, aircraft.visits[..at])
-    }
-
+  for visit in aircraft.visits {
     proof visits.a_visit_is_done_once(visit, inspections, aircraft)
     match visits.outcome(inspections, aircraft, visit) {
       :done(work) => {

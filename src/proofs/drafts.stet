@@ -104,8 +104,6 @@ proof fn a_reason_makes_it_needed(draft: Draft, kept: [Visit], at: Size, need: N
 
   Given { inspections, aircraft, until, .. } = draft.given
   fewer = draft.proposals.without(at)
-  prove every index in 0..fewer.size { kept.without(at)[index] == fewer[index].visit }
-  prove kept.without(at) == fewer.map(each => each.visit)
   if trouble_without(inspections, aircraft, kept, at, until) returns _ {
     trouble_starts_by(need, draft.given, fewer, kept.without(at))
   }

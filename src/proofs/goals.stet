@@ -31,22 +31,6 @@ pub spec fn agrees(goal: Goal?, index: Size, aircraft: Aircraft, verdict: Verdic
   }
 }
 
-proof fn tracks_are_equal(
-  legs: [Leg],
-  other: [Leg],
-  inspections: [Inspection],
-  name: Str,
-  aircraft: Aircraft,
-  works: [Work],
-) {
-  require is_track(legs, inspections, name, aircraft, works)
-  require is_track(other, inspections, name, aircraft, works)
-
-  claim legs == other
-
-  prove every at in 0..legs.size { legs[at] == other[at] }
-}
-
 proof fn a_goal_agrees_with_the_verdict(
   goal: Goal?,
   inspections: [Inspection],
@@ -71,8 +55,6 @@ proof fn a_goal_agrees_with_the_verdict(
   name = inspections[index].name
   prove every legs: List<Leg> {
     if is_track(legs, inspections, name, aircraft, works) { legs == tracks[index] }
-  } by {
-    tracks_are_equal(legs, tracks[index], inspections, name, aircraft, works)
   }
 
   if fly(inspections, aircraft, until).verdict is :completes(dues) {
@@ -129,8 +111,6 @@ proof fn a_goal_agrees_with_the_flown_verdict(
     judged.has(work) == is_done_in(work, inspections, flown, flown.visits)
   }
 
-  prove every work: Work { judged.has(work) == works.has(work) }
-  prove is_goal(goal, inspections, index, flown, works, until)
   a_goal_ignores_other_work(goal, inspections, index, flown, works, judged, until)
   a_goal_agrees_with_the_verdict(goal, inspections, index, flown, until)
 }
@@ -188,14 +168,6 @@ pub proof fn the_first_goals_are_the_needs(
       flown,
       until,
     )
-  }
-
-  prove if verdict is :breaks(_, found) {
-    found.size > 0 and every each in found { each.inspection < goals.size }
-  }
-
-  prove if verdict is :completes(dues) {
-    every each in dues { each.inspection < goals.size }
   }
 }
 
