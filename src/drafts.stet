@@ -137,7 +137,7 @@ fn Draft.add(edit self, take visit: Visit) {
 }
 
 // Returns some trouble that would start before `limit` without the proposal at position `at`.
-fn Draft.trouble_without(self, at: Size, limit: Int) -> Need? {
+fn Draft.reason_to_keep(self, at: Size, limit: Int) -> Need? {
   require at < @proposals.size
 
   claim if result is some(need) {
@@ -168,7 +168,7 @@ fn Draft.first_spare(self, edit reasons: List<Need?>) -> Size? {
   limit = @goals.filter_map(each => @given.starts(try each)).min() else Int.max_value()
   for at in 0..@proposals.size {
     if reasons[at] is some(need) and @given.starts(need.goal) < limit { continue }
-    reasons[at] = @trouble_without(at, limit) else return at
+    reasons[at] = @reason_to_keep(at, limit) else return at
   }
 
   none

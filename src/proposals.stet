@@ -34,6 +34,7 @@ fn trouble_with(
   week.trouble_time(booked, week.fly(inspections, booked, until).verdict)
 }
 
+// Only the claims call this. A draft gets the same answers without flying the whole plan.
 fn trouble_without(
   inspections: [Inspection],
   aircraft: Aircraft,
