@@ -16,7 +16,7 @@ None.
 10. I'm told that a station "can do it then" if, and only if, work begun at that minute would be finished by the time that it next closes.
 11. Every swap that's accepted moves at least one flight.
 12. If I add the proposed rows to visits.csv and run the same command without `--propose`, each of those visits counts, and I get the same report and exit code.
-13. No last chance or proposal ever takes a bay that other aircraft need, and an overbooked hangar never exits with 0.
+13. No last chance or proposal ever takes a bay that other aircraft have booked or been proposed, and an overbooked hangar never exits with 0.
 14. Leaving out any one proposal would put its aircraft in trouble, or bring its trouble sooner.
 15. No proposal ends less than the margin before its aircraft's next departure.
 16. Proposed rows have the columns tail, station, inspection, starts and ends, in that order, whatever my visits.csv has.

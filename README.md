@@ -93,6 +93,14 @@ A plan is a folder of six CSV files, like [example/](example), and may have hang
 | visits.csv | tail, station, inspection, starts, ends | The maintenance that's booked. |
 | hangars.csv | station, bays, inspections | How many bays a station has, from 1 up, and which inspections need one, as in `Weekly;Gear`. Each station has one row, and has to be in stations.csv. |
 
+## Limits
+
+- "Clear" doesn't promise enough hours to fly back to a hangar after the last flight.
+- Counters are taken as given, even past a limit or at odds with `includes`.
+- A misnamed hangars.csv, or a file that's cut off between rows, isn't noticed.
+- Only the last `--until` is read.
+- Proposing far beyond a week may be slow.
+
 ## What's proved
 
 Apart from one about line breaks, the proofs start from the plan and the options as they were read. They cover every run that doesn't crash. They're about what the checker finds. Printing it correctly is only tested, apart from what's under "The report and the exit code". That goes for `Last chance` lines and proposed rows too.
@@ -144,6 +152,6 @@ Apart from one about line breaks, the proofs start from the plan and the options
 - Which visits are proposed: that any are, the order of the turns, which last chances are taken and which are given up, just where a visit is brought forward to, and that the search ends. Also how the rows are written and ordered, and that pasting them into visits.csv gives the same report.
 - That the program doesn't crash. Indexes and sums are checked as it runs, and a crash exits with 101, so it can't pass for a clear plan.
 
-The command's whole report and exit code are compared with those of a separate minute-by-minute model, on 6,000 fixed random plans and more that are generated. Each has up to three aircraft of two types, weekly shifts, and sometimes swaps or a broken route. Another 1,500 have up to five aircraft and some hangars, and are compared without `--propose`, with it, and with a margin too.
+The command's whole report and exit code are compared with those of a separate minute-by-minute model, on 6,000 fixed random plans and more that are generated. Each has up to three aircraft of two types, weekly shifts, and sometimes swaps or a broken route. Another 1,500 have up to five aircraft and some hangars, and are compared without `--propose`, with it, and with a margin too. Proposals are also compared on 500 whose types have eight inspections, and not three.
 
-A week for 2,000 aircraft, with 112,000 flights, takes under half a second. Proposing its visits takes about as long with four inspections, and a few seconds with twenty that all fall due.
+A week for 2,000 aircraft, with 112,000 flights, takes under half a second. Proposing its visits takes about as long with four inspections, and a few seconds with twenty that all fall due, or with a programme of 101 that's listed item by item. For 30 aircraft with 401 it takes under a second, and up to a few when checks are nested and bays are short. It's slower if every one of hundreds of inspections includes the one before it.
