@@ -1,36 +1,16 @@
 // These tests run the real main on a simulated machine, whose folder `plan` holds the example.
-import server/scenarios { CommandResult, read_file, run_command, start_command, write_file }
+import server/scenarios { CommandResult, run_command, start_command, write_file }
 import ./model
+import ./scenes/helpers {
+  add_row, change, example, play, read_plan_file, run_plan, run_world, take_last_chance,
+  with_example,
+}
+import ./scenes/small_plans {
+  Rows, a_check, a_check_at_lgw_by_night, daily, daily_at_lgw, expect_refusal, expect_report,
+  fresh_counters, gear, weekly, weekly_and_a_check, weekly_at_edi_on_weekdays, weekly_at_lgw,
+  weekly_at_lgw_by_day,
+}
 import ./worlds
-
-const example = embed "../example/"
-
-fn with_example(scene: fn()) {
-  scenarios.run(main, autostart: false, () => {
-    for (name, bytes) in example { write_file("plan/{name}", bytes) }
-    scene()
-  })
-}
-
-fn change(name: Str, from: Str, to: Str) {
-  text = read_file("plan/{name}") else panic("the example has that file")
-  expect text.contains(from)
-  write_file("plan/{name}", text.replace(from, to))
-}
-
-fn add_row(name: Str, row: Str) {
-  text = read_file("plan/{name}") else panic("the example has that file")
-  write_file("plan/{name}", "{text}{row}\n")
-}
-
-// Moves G-NSAC's visit to the last chance that the example's report gives.
-fn take_last_chance() {
-  change(
-    "visits.csv",
-    "EDI,Weekly,2027-01-13 20:30,2027-01-14 00:30",
-    "LGW,Weekly,2027-01-13 15:45,2027-01-13 18:45",
-  )
-}
 
 test "the example has a visit that's cut short when the station closes" with scenarios {
   stdout = """
@@ -120,7 +100,7 @@ test "an aircraft that's left where the work can't be done is grounded" with sce
 test "an aircraft is grounded if its station is closed when the work falls due" with scenarios {
   with_example(() => {
     take_last_chance()
-    change("stations.csv", "LGW,E190,Weekly,daily,00:00,24:00", "LGW,E190,Weekly,daily,06:00,22:00")
+    change("stations.csv", weekly_at_lgw, weekly_at_lgw_by_day)
     change("stations.csv", "daily,19:00,06:00", "Mon-Fri,19:00,06:00")
     result = run_command("plan --until 2027-01-18T03:00")
     expect result.exit_code == 1
@@ -137,7 +117,7 @@ test "an aircraft is grounded if its station is closed when the work falls due" 
 test "a visit that's finished after the watch doesn't hide a grounded aircraft" with scenarios {
   with_example(() => {
     take_last_chance()
-    change("stations.csv", "LGW,E190,Weekly,daily,00:00,24:00", "LGW,E190,Weekly,daily,06:00,22:00")
+    change("stations.csv", weekly_at_lgw, weekly_at_lgw_by_day)
     change("stations.csv", "daily,19:00,06:00", "Mon-Fri,19:00,06:00")
     add_row("visits.csv", "G-NSAB,LGW,Weekly,2030-01-14 08:00,2030-01-14 12:00")
     result = run_command("plan --until 2027-01-18T03:00")
@@ -255,9 +235,8 @@ test "a plan that's refused prints no report" with scenarios {
 
 // Gives one of the example's files a column of notes, which are blank but for those on these lines.
 fn add_notes(name: Str, notes: [(Int, Str)]) {
-  text = read_file("plan/{name}") else panic("the example has that file")
   var noted = ""
-  for at, line in text.lines() {
+  for at, line in read_plan_file(name).lines() {
     note = notes.first_where(((number, _)) => number == at + 1)?.1 else ""
     noted.add("{line},{if at == 0 { "notes" } else { note }}\n")
   }
@@ -340,8 +319,8 @@ test "the first and last times that can be written are handled" with scenarios {
 
 test "work that would run on past the last time that can be written is judged too" with scenarios {
   rows = Rows {
-    inspections: ["E190,Weekly,,,8,3:00,"],
-    stations: ["LGW,E190,Weekly,daily,00:00,24:00", "EDI,E190,Weekly,Mon-Fri,00:00,24:00"],
+    inspections: [weekly],
+    stations: [weekly_at_lgw, "EDI,E190,Weekly,Mon-Fri,00:00,24:00"],
     aircraft: ["G-NSAA,E190,LGW,9999-12-31 23:59", "G-NSAB,E190,EDI,9999-12-31 23:59"],
     counters: ["G-NSAA,Weekly,,,9999-12-23 23:59", "G-NSAB,Weekly,,,9999-12-23 23:59"],
   }
@@ -359,7 +338,7 @@ test "work that would run on past the last time that can be written is judged to
     Trouble for 1 of 2 aircraft, up to Fri 9999-12-31 23:59
 
     """
-  expect_trouble(rows, "", stdout)
+  expect_report(rows, "", stdout, exit_code: 1)
 }
 
 test "a report that's lost isn't taken for a clear one" with scenarios {
@@ -371,57 +350,11 @@ test "a report that's lost isn't taken for a clear one" with scenarios {
   })
 }
 
-fn run_plan(files: load.Files, options: Str) -> CommandResult {
-  write_file("plan/inspections.csv", files.inspections)
-  write_file("plan/stations.csv", files.stations)
-  write_file("plan/aircraft.csv", files.aircraft)
-  write_file("plan/counters.csv", files.counters)
-  write_file("plan/flights.csv", files.flights)
-  write_file("plan/visits.csv", files.visits)
-  match files.hangars {
-    some(text) => write_file("plan/hangars.csv", text)
-    none => scenarios.remove_file("plan/hangars.csv")
-  }
-
-  run_command("plan {options}")
-}
-
-// A small plan, without its headings.
-data Rows {
-  inspections: List<Text>,
-  stations: List<Text>,
-  aircraft: List<Text>,
-  counters: List<Text>,
-  flights: List<Text> = [],
-  visits: List<Text> = [],
-  hangars: List<Text> = [],
-}
-
-fn Rows.files(self) -> load.Files {
-  var files = worlds.headings()
-  files.inspections.add(@inspections.join("\n"))
-  files.stations.add(@stations.join("\n"))
-  files.aircraft.add(@aircraft.join("\n"))
-  files.counters.add(@counters.join("\n"))
-  files.flights.add(@flights.join("\n"))
-  files.visits.add(@visits.join("\n"))
-  if not @hangars.is_empty() { files.hangars = worlds.hangars_text(@hangars) }
-  files
-}
-
-fn expect_trouble(rows: Rows, options: Str, stdout: Str) {
-  scenarios.run(main, autostart: false, () => {
-    expect run_plan(rows.files(), options) == CommandResult { exit_code: 1, stdout }
-  })
-}
-
 test "an aircraft is grounded if its station closes a minute after the work falls due"
     with scenarios {
   rows = Rows {
-    inspections: ["E190,Weekly,,,8,3:00,"],
-    stations: [
-      "LGW,E190,Weekly,daily,00:00,24:00", "EDI,E190,Weekly,Mon;Tue;Wed;Thu;Fri,06:00,22:00",
-    ],
+    inspections: [weekly],
+    stations: [weekly_at_lgw, weekly_at_edi_on_weekdays],
     aircraft: ["G-NSAA,E190,LGW,2027-01-11 00:00"],
     counters: ["G-NSAA,Weekly,0:00,0,2027-01-07 21:59"],
     flights: ["NS301,G-NSAA,LGW,EDI,2027-01-15 08:00,2027-01-15 09:20"],
@@ -436,14 +369,14 @@ test "an aircraft is grounded if its station closes a minute after the work fall
     Trouble for 1 of 1 aircraft, up to Sun 2027-01-17 23:59
 
     """
-  expect_trouble(rows, "--until 2027-01-17T23:59", stdout)
+  expect_report(rows, "--until 2027-01-17T23:59", stdout, exit_code: 1)
 }
 
 test "a station that closes just as the work ends can do it, but not if it's a minute short"
     with scenarios {
   rows = Rows {
-    inspections: ["E190,Weekly,,,8,3:00,"],
-    stations: ["EDI,E190,Weekly,Mon;Tue;Wed;Thu;Fri,06:00,22:00"],
+    inspections: [weekly],
+    stations: [weekly_at_edi_on_weekdays],
     aircraft: [
       "G-NSAA,E190,EDI,2027-01-11 00:00",
       "G-NSAB,E190,EDI,2027-01-11 00:00",
@@ -474,13 +407,13 @@ test "a station that closes just as the work ends can do it, but not if it's a m
     Trouble for 2 of 3 aircraft, up to Sun 2027-01-17 23:59
 
     """
-  expect_trouble(rows, "--until 2027-01-17T23:59", stdout)
+  expect_report(rows, "--until 2027-01-17T23:59", stdout, exit_code: 1)
 }
 
 test "shifts that touch count as one, even from Sunday into Monday and after the watch"
     with scenarios {
   rows = Rows {
-    inspections: ["E190,Weekly,,,8,3:00,"],
+    inspections: [weekly],
     stations: [
       "GLA,E190,Weekly,Sun,18:00,24:00", "GLA,E190,Weekly,Mon,00:00,02:00",
       "INV,E190,Weekly,Sun,18:00,24:00", "INV,E190,Weekly,Mon,00:01,06:00",
@@ -502,13 +435,13 @@ test "shifts that touch count as one, even from Sunday into Monday and after the
     Trouble for 1 of 2 aircraft, up to Sun 2027-01-17 23:59
 
     """
-  expect_trouble(rows, "--until 2027-01-17T23:59", stdout)
+  expect_report(rows, "--until 2027-01-17T23:59", stdout, exit_code: 1)
 }
 
 test "a larger inspection serves by its own hours and its own ground time" with scenarios {
   rows = Rows {
-    inspections: ["E190,Weekly,,,8,3:00,", "E190,A-check,,,120,8:00,Weekly"],
-    stations: ["LGW,E190,Weekly,daily,06:00,22:00", "LGW,E190,A-check,daily,19:00,06:00"],
+    inspections: [weekly, a_check],
+    stations: [weekly_at_lgw_by_day, a_check_at_lgw_by_night],
     aircraft: ["G-NSAA,E190,LGW,2027-01-11 00:00", "G-NSAB,E190,LGW,2027-01-11 00:00"],
     counters: [
       "G-NSAA,Weekly,0:00,0,2027-01-07 21:00",
@@ -531,13 +464,13 @@ test "a larger inspection serves by its own hours and its own ground time" with 
     Trouble for 1 of 2 aircraft, up to Sun 2027-01-17 23:59
 
     """
-  expect_trouble(rows, "--until 2027-01-17T23:59", stdout)
+  expect_report(rows, "--until 2027-01-17T23:59", stdout, exit_code: 1)
 }
 
 test "at a station that closes too soon, a visit helps only if it's finished in the watch"
     with scenarios {
   rows = Rows {
-    inspections: ["E190,Gear,,250,,2:00,"],
+    inspections: [gear],
     stations: ["LGW,E190,Gear,daily,00:00,24:00", "EDI,E190,Gear,Mon;Tue;Wed;Thu;Fri,06:00,22:00"],
     aircraft: ["G-NSAA,E190,LGW,2027-01-11 00:00", "G-NSAB,E190,LGW,2027-01-11 00:00"],
     counters: ["G-NSAA,Gear,0:00,249,2027-01-11 00:00", "G-NSAB,Gear,0:00,249,2027-01-11 00:00"],
@@ -563,24 +496,7 @@ test "at a station that closes too soon, a visit helps only if it's finished in 
     Trouble for 1 of 2 aircraft, up to Tue 2027-01-12 07:00
 
     """
-  expect_trouble(rows, "--until 2027-01-12T07:00", stdout)
-}
-
-// Aircraft at LGW on Monday, whose type has a 3-hour Weekly and an 8-hour A-check.
-fn weekly_and_a_check(tails: [Str]) -> Rows {
-  Rows {
-    inspections: ["E190,Weekly,,,8,3:00,", "E190,A-check,,,120,8:00,Weekly"],
-    stations: [
-      "LGW,E190,Weekly,daily,00:00,24:00",
-      "LGW,E190,A-check,daily,19:00,06:00",
-      "EDI,E190,Weekly,Mon;Tue;Wed;Thu;Fri,06:00,22:00",
-    ],
-    aircraft: tails.map(tail => "{tail},E190,LGW,2027-01-11 00:00"),
-    counters: tails.flat_map(tail => [
-      "{tail},Weekly,0:00,0,2027-01-10 23:00",
-      "{tail},A-check,0:00,0,2027-01-01 00:00",
-    ]),
-  }
+  expect_report(rows, "--until 2027-01-12T07:00", stdout, exit_code: 1)
 }
 
 test "a booking that's too short is blamed, unless there's another reason" with scenarios {
@@ -613,13 +529,7 @@ test "a booking that's too short is blamed, unless there's another reason" with 
     Trouble for 1 of 2 aircraft, up to Fri 2027-01-15 10:40
 
     """
-  expect_trouble(rows, "", stdout)
-}
-
-fn expect_clear(rows: Rows, options: Str, stdout: Str) {
-  scenarios.run(main, autostart: false, () => {
-    expect run_plan(rows.files(), options) == CommandResult { exit_code: 0, stdout }
-  })
+  expect_report(rows, "", stdout, exit_code: 1)
 }
 
 test "a swap that sends a spare flying in the middle of its booking is mentioned" with scenarios {
@@ -641,7 +551,7 @@ test "a swap that sends a spare flying in the middle of its booking is mentioned
     Trouble for 0 of 2 aircraft, up to Sat 2027-01-16 08:40
 
     """
-  expect_clear(rows, "--swap G-NSAA,G-NSAB,2027-01-15T06:00", stdout)
+  expect_report(rows, "--swap G-NSAA,G-NSAB,2027-01-15T06:00", stdout, exit_code: 0)
 }
 
 test "only a departure after the work and before the end is mentioned, in the visits' order"
@@ -674,16 +584,14 @@ test "only a departure after the work and before the end is mentioned, in the vi
     Trouble for 0 of 1 aircraft, up to Wed 2027-01-13 14:00
 
     """
-  expect_clear(rows, "", stdout)
+  expect_report(rows, "", stdout, exit_code: 0)
 }
 
 // Only G-NSAA has a flight, and G-NSAB's Weekly would run out during it.
 fn one_flight_and_two_spares() -> Rows {
   Rows {
-    inspections: ["E190,Weekly,,,8,3:00,"],
-    stations: [
-      "LGW,E190,Weekly,daily,00:00,24:00", "EDI,E190,Weekly,Mon;Tue;Wed;Thu;Fri,06:00,22:00",
-    ],
+    inspections: [weekly],
+    stations: [weekly_at_lgw, weekly_at_edi_on_weekdays],
     aircraft: [
       "G-NSAA,E190,LGW,2027-01-11 00:00",
       "G-NSAB,E190,LGW,2027-01-11 00:00",
@@ -700,22 +608,20 @@ fn one_flight_and_two_spares() -> Rows {
 
 test "a swap that exchanges no flights is refused" with scenarios {
   request = "G-NSAA,G-NSAB,{each("2028-01-15T08:00", "2027-01-15T08:01")}"
-  scenarios.run(main, autostart: false, () => {
-    expect run_plan(one_flight_and_two_spares().files(), "--swap {request}") == CommandResult {
-      exit_code: 2,
-      stderr: "duecheck: --swap {request}: it exchanges no flights\n",
-    }
-  })
+  expect_refusal(
+    one_flight_and_two_spares(),
+    "--swap {request}",
+    "--swap {request}: it exchanges no flights",
+  )
 }
 
 test "a swap is refused if an earlier one has left it no flights to exchange" with scenarios {
   options = "--swap G-NSAA,G-NSAC,2027-01-15T06:00 --swap G-NSAA,G-NSAB,2027-01-15T06:00"
-  scenarios.run(main, autostart: false, () => {
-    expect run_plan(one_flight_and_two_spares().files(), options) == CommandResult {
-      exit_code: 2,
-      stderr: "duecheck: --swap G-NSAA,G-NSAB,2027-01-15T06:00: it exchanges no flights\n",
-    }
-  })
+  expect_refusal(
+    one_flight_and_two_spares(),
+    options,
+    "--swap G-NSAA,G-NSAB,2027-01-15T06:00: it exchanges no flights",
+  )
 }
 
 test "a spare with no flights can take over, whichever is named first" with scenarios {
@@ -732,24 +638,13 @@ test "a spare with no flights can take over, whichever is named first" with scen
 
     """
   pair = each("G-NSAA,G-NSAB", "G-NSAB,G-NSAA")
-  expect_trouble(one_flight_and_two_spares(), "--swap {pair},2027-01-15T08:00", stdout)
-}
-
-// Returns the rows of counters.csv for aircraft that have just had these inspections.
-fn fresh_counters(tails: [Str], inspections: [Str]) -> List<Text> {
-  tails.flat_map(tail => inspections.map(name => "{tail},{name},0:00,0,2027-01-11 00:00"))
+  expect_report(one_flight_and_two_spares(), "--swap {pair},2027-01-15T08:00", stdout, exit_code: 1)
 }
 
 test "each stretch with more aircraft than bays is shown, even after the watch" with scenarios {
   rows = Rows {
-    inspections: [
-      "E190,Daily,,,2,1:00,", "E190,Weekly,,,8,3:00,", "E190,A-check,750:00,,,8:00,Weekly",
-    ],
-    stations: [
-      "LGW,E190,Daily,daily,00:00,24:00",
-      "LGW,E190,Weekly,daily,00:00,24:00",
-      "LGW,E190,A-check,daily,19:00,06:00",
-    ],
+    inspections: [daily, weekly, "E190,A-check,750:00,,,8:00,Weekly"],
+    stations: [daily_at_lgw, weekly_at_lgw, a_check_at_lgw_by_night],
     aircraft: [
       "G-NSAA,E190,LGW,2027-01-11 00:00",
       "G-NSAB,E190,LGW,2027-01-11 00:00",
@@ -784,13 +679,13 @@ test "each stretch with more aircraft than bays is shown, even after the watch" 
     LGW IS OVERBOOKED, Tue 2027-01-12 09:00 to Tue 2027-01-12 10:00: G-NSAC, G-NSAD
 
     """
-  expect_trouble(rows, "--until 2027-01-12T08:00", stdout)
+  expect_report(rows, "--until 2027-01-12T08:00", stdout, exit_code: 1)
 }
 
 test "a last chance is the latest with a bay free, and there may be none" with scenarios {
   rows = Rows {
-    inspections: ["E190,Weekly,,,8,3:00,"],
-    stations: ["LGW,E190,Weekly,daily,00:00,24:00"],
+    inspections: [weekly],
+    stations: [weekly_at_lgw],
     aircraft: [
       "G-NSAA,E190,LGW,2027-01-11 00:00",
       "G-NSAB,E190,LGW,2027-01-11 00:00",
@@ -824,14 +719,7 @@ test "a last chance is the latest with a bay free, and there may be none" with s
     Trouble for 2 of 3 aircraft, up to Tue 2027-01-12 10:40
 
     """
-  expect_trouble(rows, "", stdout)
-}
-
-fn expect_proposals(rows: Rows, options: Str, exit_code: Int, stdout: Str) {
-  scenarios.run(main, autostart: false, () => {
-    expect run_plan(rows.files(), "{options} --propose") == CommandResult { exit_code, stdout }
-    expect read_file("plan/visits.csv") == rows.files().visits
-  })
+  expect_report(rows, "", stdout, exit_code: 1)
 }
 
 // G-NSAA's return trip to Jersey on each day from Monday to Friday.
@@ -844,8 +732,8 @@ fn jersey_shuttle() -> List<Text> {
 
 test "last chances are proposed until no more are offered" with scenarios {
   rows = Rows {
-    inspections: ["E190,Daily,,,2,1:00,"],
-    stations: ["LGW,E190,Daily,daily,00:00,24:00"],
+    inspections: [daily],
+    stations: [daily_at_lgw],
     aircraft: ["G-NSAA,E190,LGW,2027-01-11 00:00"],
     counters: ["G-NSAA,Daily,0:00,0,2027-01-10 06:00"],
     flights: jersey_shuttle(),
@@ -862,13 +750,13 @@ test "last chances are proposed until no more are offered" with scenarios {
     Trouble for 0 of 1 aircraft, up to Fri 2027-01-15 18:00
 
     """
-  expect_proposals(rows, "", 0, stdout)
+  expect_report(rows, "--propose", stdout, exit_code: 0)
 }
 
 test "a proposal is given up once a larger one does its work" with scenarios {
   rows = Rows {
-    inspections: ["E190,Weekly,,,8,3:00,", "E190,A-check,750:00,,,8:00,Weekly"],
-    stations: ["LGW,E190,Weekly,daily,00:00,24:00", "LGW,E190,A-check,Mon,19:00,06:00"],
+    inspections: [weekly, "E190,A-check,750:00,,,8:00,Weekly"],
+    stations: [weekly_at_lgw, "LGW,E190,A-check,Mon,19:00,06:00"],
     aircraft: ["G-NSAA,E190,LGW,2027-01-11 00:00"],
     counters: ["G-NSAA,Weekly,0:00,0,2027-01-05 08:30", "G-NSAA,A-check,744:00,0,2027-01-11 00:00"],
     flights: jersey_shuttle(),
@@ -884,14 +772,14 @@ test "a proposal is given up once a larger one does its work" with scenarios {
     Trouble for 0 of 1 aircraft, up to Fri 2027-01-15 18:00
 
     """
-  expect_proposals(rows, "", 0, stdout)
+  expect_report(rows, "--propose", stdout, exit_code: 0)
 }
 
 test "nothing is proposed that wouldn't put the trouble off, or for work that just needs a visit"
     with scenarios {
   rows = Rows {
-    inspections: ["E190,Weekly,,,8,3:00,", "E190,Gear,,250,,2:00,"],
-    stations: ["LGW,E190,Weekly,daily,00:00,24:00", "EDI,E190,Gear,daily,00:00,24:00"],
+    inspections: [weekly, gear],
+    stations: [weekly_at_lgw, "EDI,E190,Gear,daily,00:00,24:00"],
     aircraft: ["G-NSAA,E190,LGW,2027-01-11 00:00", "G-NSAB,E190,LGW,2027-01-11 00:00"],
     counters: [
       "G-NSAA,Weekly,0:00,0,2027-01-04 06:00",
@@ -919,13 +807,13 @@ test "nothing is proposed that wouldn't put the trouble off, or for work that ju
     Trouble for 1 of 2 aircraft, up to Tue 2027-01-12 09:00
 
     """
-  expect_proposals(rows, "", 1, stdout)
+  expect_report(rows, "--propose", stdout, exit_code: 1)
 }
 
 test "the soonest trouble has the first turn, and holds its bay against the rest" with scenarios {
   rows = Rows {
-    inspections: ["E190,Weekly,,,8,3:00,"],
-    stations: ["LGW,E190,Weekly,daily,00:00,24:00"],
+    inspections: [weekly],
+    stations: [weekly_at_lgw],
     aircraft: ["A", "B", "C"].map(letter => "G-NSA{letter},E190,INV,2027-01-11 00:00"),
     counters: ["A", "B", "C"].map(letter => "G-NSA{letter},Weekly,0:00,0,2027-01-04 06:30"),
     flights: [
@@ -956,15 +844,13 @@ test "the soonest trouble has the first turn, and holds its bay against the rest
     Trouble for 1 of 3 aircraft, up to Tue 2027-01-12 09:00
 
     """
-  expect_proposals(rows, "", 1, stdout)
+  expect_report(rows, "--propose", stdout, exit_code: 1)
 }
 
 test "proposals follow the swaps and the watch, and hold a bay while paused" with scenarios {
   rows = Rows {
-    inspections: ["E190,Weekly,,,8,3:00,"],
-    stations: [
-      "LGW,E190,Weekly,daily,00:00,24:00", "EDI,E190,Weekly,Mon;Tue;Wed;Thu;Fri,06:00,22:00",
-    ],
+    inspections: [weekly],
+    stations: [weekly_at_lgw, weekly_at_edi_on_weekdays],
     aircraft: [
       "G-NSAA,E190,LGW,2027-01-11 00:00",
       "G-NSAB,E190,LGW,2027-01-11 00:00",
@@ -995,7 +881,7 @@ test "proposals follow the swaps and the watch, and hold a bay while paused" wit
 
     """
   options = "--swap G-NSAA,G-NSAB,2027-01-14T06:00 --until 2027-01-17T23:59"
-  expect_proposals(rows, options, 0, stdout)
+  expect_report(rows, "{options} --propose", stdout, exit_code: 0)
 }
 
 test "of two proposals that start together, the one that's listed first is given up first"
@@ -1009,8 +895,8 @@ test "of two proposals that start together, the one that's listed first is given
     flights: jersey_shuttle(),
   }
 
-  scenarios.run(main, autostart: false, () => {
-    expect run_plan(rows.files(), "--propose").stdout.starts_with("""
+  play(() => {
+    expect rows.run("--propose").stdout.starts_with("""
       Proposed, and not yet booked:
       tail,station,inspection,starts,ends
       G-NSAA,LGW,Gear,2027-01-11 06:00,2027-01-11 08:00
@@ -1022,8 +908,8 @@ test "of two proposals that start together, the one that's listed first is given
 
 test "a watch of thousands of years gets the one proposal that it needs" with scenarios {
   rows = Rows {
-    inspections: ["E190,Weekly,,,8,3:00,"],
-    stations: ["LGW,E190,Weekly,daily,06:00,22:00"],
+    inspections: [weekly],
+    stations: [weekly_at_lgw_by_day],
     aircraft: ["G-NSAA,E190,LGW,2027-01-11 00:00"],
     counters: ["G-NSAA,Weekly,,,2027-01-10 23:00"],
   }
@@ -1038,7 +924,7 @@ test "a watch of thousands of years gets the one proposal that it needs" with sc
     Trouble for 0 of 1 aircraft, up to Fri 9999-12-31 23:59
 
     """
-  expect_proposals(rows, "--until 9999-12-31T23:59", 0, stdout)
+  expect_report(rows, "--until 9999-12-31T23:59 --propose", stdout, exit_code: 0)
 }
 
 test "proposed rows are quoted where CSV needs it, and can be pasted as they are" with scenarios {
@@ -1054,10 +940,10 @@ test "proposed rows are quoted where CSV needs it, and can be pasted as they are
   row = "{names},2027-01-11 23:00,2027-01-12 00:00"
   clear = "G \"A\" is clear\n\nTrouble for 0 of 1 aircraft, up to Tue 2027-01-12 01:00\n"
   heading = "Proposed, and not yet booked:\ntail,station,inspection,starts,ends"
-  scenarios.run(main, autostart: false, () => {
-    expect run_plan(rows.files(), "--propose").stdout == "{heading}\n{row}\n\n{clear}"
+  play(() => {
+    expect rows.run("--propose").stdout == "{heading}\n{row}\n\n{clear}"
     rows.visits.push(row)
-    expect run_plan(rows.files(), "") == CommandResult { exit_code: 0, stdout: clear }
+    expect rows.run("") == CommandResult { exit_code: 0, stdout: clear }
   })
 }
 
@@ -1081,8 +967,8 @@ test "proposed rows keep their five columns, whatever visits.csv has" with scena
 
 test "nothing is proposed if a hangar's station is misspelled" with scenarios {
   rows = Rows {
-    inspections: ["E190,Weekly,,,8,3:00,"],
-    stations: ["LGW,E190,Weekly,daily,00:00,24:00"],
+    inspections: [weekly],
+    stations: [weekly_at_lgw],
     aircraft: ["G-NSAA,E190,INV,2027-01-11 00:00"],
     counters: ["G-NSAA,Weekly,0:00,0,2027-01-04 06:30"],
     flights: [
@@ -1092,8 +978,8 @@ test "nothing is proposed if a hangar's station is misspelled" with scenarios {
     hangars: ["LWG,1,Weekly"],
   }
 
-  scenarios.run(main, autostart: false, () => {
-    result = run_plan(rows.files(), "--propose")
+  play(() => {
+    result = rows.run("--propose")
     expect result.exit_code == 2 and result.stdout.is_empty() and result.stderr.contains("LWG")
   })
 }
@@ -1101,8 +987,8 @@ test "nothing is proposed if a hangar's station is misspelled" with scenarios {
 // Both aircraft need a Weekly before they fly, and G-NSAA's is booked to end as it departs.
 fn two_morning_flights() -> Rows {
   Rows {
-    inspections: ["E190,Weekly,,,8,3:00,"],
-    stations: ["LGW,E190,Weekly,daily,00:00,24:00"],
+    inspections: [weekly],
+    stations: [weekly_at_lgw],
     aircraft: ["G-NSAA,E190,LGW,2027-01-11 00:00", "G-NSAB,E190,LGW,2027-01-11 00:00"],
     counters: ["G-NSAA,Weekly,0:00,0,2027-01-04 06:00", "G-NSAB,Weekly,0:00,0,2027-01-04 06:00"],
     flights: [
@@ -1126,7 +1012,7 @@ test "a proposal is brought forward to leave the margin, and a booked visit isn'
     Trouble for 0 of 2 aircraft, up to Tue 2027-01-12 10:40
 
     """
-  expect_proposals(two_morning_flights(), "--margin 30", 0, stdout)
+  expect_report(two_morning_flights(), "--margin 30 --propose", stdout, exit_code: 0)
 }
 
 test "without --propose, a margin changes nothing" with scenarios {
@@ -1140,25 +1026,24 @@ test "without --propose, a margin changes nothing" with scenarios {
     Trouble for 1 of 2 aircraft, up to Tue 2027-01-12 10:40
 
     """
-  expect_trouble(two_morning_flights(), "--margin 30", stdout)
+  expect_report(two_morning_flights(), "--margin 30", stdout, exit_code: 1)
 }
 
 test "a margin that isn't a whole number within the limit is refused" with scenarios {
   margin = each("0:30", "-1", "+30", "1.5", "30m", "4294967296")
   options = "--margin {margin} {each("--propose", "")}"
-  scenarios.run(main, autostart: false, () => {
-    expect run_plan(two_morning_flights().files(), options) == CommandResult {
-      exit_code: 2,
-      stderr: "duecheck: --margin should be a whole number of minutes up to 4294967295\n",
-    }
-  })
+  expect_refusal(
+    two_morning_flights(),
+    options,
+    "--margin should be a whole number of minutes up to 4294967295",
+  )
 }
 
 // A Daily that ends as NS101 departs lasts until NS103 lands, with 15 minutes to spare.
 fn daily_that_just_lasts() -> Rows {
   Rows {
-    inspections: ["E190,Daily,,,2,1:00,"],
-    stations: ["LGW,E190,Daily,daily,00:00,24:00"],
+    inspections: [daily],
+    stations: [daily_at_lgw],
     aircraft: ["G-NSAA,E190,LGW,2027-01-11 00:00"],
     counters: ["G-NSAA,Daily,0:00,0,2027-01-10 06:00"],
     flights: [
@@ -1180,7 +1065,7 @@ test "with a margin of 0, a proposal may end as the flight departs" with scenari
     Trouble for 0 of 1 aircraft, up to Thu 2027-01-14 07:45
 
     """
-  expect_proposals(daily_that_just_lasts(), "--margin 0", 0, stdout)
+  expect_report(daily_that_just_lasts(), "--margin 0 --propose", stdout, exit_code: 0)
 }
 
 test "a visit that's brought forward makes the next one fall due sooner" with scenarios {
@@ -1195,14 +1080,14 @@ test "a visit that's brought forward makes the next one fall due sooner" with sc
     Trouble for 0 of 1 aircraft, up to Thu 2027-01-14 07:45
 
     """
-  expect_proposals(daily_that_just_lasts(), "--margin 30", 0, stdout)
+  expect_report(daily_that_just_lasts(), "--margin 30 --propose", stdout, exit_code: 0)
 }
 
 test "a chance that leaves just the margin stays, and rows are ordered by their new starts"
     with scenarios {
   rows = Rows {
-    inspections: ["E190,Weekly,,,8,3:00,"],
-    stations: ["EDI,E190,Weekly,Mon;Tue;Wed;Thu;Fri,06:00,22:00"],
+    inspections: [weekly],
+    stations: [weekly_at_edi_on_weekdays],
     aircraft: [
       "G-NSAA,E190,EDI,2027-01-11 00:00",
       "G-NSAB,E190,EDI,2027-01-11 00:00",
@@ -1236,15 +1121,13 @@ test "a chance that leaves just the margin stays, and rows are ordered by their 
     Trouble for 0 of 3 aircraft, up to Tue 2027-01-12 23:50
 
     """
-  expect_proposals(rows, "--margin 30", 0, stdout)
+  expect_report(rows, "--margin 30 --propose", stdout, exit_code: 0)
 }
 
 test "the margin is before the next departure after any swaps, if there is one" with scenarios {
   rows = Rows {
-    inspections: ["E190,Weekly,,,8,3:00,"],
-    stations: [
-      "LGW,E190,Weekly,daily,00:00,24:00", "EDI,E190,Weekly,Mon;Tue;Wed;Thu;Fri,06:00,22:00",
-    ],
+    inspections: [weekly],
+    stations: [weekly_at_lgw, weekly_at_edi_on_weekdays],
     aircraft: [
       "G-NSAA,E190,LGW,2027-01-11 00:00",
       "G-NSAB,E190,LGW,2027-01-11 00:00",
@@ -1278,7 +1161,7 @@ test "the margin is before the next departure after any swaps, if there is one" 
 
     """
   options = "--swap G-NSAA,G-NSAB,2027-01-12T06:00 --until 2027-01-17T23:59 --margin 90"
-  expect_proposals(rows, options, 0, stdout)
+  expect_report(rows, "{options} --propose", stdout, exit_code: 0)
 }
 
 test "a visit that the margin makes too early for a later flight still gets the first through"
@@ -1304,23 +1187,22 @@ test "a visit that the margin makes too early for a later flight still gets the 
     Trouble for 1 of 1 aircraft, up to Thu 2027-01-14 07:45
 
     """
-  expect_proposals(rows, "--margin 16", 1, stdout)
+  expect_report(rows, "--margin 16 --propose", stdout, exit_code: 1)
 }
 
 test "the largest margin is accepted, and leaves no room for a visit" with scenarios {
-  scenarios.run(main, autostart: false, () => {
-    files = two_morning_flights().files()
-    stdout = "No visits are proposed\n\n{run_plan(files, "").stdout}"
-    expect run_plan(files, "--propose --margin 4294967295")
-      == CommandResult { exit_code: 1, stdout }
+  play(() => {
+    rows = two_morning_flights()
+    stdout = "No visits are proposed\n\n{rows.run("").stdout}"
+    expect rows.run("--propose --margin 4294967295") == CommandResult { exit_code: 1, stdout }
   })
 }
 
 // G-NSAA lands at LGW on Monday evening, and needs a Weekly before it leaves again on Tuesday.
 fn overnight_at_gatwick(lands: Str, departs: Str) -> Rows {
   Rows {
-    inspections: ["E190,Weekly,,,8,3:00,", "E190,A-check,,,120,8:00,Weekly"],
-    stations: ["LGW,E190,Weekly,daily,06:00,22:00"],
+    inspections: [weekly, a_check],
+    stations: [weekly_at_lgw_by_day],
     aircraft: ["G-NSAA,E190,EDI,2027-01-11 00:00", "G-NSAB,E190,LGW,2027-01-11 00:00"],
     counters: ["G-NSAA,Weekly,,,2027-01-04 06:00", "G-NSAA,A-check,,,2027-01-04 06:00"]
       + fresh_counters(["G-NSAB"], ["Weekly", "A-check"]),
@@ -1345,7 +1227,7 @@ fn expect_row_with_margin(rows: Rows, row: Str) {
     Trouble for 0 of 2 aircraft, up to Tue 2027-01-12 10:00
 
     """
-  expect_proposals(rows, "--margin 30", 0, stdout)
+  expect_report(rows, "--margin 30 --propose", stdout, exit_code: 0)
 }
 
 test "a paused chance that misses the margin becomes the latest that leaves it" with scenarios {
@@ -1382,7 +1264,7 @@ test "a proposal that leaves the margin doesn't hold a bay once its work is done
     Trouble for 0 of 2 aircraft, up to Wed 2027-01-13 10:50
 
     """
-  expect_proposals(rows, "--margin 30", 0, stdout)
+  expect_report(rows, "--margin 30 --propose", stdout, exit_code: 0)
 }
 
 test "a visit that's moved never starts before the aircraft lands" with scenarios {
@@ -1393,20 +1275,20 @@ test "a visit that's moved never starts before the aircraft lands" with scenario
 test "work that would be moved into closed hours starts sooner, and doesn't become a larger job"
     with scenarios {
   var rows = overnight_at_gatwick("14:00", "09:00")
-  rows.stations.push("LGW,E190,A-check,daily,19:00,06:00")
+  rows.stations.push(a_check_at_lgw_by_night)
   expect_row_with_margin(rows, "LGW,Weekly,2027-01-11 21:30,2027-01-12 08:30")
 }
 
 test "a larger inspection is proposed if only that leaves the margin" with scenarios {
   var rows = overnight_at_gatwick("21:31", "09:00")
-  rows.stations.push("LGW,E190,A-check,daily,19:00,06:00")
+  rows.stations.push(a_check_at_lgw_by_night)
   expect_row_with_margin(rows, "LGW,A-check,2027-01-11 22:00,2027-01-12 06:00")
 }
 
 test "a visit isn't moved into a bay that another aircraft holds" with scenarios {
   rows = Rows {
     ..overnight_at_gatwick("14:00", "09:00"),
-    stations: ["LGW,E190,Weekly,daily,00:00,24:00"],
+    stations: [weekly_at_lgw],
     visits: ["G-NSAB,LGW,Weekly,2027-01-12 02:31,2027-01-12 05:31"],
     hangars: ["LGW,1,Weekly"],
   }
@@ -1435,10 +1317,13 @@ test "if no chance leaves the margin, the trouble stays and its last chance is s
     Trouble for 1 of 2 aircraft, up to Tue 2027-01-12 10:00
 
     """
-  expect_proposals(overnight_at_gatwick("22:00", "09:00"), "--margin 30", 1, stdout)
+  expect_report(
+    overnight_at_gatwick("22:00", "09:00"),
+    "--margin 30 --propose",
+    stdout,
+    exit_code: 1,
+  )
 }
-
-fn run_world(world: worlds.World) -> CommandResult { run_plan(world.files(), world.options()) }
 
 // Returns the exit code, and the lines of the report that aren't details.
 fn verdicts(result: CommandResult) -> (Int, Text) {
@@ -1456,7 +1341,7 @@ test "no visit that starts once the watch has ended changes a verdict" (seed: u6
     }
   }
 
-  scenarios.run(main, autostart: false, () => {
+  play(() => {
     expect verdicts(run_world(with_late_visits)) == verdicts(run_world(world))
   })
 }
@@ -1540,30 +1425,30 @@ fn check_pasted_proposals(seed: u64, make: fn(u64) -> worlds.World) {
 
 test "pasted proposals give the same report, overbook nothing, and are all needed" (seed: u64)
     with scenarios {
-  scenarios.run(main, autostart: false, () => check_pasted_proposals(seed, worlds.busy_world))
+  play(() => check_pasted_proposals(seed, worlds.busy_world))
 }
 
 test "pasted proposals hold up on fixed plans too" with scenarios {
   set_time_limit(120s)
-  scenarios.run(main, autostart: false, () => {
+  play(() => {
     for seed in 0..1000 { check_pasted_proposals(u64(seed), worlds.busy_world) }
   })
 }
 
 test "proposals leave the margin, and hold up when they're pasted" (seed: u64) with scenarios {
-  scenarios.run(main, autostart: false, () => check_pasted_proposals(seed, worlds.margin_world))
+  play(() => check_pasted_proposals(seed, worlds.margin_world))
 }
 
 test "proposals with a margin hold up on fixed plans too" with scenarios {
   set_time_limit(120s)
-  scenarios.run(main, autostart: false, () => {
+  play(() => {
     for seed in 0..1000 { check_pasted_proposals(u64(seed), worlds.margin_world) }
   })
 }
 
 test "a margin changes nothing if it's 0, or without --propose" (seed: u64) with scenarios {
   world = worlds.margin_world(seed)
-  scenarios.run(main, autostart: false, () => {
+  play(() => {
     expect run_world(worlds.World { ..world, margin: 0 }) == run_world(worlds.proposing_world(seed))
     expect run_world(worlds.World { ..world, propose: false }) == run_world(worlds.busy_world(seed))
   })
@@ -1585,13 +1470,13 @@ fn run_against_model(seed: u64, make: fn(u64) -> worlds.World) -> Text {
 }
 
 test "agrees with the model" (seed: u64) with scenarios {
-  scenarios.run(main, autostart: false, () => { _ = run_against_model(seed, worlds.random_world) })
+  play(() => { _ = run_against_model(seed, worlds.random_world) })
 }
 
 test "agrees with the model on fixed plans, which have every kind of answer" with scenarios {
   set_time_limit(120s)
   var runs = List<Text>()
-  scenarios.run(main, autostart: false, () => {
+  play(() => {
     for seed in 0..6000 { runs.push(run_against_model(u64(seed), worlds.random_world)) }
   })
 
@@ -1628,13 +1513,13 @@ test "agrees with the model on fixed plans, which have every kind of answer" wit
 }
 
 test "agrees with the model about hangars" (seed: u64) with scenarios {
-  scenarios.run(main, autostart: false, () => { _ = run_against_model(seed, worlds.busy_world) })
+  play(() => { _ = run_against_model(seed, worlds.busy_world) })
 }
 
 test "agrees with the model on fixed plans whose bays are in demand" with scenarios {
   set_time_limit(120s)
   var runs = List<Text>()
-  scenarios.run(main, autostart: false, () => {
+  play(() => {
     for seed in 0..1500 { runs.push(run_against_model(u64(seed), worlds.busy_world)) }
   })
 
@@ -1643,15 +1528,13 @@ test "agrees with the model on fixed plans whose bays are in demand" with scenar
 }
 
 test "agrees with the model about proposals" (seed: u64) with scenarios {
-  scenarios.run(main, autostart: false, () => {
-    _ = run_against_model(seed, worlds.proposing_world)
-  })
+  play(() => { _ = run_against_model(seed, worlds.proposing_world) })
 }
 
 test "agrees with the model on fixed plans with proposals" with scenarios {
   set_time_limit(120s)
   var runs = List<Text>()
-  scenarios.run(main, autostart: false, () => {
+  play(() => {
     for seed in 0..1500 {
       runs.push(run_against_model(u64(seed), worlds.proposing_world))
     }
@@ -1665,14 +1548,14 @@ test "agrees with the model on fixed plans with proposals" with scenarios {
 }
 
 test "agrees with the model about margins" (seed: u64) with scenarios {
-  scenarios.run(main, autostart: false, () => { _ = run_against_model(seed, worlds.margin_world) })
+  play(() => { _ = run_against_model(seed, worlds.margin_world) })
 }
 
 test "agrees with the model on fixed plans with margins, which often change the answer"
     with scenarios {
   set_time_limit(120s)
   var changed = 0
-  scenarios.run(main, autostart: false, () => {
+  play(() => {
     for seed in 0..1500 {
       run = run_against_model(u64(seed), worlds.margin_world)
       if not run.starts_with(run_world(worlds.proposing_world(u64(seed))).stdout) { changed += 1 }
@@ -1683,15 +1566,13 @@ test "agrees with the model on fixed plans with margins, which often change the 
 }
 
 test "agrees with the model about longer programmes" (seed: u64) with scenarios {
-  scenarios.run(main, autostart: false, () => {
-    _ = run_against_model(seed, worlds.itemised_world)
-  })
+  play(() => { _ = run_against_model(seed, worlds.itemised_world) })
 }
 
 test "agrees with the model on fixed plans with longer programmes" with scenarios {
   set_time_limit(120s)
   var runs = List<Text>()
-  scenarios.run(main, autostart: false, () => {
+  play(() => {
     for seed in 0..500 {
       runs.push(run_against_model(u64(seed), worlds.itemised_world))
     }
