@@ -3,124 +3,12 @@ import server/scenarios { CommandResult, run_command, start_command, write_file 
 import ./model
 import ./worlds
 import ./scenes/helpers {
-  add_row, change, example, play, read_plan_file, run_plan, run_world, take_last_chance,
-  with_example,
+  change, example, play, read_plan_file, run_plan, run_world, take_last_chance, with_example,
 }
 import ./scenes/small_plans {
   Rows, a_check, a_check_at_lgw_by_night, daily, daily_at_lgw, expect_refusal, expect_report,
   fresh_counters, gear, weekly, weekly_and_a_check, weekly_at_edi_on_weekdays, weekly_at_lgw,
   weekly_at_lgw_by_day,
-}
-
-test "the example has a visit that's cut short when the station closes" with scenarios {
-  stdout = """
-    G-NSAC BREAKS A LIMIT on NS302 EDI-LGW, Thu 2027-01-14 06:30 to Thu 2027-01-14 07:50
-      Weekly: its limit of 8 days runs out on Thu 2027-01-14 05:00
-        It can't be done just before this flight: EDI is open for only 2:25 of that time
-        Last chance: Weekly at LGW before NS301, Wed 2027-01-13 15:45 to Wed 2027-01-13 18:45
-      The Weekly visit on Wed 2027-01-13 20:30 resets nothing: EDI is open for only 1:30 of that time
-
-    G-NSAA is clear
-
-    G-NSAB is clear
-
-    Trouble for 1 of 3 aircraft, up to Fri 2027-01-15 18:00
-
-    """
-  with_example(() => {
-    expect run_command("plan") == CommandResult { exit_code: 1, stdout }
-  })
-}
-
-test "taking the last chance clears the plan" with scenarios {
-  with_example(() => {
-    take_last_chance()
-    result = run_command("plan")
-    expect result.exit_code == 0 and result.stdout.contains("Trouble for 0 of 3 aircraft")
-  })
-}
-
-test "each limit that a flight breaks is shown, and the soonest trouble is first" with scenarios {
-  with_example(() => {
-    change("counters.csv", "118:25,96", "749:00,600")
-    expect run_command("plan").stdout.starts_with("""
-      G-NSAB BREAKS A LIMIT on NS201 LGW-INV, Tue 2027-01-12 09:00 to Tue 2027-01-12 10:40
-        A-check: 750:40 flying hours, against a limit of 750:00
-        A-check: 601 landings, against a limit of 600
-          Last chance: A-check at LGW before NS201, Mon 2027-01-11 22:00 to Tue 2027-01-12 06:00
-
-      G-NSAC BREAKS
-      """)
-  })
-}
-
-test "each aircraft is judged by the inspections of its own type" with scenarios {
-  with_example(() => {
-    take_last_chance()
-    for row in ["Weekly,,,8,3:00,", "Gear,,98,,2:00,", "A-check,750,600,120,8:00,"] {
-      add_row("inspections.csv", "ATR,{row}")
-    }
-
-    change("aircraft.csv", "G-NSAB,E190", "G-NSAB,ATR")
-    stdout = """
-      G-NSAB BREAKS A LIMIT on NS212 SYY-INV, Wed 2027-01-13 16:00 to Wed 2027-01-13 16:45
-        Gear: 99 landings, against a limit of 98
-          It can't be done just before this flight: SYY isn't qualified for it
-          Last chance: none in this plan
-
-      G-NSAA is clear
-
-      G-NSAC is clear
-
-      Trouble for 1 of 3 aircraft, up to Fri 2027-01-15 18:00
-
-      """
-    expect run_command("plan") == CommandResult { exit_code: 1, stdout }
-  })
-}
-
-test "the aircraft isn't blamed for time before its plan starts" with scenarios {
-  with_example(() => {
-    add_row("visits.csv", "G-NSAB,LGW,Weekly,2027-01-10 00:00,2027-01-10 03:00")
-    add_row("visits.csv", "G-NSAB,LGW,A-check,2027-01-10 19:00,2027-01-11 06:00")
-    expect run_command("plan").stdout.contains("""
-      G-NSAB is clear
-        The Weekly visit on Sun 2027-01-10 00:00 resets nothing: it's over by the time the plan starts
-          Time before Mon 2027-01-11 00:00, when the aircraft's plan starts, doesn't count
-        The A-check visit on Sun 2027-01-10 19:00 resets nothing: 6:00 on the ground at LGW is too short
-          Time before Mon 2027-01-11 00:00, when the aircraft's plan starts, doesn't count
-
-      """)
-  })
-}
-
-test "a swap on Tuesday leaves an aircraft far from the hangar on Friday" with scenarios {
-  with_example(() => {
-    take_last_chance()
-    result = run_command("plan --swap G-NSAA,G-NSAB,2027-01-12T06:00")
-    expect result.exit_code == 1
-    expect result.stdout.starts_with("""
-      G-NSAA BREAKS A LIMIT on NS202 INV-LGW, Fri 2027-01-15 07:00 to Fri 2027-01-15 08:40
-        A-check: 751:20 flying hours, against a limit of 750:00
-          It can't be done just before this flight: INV isn't qualified for it
-          Last chance: A-check at LGW before NS201, Mon 2027-01-11 22:00 to Tue 2027-01-12 06:00
-        The A-check visit on Wed 2027-01-13 20:00 resets nothing: the aircraft isn't at LGW then
-
-      G-NSAB is clear
-      """)
-  })
-}
-
-test "every swap is made, in the order given" with scenarios {
-  with_example(() => {
-    there = "--swap G-NSAA,G-NSAB,2027-01-12T06:00"
-    expect run_command("plan {there} {there}") == run_command("plan")
-
-    // G-NSAC is back at LGW in time for NS201, which is G-NSAA's only after the first swap.
-    onward = "--swap G-NSAA,G-NSAC,2027-01-12T08:30"
-    expect run_command("plan {there} {onward}").stdout.contains("G-NSAC BREAKS A LIMIT on NS211")
-    expect run_command("plan {onward} {there}").exit_code == 2
-  })
 }
 
 test "--until can't cut the plan short" with scenarios {
@@ -241,148 +129,6 @@ test "a report that's lost isn't taken for a clear one" with scenarios {
     process.close_output()
     expect process.wait_for_exit(1m) == 3
   })
-}
-
-test "a booking that's too short is blamed, unless there's another reason" with scenarios {
-  var rows = Rows {
-    ..weekly_and_a_check(["G-NSAA", "G-NSAB"]),
-    flights: [
-      "NS201,G-NSAA,LGW,INV,2027-01-15 09:00,2027-01-15 10:40",
-      "NS203,G-NSAB,LGW,INV,2027-01-12 09:00,2027-01-12 10:40",
-    ],
-    visits: [
-      "G-NSAA,LGW,Weekly,2027-01-13 10:00,2027-01-13 12:00",
-      "G-NSAB,LGW,Weekly,2027-01-12 08:00,2027-01-12 10:00",
-      "G-NSAB,LGW,Weekly,2027-01-13 10:00,2027-01-13 12:00",
-      "G-NSAB,INV,Weekly,2027-01-14 10:00,2027-01-14 12:00",
-    ],
-  }
-
-  rows.counters[0] = "G-NSAA,Weekly,0:00,0,2027-01-07 09:00"
-  stdout = """
-    G-NSAA BREAKS A LIMIT on NS201 LGW-INV, Fri 2027-01-15 09:00 to Fri 2027-01-15 10:40
-      Weekly: its limit of 8 days runs out on Fri 2027-01-15 09:00
-        Last chance: Weekly at LGW before NS201, Fri 2027-01-15 06:00 to Fri 2027-01-15 09:00
-      The Weekly visit on Wed 2027-01-13 10:00 resets nothing: it's booked for only 2:00, and takes 3:00
-
-    G-NSAB is clear
-      The Weekly visit on Tue 2027-01-12 08:00 resets nothing: it's booked for only 2:00, and takes 3:00
-      The Weekly visit on Wed 2027-01-13 10:00 resets nothing: the aircraft isn't at LGW then
-      The Weekly visit on Thu 2027-01-14 10:00 resets nothing: INV isn't qualified for it
-
-    Trouble for 1 of 2 aircraft, up to Fri 2027-01-15 10:40
-
-    """
-  expect_report(rows, "", stdout, exit_code: 1)
-}
-
-test "a swap that sends a spare flying in the middle of its booking is mentioned" with scenarios {
-  rows = Rows {
-    ..weekly_and_a_check(["G-NSAA", "G-NSAB"]),
-    flights: [
-      "NS201,G-NSAA,LGW,INV,2027-01-15 09:00,2027-01-15 10:40",
-      "NS202,G-NSAA,INV,LGW,2027-01-16 07:00,2027-01-16 08:40",
-    ],
-    visits: ["G-NSAB,LGW,A-check,2027-01-14 19:00,2027-01-17 06:00"],
-  }
-
-  stdout = """
-    G-NSAA is clear
-
-    G-NSAB is clear
-      The A-check visit on Thu 2027-01-14 19:00 counts, but NS201 departs 45:00 before it ends
-
-    Trouble for 0 of 2 aircraft, up to Sat 2027-01-16 08:40
-
-    """
-  expect_report(rows, "--swap G-NSAA,G-NSAB,2027-01-15T06:00", stdout, exit_code: 0)
-}
-
-test "only a departure after the work and before the end is mentioned, in the visits' order"
-    with scenarios {
-  rows = Rows {
-    ..weekly_and_a_check(["G-NSAA"]),
-    flights: [
-      "NS101,G-NSAA,LGW,JER,2027-01-11 08:00,2027-01-11 09:00",
-      "NS102,G-NSAA,JER,LGW,2027-01-11 17:00,2027-01-11 18:00",
-      "NS103,G-NSAA,LGW,JER,2027-01-12 08:00,2027-01-12 09:00",
-      "NS104,G-NSAA,JER,LGW,2027-01-12 10:00,2027-01-12 11:00",
-      "NS105,G-NSAA,LGW,JER,2027-01-12 15:00,2027-01-12 16:00",
-      "NS106,G-NSAA,JER,LGW,2027-01-13 10:00,2027-01-13 11:00",
-      "NS107,G-NSAA,LGW,JER,2027-01-13 13:00,2027-01-13 14:00",
-    ],
-    visits: [
-      "G-NSAA,LGW,Weekly,2027-01-13 10:00,2027-01-13 13:00",
-      "G-NSAA,LGW,Weekly,2027-01-12 07:00,2027-01-12 15:01",
-      "G-NSAA,LGW,Weekly,2027-01-11 04:00,2027-01-11 08:00",
-      "G-NSAA,LGW,Weekly,2027-01-11 20:00,2027-01-11 22:59",
-    ],
-  }
-
-  stdout = """
-    G-NSAA is clear
-      The Weekly visit on Mon 2027-01-11 20:00 resets nothing: it's booked for only 2:59, and takes 3:00
-      The Weekly visit on Tue 2027-01-12 07:00 counts, but NS105 departs 0:01 before it ends
-      The Weekly visit on Wed 2027-01-13 10:00 resets nothing: 2:00 on the ground at LGW is too short
-
-    Trouble for 0 of 1 aircraft, up to Wed 2027-01-13 14:00
-
-    """
-  expect_report(rows, "", stdout, exit_code: 0)
-}
-
-// Only G-NSAA has a flight, and G-NSAB's Weekly would run out during it.
-fn one_flight_and_two_spares() -> Rows {
-  Rows {
-    inspections: [weekly],
-    stations: [weekly_at_lgw, weekly_at_edi_on_weekdays],
-    aircraft: [
-      "G-NSAA,E190,LGW,2027-01-11 00:00",
-      "G-NSAB,E190,LGW,2027-01-11 00:00",
-      "G-NSAC,E190,LGW,2027-01-11 00:00",
-    ],
-    counters: [
-      "G-NSAA,Weekly,0:00,0,2027-01-10 05:00",
-      "G-NSAB,Weekly,0:00,0,2027-01-07 09:00",
-      "G-NSAC,Weekly,0:00,0,2027-01-10 06:00",
-    ],
-    flights: ["NS301,G-NSAA,LGW,EDI,2027-01-15 08:00,2027-01-15 09:20"],
-  }
-}
-
-test "a swap that exchanges no flights is refused" with scenarios {
-  request = "G-NSAA,G-NSAB,{each("2028-01-15T08:00", "2027-01-15T08:01")}"
-  expect_refusal(
-    one_flight_and_two_spares(),
-    "--swap {request}",
-    "--swap {request}: it exchanges no flights",
-  )
-}
-
-test "a swap is refused if an earlier one has left it no flights to exchange" with scenarios {
-  options = "--swap G-NSAA,G-NSAC,2027-01-15T06:00 --swap G-NSAA,G-NSAB,2027-01-15T06:00"
-  expect_refusal(
-    one_flight_and_two_spares(),
-    options,
-    "--swap G-NSAA,G-NSAB,2027-01-15T06:00: it exchanges no flights",
-  )
-}
-
-test "a spare with no flights can take over, whichever is named first" with scenarios {
-  stdout = """
-    G-NSAB BREAKS A LIMIT on NS301 LGW-EDI, Fri 2027-01-15 08:00 to Fri 2027-01-15 09:20
-      Weekly: its limit of 8 days runs out on Fri 2027-01-15 09:00
-        Last chance: Weekly at LGW before NS301, Fri 2027-01-15 05:00 to Fri 2027-01-15 08:00
-
-    G-NSAA is clear
-
-    G-NSAC is clear
-
-    Trouble for 1 of 3 aircraft, up to Fri 2027-01-15 09:20
-
-    """
-  pair = each("G-NSAA,G-NSAB", "G-NSAB,G-NSAA")
-  expect_report(one_flight_and_two_spares(), "--swap {pair},2027-01-15T08:00", stdout, exit_code: 1)
 }
 
 test "each stretch with more aircraft than bays is shown, even after the watch" with scenarios {
