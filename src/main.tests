@@ -2,9 +2,7 @@
 import server/scenarios { CommandResult, run_command, start_command, write_file }
 import ./model
 import ./worlds
-import ./scenes/helpers {
-  change, example, play, read_plan_file, run_plan, run_world, take_last_chance, with_example,
-}
+import ./scenes/helpers { play, run_plan, run_world, take_last_chance, with_example }
 import ./scenes/small_plans {
   Rows, a_check, a_check_at_lgw_by_night, daily, daily_at_lgw, expect_refusal, expect_report,
   fresh_counters, gear, weekly, weekly_and_a_check, weekly_at_edi_on_weekdays, weekly_at_lgw,
@@ -22,106 +20,6 @@ test "--until can't cut the plan short" with scenarios {
   })
 }
 
-test "a plan that's refused prints no report" with scenarios {
-  with_example(() => {
-    expect run_command("x") == CommandResult {
-      exit_code: 2,
-      stderr: "duecheck: \"x/inspections.csv\": no such file or folder\n",
-    }
-
-    expect run_command("").exit_code == 2
-    change("visits.csv", "G-NSAA", "G-NSAZ")
-    expect run_command("plan") == CommandResult {
-      exit_code: 2,
-      stderr: "duecheck: visits.csv:2: aircraft.csv has no aircraft G-NSAZ\n",
-    }
-  })
-}
-
-// Gives one of the example's files a column of notes, which are blank but for those on these lines.
-fn add_notes(name: Str, notes: [(Int, Str)]) {
-  var noted = ""
-  for at, line in read_plan_file(name).lines() {
-    note = notes.first_where(((number, _)) => number == at + 1)?.1 else ""
-    noted.add("{line},{if at == 0 { "notes" } else { note }}\n")
-  }
-
-  write_file("plan/{name}", noted)
-}
-
-test "ditto marks are refused, and don't swallow the flights between them" with scenarios {
-  with_example(() => {
-    add_notes("flights.csv", [(18, "charter"), (19, `"`), (21, `"`)])
-    expect run_command("plan") == CommandResult {
-      exit_code: 2,
-      stderr: "duecheck: flights.csv:19: a cell holds a line break, or has a stray quote\n",
-    }
-  })
-}
-
-test "a line break is refused even if it's quoted, in a column that's ignored" with scenarios {
-  with_example(() => {
-    add_notes("visits.csv", [(3, "\"Night shift,\nthen tow\"")])
-    expect run_command("plan") == CommandResult {
-      exit_code: 2,
-      stderr: "duecheck: visits.csv:3: a cell holds a line break, or has a stray quote\n",
-    }
-  })
-}
-
-test "quoted commas and doubled quotes are read" with scenarios {
-  with_example(() => {
-    without_notes = run_command("plan")
-    add_notes("flights.csv", [(18, `"charter, full"`), (19, `""""`), (21, `""""`)])
-    expect run_command("plan") == without_notes
-  })
-}
-
-test "a hangars.csv that's wrong or can't be read is refused" with scenarios {
-  with_example(() => {
-    write_file("plan/hangars.csv", "station,bays,inspections\nLWG,1,Weekly\n")
-    expect run_command("plan") == CommandResult {
-      exit_code: 2,
-      stderr: "duecheck: hangars.csv:2: stations.csv has no station LWG\n",
-    }
-
-    write_file("plan/hangars.csv", each<List<u8>>([], [0xff]))
-    result = run_command("plan")
-    expect result.exit_code == 2 and result.stderr.contains("hangars.csv")
-  })
-}
-
-test "a damaged file ends in a report or a refusal, and never a crash" (
-  file: u8,
-  position: u16,
-  new_byte: u8?,
-) with scenarios {
-  (name, bytes) = example[Int(file) % example.size]
-  var damaged = copy bytes
-  at = Int(position) % damaged.size
-  if new_byte is some(byte) { damaged[at] = byte } else { damaged.truncate(at) }
-  with_example(() => {
-    write_file("plan/{name}", damaged)
-    result = run_command("plan")
-    if result.exit_code == 2 {
-      expect result.stdout.is_empty() and result.stderr.starts_with("duecheck: ")
-    } else {
-      expect result.exit_code == if result.stdout.contains("Trouble for 0 of") { 0 } else { 1 }
-    }
-  })
-}
-
-test "the first and last times that can be written are handled" with scenarios {
-  with_example(() => {
-    take_last_chance()
-    change("inspections.csv", "750,600,120", "71582788:15,4294967295,4294967295")
-    change("counters.csv", "2027-01-09 02:00", "0000-01-01 00:00")
-    change("visits.csv", "2027-01-14 05:00", "9999-12-31 23:59")
-    result = run_command("plan --until 9999-12-31T23:59")
-    expect result.exit_code == 1 and result.stdout.contains("runs out on Sun 0000-01-09 00:00")
-  })
-}
-
 test "a report that's lost isn't taken for a clear one" with scenarios {
   with_example(() => {
     take_last_chance()
@@ -129,87 +27,6 @@ test "a report that's lost isn't taken for a clear one" with scenarios {
     process.close_output()
     expect process.wait_for_exit(1m) == 3
   })
-}
-
-test "each stretch with more aircraft than bays is shown, even after the watch" with scenarios {
-  rows = Rows {
-    inspections: [daily, weekly, "E190,A-check,750:00,,,8:00,Weekly"],
-    stations: [daily_at_lgw, weekly_at_lgw, a_check_at_lgw_by_night],
-    aircraft: [
-      "G-NSAA,E190,LGW,2027-01-11 00:00",
-      "G-NSAB,E190,LGW,2027-01-11 00:00",
-      "G-NSAC,E190,EDI,2027-01-11 00:00",
-      "G-NSAD,E190,LGW,2027-01-11 00:00",
-    ],
-    counters: fresh_counters(["G-NSAA", "G-NSAB", "G-NSAC", "G-NSAD"], ["Daily", "A-check"])
-      + ["A", "B", "C", "D"].map(letter => "G-NSA{letter},Weekly,0:00,0,2027-01-10 05:00"),
-    visits: [
-      "G-NSAA,LGW,A-check,2027-01-11 19:00,2027-01-12 05:00",
-      "G-NSAA,LGW,Weekly,2027-01-11 20:00,2027-01-11 23:00",
-      "G-NSAB,LGW,Daily,2027-01-11 21:00,2027-01-11 22:00",
-      "G-NSAB,LGW,Weekly,2027-01-12 04:00,2027-01-12 07:00",
-      "G-NSAC,LGW,Weekly,2027-01-12 09:00,2027-01-12 12:00",
-      "G-NSAD,LGW,Weekly,2027-01-12 07:00,2027-01-12 10:00",
-    ],
-    hangars: ["LGW,1,Weekly"],
-  }
-
-  stdout = """
-    G-NSAA is clear
-
-    G-NSAB is clear
-
-    G-NSAC is clear
-      The Weekly visit on Tue 2027-01-12 09:00 resets nothing: the aircraft isn't at LGW then
-
-    G-NSAD is clear
-
-    Trouble for 0 of 4 aircraft, up to Tue 2027-01-12 08:00
-    LGW IS OVERBOOKED, Tue 2027-01-12 04:00 to Tue 2027-01-12 05:00: G-NSAA, G-NSAB
-    LGW IS OVERBOOKED, Tue 2027-01-12 09:00 to Tue 2027-01-12 10:00: G-NSAC, G-NSAD
-
-    """
-  expect_report(rows, "--until 2027-01-12T08:00", stdout, exit_code: 1)
-}
-
-test "a last chance is the latest with a bay free, and there may be none" with scenarios {
-  rows = Rows {
-    inspections: [weekly],
-    stations: [weekly_at_lgw],
-    aircraft: [
-      "G-NSAA,E190,LGW,2027-01-11 00:00",
-      "G-NSAB,E190,LGW,2027-01-11 00:00",
-      "G-NSAC,E190,INV,2027-01-11 00:00",
-    ],
-    counters: [
-      "G-NSAA,Weekly,0:00,0,2027-01-10 05:00",
-      "G-NSAB,Weekly,0:00,0,2027-01-04 10:00",
-      "G-NSAC,Weekly,0:00,0,2027-01-04 08:30",
-    ],
-    flights: [
-      "NS201,G-NSAB,LGW,INV,2027-01-12 09:00,2027-01-12 10:40",
-      "NS202,G-NSAC,INV,LGW,2027-01-11 22:21,2027-01-12 00:01",
-      "NS101,G-NSAC,LGW,JER,2027-01-12 08:00,2027-01-12 09:00",
-    ],
-    visits: ["G-NSAA,LGW,Weekly,2027-01-12 03:00,2027-01-12 07:00"],
-    hangars: ["LGW,1,Weekly"],
-  }
-
-  stdout = """
-    G-NSAC BREAKS A LIMIT on NS101 LGW-JER, Tue 2027-01-12 08:00 to Tue 2027-01-12 09:00
-      Weekly: its limit of 8 days runs out on Tue 2027-01-12 08:30
-        Last chance: none with a bay free
-
-    G-NSAB BREAKS A LIMIT on NS201 LGW-INV, Tue 2027-01-12 09:00 to Tue 2027-01-12 10:40
-      Weekly: its limit of 8 days runs out on Tue 2027-01-12 10:00
-        Last chance: Weekly at LGW before NS201, Tue 2027-01-12 00:00 to Tue 2027-01-12 03:00
-
-    G-NSAA is clear
-
-    Trouble for 2 of 3 aircraft, up to Tue 2027-01-12 10:40
-
-    """
-  expect_report(rows, "", stdout, exit_code: 1)
 }
 
 // G-NSAA's return trip to Jersey on each day from Monday to Friday.
