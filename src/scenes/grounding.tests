@@ -1,6 +1,7 @@
 // What is said of an aircraft that stands after its last flight, up to the end of the watch.
-import server/scenarios { run_command }
-import ./helpers { add_row, change, take_last_chance, with_example }
+import server/scenarios { CommandResult, run_command }
+import ../worlds
+import ./helpers { add_row, change, play, run_world, take_last_chance, with_example }
 import ./small_plans {
   Rows, a_check, a_check_at_lgw_by_night, expect_report, gear, weekly, weekly_at_edi_on_weekdays,
   weekly_at_lgw, weekly_at_lgw_by_day,
@@ -260,4 +261,25 @@ test "work that would run on past the last time that can be written is judged to
 
     """
   expect_report(rows, "", stdout, exit_code: 1)
+}
+
+// Returns the exit code, and the lines of the report that aren't details.
+fn verdicts(result: CommandResult) -> (Int, Text) {
+  (result.exit_code, result.stdout.lines().filter(line => not line.starts_with(" ")).join("\n"))
+}
+
+test "no visit that starts once the watch has ended changes a verdict" (seed: u64) with scenarios {
+  world = worlds.random_world(seed)
+  starts = world.watch_ends()
+  var with_late_visits = copy world
+  for edit plane in with_late_visits.fleet {
+    station = plane.last_station()
+    for kind in 0..plane.counts.size {
+      plane.bookings.push(worlds.Booking { station, kind, starts, ends: starts + 14 * worlds.day })
+    }
+  }
+
+  play(() => {
+    expect verdicts(run_world(with_late_visits)) == verdicts(run_world(world))
+  })
 }

@@ -1,6 +1,7 @@
 // How --margin brings a proposal forward.
 import server/scenarios { CommandResult }
-import ./helpers { play }
+import ../worlds
+import ./helpers { play, run_world }
 import ./small_plans {
   Rows, a_check, a_check_at_lgw_by_night, daily, daily_at_lgw, expect_refusal, expect_report,
   fresh_counters, weekly, weekly_and_a_check, weekly_at_edi_on_weekdays, weekly_at_lgw,
@@ -346,4 +347,12 @@ test "if no chance leaves the margin, the trouble stays and its last chance is s
     stdout,
     exit_code: 1,
   )
+}
+
+test "a margin changes nothing if it's 0, or without --propose" (seed: u64) with scenarios {
+  world = worlds.margin_world(seed)
+  play(() => {
+    expect run_world(worlds.World { ..world, margin: 0 }) == run_world(worlds.proposing_world(seed))
+    expect run_world(worlds.World { ..world, propose: false }) == run_world(worlds.busy_world(seed))
+  })
 }
