@@ -1,25 +1,15 @@
 #!/usr/bin/env python3
 """Has the built program propose a week's visits for types with hundreds of inspections."""
 import collections
-import datetime
-import os
 import random
-import subprocess
+
+from plans import propose_and_book, time, write
 
 SECONDS = 20  # For each run. That's several times what it needs, to allow for a slow machine.
 FLIGHTS = 42  # Six a day, of 100 minutes each, from 07:00 to 21:10.
 
 Item = collections.namedtuple("Item", "name days ground_time includes hours landings",
                               defaults=["", "", ""])
-
-
-def time(minutes):
-    return f"{datetime.datetime(2027, 1, 11) + datetime.timedelta(minutes=minutes):%Y-%m-%d %H:%M}"
-
-
-def write(name, header, rows):
-    with open(f"{name}.csv", "w") as file:
-        file.write("\n".join([header, *rows]) + "\n")
 
 
 def write_week(aircraft, items):
@@ -40,24 +30,6 @@ def write_week(aircraft, items):
     write("flights", "flight,tail,from,to,departs,arrives",
           (f"F{n},T{t},{leg}" for t in tails for n, leg in enumerate(legs)))
     write("visits", "tail,station,inspection,starts,ends", [])
-
-
-def run(*options):
-    done = subprocess.run([os.environ["PROGRAM"], ".", *options],
-                          capture_output=True, text=True, timeout=SECONDS)
-    assert done.returncode in (0, 1), done.stderr
-    return done.stdout
-
-
-def propose(*options):
-    """Returns the proposed rows and the report, which has to be the same once they're booked."""
-    start, report = run("--propose", *options).split("\n\n", 1)
-    rows = start.splitlines()[2:]
-    with open("visits.csv", "a") as file:
-        file.writelines(f"{row}\n" for row in rows)
-
-    assert run(*options) == report
-    return rows, report
 
 
 def daily_and_items(count):
@@ -95,14 +67,14 @@ EXPECTED = [
 ]
 
 write_week(1, daily_and_items(80))
-assert propose() == (
+assert propose_and_book(seconds=SECONDS) == (
     [f"T0,HUB,{name},2027-01-{day} {starts},2027-01-{day} 07:00"
      for day, starts, names in EXPECTED for name in names.split()],
     "T0 is clear\n\nTrouble for 0 of 1 aircraft, up to Sun 2027-01-17 21:10\n")
 
 for aircraft, count in [(2000, 10), (2000, 20), (30, 40), (30, 80)]:
     write_week(aircraft, daily_and_items(count))
-    _, report = propose()
+    _, report = propose_and_book(seconds=SECONDS)
     assert report.count(" is clear\n") == aircraft
 
 
@@ -145,7 +117,7 @@ def draw_week(seed, aircraft, count):
 verdicts = collections.Counter()
 for seed in range(24):
     print(f"seed {seed}", flush=True)
-    rows, report = propose(*draw_week(seed, 30, 400))
+    rows, report = propose_and_book(*draw_week(seed, 30, 400), seconds=SECONDS)
     verdicts.update(words for words in ["is clear", "BREAKS", "none with a bay", "none in this"]
                     if words in report)
     verdicts.update(["proposed"] if rows else [])

@@ -1,21 +1,11 @@
 #!/usr/bin/env python3
 """Runs the built program on a week for a fleet that's larger than any real airline's."""
-import datetime
-import os
-import subprocess
+from plans import propose_and_book, run, time, write
 
+SECONDS = 60  # For each run.
 AIRCRAFT = 2000
 FLIGHTS = 56  # Eight a day, of 90 minutes each, between HUB and an outstation.
 INSPECTIONS = 20
-
-
-def time(minutes):
-    return f"{datetime.datetime(2027, 1, 11) + datetime.timedelta(minutes=minutes):%Y-%m-%d %H:%M}"
-
-
-def write(name, header, rows):
-    with open(f"{name}.csv", "w") as file:
-        file.write("\n".join([header, *rows]) + "\n")
 
 
 def flight(tail, number):
@@ -42,31 +32,25 @@ write("counters", "tail,inspection,hours,landings,last_done",
       (f"T{t},I{k},0,{1000 - FLIGHTS + (1 if t % 2 else -1)},{time(0)}"
        for t in tails for k in kinds))
 
-run = subprocess.run([os.environ["PROGRAM"], "."], capture_output=True, text=True, timeout=60)
-assert run.returncode == 1, run.stderr
-assert run.stdout.count("BREAKS A LIMIT on F55 ") == AIRCRAFT // 2
-overruns = run.stdout.count("1,001 landings, against a limit of 1,000")
+exit_code, output = run(seconds=SECONDS)
+assert exit_code == 1
+assert output.count("BREAKS A LIMIT on F55 ") == AIRCRAFT // 2
+overruns = output.count("1,001 landings, against a limit of 1,000")
 assert overruns == AIRCRAFT // 2 * (INSPECTIONS - 1)
-assert run.stdout.count(" is clear\n") == AIRCRAFT // 2
+assert output.count(" is clear\n") == AIRCRAFT // 2
 
 
 def propose(bays, visits, margin=0):
-    """Runs --propose, and checks that its rows give the same report once they're booked."""
+    """Returns how many visits are proposed, and how many aircraft are then clear."""
     write("hangars", "station,bays,inspections", [f"HUB,{bays},I0"])
     write("visits", "tail,station,inspection,starts,ends", visits)
-    command = [os.environ["PROGRAM"], "."]
-    options = ["--propose", "--margin", str(margin)] if margin else ["--propose"]
-    run = subprocess.run([*command, *options], capture_output=True, text=True, timeout=60)
-    start, report = run.stdout.split("\n\n", 1)
-    rows = start.splitlines()[2:]
+    options = ["--margin", str(margin)] if margin else []
+    rows, report = propose_and_book(*options, seconds=SECONDS)
 
     # The hub is open only at night, so each visit's next departure is at 06:00.
     for row in rows:
         assert not time(360 - margin)[-5:] < row[-5:] <= "20:00", row
 
-    write("visits", "tail,station,inspection,starts,ends", visits + rows)
-    booked = subprocess.run(command, capture_output=True, text=True, timeout=60)
-    assert (booked.returncode, booked.stdout) == (run.returncode, report), run.stderr
     assert "resets nothing" not in report and "OVERBOOKED" not in report
     return len(rows), report.count(" is clear\n")
 
