@@ -1,6 +1,7 @@
 // Which flight is blamed, for which limits, and the last chance that is offered before it.
 import server/scenarios { CommandResult, run_command }
 import ./helpers { add_row, change, take_last_chance, with_example }
+import ./small_plans { Rows, expect_report }
 
 test "the example has a visit that's cut short when the station closes" with scenarios {
   stdout = """
@@ -67,4 +68,43 @@ test "each aircraft is judged by the inspections of its own type" with scenarios
       """
     expect run_command("plan") == CommandResult { exit_code: 1, stdout }
   })
+}
+
+test "a last chance may be an inspection that includes the work through another" with scenarios {
+  rows = Rows {
+    inspections: [
+      "E190,Gear,100:00,50,,2:00,",
+      "E190,A-check,,,120,8:00,Gear",
+      "E190,C-check,,,600,12:00,A-check",
+      "ATR,Gear,,60,,2:00,",
+    ],
+    stations: ["PIK,E190,C-check,daily,00:00,24:00", "JER,ATR,Gear,daily,00:00,24:00"],
+    aircraft: ["G-NSAT,ATR,PIK,2027-01-11 00:00", "G-NSAA,E190,PIK,2027-01-11 00:00"],
+    counters: [
+      "G-NSAT,Gear,99:00,49,2027-01-11 00:00",
+      "G-NSAA,Gear,99:00,49,2027-01-11 00:00",
+      "G-NSAA,A-check,0:00,0,2027-01-01 00:00",
+      "G-NSAA,C-check,0:00,0,2027-01-01 00:00",
+    ],
+    flights: [
+      "NS501,G-NSAT,PIK,JER,2027-01-12 08:00,2027-01-12 09:00",
+      "NS502,G-NSAT,JER,PIK,2027-01-12 17:00,2027-01-12 18:00",
+      "NS101,G-NSAA,PIK,JER,2027-01-12 08:00,2027-01-12 09:00",
+      "NS102,G-NSAA,JER,PIK,2027-01-12 17:00,2027-01-12 18:00",
+    ],
+  }
+
+  stdout = """
+    G-NSAA BREAKS A LIMIT on NS102 JER-PIK, Tue 2027-01-12 17:00 to Tue 2027-01-12 18:00
+      Gear: 101:00 flying hours, against a limit of 100:00
+      Gear: 51 landings, against a limit of 50
+        It can't be done just before this flight: JER isn't qualified for it
+        Last chance: C-check at PIK before NS101, Mon 2027-01-11 20:00 to Tue 2027-01-12 08:00
+
+    G-NSAT is clear
+
+    Trouble for 1 of 2 aircraft, up to Tue 2027-01-12 18:00
+
+    """
+  expect_report(rows, "", stdout, exit_code: 1)
 }

@@ -1,7 +1,9 @@
 // What is said of a booked visit that resets nothing, or that the aircraft leaves early.
 import server/scenarios { run_command }
 import ./helpers { add_row, with_example }
-import ./small_plans { Rows, expect_report, weekly_and_a_check }
+import ./small_plans {
+  Rows, a_check, a_check_at_lgw_by_night, expect_report, weekly, weekly_and_a_check, weekly_at_lgw,
+}
 
 test "the aircraft isn't blamed for time before its plan starts" with scenarios {
   with_example(() => {
@@ -101,6 +103,44 @@ test "only a departure after the work and before the end is mentioned, in the vi
       The Weekly visit on Wed 2027-01-13 10:00 resets nothing: 2:00 on the ground at LGW is too short
 
     Trouble for 0 of 1 aircraft, up to Wed 2027-01-13 14:00
+
+    """
+  expect_report(rows, "", stdout, exit_code: 0)
+}
+
+test "a visit that began before the plan counts if it has its ground time after that"
+    with scenarios {
+  rows = Rows {
+    inspections: [weekly, a_check],
+    stations: [weekly_at_lgw, a_check_at_lgw_by_night],
+    aircraft: ["G-NSAA,E190,LGW,2027-01-11 00:00", "G-NSAB,E190,LGW,2027-01-11 00:00"],
+    counters: [
+      "G-NSAA,Weekly,0:00,0,2027-01-09 00:00",
+      "G-NSAA,A-check,0:00,0,2027-01-01 00:00",
+      "G-NSAB,Weekly,0:00,0,2027-01-03 01:00",
+      "G-NSAB,A-check,0:00,0,2027-01-01 00:00",
+    ],
+    flights: ["NS101,G-NSAB,LGW,JER,2027-01-11 03:00,2027-01-11 04:00"],
+    visits: [
+      "G-NSAA,LGW,A-check,2027-01-12 08:00,2027-01-12 18:00",
+      "G-NSAA,LGW,Weekly,2027-01-10 21:00,2027-01-11 00:00",
+      "G-NSAA,LGW,Weekly,2027-01-10 23:00,2027-01-11 02:59",
+      "G-NSAB,LGW,Weekly,2027-01-10 22:00,2027-01-11 04:00",
+    ],
+  }
+
+  stdout = """
+    G-NSAA is clear
+      The Weekly visit on Sun 2027-01-10 21:00 resets nothing: it's over by the time the plan starts
+        Time before Mon 2027-01-11 00:00, when the aircraft's plan starts, doesn't count
+      The Weekly visit on Sun 2027-01-10 23:00 resets nothing: 2:59 on the ground at LGW is too short
+        Time before Mon 2027-01-11 00:00, when the aircraft's plan starts, doesn't count
+      The A-check visit on Tue 2027-01-12 08:00 resets nothing: LGW is closed for that work throughout
+
+    G-NSAB is clear
+      The Weekly visit on Sun 2027-01-10 22:00 counts, but NS101 departs 1:00 before it ends
+
+    Trouble for 0 of 2 aircraft, up to Mon 2027-01-11 04:00
 
     """
   expect_report(rows, "", stdout, exit_code: 0)

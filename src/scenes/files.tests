@@ -1,6 +1,8 @@
 // How the plan's files are read, and when they are refused.
 import server/scenarios { CommandResult, run_command, write_file }
-import ./helpers { change, example, read_plan_file, take_last_chance, with_example }
+import ../load
+import ./helpers { change, example, play, read_plan_file, run_plan, take_last_chance, with_example }
+import ./small_plans { Rows, expect_refusal, weekly, weekly_at_lgw }
 
 test "a plan that's refused prints no report" with scenarios {
   with_example(() => {
@@ -100,4 +102,66 @@ test "the first and last times that can be written are handled" with scenarios {
     result = run_command("plan --until 9999-12-31T23:59")
     expect result.exit_code == 1 and result.stdout.contains("runs out on Sun 0000-01-09 00:00")
   })
+}
+
+// Returns a file as a spreadsheet saves it, with a byte-order mark and CR LF.
+fn from_spreadsheet(lines: [Str]) -> Text { "\u{feff}{lines.join("\r\n")}\r\n" }
+
+test "a spreadsheet's files are read, with their columns and flights in any order" with scenarios {
+  files = load.Files {
+    inspections: from_spreadsheet([
+      "Type,Inspection,Ground_Time,Days,Hours,Landings,Includes",
+      `E190,"Daily, full",1,2,,,`,
+    ]),
+    stations: from_spreadsheet([
+      "STATION,TYPE,INSPECTION,DAYS,OPENS,CLOSES",
+      `LGW,E190,"Daily, full",sat-MON,22:00,06:00`,
+    ]),
+    aircraft: from_spreadsheet([
+      "as_of, tail ,type,station,owner",
+      "2027-01-11T00:00Z, G-NSAA ,E190,LGW,leased",
+      ",,,,",
+    ]),
+    counters: from_spreadsheet([
+      "tail,inspection,hours,landings,last_done",
+      `G-NSAA,"Daily, full",,,2027-01-10 06:00`,
+    ]),
+    flights: from_spreadsheet([
+      "flight,tail,from,to,departs,arrives",
+      "NS102,G-NSAA,JER,LGW,2027-01-12 17:00,2027-01-12 18:00",
+      "NS101,G-NSAA,LGW,JER,2027-01-12 08:00,2027-01-12 09:00",
+    ]),
+    visits: from_spreadsheet(["ends,starts,inspection,station,tail"]),
+  }
+
+  stdout = """
+    Proposed, and not yet booked:
+    tail,station,inspection,starts,ends
+    G-NSAA,LGW,"Daily, full",2027-01-12 05:00,2027-01-12 06:00
+
+    G-NSAA is clear
+
+    Trouble for 0 of 1 aircraft, up to Tue 2027-01-12 18:00
+
+    """
+  play(() => {
+    expect run_plan(files, "--propose") == CommandResult { exit_code: 0, stdout }
+  })
+}
+
+test "nothing is proposed for a plan that can't be flown" with scenarios {
+  rows = Rows {
+    inspections: [weekly],
+    stations: [weekly_at_lgw],
+    aircraft: ["G-NSAA,E190,LGW,2027-01-11 00:00"],
+    counters: ["G-NSAA,Weekly,0:00,0,2027-01-10 00:00"],
+    flights: [
+      "NS101,G-NSAA,LGW,JER,2027-01-12 08:00,2027-01-12 09:00",
+      "NS102,G-NSAA,JER,LGW,2027-01-12 08:59,2027-01-12 09:59",
+    ],
+  }
+
+  flight = "NS102 from JER on Tue 2027-01-12 08:59"
+  reason = "NS101 takes it to JER, arriving Tue 2027-01-12 09:00"
+  expect_refusal(rows, "--propose", "flights.csv: G-NSAA can't fly {flight}: {reason}")
 }

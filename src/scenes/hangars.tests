@@ -85,3 +85,47 @@ test "a last chance is the latest with a bay free, and there may be none" with s
     """
   expect_report(rows, "", stdout, exit_code: 1)
 }
+
+test "two aircraft may be offered the same bay, and a third the one that it has booked"
+    with scenarios {
+  rows = Rows {
+    inspections: [weekly],
+    stations: [weekly_at_lgw],
+    aircraft: [
+      "G-NSAA,E190,LGW,2027-01-11 00:00",
+      "G-NSAB,E190,LGW,2027-01-11 00:00",
+      "G-NSAC,E190,LGW,2027-01-11 00:00",
+    ],
+    counters: [
+      "G-NSAA,Weekly,0:00,0,2027-01-04 06:00",
+      "G-NSAB,Weekly,0:00,0,2027-01-04 06:00",
+      "G-NSAC,Weekly,0:00,0,2027-01-04 06:00",
+    ],
+    flights: [
+      "NS101,G-NSAA,LGW,JER,2027-01-12 09:00,2027-01-12 10:00",
+      "NS103,G-NSAB,LGW,JER,2027-01-12 09:00,2027-01-12 10:00",
+      "NS105,G-NSAC,LGW,JER,2027-01-12 09:00,2027-01-12 10:00",
+    ],
+    visits: ["G-NSAC,LGW,Weekly,2027-01-12 07:00,2027-01-12 08:00"],
+    hangars: ["LGW,1,Weekly"],
+  }
+
+  stdout = """
+    G-NSAA BREAKS A LIMIT on NS101 LGW-JER, Tue 2027-01-12 09:00 to Tue 2027-01-12 10:00
+      Weekly: its limit of 8 days runs out on Tue 2027-01-12 06:00
+        Last chance: Weekly at LGW before NS101, Tue 2027-01-12 04:00 to Tue 2027-01-12 07:00
+
+    G-NSAB BREAKS A LIMIT on NS103 LGW-JER, Tue 2027-01-12 09:00 to Tue 2027-01-12 10:00
+      Weekly: its limit of 8 days runs out on Tue 2027-01-12 06:00
+        Last chance: Weekly at LGW before NS103, Tue 2027-01-12 04:00 to Tue 2027-01-12 07:00
+
+    G-NSAC BREAKS A LIMIT on NS105 LGW-JER, Tue 2027-01-12 09:00 to Tue 2027-01-12 10:00
+      Weekly: its limit of 8 days runs out on Tue 2027-01-12 06:00
+        Last chance: Weekly at LGW before NS105, Tue 2027-01-12 06:00 to Tue 2027-01-12 09:00
+      The Weekly visit on Tue 2027-01-12 07:00 resets nothing: it's booked for only 1:00, and takes 3:00
+
+    Trouble for 3 of 3 aircraft, up to Tue 2027-01-12 10:00
+
+    """
+  expect_report(rows, "", stdout, exit_code: 1)
+}

@@ -356,3 +356,56 @@ test "a margin changes nothing if it's 0, or without --propose" (seed: u64) with
     expect run_world(worlds.World { ..world, propose: false }) == run_world(worlds.busy_world(seed))
   })
 }
+
+test "the margin may move a visit to an earlier stop, make it larger or rule it out"
+    with scenarios {
+  rows = Rows {
+    inspections: [weekly, a_check],
+    stations: [
+      weekly_at_lgw,
+      "EDI,E190,Weekly,daily,00:00,24:00",
+      "MAN,E190,Weekly,daily,06:00,22:00",
+      "MAN,E190,A-check,daily,19:00,06:00",
+    ],
+    aircraft: [
+      "G-NSAA,E190,EDI,2027-01-11 00:00",
+      "G-NSAB,E190,INV,2027-01-11 00:00",
+      "G-NSAC,E190,INV,2027-01-11 00:00",
+    ],
+    counters: [
+      "G-NSAA,Weekly,0:00,0,2027-01-04 06:00",
+      "G-NSAA,A-check,0:00,0,2027-01-01 00:00",
+      "G-NSAB,Weekly,0:00,0,2027-01-04 06:00",
+      "G-NSAB,A-check,0:00,0,2027-01-01 00:00",
+      "G-NSAC,Weekly,0:00,0,2027-01-04 06:00",
+      "G-NSAC,A-check,0:00,0,2027-01-01 00:00",
+    ],
+    flights: [
+      "NS302,G-NSAA,EDI,LGW,2027-01-12 04:20,2027-01-12 05:40",
+      "NS101,G-NSAA,LGW,JER,2027-01-12 09:00,2027-01-12 10:00",
+      "NS202,G-NSAB,INV,LGW,2027-01-12 04:00,2027-01-12 05:40",
+      "NS103,G-NSAB,LGW,JER,2027-01-12 09:00,2027-01-12 10:00",
+      "NS402,G-NSAC,INV,MAN,2027-01-11 20:40,2027-01-11 22:00",
+      "NS403,G-NSAC,MAN,JER,2027-01-12 09:00,2027-01-12 10:00",
+    ],
+  }
+
+  stdout = """
+    Proposed, and not yet booked:
+    tail,station,inspection,starts,ends
+    G-NSAC,MAN,A-check,2027-01-11 22:00,2027-01-12 06:00
+    G-NSAA,EDI,Weekly,2027-01-12 00:50,2027-01-12 03:50
+
+    G-NSAB BREAKS A LIMIT on NS103 LGW-JER, Tue 2027-01-12 09:00 to Tue 2027-01-12 10:00
+      Weekly: its limit of 8 days runs out on Tue 2027-01-12 06:00
+        Last chance: Weekly at LGW before NS103, Tue 2027-01-12 06:00 to Tue 2027-01-12 09:00
+
+    G-NSAA is clear
+
+    G-NSAC is clear
+
+    Trouble for 1 of 3 aircraft, up to Tue 2027-01-12 10:00
+
+    """
+  expect_report(rows, "--propose --margin 30", stdout, exit_code: 1)
+}

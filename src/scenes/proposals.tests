@@ -267,3 +267,40 @@ test "nothing is proposed if a hangar's station is misspelled" with scenarios {
     expect result.exit_code == 2 and result.stdout.is_empty() and result.stderr.contains("LWG")
   })
 }
+
+test "a grounded aircraft keeps a proposal only if it puts the grounding off" with scenarios {
+  rows = Rows {
+    inspections: ["E190,Engine,,,10,2:00,", weekly],
+    stations: [weekly_at_edi_on_weekdays],
+    aircraft: ["G-NSAA,E190,EDI,2027-01-11 00:00", "G-NSAB,E190,EDI,2027-01-11 00:00"],
+    counters: [
+      "G-NSAA,Engine,0:00,0,2027-01-07 12:00",
+      "G-NSAA,Weekly,0:00,0,2027-01-08 12:00",
+      "G-NSAB,Engine,0:00,0,2027-01-06 09:00",
+      "G-NSAB,Weekly,0:00,0,2027-01-08 12:00",
+    ],
+  }
+
+  stdout = """
+    Proposed, and not yet booked:
+    tail,station,inspection,starts,ends
+    G-NSAA,EDI,Weekly,2027-01-15 19:00,2027-01-15 22:00
+
+    G-NSAB IS GROUNDED at EDI, where its plan ends
+      Engine: its limit of 10 days runs out on Sat 2027-01-16 09:00
+        It's due on Sat 2027-01-16 09:00, and EDI isn't qualified for it
+        Last chance: none in this plan
+      Weekly: its limit of 8 days runs out on Sat 2027-01-16 12:00
+        It's due on Sat 2027-01-16 12:00, and EDI is closed for that work then
+        Last chance: Weekly at EDI, Fri 2027-01-15 19:00 to Fri 2027-01-15 22:00
+
+    G-NSAA IS GROUNDED at EDI, where its plan ends
+      Engine: its limit of 10 days runs out on Sun 2027-01-17 12:00
+        It's due on Sun 2027-01-17 12:00, and EDI isn't qualified for it
+        Last chance: none in this plan
+
+    Trouble for 2 of 2 aircraft, up to Sun 2027-01-17 23:59
+
+    """
+  expect_report(rows, "--until 2027-01-17T23:59 --propose", stdout, exit_code: 1)
+}

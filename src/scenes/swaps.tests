@@ -1,5 +1,5 @@
 // What --swap does to the report, and when it is refused.
-import server/scenarios { run_command }
+import server/scenarios { CommandResult, run_command }
 import ./helpers { take_last_chance, with_example }
 import ./small_plans {
   Rows, expect_refusal, expect_report, weekly, weekly_at_edi_on_weekdays, weekly_at_lgw,
@@ -86,4 +86,29 @@ test "a spare with no flights can take over, whichever is named first" with scen
     """
   pair = each("G-NSAA,G-NSAB", "G-NSAB,G-NSAA")
   expect_report(one_flight_and_two_spares(), "--swap {pair},2027-01-15T08:00", stdout, exit_code: 1)
+}
+
+test "a swap leaves the rest of the example's report as it was" with scenarios {
+  stdout = """
+    G-NSAC BREAKS A LIMIT on NS302 EDI-LGW, Thu 2027-01-14 06:30 to Thu 2027-01-14 07:50
+      Weekly: its limit of 8 days runs out on Thu 2027-01-14 05:00
+        It can't be done just before this flight: EDI is open for only 2:25 of that time
+        Last chance: Weekly at LGW before NS301, Wed 2027-01-13 15:45 to Wed 2027-01-13 18:45
+      The Weekly visit on Wed 2027-01-13 20:30 resets nothing: EDI is open for only 1:30 of that time
+
+    G-NSAA BREAKS A LIMIT on NS202 INV-LGW, Fri 2027-01-15 07:00 to Fri 2027-01-15 08:40
+      A-check: 751:20 flying hours, against a limit of 750:00
+        It can't be done just before this flight: INV isn't qualified for it
+        Last chance: A-check at LGW before NS201, Mon 2027-01-11 22:00 to Tue 2027-01-12 06:00
+      The A-check visit on Wed 2027-01-13 20:00 resets nothing: the aircraft isn't at LGW then
+
+    G-NSAB is clear
+
+    Trouble for 2 of 3 aircraft, up to Fri 2027-01-15 18:00
+
+    """
+  with_example(() => {
+    expect run_command("plan --swap G-NSAA,G-NSAB,2027-01-12T06:00")
+      == CommandResult { exit_code: 1, stdout }
+  })
 }
