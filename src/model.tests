@@ -35,26 +35,32 @@ fn is_open_for(kind: Kind, station: Str, now: Int, length: Int) -> Bool {
   open_minutes(kind, Stay { station, from: now, to: now + length }).size == length
 }
 
-// With a margin of 0 this asks whether a limit is reached, and with 1 whether it's broken.
-fn is_over(kind: Kind, count: Count, now: Int, margin: Int) -> Bool {
-  (kind.minutes > 0 and count.minutes >= kind.minutes + margin)
-    or (kind.landings > 0 and count.landings >= kind.landings + margin)
-    or (kind.days > 0 and now >= count.done + kind.days * day + margin)
+// How far a count has to go to be over its limit: just to it, or at least one past it.
+table Threshold | excess: Int {
+  reached       | 0
+  broken        | 1
+}
+
+fn is_over(kind: Kind, count: Count, now: Int, threshold: Threshold) -> Bool {
+  excess = threshold.excess
+  (kind.minutes > 0 and count.minutes >= kind.minutes + excess)
+    or (kind.landings > 0 and count.landings >= kind.landings + excess)
+    or (kind.days > 0 and now >= count.done + kind.days * day + excess)
 }
 
 // Returns a line for each of the limits that `is_over` finds.
-fn limits_over(kind: Kind, count: Count, now: Int, margin: Int) -> Text {
+fn limits_over(kind: Kind, count: Count, now: Int, threshold: Threshold) -> Text {
   var lines = List<Text>()
-  if is_over(Kind { ..kind, landings: 0, days: 0 }, count, now, margin) {
+  if is_over(Kind { ..kind, landings: 0, days: 0 }, count, now, threshold) {
     limit = length_text(kind.minutes)
     lines.push("{length_text(count.minutes)} flying hours, against a limit of {limit}")
   }
 
-  if is_over(Kind { ..kind, minutes: 0, days: 0 }, count, now, margin) {
+  if is_over(Kind { ..kind, minutes: 0, days: 0 }, count, now, threshold) {
     lines.push("{count.landings} landings, against a limit of {kind.landings}")
   }
 
-  if is_over(Kind { ..kind, minutes: 0, landings: 0 }, count, now, margin) {
+  if is_over(Kind { ..kind, minutes: 0, landings: 0 }, count, now, threshold) {
     limit = if kind.days == 1 { "1 day" } else { "{kind.days} days" }
     lines.push("its limit of {limit} runs out on {shown(count.done + kind.days * day)}")
   }
@@ -162,14 +168,14 @@ fn Model.in_shed(self, shed: Shed) -> List<Bool> {
 }
 
 // A kind that has to be within its limits at the time `now`, as `is_over` judges that.
-data Want { kind: Int, now: Int, margin: Int }
+data Want { kind: Int, now: Int, threshold: Threshold }
 
 data Offer { want: Want, words: Text, booking: Booking? = none }
 
 // Tries every start from the latest back, and sees what the counters would read with that visit
 // too.
 fn Model.last_chance(self, want: Want, is_allowed: fn(Booking) -> Bool) -> Offer {
-  Want { kind, now, margin } = want
+  Want { kind, now, threshold } = want
   var resets = @resets(kind), nothing = "none in this plan"
   resets.push(0)
   for position, stay in reverse @stays() {
@@ -182,7 +188,7 @@ fn Model.last_chance(self, want: Want, is_allowed: fn(Booking) -> Bool) -> Offer
       for at, starts in reverse open {
         finished = (open.get(at + larger.ground - 1) else continue) + 1
         resets[resets.size - 1] = finished
-        if is_over(@kinds[kind], @count(kind, resets, now), now, margin) { continue }
+        if is_over(@kinds[kind], @count(kind, resets, now), now, threshold) { continue }
         booking = Booking { station: stay.station, kind: index, starts, ends: finished }
         if not is_allowed(booking) { continue }
         if not @has_room(booking) {
@@ -257,13 +263,14 @@ fn Model.first_bad_hop(self) -> Paragraph? {
     var details = "", offers = List<Offer>()
     for index, kind in @kinds {
       count = @count(index, resets[index], hop.arrives)
-      if not is_over(kind, count, hop.arrives, 1) { continue }
-      details.add(limits_over(kind, count, hop.arrives, 1))
+      if not is_over(kind, count, hop.arrives, :broken) { continue }
+      details.add(limits_over(kind, count, hop.arrives, :broken))
       if obstacle([kind] + @covering(index), @stays()[at]) is some(reason) {
         details.add("    It can't be done just before this flight: {reason}\n")
       }
 
-      offer = @last_chance(Want { kind: index, now: hop.arrives, margin: 1 }, _ => true)
+      want = Want { kind: index, now: hop.arrives, threshold: :broken }
+      offer = @last_chance(want, _ => true)
       details.add("    Last chance: {offer.words}\n")
       offers.push(offer)
     }
@@ -284,9 +291,9 @@ fn Model.watch_parked(self, until: Int) -> Paragraph {
   var offers = List<Offer>()
   for now in @plane.parked()..=until {
     for index, kind in @kinds {
-      if is_due[index] or not is_over(kind, counts[index], now, 0) { continue }
+      if is_due[index] or not is_over(kind, counts[index], now, :reached) { continue }
       is_due[index] = true
-      details.add(limits_over(kind, counts[index], now, 0))
+      details.add(limits_over(kind, counts[index], now, :reached))
       details.add("    It's due on {shown(now)}, and {station} ")
       late = @resets(index).filter(done => done > until).min()
       visit = late.map(done => "    Its visit isn't finished until {shown(done)}\n") else ""
@@ -305,7 +312,7 @@ fn Model.watch_parked(self, until: Int) -> Paragraph {
         "is closed for that work then"
       }
 
-      offer = @last_chance(Want { kind: index, now, margin: 0 }, _ => true)
+      offer = @last_chance(Want { kind: index, now, threshold: :reached }, _ => true)
       details.add("{reason}\n{visit}    Last chance: {offer.words}\n")
       offers.push(offer)
       trouble_at = trouble_at else now
@@ -336,16 +343,16 @@ fn Model.trouble_at(self, until: Int, extra: [Booking] = []) -> Int {
   @paragraph(until, extra).trouble_at else end_of_january
 }
 
-// Returns by how many minutes a booking is too late to end `lead` minutes before the next flight.
-fn Model.lateness(self, booking: Booking, lead: Int) -> Int {
+// Returns by how many minutes a booking is too late to end `margin` minutes before the next flight.
+fn Model.lateness(self, booking: Booking, margin: Int) -> Int {
   next = @plane.hops.first_where(hop => hop.departs >= booking.ends) else return 0
-  max(lead - (next.departs - booking.ends), 0)
+  max(margin - (next.departs - booking.ends), 0)
 }
 
-// Returns what's booked for an offer. `lead` is the value of --margin.
-fn Model.bring_forward(self, offer: Offer, lead: Int) -> Booking? {
+// Returns what's booked for an offer.
+fn Model.bring_forward(self, offer: Offer, margin: Int) -> Booking? {
   offered = try offer.booking
-  late = @lateness(offered, lead)
+  late = @lateness(offered, margin)
   if late == 0 { return offered }
 
   landed = @plane.hops.last_where(hop => hop.arrives <= offered.starts)?.arrives else @plane.as_of
@@ -353,14 +360,14 @@ fn Model.bring_forward(self, offer: Offer, lead: Int) -> Booking? {
     other.kind == offered.kind and other.starts >= landed and other.ends <= offered.ends - late
   })
 
-  same_work.booking else @last_chance(offer.want, other => @lateness(other, lead) == 0).booking
+  same_work.booking else @last_chance(offer.want, other => @lateness(other, margin) == 0).booking
 }
 
-fn Model.turn(self, until: Int, lead: Int) -> List<Booking> {
+fn Model.turn(self, until: Int, margin: Int) -> List<Booking> {
   var taken = List<Booking>()
   loop {
     model = @with_bookings(taken)
-    offered = model.paragraph(until).offers.filter_map(offer => model.bring_forward(offer, lead))
+    offered = model.paragraph(until).offers.filter_map(offer => model.bring_forward(offer, margin))
     taken.push(offered.first() else break)
   }
 
@@ -392,12 +399,12 @@ fn among_others(sheds: [Shed], models: [Model], at: Int) -> Model {
 }
 
 // Gives every aircraft a turn, books what it keeps, and returns the start of the output.
-fn propose(sheds: [Shed], edit models: List<Model>, until: Int, lead: Int) -> Text {
+fn propose(sheds: [Shed], edit models: List<Model>, until: Int, margin: Int) -> Text {
   trouble = models.map(model => model.trouble_at(until))
   var rows = List<(Int, Int, Int, Text)>()
   for at in List.filled_by(models.size, at => Int(at)).sorted_by(at => trouble[at]) {
     model = among_others(sheds, models, at)
-    for booking in model.turn(until, lead) {
+    for booking in model.turn(until, margin) {
       names = "{model.plane.tail},{booking.station},{model.kinds[booking.kind].name}"
       times = "{written(booking.starts)},{written(booking.ends)}"
       rows.push((booking.starts, at, booking.kind, "{names},{times}\n"))
@@ -446,8 +453,8 @@ pub fn answer(world: World) -> Answer {
   until = world.watch_ends()
   var troubled = List<Paragraph>(), clear = ""
   var models = fleet.map(plane => Model { kinds: world.types[plane.model], plane })
-  lead = world.margin else 0
-  proposed = if world.propose { propose(world.sheds, edit models, until, lead) } else { "" }
+  margin = world.margin else 0
+  proposed = if world.propose { propose(world.sheds, edit models, until, margin) } else { "" }
   for at in 0..models.size {
     model = among_others(world.sheds, models, at)
     var paragraph = model.paragraph(until)
