@@ -5,7 +5,7 @@ import ./clock { Minute, format_length, format_time }
 import ./counters { Counters, Limits, Measure }
 import ./hangars { Full, Occupancy, Overbooking }
 import ./plan { Aircraft, Inspection, Plan, Visit }
-import ./visits { Obstacle }
+import ./visits { Obstacle, Waste }
 import ./week { Due, Findings, Need, OddVisit, Overrun, Verdict, is_trouble, trouble_time }
 
 pub data Report { text: Text, has_trouble: Bool }
@@ -29,14 +29,20 @@ fn describe_limit(measure: Measure, limits: Limits, counted: Counters) -> Text {
 
 fn describe_obstacle(obstacle: Obstacle, station: Str) -> Text {
   match obstacle {
-    :before_plan => "it's over by the time the plan starts"
-    :away => "the aircraft isn't at {station} then"
     :not_qualified => "{station} isn't qualified for it"
-    :booked_short(minutes, needed) =>
-      "it's booked for only {format_length(minutes)}, and takes {format_length(needed)}"
     :too_short(minutes) => "{format_length(minutes)} on the ground at {station} is too short"
     :closed(0) => "{station} is closed for that work throughout"
     :closed(minutes) => "{station} is open for only {format_length(minutes)} of that time"
+  }
+}
+
+fn describe_waste(reason: Waste, station: Str) -> Text {
+  match reason {
+    :before_plan => "it's over by the time the plan starts"
+    :away => "the aircraft isn't at {station} then"
+    :booked_short(minutes, needed) =>
+      "it's booked for only {format_length(minutes)}, and takes {format_length(needed)}"
+    :blocked(obstacle) => describe_obstacle(obstacle, station)
   }
 }
 
@@ -159,8 +165,7 @@ fn odd_visit_line(inspections: [Inspection], aircraft: Aircraft, odd: OddVisit) 
   visit = odd.visit
   booking = "{inspections[visit.inspection].name} visit on {format_time(visit.starts)}"
   match odd.oddity {
-    :wasted(obstacle) =>
-      "  The {booking} resets nothing: {describe_obstacle(obstacle, visit.station)}"
+    :wasted(reason) => "  The {booking} resets nothing: {describe_waste(reason, visit.station)}"
     :left_early(at) => {
       flight = aircraft.flights[at]
       early = format_length(visit.ends - flight.departs)

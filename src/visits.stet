@@ -3,14 +3,16 @@ import ./clock { Minute }
 import ./hours { is_done_by_closing, is_open_at, is_open_throughout, open_count }
 import ./plan { Aircraft, Inspection, Stop, Visit }
 
-// Why an inspection can't be done in some stretch of time.
-pub type Obstacle =
+// Why a station can't do an inspection in some stretch of time.
+pub type Obstacle = not_qualified | too_short(ground_minutes: Int) | closed(open_minutes: Int)
+
+// Why a booked visit resets nothing.
+pub type Waste =
   | before_plan
   | away
-  | not_qualified
   | booked_short(booked_minutes: Int, needed_minutes: Int)
-  | too_short(ground_minutes: Int)
-  | closed(open_minutes: Int)
+  // The aircraft is there for some of the booking, and the work can't be done in that time.
+  | blocked(Obstacle)
 
 pub type Readiness = open | closes_too_soon | closed | not_qualified
 
@@ -19,7 +21,7 @@ pub type Attempt = finished(Minute) | blocked(Obstacle)
 // An inspection that was done, during the stop at position `stop`.
 pub data Work { inspection: Size, stop: Size, finished: Minute }
 
-pub type Outcome = done(Work) | wasted(Obstacle)
+pub type Outcome = done(Work) | wasted(Waste)
 
 // Tries to do an inspection during a stop, starting as soon as the station is open.
 pub fn attempt(inspection: Inspection, stop: Stop) -> Attempt {
@@ -107,8 +109,26 @@ fn booked_part(stop: Stop, visit: Visit) -> Stop? {
   if stop.station == visit.station and from < to { Stop { ..stop, from, to } } else { none }
 }
 
-// A booking may span several stops. The work is then done once, in the first that it fits. If it
-// fits none, the reason is taken from the longest.
+// Chooses the reason to give for a visit that resets nothing, which is the first here that's true.
+// `found` is what stopped the work, or none if the aircraft is never there for it.
+fn why_wasted(booked: Inspection, aircraft: Aircraft, visit: Visit, found: Obstacle?) -> Waste {
+  length = visit.ends - visit.starts
+  match found {
+    none if visit.ends <= aircraft.as_of => :before_plan
+    none => :away
+    some(:not_qualified) => :blocked(:not_qualified)
+    // The time on the ground is too short as well, but to say so would point at the flights, and no
+    // change to those could make this booking count.
+    some(_) if length < booked.ground_minutes => :booked_short(length, booked.ground_minutes)
+    some(other) => :blocked(other)
+  }
+}
+
+// A booking may span several stops. The work is then done once, in the first that it fits.
+//
+// If it fits none, the reason is the first of these that's true: it's over before the plan starts,
+// the aircraft is away, the station isn't qualified, the booking is too short, the time on the
+// ground is too short, or the station is closed. The last two go by the stop that has most of it.
 pub fn outcome(inspections: [Inspection], aircraft: Aircraft, visit: Visit) -> Outcome {
   require visit.inspection < inspections.size
 
@@ -132,7 +152,9 @@ pub fn outcome(inspections: [Inspection], aircraft: Aircraft, visit: Visit) -> O
   claim if result is :wasted(reason) { is_true_reason(reason, booked, aircraft, visit) }
 
   // The harm to rule out: the flights are blamed for a booking that no flights could make count.
-  claim if result is :wasted(:too_short(_)) { visit.ends - visit.starts >= booked.ground_minutes }
+  claim if result is :wasted(:blocked(:too_short(_))) {
+    visit.ends - visit.starts >= booked.ground_minutes
+  }
 
   // The harm to rule out: work is never credited in the air, or in less than its ground time.
   claim if result is :done(work) {
@@ -145,34 +167,26 @@ pub fn outcome(inspections: [Inspection], aircraft: Aircraft, visit: Visit) -> O
     :wasted(_) => every work: Work { not does_work(visit, work, inspections, aircraft) }
   }
 
-  var wasted_by: Obstacle = if visit.ends <= aircraft.as_of { :before_plan } else { :away }
-  var longest = 0
+  var found: Obstacle? = none, longest = 0
   for at in 0..aircraft.flights.size + 1 {
-    invariant if longest == 0 {
-      wasted_by == (if visit.ends <= aircraft.as_of { Obstacle.before_plan } else { Obstacle.away })
+    invariant match found {
+      some(reason) => is_true_reason(:blocked(reason), booked, aircraft, visit)
+      none => longest == 0
         and every earlier in 0..at { not is_attended(aircraft.stop(earlier), visit) }
-    } else {
-      is_true_reason(wasted_by, booked, aircraft, visit)
     }
 
     part = booked_part(aircraft.stop(at), visit) else continue
     match attempt(inspections[visit.inspection], part) {
       :finished(finished) => return :done(Work { inspection: visit.inspection, stop: at, finished })
       :blocked(reason) if part.to - part.from > longest => {
-        wasted_by = reason
+        found = reason
         longest = part.to - part.from
       }
       :blocked(_) => {}
     }
   }
 
-  length = visit.ends - visit.starts
-  needed = inspections[visit.inspection].ground_minutes
-  if wasted_by is :too_short(_) and length < needed {
-    return :wasted(:booked_short(length, needed))
-  }
-
-  :wasted(wasted_by)
+  :wasted(why_wasted(inspections[visit.inspection], aircraft, visit, found))
 }
 
 // Returns, for each of an aircraft's stops, the last time in it that the named inspection was done,
@@ -250,7 +264,7 @@ spec fn is_true_of(
     :too_short(minutes) => minutes == to - from and minutes < inspection.ground_minutes
     :closed(minutes) =>
       minutes == open_count(hours, from, to) and minutes < inspection.ground_minutes
-    else => false
+    :not_qualified => false
   }
 }
 
@@ -260,7 +274,7 @@ spec fn is_attended(stop: Stop, visit: Visit) -> Bool {
 
 // The plan itself shows that the reason is so. It says nothing of the time before `as_of`.
 spec fn is_true_reason(
-  reason: Obstacle,
+  reason: Waste,
   inspection: Inspection,
   aircraft: Aircraft,
   visit: Visit,
@@ -271,11 +285,11 @@ spec fn is_true_reason(
       and every at in 0..aircraft.flights.size + 1 { not is_attended(aircraft.stop(at), visit) }
     :booked_short(minutes, needed) =>
       minutes == visit.ends - visit.starts and minutes < needed == inspection.ground_minutes
-    else => any at in 0..aircraft.flights.size + 1 {
+    :blocked(found) => any at in 0..aircraft.flights.size + 1 {
       stop = aircraft.stop(at)
       is_attended(stop, visit)
         and is_true_of(
-          reason,
+          found,
           inspection,
           visit.station,
           max(stop.from, visit.starts),

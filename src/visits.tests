@@ -13,24 +13,36 @@ test "a visit of exactly the ground time is enough, and a minute less isn't" {
 }
 
 test "a station has to be qualified for the inspection that was booked" {
-  expect outcome_of(samples.visit("OUT", small, 21, 30)) == :wasted(:not_qualified)
-  expect outcome_of(samples.visit("LINE", large, 8, 18)) == :wasted(:not_qualified)
+  expect outcome_of(samples.visit("OUT", small, 21, 30)) == :wasted(:blocked(:not_qualified))
+  expect outcome_of(samples.visit("LINE", large, 8, 18)) == :wasted(:blocked(:not_qualified))
 }
 
 test "only the time while the station is open counts" {
-  expect outcome_of(samples.visit("LINE", small, 17, 20)) == :wasted(:closed(60))
+  expect outcome_of(samples.visit("LINE", small, 17, 20)) == :wasted(:blocked(:closed(60)))
   expect outcome_of(samples.visit("LINE", small, 7, 20))
     == :done(Work { inspection: small, stop: 1, finished: hour(10) })
 }
 
 test "only the time while the aircraft is there counts" {
   expect outcome_of(samples.visit("BASE", small, 8, 18)) == :wasted(:away)
-  expect outcome_of(samples.visit("BASE", small, 5, 18)) == :wasted(:too_short(60))
-  expect outcome_of(samples.visit("BASE", small, -5, 1)) == :wasted(:too_short(60))
+  expect outcome_of(samples.visit("BASE", small, 5, 18)) == :wasted(:blocked(:too_short(60)))
+  expect outcome_of(samples.visit("BASE", small, -5, 1)) == :wasted(:blocked(:too_short(60)))
+}
+
+test "a visit that's wrong in several ways is given the first reason" {
+  // Each is booked for an hour, which is too short, and LINE is closed from 18:00.
+  expect outcome_of(samples.visit("OUT", small, -2, -1)) == :wasted(:before_plan)
+  expect outcome_of(samples.visit("OUT", small, 18, 19)) == :wasted(:away)
+  expect outcome_of(samples.visit("LINE", large, 18, 19)) == :wasted(:blocked(:not_qualified))
+  expect outcome_of(samples.visit("LINE", small, 18, 19)) == :wasted(:booked_short(60, 120))
+
+  // These are booked for long enough, and the aircraft leaves at 20:00.
+  expect outcome_of(samples.visit("LINE", small, 19, 21)) == :wasted(:blocked(:too_short(60)))
+  expect outcome_of(samples.visit("LINE", small, 18, 20)) == :wasted(:blocked(:closed(0)))
 }
 
 test "work can't be split across a flight" {
-  expect outcome_of(samples.visit("LINE", small, 17, 33)) == :wasted(:closed(60))
+  expect outcome_of(samples.visit("LINE", small, 17, 33)) == :wasted(:blocked(:closed(60)))
   expect outcome_of(samples.visit("LINE", small, 17, 34))
     == :done(Work { inspection: small, stop: 3, finished: hour(34) })
 }

@@ -5,10 +5,10 @@ import ./chances { Goal }
 import ./clock { Minute }
 import ./counters { Counters, Leg, are_exact, is_used_up, lands_within }
 import ./plan { Aircraft, Flight, Inspection, Visit, can_be_flown }
-import ./visits { Obstacle, Readiness, Work }
+import ./visits { Obstacle, Readiness, Waste, Work }
 
 pub type Oddity =
-  | wasted(Obstacle)
+  | wasted(Waste)
   // The visit counts, but the flight at this position departs before it ends.
   | left_early(flight: Size)
 
@@ -57,14 +57,14 @@ pub fn judge_visits(inspections: [Inspection], aircraft: Aircraft) -> Judged {
   }
 
   claim every visit in aircraft.visits {
-    if visits.outcome(inspections, aircraft, visit) is :wasted(obstacle) {
-      result.odd.has(OddVisit { visit, oddity: :wasted(obstacle) })
+    if visits.outcome(inspections, aircraft, visit) is :wasted(reason) {
+      result.odd.has(OddVisit { visit, oddity: :wasted(reason) })
     }
   }
 
   claim every each in result.odd {
     aircraft.visits.has(each.visit) and match each.oddity {
-      :wasted(obstacle) => visits.outcome(inspections, aircraft, each.visit) == :wasted(obstacle)
+      :wasted(reason) => visits.outcome(inspections, aircraft, each.visit) == :wasted(reason)
       :left_early(at) => visits.outcome(inspections, aircraft, each.visit) is :done(work)
         and work.stop == at
         and aircraft.flights.get(at) is some(flight)
@@ -92,7 +92,7 @@ pub fn judge_visits(inspections: [Inspection], aircraft: Aircraft) -> Judged {
           odd.push(OddVisit { visit, oddity: :left_early(work.stop) })
         }
       }
-      :wasted(obstacle) => odd.push(OddVisit { visit, oddity: :wasted(obstacle) })
+      :wasted(reason) => odd.push(OddVisit { visit, oddity: :wasted(reason) })
     }
   }
 
