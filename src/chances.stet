@@ -5,14 +5,11 @@ import ./hangars { Full, has_room }
 import ./hours
 import ./plan { Aircraft, Flight, Inspection, Stop, Visit, can_be_flown }
 import ./visits { Work, fits }
+import ./week { Goal }
 
 // A visit that could be booked during the stop at position `stop`. Its inspection is the one that's
 // needed, or a larger one that includes it.
 pub data Chance { inspection: Size, stop: Size, starts: Minute, finished: Minute }
-
-// What the work has to achieve: that the flight at this position breaks no limit, or that nothing
-// is due at this time, which is after the last flight.
-pub type Goal = fly(Size) | stand(Minute)
 
 // Returns when work starts and is finished, if it's left as late in a stop as it can be.
 fn latest_slot(inspection: Inspection, stop: Stop) -> (Minute, Minute)? {
@@ -101,14 +98,6 @@ fn meets_goal(needed: Inspection, aircraft: Aircraft, chance: Chance, goal: Goal
   }
 }
 
-// Returns the last stop that the work could be in, and the time by which it has to be finished.
-pub fn Goal.deadline(self, aircraft: Aircraft) -> (Size, Minute) {
-  match self {
-    :fly(flight) => (flight, aircraft.flights[flight].departs)
-    :stand(at) => (aircraft.flights.size, at)
-  }
-}
-
 // Returns the visit that starts latest, of those that would meet the goal for `needed`, aren't kept
 // out of a hangar that's `full`, and end at least `margin` minutes before their next departure. Of
 // two that start together, it's the one that's listed first.
@@ -123,8 +112,9 @@ pub fn last_chance(
   claim is_last_chance(result, inspections, needed, aircraft, goal, full, margin)
   claim if result is some(chance) { is_tight_chance(inspections, aircraft, chance) }
 
-  (last_stop, deadline) = goal.deadline(aircraft)
-  for stop in reverse 0..last_stop + 1 {
+  // The work has to be finished by the time that the trouble would start.
+  deadline = goal.trouble_time(aircraft)
+  for stop in reverse 0..goal.last_stop(aircraft) + 1 {
     invariant every other: Chance {
       if is_free_chance(inspections, needed, aircraft, goal, full, margin, other) {
         other.stop < stop

@@ -22,12 +22,6 @@ fn Given.resets(self, work: Work, index: Size) -> Bool {
   @inspections[work.inspection].covers(@inspections[index].name)
 }
 
-fn Given.starts(self, goal: Goal) -> Minute {
-  claim result == week.start_of(goal, @aircraft)
-
-  goal.deadline(@aircraft).1
-}
-
 // Returns an inspection's goal if these proposals are booked, apart from any at position `without`.
 fn Given.goal(self, index: Size, proposals: [Proposal], without: Size? = none) -> Goal? {
   require index < @inspections.size, if without is some(at) { at < proposals.size }
@@ -96,7 +90,7 @@ fn Draft.needs(self) -> List<Need> {
   claim every flown: Aircraft {
     if is_booked(flown, @given.aircraft, proposed) {
       if week.fly(@given.inspections, flown, @given.until) returns findings {
-        every need: Need { result.has(need) == week.is_needed(findings.verdict, need) }
+        every need: Need { result.has(need) == week.has_need(findings.verdict, need) }
       }
     }
   } by {
@@ -114,7 +108,7 @@ fn Draft.needs(self) -> List<Need> {
     }
   }
 
-  week.needs(@given.aircraft, @goals)
+  week.first_needs(@given.aircraft, @goals)
 }
 
 fn Draft.add(edit self, take visit: Visit) {
@@ -148,7 +142,7 @@ fn Draft.reason_to_keep(self, at: Size, limit: Int) -> Need? {
   for index in 0..@goals.size {
     if not @given.resets(@proposals[at].work, index) { continue }
     goal = @given.goal(index, @proposals, without: at) else continue
-    if @given.starts(goal) < limit { return Need { inspection: index, goal } }
+    if goal.trouble_time(@given.aircraft) < limit { return Need { inspection: index, goal } }
   }
 
   none
@@ -165,9 +159,9 @@ fn Draft.first_spare(self, edit reasons: List<Need?>) -> Size? {
     every reason in reasons { reason is some(need) and is_sooner(need, self) }
   }
 
-  limit = @goals.filter_map(each => @given.starts(try each)).min() else Int.max_value()
+  limit = @goals.filter_map(each => each?.trouble_time(@given.aircraft)).min() else Int.max_value()
   for at in 0..@proposals.size {
-    if reasons[at] is some(need) and @given.starts(need.goal) < limit { continue }
+    if reasons[at] is some(need) and need.goal.trouble_time(@given.aircraft) < limit { continue }
     reasons[at] = @reason_to_keep(at, limit) else return at
   }
 

@@ -1,6 +1,46 @@
-// Finds each inspection's trouble apart from the others', so that a change to one visit doesn't
-// mean flying the whole plan again.
+// One inspection's trouble, and what it asks of a last chance.
+//
+// The report reads its needs off the verdict of `fly`. Proposals find each inspection's goal apart
+// from the others', so that a change to one visit doesn't mean flying the whole plan again.
+// proofs/goals.stet shows that the two ways agree.
 part of week
+
+// What the work has to achieve: that the flight at this position breaks no limit, or that nothing
+// is due at this time, which is after the last flight.
+pub type Goal = fly(Size) | stand(Minute)
+
+// An inspection that's in trouble, and what a last chance to do it has to achieve.
+pub data Need { inspection: Size, goal: Goal }
+
+// Returns the position of the last stop in which work could meet the goal.
+pub fn Goal.last_stop(self, aircraft: Aircraft) -> Size {
+  match self {
+    :fly(flight) => flight
+    :stand(_) => aircraft.flights.size
+  }
+}
+
+// Returns when trouble starts if the goal isn't met: as the bad flight departs, or as the aircraft
+// is grounded.
+pub fn Goal.trouble_time(self, aircraft: Aircraft) -> Minute {
+  claim result == start_of(self, aircraft)
+
+  match self {
+    :fly(flight) => aircraft.flights[flight].departs
+    :stand(at) => at
+  }
+}
+
+// `flight` is the position of the flight that's blamed.
+pub fn Overrun.need(self, flight: Size) -> Need {
+  Need { inspection: @inspection, goal: :fly(flight) }
+}
+
+// It's none if the station can do the work when it falls due, since that isn't trouble.
+pub fn Due.need(self) -> Need? {
+  if @readiness is :open { return none }
+  Need { inspection: @inspection, goal: :stand(@at) }
+}
 
 // Returns what a last chance for one inspection would have to achieve, if no other gave trouble
 // sooner. It's none if this one gives no trouble.
@@ -28,10 +68,10 @@ pub fn goal_for(
 
 // Returns the work that the report gives a last chance for, in the report's order. `goals` has each
 // inspection's goal.
-pub fn needs(aircraft: Aircraft, goals: [Goal?]) -> List<Need> {
+pub fn first_needs(aircraft: Aircraft, goals: [Goal?]) -> List<Need> {
   claim every need: Need { result.has(need) == is_first(need, aircraft, goals) }
 
-  first_stop = goals.filter_map(goal => goal?.deadline(aircraft).0).min() else return []
+  first_stop = goals.filter_map(goal => goal?.last_stop(aircraft)).min() else return []
   var found = List<Need>()
   for inspection, each in goals {
     invariant every need: Need {
@@ -41,22 +81,25 @@ pub fn needs(aircraft: Aircraft, goals: [Goal?]) -> List<Need> {
           and stop_of(need.goal, aircraft) == first_stop)
     }
 
-    if each is some(goal) and goal.deadline(aircraft).0 == first_stop {
+    if each is some(goal) and goal.last_stop(aircraft) == first_stop {
       found.push(Need { inspection, goal })
     }
   }
 
-  found.sorted_by(need => need.goal.deadline(aircraft).1)
+  found.sorted_by(need => need.goal.trouble_time(aircraft))
 }
 
-// One of these visits gets the work done.
-pub spec fn is_done_in(
-  work: Work,
-  inspections: [Inspection],
-  aircraft: Aircraft,
-  booked: [Visit],
-) -> Bool {
-  any visit in booked { visits.does_work(visit, work, inspections, aircraft) }
+// The flight that's blamed breaks this inspection, or it falls due when it can't be done.
+pub spec fn has_need(verdict: Verdict, need: Need) -> Bool {
+  match verdict {
+    :breaks(flight, found) => need.goal == :fly(flight)
+      and any overrun in found { overrun.inspection == need.inspection }
+    :completes(dues) => any due in dues {
+      due.readiness is :closes_too_soon | :closed | :not_qualified
+        and due.inspection == need.inspection
+        and need.goal == :stand(due.at)
+    }
+  }
 }
 
 // The two lists differ only in work that doesn't reset the inspection at position `index`.

@@ -2,12 +2,12 @@
 // help.
 part drafts, proofs/drafts
 
-import ./chances { Goal }
+import ./chances
 import ./clock { Amount, Minute }
 import ./hangars { Full, Occupancy, bays_held }
 import ./plan { Aircraft, Inspection, Plan, Programs, Visit }
 import ./visits { Work }
-import ./week { Need }
+import ./week { Goal, Need }
 
 fn with_visits(aircraft: Aircraft, proposed: [Visit]) -> Aircraft {
   claim is_booked(result, aircraft, proposed)

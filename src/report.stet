@@ -93,10 +93,7 @@ fn describe_overrun(
   at: Size,
   overrun: Overrun,
 ) -> List<Text> {
-  claim has_chance(result, inspections, aircraft, full, Need {
-    inspection: overrun.inspection,
-    goal: :fly(at),
-  })
+  claim has_chance(result, inspections, aircraft, full, overrun.need(at))
 
   inspection = inspections[overrun.inspection]
   flight = aircraft.flights[at]
@@ -115,8 +112,7 @@ fn describe_overrun(
     )
   }
 
-  need = Need { inspection: overrun.inspection, goal: :fly(at) }
-  lines.push(describe_chance(inspections, aircraft, full, need))
+  lines.push(describe_chance(inspections, aircraft, full, overrun.need(at)))
   lines
 }
 
@@ -127,10 +123,7 @@ fn describe_due(
   station: Str,
   due: Due,
 ) -> List<Text> {
-  claim due.readiness is :open or has_chance(result, inspections, aircraft, full, Need {
-    inspection: due.inspection,
-    goal: :stand(due.at),
-  })
+  claim if due.need() is some(need) { has_chance(result, inspections, aircraft, full, need) }
 
   inspection = inspections[due.inspection]
   var lines = List<Text>()
@@ -153,8 +146,7 @@ fn describe_due(
     lines.push("    Its visit isn't finished until {format_time(finished)}")
   }
 
-  if due.readiness is not :open {
-    need = Need { inspection: due.inspection, goal: :stand(due.at) }
+  if due.need() is some(need) {
     lines.push(describe_chance(inspections, aircraft, full, need))
   }
 
@@ -207,7 +199,7 @@ fn details_of(
   findings: Findings,
 ) -> List<Text> {
   claim every need: Need {
-    if week.is_needed(findings.verdict, need) {
+    if week.has_need(findings.verdict, need) {
       has_chance(result, inspections, aircraft, full, need)
     }
   }

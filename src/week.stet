@@ -1,7 +1,6 @@
 // Flies one aircraft's plan on paper, and finds the first thing that goes wrong.
 part goals, proofs/goals
 
-import ./chances { Goal }
 import ./clock { Minute }
 import ./counters { Counters, Leg, are_exact, is_used_up, lands_within }
 import ./plan { Aircraft, Flight, Inspection, Visit, can_be_flown }
@@ -37,9 +36,6 @@ pub type Verdict =
   | completes(List<Due>)
 
 pub data Findings { verdict: Verdict, odd: List<OddVisit> }
-
-// An inspection that's in trouble, and what a last chance to do it has to achieve.
-pub data Need { inspection: Size, goal: Goal }
 
 pub data Judged { works: List<Work>, odd: List<OddVisit> }
 
@@ -306,17 +302,14 @@ pub spec fn is_trouble(verdict: Verdict) -> Bool {
   any due in dues { due.readiness is :closes_too_soon | :closed | :not_qualified }
 }
 
-// The flight that's blamed breaks this inspection, or it falls due when it can't be done.
-pub spec fn is_needed(verdict: Verdict, need: Need) -> Bool {
-  match verdict {
-    :breaks(flight, found) => need.goal == :fly(flight)
-      and any overrun in found { overrun.inspection == need.inspection }
-    :completes(dues) => any due in dues {
-      due.readiness is :closes_too_soon | :closed | :not_qualified
-        and due.inspection == need.inspection
-        and need.goal == :stand(due.at)
-    }
-  }
+// One of these visits gets the work done.
+pub spec fn is_done_in(
+  work: Work,
+  inspections: [Inspection],
+  aircraft: Aircraft,
+  booked: [Visit],
+) -> Bool {
+  any visit in booked { visits.does_work(visit, work, inspections, aircraft) }
 }
 
 // The flight departs once the work is done, and before the visit ends.

@@ -26,7 +26,7 @@ test "every inspection that the flight breaks is named" {
 fn needs_of(inspections: [Inspection], hops: [(Int, Str)], until: Int) -> List<Need> {
   aircraft = samples.aircraft(hops)
   goals = [small, large].map(index => goal_for(inspections, index, aircraft, [], hour(until)))
-  needs(aircraft, goals)
+  first_needs(aircraft, goals)
 }
 
 test "work is needed for each broken limit, and not for what the station can do then" {

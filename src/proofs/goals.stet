@@ -154,7 +154,7 @@ pub proof fn the_first_goals_are_the_needs(
   require are_goals(goals, inspections, aircraft, works, until)
 
   claim every need: Need {
-    is_needed(fly(inspections, flown, until).verdict, need) == is_first(need, aircraft, goals)
+    has_need(fly(inspections, flown, until).verdict, need) == is_first(need, aircraft, goals)
   }
 
   verdict = fly(inspections, flown, until).verdict
@@ -191,10 +191,9 @@ pub proof fn trouble_is_a_goal(
   the_first_goals_are_the_needs(goals, inspections, aircraft, works, flown, until)
   verdict = fly(inspections, flown, until).verdict
   match verdict {
-    :breaks(flight, found) => prove is_needed(verdict, Need { inspection: found[0].inspection, goal: :fly(flight) })
+    :breaks(flight, found) => prove has_need(verdict, found[0].need(flight))
     :completes(dues) => prove every due in dues {
-      due.readiness is :open
-        or is_first(Need { inspection: due.inspection, goal: :stand(due.at) }, aircraft, goals)
+      if due.need() is some(need) { is_first(need, aircraft, goals) }
     }
   }
 }
