@@ -40,7 +40,7 @@ fn latest_slot(inspection: Inspection, stop: Stop) -> (Minute, Minute)? {
 }
 
 // Returns the latest slot for which the work has a bay throughout, if it needs one.
-fn latest_free_slot(inspection: Inspection, stop: Stop, full: [Full]) -> (Minute, Minute)? {
+pub fn latest_free_slot(inspection: Inspection, stop: Stop, full: [Full]) -> (Minute, Minute)? {
   claim if result is some((starts, finished)) {
     is_slot(inspection, stop, starts, finished)
       and is_tight(inspection, stop.station, starts, finished)
@@ -85,7 +85,7 @@ fn counters_after(finished: Minute, flights: [Flight]) -> Counters {
 }
 
 // Work can be too early to help, if the limit would be used up again.
-fn meets_goal(needed: Inspection, aircraft: Aircraft, chance: Chance, goal: Goal) -> Bool {
+pub fn meets_goal(needed: Inspection, aircraft: Aircraft, chance: Chance, goal: Goal) -> Bool {
   claim result == is_enough(needed, aircraft, chance.stop, chance.finished, goal)
 
   match goal {
@@ -152,83 +152,6 @@ pub fn last_chance(
   }
 
   none
-}
-
-fn Chance.visit(self, aircraft: Aircraft) -> Visit {
-  station = aircraft.stop(@stop).station
-  Visit { station, inspection: @inspection, starts: @starts, ends: @finished }
-}
-
-// Returns the latest chance to do the same work in the same stop, and be finished by `ends`.
-fn same_work_by(
-  inspections: [Inspection],
-  needed: Inspection,
-  aircraft: Aircraft,
-  goal: Goal,
-  full: [Full],
-  chance: Chance,
-  ends: Int,
-) -> Chance? {
-  stop = aircraft.stop(chance.stop)
-  if ends < stop.from { return none }
-
-  (starts, finished) =
-    try latest_free_slot(inspections[chance.inspection], Stop { ..stop, to: ends }, full)
-  earlier = Chance { ..chance, starts, finished }
-  if meets_goal(needed, aircraft, earlier, goal) { earlier } else { none }
-}
-
-// Returns the visit that takes the last chance, brought forward if it would end less than `margin`
-// minutes before the aircraft's next departure. It's none if no chance leaves that margin.
-pub fn visit_to_propose(
-  inspections: [Inspection],
-  needed: Inspection,
-  aircraft: Aircraft,
-  goal: Goal,
-  full: [Full],
-  margin: Amount,
-) -> Visit? {
-  claim if result is some(visit) {
-    inspections.get(visit.inspection) is some(inspection)
-      and has_room(full, visit.station, inspection, visit.starts, visit.ends)
-      and any stop in 0..aircraft.flights.size + 1 {
-        visits.is_suitable(inspection, aircraft, visit, stop)
-          and is_in_stop(aircraft, visit, stop, margin)
-      }
-  }
-
-  // The harm to rule out: a visit holds its bay before its work starts, or after that's finished.
-  claim if result is some(visit) {
-    is_tight(inspections[visit.inspection], visit.station, visit.starts, visit.ends)
-  }
-
-  // A chance that leaves the margin is taken as it is, and with a margin of 0 that's every chance.
-  claim if last_chance(inspections, needed, aircraft, goal, full) returns offered {
-    match offered {
-      some(chance) => if margin == 0
-          or leaves_margin(aircraft, chance.stop, chance.finished, margin) {
-        result == chance.visit(aircraft)
-      }
-      none => result is none
-    }
-  }
-
-  // The harm to rule out: the margin costs the aircraft a visit that it could have had.
-  claim if result is none {
-    every other: Chance {
-      not is_free_chance(inspections, needed, aircraft, goal, full, margin, other)
-    }
-  }
-
-  chance = try last_chance(inspections, needed, aircraft, goal, full)
-  flight = aircraft.flights.get(chance.stop) else return chance.visit(aircraft)
-  ends = flight.departs - margin
-  if chance.finished <= ends { return chance.visit(aircraft) }
-
-  // The same work is tried first, so that the margin doesn't turn a small job into a large one.
-  earlier = try (same_work_by(inspections, needed, aircraft, goal, full, chance, ends)
-    else last_chance(inspections, needed, aircraft, goal, full, margin))
-  earlier.visit(aircraft)
 }
 
 // Work that starts at `starts` has had just its ground time at `finished`, all within the stop.
@@ -304,15 +227,8 @@ spec fn is_chance(
 }
 
 // The time `ends` is at least the margin before any flight that follows the stop.
-spec fn leaves_margin(aircraft: Aircraft, stop: Int, ends: Int, margin: Int) -> Bool {
+pub spec fn leaves_margin(aircraft: Aircraft, stop: Int, ends: Int, margin: Int) -> Bool {
   if aircraft.flights.get(stop) is some(flight) { ends + margin <= flight.departs }
-}
-
-// The visit is all within the stop, and leaves the margin.
-pub spec fn is_in_stop(aircraft: Aircraft, visit: Visit, stop: Int, margin: Int) -> Bool {
-  0 <= stop <= aircraft.flights.size
-    and aircraft.stop(stop).from <= visit.starts
-    and leaves_margin(aircraft, stop, visit.ends, margin)
 }
 
 pub spec fn is_free_chance(

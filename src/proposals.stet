@@ -5,6 +5,7 @@ part drafts, proofs/drafts
 import ./chances
 import ./clock { Amount, Minute }
 import ./hangars { Full, Occupancy, bays_held }
+import ./offers
 import ./plan { Aircraft, Inspection, Plan, Programs, Visit }
 import ./visits { Work }
 import ./week { Goal, Need }
@@ -72,7 +73,7 @@ fn first_offer(
   for need in needs {
     if passed_over.has(need) { continue }
     needed = inspections[need.inspection]
-    visit = chances.visit_to_propose(inspections, needed, aircraft, need.goal, full, margin)
+    visit = offers.visit_to_propose(inspections, needed, aircraft, need.goal, full, margin)
     if visit is not none { return visit }
     passed_over.add(need)
   }
@@ -239,7 +240,7 @@ spec fn has_bay(inspections: [Inspection], full: [Full], visit: Visit) -> Bool {
 
 // The visit is all within one stop, and ends at least the margin before any flight that follows.
 spec fn leaves_margin(aircraft: Aircraft, visit: Visit, margin: Int) -> Bool {
-  any stop in 0..aircraft.flights.size + 1 { chances.is_in_stop(aircraft, visit, stop, margin) }
+  any stop in 0..aircraft.flights.size + 1 { offers.is_in_stop(aircraft, visit, stop, margin) }
 }
 
 // The harm to rule out: any of the aircraft's flights is in the air during a proposal, or departs
