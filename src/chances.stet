@@ -4,7 +4,7 @@ import ./counters { Counters, Leg, is_within, lands_within }
 import ./hangars { Full, has_room }
 import ./hours
 import ./plan { Aircraft, Flight, Inspection, Stop, Visit, can_be_flown }
-import ./visits { Work, fits }
+import ./visits { Work, fits, is_tight }
 import ./week { Goal }
 
 // A visit that could be booked during the stop at position `stop`. Its inspection is the one that's
@@ -110,7 +110,10 @@ pub fn last_chance(
   margin: Amount = 0,
 ) -> Chance? {
   claim is_last_chance(result, inspections, needed, aircraft, goal, full, margin)
-  claim if result is some(chance) { is_tight_chance(inspections, aircraft, chance) }
+  claim if result is some(chance) {
+    station = aircraft.stop(chance.stop).station
+    is_tight(inspections[chance.inspection], station, chance.starts, chance.finished)
+  }
 
   // The work has to be finished by the time that the trouble would start.
   deadline = goal.trouble_time(aircraft)
@@ -122,6 +125,7 @@ pub fn last_chance(
     }
 
     whole = aircraft.stop(stop)
+    spec station = whole.station
     ends_by = if stop < aircraft.flights.size { whole.to - margin } else { whole.to }
     if ends_by < whole.from { continue }
     in_time = Stop { ..whole, to: min(ends_by, deadline) }
@@ -130,7 +134,7 @@ pub fn last_chance(
       invariant if best is some(chance) {
         chance.stop == stop
           and is_free_chance(inspections, needed, aircraft, goal, full, margin, chance)
-          and is_tight_chance(inspections, aircraft, chance)
+          and is_tight(inspections[chance.inspection], station, chance.starts, chance.finished)
       }
 
       invariant every other: Chance {
@@ -160,18 +164,6 @@ spec fn is_slot(inspection: Inspection, stop: Stop, starts: Int, finished: Int) 
     and finished <= stop.to
     and fits(inspection, stop.station, starts, finished)
     and not fits(inspection, stop.station, starts, finished - 1)
-}
-
-// The work needs the first of these minutes and the last, and may pause in between.
-pub spec fn is_tight(inspection: Inspection, station: Str, from: Int, to: Int) -> Bool {
-  fits(inspection, station, from, to)
-    and not fits(inspection, station, from + 1, to)
-    and not fits(inspection, station, from, to - 1)
-}
-
-spec fn is_tight_chance(inspections: [Inspection], aircraft: Aircraft, chance: Chance) -> Bool {
-  station = aircraft.stop(chance.stop).station
-  is_tight(inspections[chance.inspection], station, chance.starts, chance.finished)
 }
 
 spec fn minutes_in(flights: [Flight]) -> Int {

@@ -202,7 +202,7 @@ fn Draft.finish(take self) -> List<Visit> {
   reasons.grow_to(@proposals.size, none)
   while @first_spare(edit reasons) is some(at) { @give_up(at, edit reasons) }
   kept = @proposals.map(each => each.visit)
-  prove every at in 0..kept.size { is_needed(@given, kept, at) } by {
+  prove every at in 0..kept.size { puts_trouble_off(@given, kept, at) } by {
     if reasons[at] is some(need) { a_reason_makes_it_needed(self, kept, at, need) }
   }
 

@@ -1,10 +1,10 @@
 // Chooses the visit to propose for some trouble: its last chance, brought forward if it has to be
 // to leave the margin.
-import ./chances { Chance, is_free_chance, is_tight, last_chance, leaves_margin }
+import ./chances { Chance, is_free_chance, last_chance, leaves_margin }
 import ./clock { Amount }
 import ./hangars { Full, has_room }
 import ./plan { Aircraft, Inspection, Stop, Visit }
-import ./visits
+import ./visits { is_tight }
 import ./week { Goal }
 
 fn visit_for(chance: Chance, aircraft: Aircraft) -> Visit {
@@ -46,7 +46,7 @@ pub fn visit_to_propose(
       and has_room(full, visit.station, inspection, visit.starts, visit.ends)
       and any stop in 0..aircraft.flights.size + 1 {
         visits.is_suitable(inspection, aircraft, visit, stop)
-          and is_in_stop(aircraft, visit, stop, margin)
+          and is_in_stop_with_margin(aircraft, visit, stop, margin)
       }
   }
 
@@ -85,7 +85,12 @@ pub fn visit_to_propose(
 }
 
 // The visit is all within the stop, and leaves the margin.
-pub spec fn is_in_stop(aircraft: Aircraft, visit: Visit, stop: Int, margin: Int) -> Bool {
+pub spec fn is_in_stop_with_margin(
+  aircraft: Aircraft,
+  visit: Visit,
+  stop: Int,
+  margin: Int,
+) -> Bool {
   0 <= stop <= aircraft.flights.size
     and aircraft.stop(stop).from <= visit.starts
     and leaves_margin(aircraft, stop, visit.ends, margin)

@@ -2,7 +2,6 @@
 // help.
 part drafts, proofs/drafts
 
-import ./chances
 import ./clock { Amount, Minute }
 import ./hangars { Full, Occupancy, bays_held }
 import ./offers
@@ -63,12 +62,10 @@ fn first_offer(
   edit passed_over: Set<Need>,
 ) -> Visit? {
   claim if result is some(visit) {
-    counts(inspections, aircraft, visit) and has_bay(inspections, full, visit)
+    counts_exactly(inspections, aircraft, visit) and has_bay(inspections, full, visit)
   }
 
-  claim if result is some(visit) {
-    leaves_margin(aircraft, visit, margin) and is_tight(inspections, visit)
-  }
+  claim if result is some(visit) { is_in_one_stop_with_margin(aircraft, visit, margin) }
 
   for need in needs {
     if passed_over.has(need) { continue }
@@ -92,12 +89,10 @@ fn take_turn(
   proved require plan.can_be_flown(aircraft)
 
   claim every visit in result {
-    counts(inspections, aircraft, visit) and has_bay(inspections, full, visit)
+    counts_exactly(inspections, aircraft, visit) and has_bay(inspections, full, visit)
   }
 
-  claim every visit in result {
-    leaves_margin(aircraft, visit, margin) and is_tight(inspections, visit)
-  }
+  claim every visit in result { is_in_one_stop_with_margin(aircraft, visit, margin) }
 
   claim are_all_needed(inspections, aircraft, result, until)
 
@@ -106,11 +101,11 @@ fn take_turn(
   while first_offer(inspections, aircraft, draft.needs(), full, margin, edit passed_over)
       is some(visit) {
     invariant every each in draft.proposals {
-      counts(inspections, aircraft, each.visit) and has_bay(inspections, full, each.visit)
+      counts_exactly(inspections, aircraft, each.visit) and has_bay(inspections, full, each.visit)
     }
 
     invariant every each in draft.proposals {
-      leaves_margin(aircraft, each.visit, margin) and is_tight(inspections, each.visit)
+      is_in_one_stop_with_margin(aircraft, each.visit, margin)
     }
 
     draft.add(visit)
@@ -162,7 +157,10 @@ fn book_turn(
   claim is_booked(changed.fleet[at], (old changed).fleet[at], result)
   claim are_sound(changed.programs, (old changed).fleet[at], result, until)
   claim are_within_bays(changed, (old changed).fleet[at], result)
-  claim every visit in result { leaves_margin((old changed).fleet[at], visit, margin) }
+  claim every visit in result {
+    is_in_one_stop_with_margin((old changed).fleet[at], visit, margin)
+  }
+
   claim is_no_more_overbooked(changed, old changed)
 
   aircraft = changed.fleet[at]
@@ -188,7 +186,7 @@ pub fn book(edit changed: Plan, until: Minute, margin: Amount) -> List<List<Visi
 
   claim every at, aircraft in (old changed).fleet { are_within_bays(changed, aircraft, result[at]) }
   claim every at, aircraft in (old changed).fleet {
-    every visit in result[at] { leaves_margin(aircraft, visit, margin) }
+    every visit in result[at] { is_in_one_stop_with_margin(aircraft, visit, margin) }
   }
 
   // The harm to rule out: the proposals overbook a hangar, or make one that's overbooked worse.
@@ -221,16 +219,14 @@ spec fn has_same_rules(after: Plan, before: Plan) -> Bool {
     and after.fleet.size == before.fleet.size
 }
 
-// By the claims of visits.outcome, this is just when a visit gets its work done.
-spec fn counts(inspections: [Inspection], aircraft: Aircraft, visit: Visit) -> Bool {
-  inspections.get(visit.inspection) is some(inspection) and any at in 0..aircraft.flights.size + 1 {
-    visits.is_suitable(inspection, aircraft, visit, at)
-  }
-}
-
-spec fn is_tight(inspections: [Inspection], visit: Visit) -> Bool {
+// The visit gets its work done, by the claims of visits.outcome, and has no minute to spare at
+// either end.
+spec fn counts_exactly(inspections: [Inspection], aircraft: Aircraft, visit: Visit) -> Bool {
   inspections.get(visit.inspection) is some(inspection)
-    and chances.is_tight(inspection, visit.station, visit.starts, visit.ends)
+    and visits.is_tight(inspection, visit.station, visit.starts, visit.ends)
+    and any at in 0..aircraft.flights.size + 1 {
+      visits.is_suitable(inspection, aircraft, visit, at)
+    }
 }
 
 spec fn has_bay(inspections: [Inspection], full: [Full], visit: Visit) -> Bool {
@@ -239,14 +235,16 @@ spec fn has_bay(inspections: [Inspection], full: [Full], visit: Visit) -> Bool {
 }
 
 // The visit is all within one stop, and ends at least the margin before any flight that follows.
-spec fn leaves_margin(aircraft: Aircraft, visit: Visit, margin: Int) -> Bool {
-  any stop in 0..aircraft.flights.size + 1 { offers.is_in_stop(aircraft, visit, stop, margin) }
+spec fn is_in_one_stop_with_margin(aircraft: Aircraft, visit: Visit, margin: Int) -> Bool {
+  any stop in 0..aircraft.flights.size + 1 {
+    offers.is_in_stop_with_margin(aircraft, visit, stop, margin)
+  }
 }
 
 // The harm to rule out: any of the aircraft's flights is in the air during a proposal, or departs
 // too soon after it.
 pub proof fn no_flight_is_rushed(aircraft: Aircraft, visit: Visit, margin: Int, at: Int) {
-  require plan.can_be_flown(aircraft), leaves_margin(aircraft, visit, margin)
+  require plan.can_be_flown(aircraft), is_in_one_stop_with_margin(aircraft, visit, margin)
   require 0 <= at < aircraft.flights.size
 
   claim aircraft.flights[at].arrives <= visit.starts
@@ -275,7 +273,7 @@ spec fn are_all_needed(
   }
 }
 
-// By the inspections of the aircraft's own type, each proposal counts, is tight and is needed.
+// By the inspections of the aircraft's own type, each proposal counts exactly and is needed.
 spec fn are_sound(
   programs: Programs,
   aircraft: Aircraft,
@@ -283,9 +281,8 @@ spec fn are_sound(
   until: Minute,
 ) -> Bool {
   inspections = programs.get(aircraft.model) else return proposed.is_empty()
-  (every visit in proposed {
-    counts(inspections, aircraft, visit) and is_tight(inspections, visit)
-  }) and are_all_needed(inspections, aircraft, proposed, until)
+  (every visit in proposed { counts_exactly(inspections, aircraft, visit) })
+    and are_all_needed(inspections, aircraft, proposed, until)
 }
 
 // No hangar has more aircraft than bays in any minute for which one of these visits needs it.

@@ -223,6 +223,13 @@ pub spec fn fits(inspection: Inspection, station: Str, from: Int, to: Int) -> Bo
     and open_count(hours, from, to) >= inspection.ground_minutes
 }
 
+// The work needs the first of these minutes and the last, and may pause in between.
+pub spec fn is_tight(inspection: Inspection, station: Str, from: Int, to: Int) -> Bool {
+  fits(inspection, station, from, to)
+    and not fits(inspection, station, from + 1, to)
+    and not fits(inspection, station, from, to - 1)
+}
+
 // The stop at position `at` is at the visit's station, and the work fits in the booked part of it.
 pub spec fn is_suitable(inspection: Inspection, aircraft: Aircraft, visit: Visit, at: Int) -> Bool {
   flights = aircraft.flights

@@ -1,7 +1,7 @@
 // Shows that what a draft remembers stays true, and that each proposal that it keeps is needed.
 part of proposals
 
-spec fn is_needed(given: Given, proposed: [Visit], at: Size) -> Bool {
+spec fn puts_trouble_off(given: Given, proposed: [Visit], at: Size) -> Bool {
   if trouble_with(given.inspections, given.aircraft, proposed, given.until) returns with_all {
     if trouble_without(
       given.inspections, given.aircraft, proposed, at, given.until,
@@ -100,7 +100,7 @@ proof fn a_reason_makes_it_needed(draft: Draft, kept: [Visit], at: Size, need: N
   require is_goal(need.goal, draft.given, need.inspection, draft.proposals.without(at)),
     is_sooner(need, draft)
 
-  claim is_needed(draft.given, kept, at)
+  claim puts_trouble_off(draft.given, kept, at)
 
   Given { inspections, aircraft, until, .. } = draft.given
   fewer = draft.proposals.without(at)
