@@ -1,54 +1,61 @@
 // One aircraft's proposals while it has its turn, and the trouble that they leave.
 part of proposals
 
-// What stays the same throughout the turn. `booked` is the work of the aircraft's own visits.
-type Given { inspections: [Inspection], aircraft: read Aircraft, until: Minute, booked: List<Work> }
+// The aircraft's week before any proposals, which stays the same throughout its turn. `works` is
+// what its own visits get done.
+type BookedWeek {
+  inspections: [Inspection],
+  aircraft: read Aircraft,
+  until: Minute,
+  works: List<Work>,
+}
   claim every work: Work {
-    @booked.has(work) == week.is_done_in(work, @inspections, @aircraft, @aircraft.visits)
+    @works.has(work) == week.is_done_in(work, @inspections, @aircraft, @aircraft.visits)
   }
 
 data Proposal { visit: Visit, work: Work }
 
 // `goals` has each inspection's goal, with the proposals booked.
-type Draft { given: Given, proposals: List<Proposal>, goals: List<Goal?> }
+type Draft { booked: BookedWeek, proposals: List<Proposal>, goals: List<Goal?> }
   claim every each in @proposals {
-    visits.does_work(each.visit, each.work, @given.inspections, @given.aircraft)
+    visits.does_work(each.visit, each.work, @booked.inspections, @booked.aircraft)
   }
-  claim are_goals(@goals, @given, @proposals)
+  claim are_goals(@goals, @booked, @proposals)
 
-fn Given.resets(self, work: Work, index: Size) -> Bool {
+// Returns whether the work resets the inspection at position `index`.
+fn BookedWeek.does_reset(self, work: Work, index: Size) -> Bool {
   claim result == is_reset(self, work, index)
 
   @inspections[work.inspection].covers(@inspections[index].name)
 }
 
 // Returns an inspection's goal if these proposals are booked, apart from any at position `without`.
-fn Given.goal(self, index: Size, proposals: [Proposal], without: Size? = none) -> Goal? {
+fn BookedWeek.goal(self, index: Size, proposals: [Proposal], without: Size? = none) -> Goal? {
   require index < @inspections.size, if without is some(at) { at < proposals.size }
 
   spec kept = if without is some(at) { proposals.without(at) } else { proposals }
   claim is_goal(result, self, index, kept)
 
-  var works = @booked.filter(work => @resets(work, index))
+  var resetting = @works.filter(work => @does_reset(work, index))
   for at, each in proposals {
     invariant every work: Work {
-      works.has(work)
+      resetting.has(work)
         == (is_reset(self, work, index)
-          and (@booked.has(work)
+          and (@works.has(work)
             or any earlier in 0..at { earlier != without and proposals[earlier].work == work }))
     }
 
-    if at != without and @resets(each.work, index) { works.push(each.work) }
+    if at != without and @does_reset(each.work, index) { resetting.push(each.work) }
   }
 
-  prove week.reset_alike(works, all_works(self, kept), @inspections, index)
-  goal = week.goal_for(@inspections, index, @aircraft, works, @until)
+  prove week.reset_alike(resetting, all_works(self, kept), @inspections, index)
+  goal = week.goal_for(@inspections, index, @aircraft, resetting, @until)
   proof week.a_goal_ignores_other_work(
     goal,
     @inspections,
     index,
     @aircraft,
-    works,
+    resetting,
     all_works(self, kept),
     @until,
   )
@@ -56,7 +63,7 @@ fn Given.goal(self, index: Size, proposals: [Proposal], without: Size? = none) -
 }
 
 // Brings the goals up to date, after some work has been added or given up.
-fn Given.refresh(self, edit goals: List<Goal?>, proposals: [Proposal], changed: Work) {
+fn BookedWeek.refresh(self, edit goals: List<Goal?>, proposals: [Proposal], changed: Work) {
   proved require goals.size == @inspections.size
   proved require every index, goal in goals {
     is_reset(self, changed, index) or is_goal(goal, self, index, proposals)
@@ -65,69 +72,70 @@ fn Given.refresh(self, edit goals: List<Goal?>, proposals: [Proposal], changed: 
   claim are_goals(goals, self, proposals)
 
   for index in 0..goals.size {
-    if @resets(changed, index) { goals[index] = @goal(index, proposals) }
+    if @does_reset(changed, index) { goals[index] = @goal(index, proposals) }
   }
 }
 
 fn Draft.new(inspections: [Inspection], aircraft: Aircraft, until: Minute) -> Draft {
-  claim identical(result.given.inspections, inspections), identical(result.given.aircraft, aircraft)
-  claim result.given.until == until, result.proposals.is_empty()
+  claim identical(result.booked.inspections, inspections),
+    identical(result.booked.aircraft, aircraft)
+  claim result.booked.until == until, result.proposals.is_empty()
 
-  given = Given {
+  booked = BookedWeek {
     inspections,
     aircraft,
     until,
-    booked: week.judge_visits(inspections, aircraft).works,
+    works: week.judge_visits(inspections, aircraft).works,
   }
 
-  goals = List.filled_by(inspections.size, index => given.goal(index, []))
-  Draft { given, proposals: [], goals }
+  goals = List.filled_by(inspections.size, index => booked.goal(index, []))
+  Draft { booked, proposals: [], goals }
 }
 
 // Returns the work that the aircraft's paragraph would give a last chance for, in that order.
 fn Draft.needs(self) -> List<Need> {
   spec proposed = @proposals.map(each => each.visit)
   claim every flown: Aircraft {
-    if is_booked(flown, @given.aircraft, proposed) {
-      if week.fly(@given.inspections, flown, @given.until) returns findings {
+    if is_booked(flown, @booked.aircraft, proposed) {
+      if week.fly(@booked.inspections, flown, @booked.until) returns findings {
         every need: Need { result.has(need) == week.has_need(findings.verdict, need) }
       }
     }
   } by {
-    if is_booked(flown, @given.aircraft, proposed)
-        and week.fly(@given.inspections, flown, @given.until) returns _ {
-      proposals_give_their_works(@given, @proposals, proposed, flown)
+    if is_booked(flown, @booked.aircraft, proposed)
+        and week.fly(@booked.inspections, flown, @booked.until) returns _ {
+      proposals_give_their_works(@booked, @proposals, proposed, flown)
       week.the_first_goals_are_the_needs(
         @goals,
-        @given.inspections,
-        @given.aircraft,
-        all_works(@given, @proposals),
+        @booked.inspections,
+        @booked.aircraft,
+        all_works(@booked, @proposals),
         flown,
-        @given.until,
+        @booked.until,
       )
     }
   }
 
-  week.first_needs(@given.aircraft, @goals)
+  week.first_needs(@booked.aircraft, @goals)
 }
 
 fn Draft.add(edit self, take visit: Visit) {
-  claim identical(@given, old @given)
+  claim identical(@booked, old @booked)
   claim every each in @proposals { each.visit == old visit or (old @proposals).has(each) }
 
   :done(work) =
-    visits.outcome(@given.inspections, @given.aircraft, visit) else panic("a proposal counts")
+    visits.outcome(@booked.inspections, @booked.aircraft, visit) else panic("a proposal counts")
 
   // After the last flight only the latest visit for an inspection matters, so the one before it
   // would be given up in the end. Dropping it now keeps a long watch from piling them up.
-  parked = @given.aircraft.stop(@given.aircraft.flights.size).from
+  parked = @booked.aircraft.stop(@booked.aircraft.flights.size).from
   @proposals.retain(other => {
     other.work.inspection != work.inspection or not (parked <= other.visit.starts < visit.starts)
   })
 
   @proposals.push(Proposal { visit, work })
-  proof other_goals_stay(@given, old @proposals, @proposals, work)
-  @given.refresh(edit @goals, @proposals, work)
+  proof other_goals_stay(@booked, old @proposals, @proposals, work)
+  @booked.refresh(edit @goals, @proposals, work)
 }
 
 // Returns some trouble that would start before `limit` without the proposal at position `at`.
@@ -135,14 +143,14 @@ fn Draft.reason_to_keep(self, at: Size, limit: Int) -> Need? {
   require at < @proposals.size
 
   claim if result is some(need) {
-    is_goal(need.goal, @given, need.inspection, @proposals.without(at))
-      and week.start_of(need.goal, @given.aircraft) < limit
+    is_goal(need.goal, @booked, need.inspection, @proposals.without(at))
+      and week.start_of(need.goal, @booked.aircraft) < limit
   }
 
   for index in 0..@goals.size {
-    if not @given.resets(@proposals[at].work, index) { continue }
-    goal = @given.goal(index, @proposals, without: at) else continue
-    if goal.trouble_time(@given.aircraft) < limit { return Need { inspection: index, goal } }
+    if not @booked.does_reset(@proposals[at].work, index) { continue }
+    goal = @booked.goal(index, @proposals, without: at) else continue
+    if goal.trouble_time(@booked.aircraft) < limit { return Need { inspection: index, goal } }
   }
 
   none
@@ -159,9 +167,9 @@ fn Draft.first_spare(self, edit reasons: List<Need?>) -> Size? {
     every reason in reasons { reason is some(need) and is_sooner(need, self) }
   }
 
-  limit = @goals.filter_map(each => each?.trouble_time(@given.aircraft)).min() else Int.max_value()
+  limit = @goals.filter_map(each => each?.trouble_time(@booked.aircraft)).min() else Int.max_value()
   for at in 0..@proposals.size {
-    if reasons[at] is some(need) and need.goal.trouble_time(@given.aircraft) < limit { continue }
+    if reasons[at] is some(need) and need.goal.trouble_time(@booked.aircraft) < limit { continue }
     reasons[at] = @reason_to_keep(at, limit) else return at
   }
 
@@ -171,73 +179,79 @@ fn Draft.first_spare(self, edit reasons: List<Need?>) -> Size? {
 fn Draft.give_up(edit self, at: Size, edit reasons: List<Need?>) {
   proved require at < @proposals.size, are_reasons(reasons, self)
 
-  claim identical(@given, old @given), @proposals == (old @proposals).without(at)
+  claim identical(@booked, old @booked), @proposals == (old @proposals).without(at)
   claim are_reasons(reasons, self)
 
   work = @proposals.remove(at).work
-  proof other_goals_stay(@given, old @proposals, @proposals, work)
-  proof other_reasons_stay(@given, old @proposals, at)
-  @given.refresh(edit @goals, @proposals, work)
+  proof other_goals_stay(@booked, old @proposals, @proposals, work)
+  proof other_reasons_stay(@booked, old @proposals, at)
+  @booked.refresh(edit @goals, @proposals, work)
   _ = reasons.remove(at)
   for edit reason in reasons {
-    if reason is some(need) and @given.resets(work, need.inspection) { reason = none }
+    if reason is some(need) and @booked.does_reset(work, need.inspection) { reason = none }
   }
 }
 
 // Gives up the proposals that don't put the trouble off, and returns the rest, earliest first.
 fn Draft.finish(take self) -> List<Visit> {
-  proved require plan.can_be_flown(@given.aircraft)
+  proved require plan.can_be_flown(@booked.aircraft)
 
   claim every visit in result {
     any each in old @proposals { each.visit == visit }
   }
 
-  claim are_all_needed(old @given.inspections, old @given.aircraft, result, old @given.until)
+  claim are_all_needed(old @booked.inspections, old @booked.aircraft, result, old @booked.until)
 
   @proposals.sort_by(each => (each.visit.starts, each.visit.inspection))
-  proof goals_follow_the_work(@given, old @proposals, @proposals)
+  proof goals_follow_the_work(@booked, old @proposals, @proposals)
 
   // Giving one up can make an earlier one spare, so each search starts from the first again.
   var reasons = List<Need?>()
   reasons.grow_to(@proposals.size, none)
   while @first_spare(edit reasons) is some(at) { @give_up(at, edit reasons) }
   kept = @proposals.map(each => each.visit)
-  prove every at in 0..kept.size { puts_trouble_off(@given, kept, at) } by {
+  prove every at in 0..kept.size { puts_trouble_off(@booked, kept, at) } by {
     if reasons[at] is some(need) { a_reason_makes_it_needed(self, kept, at, need) }
   }
 
   kept
 }
 
-spec fn all_works(given: Given, proposals: [Proposal]) -> [Work] {
-  given.booked + proposals.map(each => each.work)
+spec fn all_works(booked: BookedWeek, proposals: [Proposal]) -> [Work] {
+  booked.works + proposals.map(each => each.work)
 }
 
-spec fn is_reset(given: Given, work: Work, index: Int) -> Bool {
-  given.inspections.get(index) is some(inspection)
-    and visits.is_reset_by(work, given.inspections, inspection.name, work.stop)
+spec fn is_reset(booked: BookedWeek, work: Work, index: Int) -> Bool {
+  booked.inspections.get(index) is some(inspection)
+    and visits.is_reset_by(work, booked.inspections, inspection.name, work.stop)
 }
 
-spec fn is_goal(goal: Goal?, given: Given, index: Size, proposals: [Proposal]) -> Bool {
+spec fn is_goal(goal: Goal?, booked: BookedWeek, index: Size, proposals: [Proposal]) -> Bool {
   week.is_goal(
     goal,
-    given.inspections,
+    booked.inspections,
     index,
-    given.aircraft,
-    all_works(given, proposals),
-    given.until,
+    booked.aircraft,
+    all_works(booked, proposals),
+    booked.until,
   )
 }
 
-spec fn are_goals(goals: [Goal?], given: Given, proposals: [Proposal]) -> Bool {
-  week.are_goals(goals, given.inspections, given.aircraft, all_works(given, proposals), given.until)
+spec fn are_goals(goals: [Goal?], booked: BookedWeek, proposals: [Proposal]) -> Bool {
+  week.are_goals(
+    goals,
+    booked.inspections,
+    booked.aircraft,
+    all_works(booked, proposals),
+    booked.until,
+  )
 }
 
 // Each reason is the goal that its inspection would have without that proposal.
 spec fn are_reasons(reasons: [Need?], draft: Draft) -> Bool {
   reasons.size == draft.proposals.size and every at, reason in reasons {
     if reason is some(need) {
-      is_goal(need.goal, draft.given, need.inspection, draft.proposals.without(at))
+      is_goal(need.goal, draft.booked, need.inspection, draft.proposals.without(at))
     }
   }
 }
@@ -246,7 +260,7 @@ spec fn are_reasons(reasons: [Need?], draft: Draft) -> Bool {
 spec fn is_sooner(need: Need, draft: Draft) -> Bool {
   every each in draft.goals {
     if each is some(goal) {
-      week.start_of(need.goal, draft.given.aircraft) < week.start_of(goal, draft.given.aircraft)
+      week.start_of(need.goal, draft.booked.aircraft) < week.start_of(goal, draft.booked.aircraft)
     }
   }
 }

@@ -191,7 +191,12 @@ pub fn outcome(inspections: [Inspection], aircraft: Aircraft, visit: Visit) -> O
 
 // Returns, for each of an aircraft's stops, the last time in it that the named inspection was done,
 // alone or as part of a larger one.
-pub fn resets(inspections: [Inspection], name: Str, works: [Work], stops: Size) -> List<Minute?> {
+pub fn reset_times(
+  inspections: [Inspection],
+  name: Str,
+  works: [Work],
+  stops: Size,
+) -> List<Minute?> {
   claim result.size == stops
   claim every stop in 0..stops {
     is_latest_reset(result[stop], inspections, name, works, stop)

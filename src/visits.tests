@@ -53,8 +53,8 @@ test "a large inspection resets a small one, but not the other way around" {
     Work { inspection: small, stop: 0, finished: 5 },
     Work { inspection: small, stop: 2, finished: 20 },
   ]
-  expect resets(samples.inspections(), "small", works, 3) == [9, none, 20]
-  expect resets(samples.inspections(), "large", works, 3) == [9, none, none]
+  expect reset_times(samples.inspections(), "small", works, 3) == [9, none, 20]
+  expect reset_times(samples.inspections(), "large", works, 3) == [9, none, none]
 }
 
 test "a stop has an obstacle only if no inspection that would do can be done there" {

@@ -111,7 +111,7 @@ fn legs_for(
   claim is_track(result, inspections, inspections[index].name, aircraft, works)
 
   stops = aircraft.flights.size + 1
-  legs_of(aircraft.flights, visits.resets(inspections, inspections[index].name, works, stops))
+  legs_of(aircraft.flights, visits.reset_times(inspections, inspections[index].name, works, stops))
 }
 
 // Returns an aircraft's flights as each inspection sees them.
@@ -184,7 +184,7 @@ fn final_counters(
   claim are_final(result, inspections, index, aircraft, works, legs)
 
   last = aircraft.flights.size
-  resets = visits.resets(inspections, inspections[index].name, works, last + 1)
+  resets = visits.reset_times(inspections, inspections[index].name, works, last + 1)
   aircraft.counters[index].after_legs(legs).after_stop(resets[last])
 }
 

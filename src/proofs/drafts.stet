@@ -1,70 +1,75 @@
 // Shows that what a draft remembers stays true, and that each proposal that it keeps is needed.
 part of proposals
 
-spec fn puts_trouble_off(given: Given, proposed: [Visit], at: Size) -> Bool {
-  if trouble_with(given.inspections, given.aircraft, proposed, given.until) returns with_all {
+spec fn puts_trouble_off(booked: BookedWeek, proposed: [Visit], at: Size) -> Bool {
+  if trouble_with(booked.inspections, booked.aircraft, proposed, booked.until) returns with_all {
     if trouble_without(
-      given.inspections, given.aircraft, proposed, at, given.until,
+      booked.inspections, booked.aircraft, proposed, at, booked.until,
     ) returns without {
       without is some(sooner) and if with_all is some(later) { sooner < later }
     }
   }
 }
 
-proof fn goals_follow_the_work(given: Given, before: [Proposal], after: [Proposal]) {
+proof fn goals_follow_the_work(booked: BookedWeek, before: [Proposal], after: [Proposal]) {
   require every each: Proposal { before.has(each) == after.has(each) }
 
   claim every goal: Goal?, index: Size {
-    if is_goal(goal, given, index, before) { is_goal(goal, given, index, after) }
+    if is_goal(goal, booked, index, before) { is_goal(goal, booked, index, after) }
   } by {
     week.a_goal_ignores_other_work(
       goal,
-      given.inspections,
+      booked.inspections,
       index,
-      given.aircraft,
-      all_works(given, before),
-      all_works(given, after),
-      given.until,
+      booked.aircraft,
+      all_works(booked, before),
+      all_works(booked, after),
+      booked.until,
     )
   }
 }
 
 // Only proposals for one inspection come or go, so the goals of those that it doesn't reset stay.
-proof fn other_goals_stay(given: Given, before: [Proposal], after: [Proposal], changed: Work) {
+proof fn other_goals_stay(
+  booked: BookedWeek,
+  before: [Proposal],
+  after: [Proposal],
+  changed: Work,
+) {
   require every each: Proposal {
     each.work.inspection == changed.inspection or before.has(each) == after.has(each)
   }
 
   claim every goal: Goal?, index: Size {
-    if is_goal(goal, given, index, before) and not is_reset(given, changed, index) {
-      is_goal(goal, given, index, after)
+    if is_goal(goal, booked, index, before) and not is_reset(booked, changed, index) {
+      is_goal(goal, booked, index, after)
     }
   } by {
     week.a_goal_ignores_other_work(
       goal,
-      given.inspections,
+      booked.inspections,
       index,
-      given.aircraft,
-      all_works(given, before),
-      all_works(given, after),
-      given.until,
+      booked.aircraft,
+      all_works(booked, before),
+      all_works(booked, after),
+      booked.until,
     )
   }
 }
 
-proof fn other_reasons_stay(given: Given, proposals: [Proposal], gone: Int) {
+proof fn other_reasons_stay(booked: BookedWeek, proposals: [Proposal], gone: Int) {
   require 0 <= gone < proposals.size
 
   claim every at in 0..proposals.size - 1 {
     every goal: Goal?, index: Size {
-      if is_goal(goal, given, index, proposals.without(if at < gone { at } else { at + 1 }))
-          and not is_reset(given, proposals[gone].work, index) {
-        is_goal(goal, given, index, proposals.without(gone).without(at))
+      if is_goal(goal, booked, index, proposals.without(if at < gone { at } else { at + 1 }))
+          and not is_reset(booked, proposals[gone].work, index) {
+        is_goal(goal, booked, index, proposals.without(gone).without(at))
       }
     }
   } by {
     other_goals_stay(
-      given,
+      booked,
       proposals.without(if at < gone { at } else { at + 1 }),
       proposals.without(gone).without(at),
       proposals[gone].work,
@@ -73,39 +78,39 @@ proof fn other_reasons_stay(given: Given, proposals: [Proposal], gone: Int) {
 }
 
 proof fn proposals_give_their_works(
-  given: Given,
+  booked: BookedWeek,
   proposals: [Proposal],
   proposed: [Visit],
   flown: Aircraft,
 ) {
-  require proposed == proposals.map(each => each.visit), is_booked(flown, given.aircraft, proposed)
+  require proposed == proposals.map(each => each.visit), is_booked(flown, booked.aircraft, proposed)
   require every each in proposals {
-    visits.does_work(each.visit, each.work, given.inspections, given.aircraft)
+    visits.does_work(each.visit, each.work, booked.inspections, booked.aircraft)
   }
 
-  claim week.has_works(flown, given.inspections, given.aircraft, all_works(given, proposals))
+  claim week.has_works(flown, booked.inspections, booked.aircraft, all_works(booked, proposals))
 
   prove every each in proposals {
     every work: Work {
-      visits.does_work(each.visit, work, given.inspections, given.aircraft) == (work == each.work)
+      visits.does_work(each.visit, work, booked.inspections, booked.aircraft) == (work == each.work)
     }
   } by {
-    visits.a_visit_is_done_once(each.visit, given.inspections, given.aircraft)
+    visits.a_visit_is_done_once(each.visit, booked.inspections, booked.aircraft)
   }
 }
 
 proof fn a_reason_makes_it_needed(draft: Draft, kept: [Visit], at: Size, need: Need) {
-  require plan.can_be_flown(draft.given.aircraft)
+  require plan.can_be_flown(draft.booked.aircraft)
   require kept == draft.proposals.map(each => each.visit), at < kept.size
-  require is_goal(need.goal, draft.given, need.inspection, draft.proposals.without(at)),
+  require is_goal(need.goal, draft.booked, need.inspection, draft.proposals.without(at)),
     is_sooner(need, draft)
 
-  claim puts_trouble_off(draft.given, kept, at)
+  claim puts_trouble_off(draft.booked, kept, at)
 
-  Given { inspections, aircraft, until, .. } = draft.given
+  BookedWeek { inspections, aircraft, until, .. } = draft.booked
   fewer = draft.proposals.without(at)
   if trouble_without(inspections, aircraft, kept, at, until) returns _ {
-    trouble_starts_by(need, draft.given, fewer, kept.without(at))
+    trouble_starts_by(need, draft.booked, fewer, kept.without(at))
   }
 
   if trouble_with(inspections, aircraft, kept, until) returns _ {
@@ -113,50 +118,56 @@ proof fn a_reason_makes_it_needed(draft: Draft, kept: [Visit], at: Size, need: N
   }
 }
 
-proof fn trouble_starts_by(need: Need, given: Given, proposals: [Proposal], proposed: [Visit]) {
-  require plan.can_be_flown(given.aircraft), proposed == proposals.map(each => each.visit)
+proof fn trouble_starts_by(
+  need: Need,
+  booked: BookedWeek,
+  proposals: [Proposal],
+  proposed: [Visit],
+) {
+  require plan.can_be_flown(booked.aircraft), proposed == proposals.map(each => each.visit)
   require every each in proposals {
-    visits.does_work(each.visit, each.work, given.inspections, given.aircraft)
+    visits.does_work(each.visit, each.work, booked.inspections, booked.aircraft)
   }
 
-  require is_goal(need.goal, given, need.inspection, proposals)
-  require trouble_with(given.inspections, given.aircraft, proposed, given.until) returns _
+  require is_goal(need.goal, booked, need.inspection, proposals)
+  require trouble_with(booked.inspections, booked.aircraft, proposed, booked.until) returns _
 
-  claim trouble_with(given.inspections, given.aircraft, proposed, given.until) is some(starts)
-    and starts <= week.start_of(need.goal, given.aircraft)
+  claim trouble_with(booked.inspections, booked.aircraft, proposed, booked.until) is some(starts)
+    and starts <= week.start_of(need.goal, booked.aircraft)
 
-  flown = with_visits(given.aircraft, proposed)
-  proposals_give_their_works(given, proposals, proposed, flown)
+  flown = with_visits(booked.aircraft, proposed)
+  proposals_give_their_works(booked, proposals, proposed, flown)
   week.a_goal_is_trouble(
     need,
-    given.inspections,
-    given.aircraft,
-    all_works(given, proposals),
+    booked.inspections,
+    booked.aircraft,
+    all_works(booked, proposals),
     flown,
-    given.until,
+    booked.until,
   )
 }
 
 proof fn trouble_starts_with_a_goal(draft: Draft, proposed: [Visit]) {
-  spec given = draft.given
+  spec booked = draft.booked
 
   require proposed == draft.proposals.map(each => each.visit)
-  require trouble_with(given.inspections, given.aircraft, proposed, given.until) returns _
+  require trouble_with(booked.inspections, booked.aircraft, proposed, booked.until) returns _
 
-  claim if trouble_with(given.inspections, given.aircraft, proposed, given.until) is some(starts) {
+  claim if trouble_with(booked.inspections, booked.aircraft, proposed, booked.until)
+      is some(starts) {
     any each in draft.goals {
-      each is some(goal) and week.start_of(goal, given.aircraft) == starts
+      each is some(goal) and week.start_of(goal, booked.aircraft) == starts
     }
   }
 
-  flown = with_visits(given.aircraft, proposed)
-  proposals_give_their_works(given, draft.proposals, proposed, flown)
+  flown = with_visits(booked.aircraft, proposed)
+  proposals_give_their_works(booked, draft.proposals, proposed, flown)
   week.trouble_is_a_goal(
     draft.goals,
-    given.inspections,
-    given.aircraft,
-    all_works(given, draft.proposals),
+    booked.inspections,
+    booked.aircraft,
+    all_works(booked, draft.proposals),
     flown,
-    given.until,
+    booked.until,
   )
 }
