@@ -1,4 +1,5 @@
-// One aircraft's proposals while it has its turn, and the trouble that they leave.
+// One aircraft's proposals while it has its turn, and the trouble that they leave. A turn adds
+// proposals until there are no more to take, and then finishes by giving up those that are spare.
 part of proposals
 
 // The aircraft's week before any proposals, which stays the same throughout its turn. `works` is
@@ -13,7 +14,9 @@ type BookedWeek {
     @works.has(work) == week.is_done_in(work, @inspections, @aircraft, @aircraft.visits)
   }
 
-data Proposal { visit: Visit, work: Work }
+// `reason` is some trouble that the aircraft would have without this proposal. It's none until
+// that's been looked for, and is kept to save looking again.
+data Proposal { visit: Visit, work: Work, reason: Need? = none }
 
 // `goals` has each inspection's goal, with the proposals booked.
 type Draft { booked: BookedWeek, proposals: List<Proposal>, goals: List<Goal?> }
@@ -21,6 +24,7 @@ type Draft { booked: BookedWeek, proposals: List<Proposal>, goals: List<Goal?> }
     visits.does_work(each.visit, each.work, @booked.inspections, @booked.aircraft)
   }
   claim are_goals(@goals, @booked, @proposals)
+  claim are_reasons(@booked, @proposals)
 
 // Returns whether the work resets the inspection at position `index`.
 fn BookedWeek.does_reset(self, work: Work, index: Size) -> Bool {
@@ -120,7 +124,9 @@ fn Draft.needs(self) -> List<Need> {
 }
 
 fn Draft.add(edit self, take visit: Visit) {
-  claim identical(@booked, old @booked)
+  proved require has_no_reasons(@proposals)
+
+  claim identical(@booked, old @booked), has_no_reasons(@proposals)
   claim every each in @proposals { each.visit == old visit or (old @proposals).has(each) }
 
   :done(work) =
@@ -157,44 +163,46 @@ fn Draft.reason_to_keep(self, at: Size, limit: Int) -> Need? {
 }
 
 // Returns the position of the first proposal without which the aircraft would be clear, or its
-// trouble would start no sooner. `reasons` keeps the trouble that each is known to put off.
-fn Draft.first_spare(self, edit reasons: List<Need?>) -> Size? {
-  proved require are_reasons(reasons, self)
-
-  claim are_reasons(reasons, self)
+// trouble would start no sooner. It leaves each one before that with its reason.
+fn Draft.first_spare(edit self) -> Size? {
+  claim identical(@booked, old @booked), are_alike(@proposals, old @proposals)
   claim if result is some(at) { at < @proposals.size }
   claim if result is none {
-    every reason in reasons { reason is some(need) and is_sooner(need, self) }
+    every each in @proposals { each.reason is some(need) and is_sooner(need, self) }
   }
 
-  limit = @goals.filter_map(each => each?.trouble_time(@booked.aircraft)).min() else Int.max_value()
+  aircraft = @booked.aircraft
+  limit = @goals.filter_map(each => each?.trouble_time(aircraft)).min() else Int.max_value()
   for at in 0..@proposals.size {
-    if reasons[at] is some(need) and need.goal.trouble_time(@booked.aircraft) < limit { continue }
-    reasons[at] = @reason_to_keep(at, limit) else return at
+    if @proposals[at].reason is some(need) and need.goal.trouble_time(aircraft) < limit { continue }
+    @proposals[at].reason = @reason_to_keep(at, limit) else return at
   }
 
   none
 }
 
-fn Draft.give_up(edit self, at: Size, edit reasons: List<Need?>) {
-  proved require at < @proposals.size, are_reasons(reasons, self)
+fn Draft.give_up(edit self, at: Size) {
+  proved require at < @proposals.size
 
-  claim identical(@booked, old @booked), @proposals == (old @proposals).without(at)
-  claim are_reasons(reasons, self)
+  claim identical(@booked, old @booked), are_alike(@proposals, (old @proposals).without(at))
 
   work = @proposals.remove(at).work
   proof other_goals_stay(@booked, old @proposals, @proposals, work)
   proof other_reasons_stay(@booked, old @proposals, at)
   @booked.refresh(edit @goals, @proposals, work)
-  _ = reasons.remove(at)
-  for edit reason in reasons {
-    if reason is some(need) and @booked.does_reset(work, need.inspection) { reason = none }
+
+  // A reason is one inspection's goal, which depends only on the work that resets that inspection.
+  // So the reasons for other inspections still hold, and finding them again would be slow.
+  for edit each in @proposals {
+    if each.reason is some(need) and @booked.does_reset(work, need.inspection) {
+      each.reason = none
+    }
   }
 }
 
 // Gives up the proposals that don't put the trouble off, and returns the rest, earliest first.
 fn Draft.finish(take self) -> List<Visit> {
-  proved require plan.can_be_flown(@booked.aircraft)
+  proved require plan.can_be_flown(@booked.aircraft), has_no_reasons(@proposals)
 
   claim every visit in result {
     any each in old @proposals { each.visit == visit }
@@ -206,12 +214,10 @@ fn Draft.finish(take self) -> List<Visit> {
   proof goals_follow_the_work(@booked, old @proposals, @proposals)
 
   // Giving one up can make an earlier one spare, so each search starts from the first again.
-  var reasons = List<Need?>()
-  reasons.grow_to(@proposals.size, none)
-  while @first_spare(edit reasons) is some(at) { @give_up(at, edit reasons) }
+  while @first_spare() is some(at) { @give_up(at) }
   kept = @proposals.map(each => each.visit)
   prove every at in 0..kept.size { puts_trouble_off(@booked, kept, at) } by {
-    if reasons[at] is some(need) { a_reason_makes_it_needed(self, kept, at, need) }
+    if @proposals[at].reason is some(need) { a_reason_makes_it_needed(self, kept, at, need) }
   }
 
   kept
@@ -248,11 +254,22 @@ spec fn are_goals(goals: [Goal?], booked: BookedWeek, proposals: [Proposal]) -> 
 }
 
 // Each reason is the goal that its inspection would have without that proposal.
-spec fn are_reasons(reasons: [Need?], draft: Draft) -> Bool {
-  reasons.size == draft.proposals.size and every at, reason in reasons {
-    if reason is some(need) {
-      is_goal(need.goal, draft.booked, need.inspection, draft.proposals.without(at))
+spec fn are_reasons(booked: BookedWeek, proposals: [Proposal]) -> Bool {
+  every at, each in proposals {
+    if each.reason is some(need) {
+      is_goal(need.goal, booked, need.inspection, proposals.without(at))
     }
+  }
+}
+
+spec fn has_no_reasons(proposals: [Proposal]) -> Bool {
+  every each in proposals { each.reason is none }
+}
+
+// The proposals differ only in their reasons.
+spec fn are_alike(proposals: [Proposal], others: [Proposal]) -> Bool {
+  proposals.size == others.size and every at, each in proposals {
+    each.visit == others[at].visit and each.work == others[at].work
   }
 }
 
