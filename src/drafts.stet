@@ -181,23 +181,33 @@ fn Draft.first_spare(edit self) -> Size? {
   none
 }
 
-fn Draft.give_up(edit self, at: Size) {
-  proved require at < @proposals.size
+// Forgets the reasons that may not hold without this work. A reason is one inspection's goal, which
+// depends only on the work that resets that inspection. So the rest stay, as finding them is slow.
+fn Draft.forget_reasons(edit self, work: Work) {
+  claim identical(@booked, old @booked), are_alike(@proposals, old @proposals)
+  claim every each in @proposals {
+    if each.reason is some(need) { not is_reset(@booked, work, need.inspection) }
+  }
 
-  claim identical(@booked, old @booked), are_alike(@proposals, (old @proposals).without(at))
-
-  work = @proposals.remove(at).work
-  proof other_goals_stay(@booked, old @proposals, @proposals, work)
-  proof other_reasons_stay(@booked, old @proposals, at)
-  @booked.refresh(edit @goals, @proposals, work)
-
-  // A reason is one inspection's goal, which depends only on the work that resets that inspection.
-  // So the reasons for other inspections still hold, and finding them again would be slow.
   for edit each in @proposals {
     if each.reason is some(need) and @booked.does_reset(work, need.inspection) {
       each.reason = none
     }
   }
+}
+
+fn Draft.give_up(edit self, at: Size) {
+  proved require at < @proposals.size
+
+  claim identical(@booked, old @booked), are_alike(@proposals, (old @proposals).without(at))
+
+  work = @proposals[at].work
+  @forget_reasons(work)
+  spec before = @proposals
+  _ = @proposals.remove(at)
+  proof other_goals_stay(@booked, before, @proposals, work)
+  proof other_reasons_stay(@booked, before, at)
+  @booked.refresh(edit @goals, @proposals, work)
 }
 
 // Gives up the proposals that don't put the trouble off, and returns the rest, earliest first.
