@@ -133,18 +133,7 @@ pub fn outcome(inspections: [Inspection], aircraft: Aircraft, visit: Visit) -> O
   require visit.inspection < inspections.size
 
   spec booked = inspections[visit.inspection]
-  claim if result is :done(work) {
-    work.inspection == visit.inspection and is_suitable(booked, aircraft, visit, work.stop)
-  }
-
-  // Days count from the finish, so a later one than this would hide trouble.
-  claim if result is :done(work) {
-    starts = max(aircraft.stop(work.stop).from, visit.starts)
-    fits(booked, visit.station, starts, work.finished)
-      and not fits(booked, visit.station, starts, work.finished - 1)
-      and every at in 0..work.stop { not is_suitable(booked, aircraft, visit, at) }
-  }
-
+  claim if result is :done(work) { does_work(visit, work, inspections, aircraft) }
   claim if result is :wasted(_) {
     every at in 0..aircraft.flights.size + 1 { not is_suitable(booked, aircraft, visit, at) }
   }
@@ -160,11 +149,6 @@ pub fn outcome(inspections: [Inspection], aircraft: Aircraft, visit: Visit) -> O
   claim if result is :done(work) {
     work.finished - max(aircraft.stop(work.stop).from, visit.starts) >= booked.ground_minutes
       and work.finished <= min(aircraft.stop(work.stop).to, visit.ends)
-  }
-
-  claim match result {
-    :done(work) => does_work(visit, work, inspections, aircraft)
-    :wasted(_) => every work: Work { not does_work(visit, work, inspections, aircraft) }
   }
 
   var found: Obstacle? = none, longest = 0
@@ -246,7 +230,8 @@ pub spec fn is_suitable(inspection: Inspection, aircraft: Aircraft, visit: Visit
     and fits(inspection, station, max(landed, visit.starts), min(leaves, visit.ends))
 }
 
-// The work is in the first stop that suits the visit, and is finished as soon as it can be.
+// The work is in the first stop that suits the visit, and is finished as soon as it can be. Days
+// count from the finish, so a later one would hide trouble.
 pub spec fn does_work(
   visit: Visit,
   work: Work,

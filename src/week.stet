@@ -44,14 +44,6 @@ pub fn judge_visits(inspections: [Inspection], aircraft: Aircraft) -> Judged {
     result.works.has(work) == is_done_in(work, inspections, aircraft, aircraft.visits)
   }
 
-  claim every work in result.works {
-    any visit in aircraft.visits { visits.outcome(inspections, aircraft, visit) == :done(work) }
-  }
-
-  claim every visit in aircraft.visits {
-    if visits.outcome(inspections, aircraft, visit) is :done(work) { result.works.has(work) }
-  }
-
   claim every visit in aircraft.visits {
     if visits.outcome(inspections, aircraft, visit) is :wasted(reason) {
       result.odd.has(OddVisit { visit, oddity: :wasted(reason) })
