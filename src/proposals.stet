@@ -62,10 +62,8 @@ fn first_offer(
   edit passed_over: Set<Need>,
 ) -> Visit? {
   claim if result is some(visit) {
-    counts_exactly(inspections, aircraft, visit) and has_bay(inspections, full, visit)
+    is_fit_to_propose(inspections, aircraft, full, margin, visit)
   }
-
-  claim if result is some(visit) { is_in_one_stop_with_margin(aircraft, visit, margin) }
 
   for need in needs {
     if passed_over.has(need) { continue }
@@ -89,10 +87,8 @@ fn take_turn(
   proved require plan.can_be_flown(aircraft)
 
   claim every visit in result {
-    counts_exactly(inspections, aircraft, visit) and has_bay(inspections, full, visit)
+    is_fit_to_propose(inspections, aircraft, full, margin, visit)
   }
-
-  claim every visit in result { is_in_one_stop_with_margin(aircraft, visit, margin) }
 
   claim are_all_needed(inspections, aircraft, result, until)
 
@@ -101,11 +97,7 @@ fn take_turn(
   while first_offer(inspections, aircraft, draft.needs(), full, margin, edit passed_over)
       is some(visit) {
     invariant every each in draft.proposals {
-      counts_exactly(inspections, aircraft, each.visit) and has_bay(inspections, full, each.visit)
-    }
-
-    invariant every each in draft.proposals {
-      is_in_one_stop_with_margin(aircraft, each.visit, margin)
+      is_fit_to_propose(inspections, aircraft, full, margin, each.visit)
     }
 
     draft.add(visit)
@@ -229,9 +221,23 @@ spec fn counts_exactly(inspections: [Inspection], aircraft: Aircraft, visit: Vis
     }
 }
 
-spec fn has_bay(inspections: [Inspection], full: [Full], visit: Visit) -> Bool {
-  inspections.get(visit.inspection) is some(inspection)
-    and hangars.has_room(full, visit.station, inspection, visit.starts, visit.ends)
+// The visit counts exactly, has any bay that it needs, and leaves the margin.
+spec fn is_fit_to_propose(
+  inspections: [Inspection],
+  aircraft: Aircraft,
+  full: [Full],
+  margin: Int,
+  visit: Visit,
+) -> Bool {
+  counts_exactly(inspections, aircraft, visit)
+    and hangars.has_room(
+      full,
+      visit.station,
+      inspections[visit.inspection],
+      visit.starts,
+      visit.ends,
+    )
+    and is_in_one_stop_with_margin(aircraft, visit, margin)
 }
 
 // The visit is all within one stop, and ends at least the margin before any flight that follows.
