@@ -218,7 +218,12 @@ fn Draft.finish(take self) -> List<Visit> {
     any each in old @proposals { each.visit == visit }
   }
 
-  claim are_all_needed(old @booked.inspections, old @booked.aircraft, result, old @booked.until)
+  claim all_put_trouble_off(
+    old @booked.inspections,
+    old @booked.aircraft,
+    result,
+    old @booked.until,
+  )
 
   @proposals.sort_by(each => (each.visit.starts, each.visit.inspection))
   proof goals_follow_the_work(@booked, old @proposals, @proposals)
@@ -226,8 +231,12 @@ fn Draft.finish(take self) -> List<Visit> {
   // Giving one up can make an earlier one spare, so each search starts from the first again.
   while @first_spare() is some(at) { @give_up(at) }
   kept = @proposals.map(each => each.visit)
-  prove every at in 0..kept.size { puts_trouble_off(@booked, kept, at) } by {
-    if @proposals[at].reason is some(need) { a_reason_makes_it_needed(self, kept, at, need) }
+  prove every at in 0..kept.size {
+    puts_trouble_off(@booked.inspections, @booked.aircraft, kept, at, @booked.until)
+  } by {
+    if @proposals[at].reason is some(need) {
+      a_reason_shows_trouble_is_put_off(self, kept, at, need)
+    }
   }
 
   kept

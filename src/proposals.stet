@@ -34,22 +34,6 @@ fn trouble_with(
   week.trouble_time(booked, week.fly(inspections, booked, until).verdict)
 }
 
-// Only the claims call this. A draft gets the same answers without flying the whole plan.
-fn trouble_without(
-  inspections: [Inspection],
-  aircraft: Aircraft,
-  proposed: [Visit],
-  at: Size,
-  until: Minute,
-) -> Minute? {
-  require at < proposed.size
-
-  claim trouble_with(inspections, aircraft, proposed.without(at), until) returns _
-  claim result == trouble_with(inspections, aircraft, proposed.without(at), until)
-
-  trouble_with(inspections, aircraft, proposed[..at] + proposed[at + 1..], until)
-}
-
 // Returns a visit for the first last chance that the aircraft's paragraph offers, passing over any
 // "none", and any that can't be made to leave the margin. The aircraft's own visits make no
 // difference to a chance, so a need that was once passed over isn't searched for again.
@@ -90,7 +74,7 @@ fn take_turn(
     is_fit_to_propose(inspections, aircraft, full, margin, visit)
   }
 
-  claim are_all_needed(inspections, aircraft, result, until)
+  claim all_put_trouble_off(inspections, aircraft, result, until)
 
   // This ends, since each visit puts off one inspection's trouble and brings no limit sooner.
   var draft = Draft(inspections, aircraft, until), passed_over = Set<Need>()
@@ -263,23 +247,32 @@ pub proof fn no_flight_is_rushed(aircraft: Aircraft, visit: Visit, margin: Int, 
   }
 }
 
-// Leaving out any one would put the aircraft in trouble, or bring its trouble sooner.
-spec fn are_all_needed(
+// Leaving out the proposal at position `at` would put the aircraft in trouble, or bring its trouble
+// sooner. This flies the whole plan, with it and without it, and uses nothing that a draft keeps.
+spec fn puts_trouble_off(
+  inspections: [Inspection],
+  aircraft: Aircraft,
+  proposed: [Visit],
+  at: Int,
+  until: Minute,
+) -> Bool {
+  if trouble_with(inspections, aircraft, proposed, until) returns with_all {
+    if trouble_with(inspections, aircraft, proposed.without(at), until) returns without {
+      without is some(sooner) and if with_all is some(later) { sooner < later }
+    }
+  }
+}
+
+spec fn all_put_trouble_off(
   inspections: [Inspection],
   aircraft: Aircraft,
   proposed: [Visit],
   until: Minute,
 ) -> Bool {
-  every at in 0..proposed.size {
-    if trouble_with(inspections, aircraft, proposed, until) returns with_all {
-      if trouble_without(inspections, aircraft, proposed, at, until) returns without {
-        without is some(sooner) and if with_all is some(later) { sooner < later }
-      }
-    }
-  }
+  every at in 0..proposed.size { puts_trouble_off(inspections, aircraft, proposed, at, until) }
 }
 
-// By the inspections of the aircraft's own type, each proposal counts exactly and is needed.
+// By the inspections of the aircraft's own type, each proposal counts exactly and puts trouble off.
 spec fn are_sound(
   programs: Programs,
   aircraft: Aircraft,
@@ -288,7 +281,7 @@ spec fn are_sound(
 ) -> Bool {
   inspections = programs.get(aircraft.model) else return proposed.is_empty()
   (every visit in proposed { counts_exactly(inspections, aircraft, visit) })
-    and are_all_needed(inspections, aircraft, proposed, until)
+    and all_put_trouble_off(inspections, aircraft, proposed, until)
 }
 
 // No hangar has more aircraft than bays in any minute for which one of these visits needs it.

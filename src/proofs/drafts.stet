@@ -1,15 +1,6 @@
-// Shows that what a draft remembers stays true, and that each proposal that it keeps is needed.
+// Shows that what a draft remembers stays true, and that each proposal that it keeps puts trouble
+// off.
 part of proposals
-
-spec fn puts_trouble_off(booked: BookedWeek, proposed: [Visit], at: Size) -> Bool {
-  if trouble_with(booked.inspections, booked.aircraft, proposed, booked.until) returns with_all {
-    if trouble_without(
-      booked.inspections, booked.aircraft, proposed, at, booked.until,
-    ) returns without {
-      without is some(sooner) and if with_all is some(later) { sooner < later }
-    }
-  }
-}
 
 proof fn goals_follow_the_work(booked: BookedWeek, before: [Proposal], after: [Proposal]) {
   require every each: Proposal { before.has(each) == after.has(each) }
@@ -99,17 +90,19 @@ proof fn proposals_give_their_works(
   }
 }
 
-proof fn a_reason_makes_it_needed(draft: Draft, kept: [Visit], at: Size, need: Need) {
+proof fn a_reason_shows_trouble_is_put_off(draft: Draft, kept: [Visit], at: Size, need: Need) {
   require plan.can_be_flown(draft.booked.aircraft)
   require kept == draft.proposals.map(each => each.visit), at < kept.size
   require is_goal(need.goal, draft.booked, need.inspection, draft.proposals.without(at)),
     is_sooner(need, draft)
 
-  claim puts_trouble_off(draft.booked, kept, at)
+  claim puts_trouble_off(
+    draft.booked.inspections, draft.booked.aircraft, kept, at, draft.booked.until,
+  )
 
   BookedWeek { inspections, aircraft, until, .. } = draft.booked
   fewer = draft.proposals.without(at)
-  if trouble_without(inspections, aircraft, kept, at, until) returns _ {
+  if trouble_with(inspections, aircraft, kept.without(at), until) returns _ {
     trouble_starts_by(need, draft.booked, fewer, kept.without(at))
   }
 
