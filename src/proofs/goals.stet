@@ -62,6 +62,8 @@ proof fn a_goal_agrees_with_the_verdict(
     standing = all_final_counters(inspections, aircraft, done, tracks)
     prove are_dues(dues, inspections, aircraft, standing, until)
     prove goal is not some(:fly(_))
+
+    // Only one set of counters is final, so the goal and the verdict both go by the same one.
     prove every counted: Counters {
       if are_final(
         counted,
