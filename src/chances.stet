@@ -115,8 +115,6 @@ pub fn last_chance(
     is_tight(inspections[chance.inspection], station, chance.starts, chance.finished)
   }
 
-  // The work has to be finished by the time that the trouble would start.
-  deadline = goal.trouble_time(aircraft)
   for stop in reverse 0..goal.last_stop(aircraft) + 1 {
     invariant every other: Chance {
       if is_free_chance(inspections, needed, aircraft, goal, full, margin, other) {
@@ -128,7 +126,9 @@ pub fn last_chance(
     spec station = whole.station
     ends_by = if stop < aircraft.flights.size { whole.to - margin } else { whole.to }
     if ends_by < whole.from { continue }
-    in_time = Stop { ..whole, to: min(ends_by, deadline) }
+
+    // The work also has to be finished by the time that the trouble would start.
+    in_time = Stop { ..whole, to: min(ends_by, goal.trouble_time(aircraft)) }
     var best: Chance? = none
     for index, inspection in inspections {
       invariant if best is some(chance) {
