@@ -304,3 +304,50 @@ test "a grounded aircraft keeps a proposal only if it puts the grounding off" wi
     """
   expect_report(rows, "--until 2027-01-17T23:59 --propose", stdout, exit_code: 1)
 }
+
+// G-NSAA stands at EDI from Monday on, and has no flights.
+fn parked_at_edinburgh(last_done: Str) -> Rows {
+  Rows {
+    inspections: [weekly],
+    stations: [weekly_at_edi_on_weekdays],
+    aircraft: ["G-NSAA,E190,EDI,2027-01-11 00:00"],
+    counters: ["G-NSAA,Weekly,,,{last_done}"],
+  }
+}
+
+test "a long watch may leave a parked aircraft out of date for weeks, and clear" with scenarios {
+  // Its Weekly runs out on 16 January.
+  rows = parked_at_edinburgh("2027-01-08 12:00")
+  stdout = """
+    Proposed, and not yet booked:
+    tail,station,inspection,starts,ends
+    G-NSAA,EDI,Weekly,2027-02-26 19:00,2027-02-26 22:00
+
+    G-NSAA is clear
+
+    Trouble for 0 of 1 aircraft, up to Sun 2027-02-28 23:59
+
+    """
+  expect_report(rows, "--until 2027-02-28T23:59 --propose", stdout, exit_code: 0)
+}
+
+test "an aircraft that's grounded before any chance gets no proposal, though a visit would clear it"
+    with scenarios {
+  var rows = parked_at_edinburgh("2027-01-03 03:00")
+  stdout = """
+    No visits are proposed
+
+    G-NSAA IS GROUNDED at EDI, where its plan ends
+      Weekly: its limit of 8 days runs out on Mon 2027-01-11 03:00
+        It's due on Mon 2027-01-11 03:00, and EDI is closed for that work then
+        Last chance: none in this plan
+
+    Trouble for 1 of 1 aircraft, up to Sun 2027-01-17 23:59
+
+    """
+  expect_report(rows, "--until 2027-01-17T23:59 --propose", stdout, exit_code: 1)
+
+  rows.visits.push("G-NSAA,EDI,Weekly,2027-01-11 06:00,2027-01-11 09:00")
+  clear = "G-NSAA is clear\n\nTrouble for 0 of 1 aircraft, up to Sun 2027-01-17 23:59\n"
+  expect_report(rows, "--until 2027-01-17T23:59", clear, exit_code: 0)
+}

@@ -1,6 +1,6 @@
 // What --swap does to the report, and when it is refused.
 import server/scenarios { CommandResult, run_command }
-import ./helpers { take_last_chance, with_example }
+import ./helpers { change, take_last_chance, with_example }
 import ./small_plans {
   Rows, expect_refusal, expect_report, weekly, weekly_at_edi_on_weekdays, weekly_at_lgw,
 }
@@ -110,5 +110,17 @@ test "a swap leaves the rest of the example's report as it was" with scenarios {
   with_example(() => {
     expect run_command("plan --swap G-NSAA,G-NSAB,2027-01-12T06:00")
       == CommandResult { exit_code: 1, stdout }
+  })
+}
+
+test "a swap whose time is a year early exchanges all of both aircraft's flights" with scenarios {
+  with_example(() => {
+    result = run_command("plan --swap G-NSAA,G-NSAB,2026-01-12T06:00")
+    expect result.exit_code == 1 and result != run_command("plan")
+
+    change("flights.csv", "G-NSAA", "other")
+    change("flights.csv", "G-NSAB", "G-NSAA")
+    change("flights.csv", "other", "G-NSAB")
+    expect run_command("plan") == result
   })
 }
