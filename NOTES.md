@@ -35,7 +35,6 @@ Neither SPEC.md nor README.md gives these.
 - A visit that resets nothing isn't trouble by itself. Nor is work that falls due after the last flight at a station that can do it then.
 - A station "closes too soon" if it's open at that minute for the inspection, or for one that includes it, but could finish none of them. The hours of two inspections are never added together.
 - A last chance is for one inspection and the trouble that's shown. Nothing is reported after an aircraft's first bad flight, so check again once the visit is booked.
-- The soonest trouble is printed first, and then the clear aircraft in the order of aircraft.csv.
 
 ### Hangars, swaps and proposals
 - A visit in an overbooked hangar still counts, and its aircraft may be called clear. The hangar isn't counted in `Trouble for`.
@@ -43,7 +42,6 @@ Neither SPEC.md nor README.md gives these.
 - A last chance that needs a bay needs it while the work is paused too. The aircraft's own bookings are never in its way.
 - Aircraft of different types may be swapped. Each keeps its own type's inspections, and nothing checks that it suits the route.
 - An aircraft that `--propose` can't clear keeps the proposals that put its trouble off. Its paragraph may still offer a last chance that wouldn't.
-- If `--margin` is given twice, only the last is read.
 
 ### The plan's files
 - A file has to be UTF-8. It may be a link only to another file in the plan's folder.
